@@ -1,0 +1,46 @@
+const m42 = `{"name": "M 42", "ra": 83.82, "dec": -5.39, "from": "2027-01-07T20:00:00Z", "until": "2027-01-08T02:00:00Z", "priority": 5, "exposures": 3, "seconds": 1.5}`
+
+fn night_with(targets: Str) -> Text {
+  `{"dusk": "2027-01-07T19:00:00Z", "dawn": "2027-01-08T05:00:00Z", "targets": [` + targets + "]}"
+}
+
+test "a night's file is read" {
+  night = parse(night_with(m42))
+  expect night.dawn - night.dusk == 10h
+  expect night.telescope == Telescope { slew_rate: 2.0, settle: 10s, readout: 30s }
+  expect night.targets.map(target => (target.name, target.shutter)) == [("M 42", 1.5s)]
+}
+
+test "a name that would press a key is refused" {
+  key = each(`\u0003`, `\n`, `\r`, `\u001c`, `\u007f`)
+  expect parse(night_with(m42.replace("M 42", "M{key}42"))) fails json.Error {
+    path: "targets[0].name",
+    ..,
+  }
+}
+
+test "a value out of range, a backward window and a misspelled field are refused" {
+  (good, bad) = each(
+    ("83.82", "360"),
+    ("-5.39", "-90.1"),
+    (`"priority": 5`, `"priority": 0`),
+    (`"exposures": 3`, `"exposures": 0`),
+    ("1.5", "0"),
+    ("2027-01-08T02", "2027-01-07T20"),
+    ("2027-01-08T05", "2027-01-07T05"),
+    ("seconds", "secs"),
+  )
+
+  expect parse(night_with(m42).replace(good, bad)) fails json.Error { .. }
+}
+
+test "two targets can't share a name" {
+  expect parse(night_with("{m42}, {m42}")) fails RepeatedName { name: "M 42" }
+}
+
+test "a slew takes the short way round, and the longer axis sets its time" {
+  from = Position { ra: 350.0, dec: 0.0 }
+  expect Telescope {}.slew_time(from, Position { ra: 10.0, dec: 4.0 }) == 20s
+  expect Telescope {}.slew_time(from, Position { ra: 10.0, dec: -60.0 }) == 40s
+  expect Telescope {}.slew_time(none, from) == 100s
+}
