@@ -1,0 +1,50 @@
+// Nights and targets for the other tests.
+import ./night { Name, Positive, ShutterTime, Target, Telescope }
+import ./timing { Timing }
+
+// 2027-01-07 at 19:00 UTC.
+pub const dusk = Moment.from_seconds(1_799_348_400)
+
+// A slew takes 10 s and 1 s for each 2 degrees, and a readout takes 30 s.
+pub const ten_hours = Timing { dusk, dawn: dusk + 10h, telescope: Telescope {} }
+
+// `from` and `until` count from dusk.
+pub fn target(
+  name: Name,
+  exposures: Positive = 1,
+  shutter: ShutterTime = 10m,
+  priority: Positive = 1,
+  from: Duration = 0s,
+  until: Duration = 10h,
+  ra: F64 = 0.0,
+) -> Target {
+  Target {
+    name,
+    ra,
+    dec: 0.0,
+    from: dusk + from,
+    until: dusk + until,
+    priority,
+    exposures,
+    shutter,
+  }
+}
+
+pub type Minutes = Int where 0 <= it <= 240
+pub type Few = Int where 1 <= it <= 6
+pub type Degrees = Int where 0 <= it < 360
+
+// A generated target, whose window is likely to overlap others. It may open before dusk.
+pub data Sketch {
+  opens: Minutes,
+  lasts: Minutes,
+  priority: Few,
+  exposures: Few,
+  size: Few,
+  ra: Degrees,
+}
+
+pub fn Sketch.named(self, name: Name) -> Target {
+  from = 1m * @opens - 30m
+  target(name, @exposures, 5m * @size, @priority, from, from + 1m * (@lasts + 1), F64(@ra))
+}
