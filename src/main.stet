@@ -2,10 +2,13 @@ import cli
 import io
 import system
 import ./night { Night }
+import ./planner { Outset, Request }
+import ./report
+import ./timing { Timing }
 
 // Drives a telescope's console through a night's targets.
 type Command =
-  | plan(night: cli.File)  // check a night's file
+  | plan(night: cli.File)  // print the plan for a clear night
 
 Command is cli.Cli
 
@@ -18,7 +21,16 @@ fn read_night(file: Path) -> Night {
 }
 
 fn print_plan(tonight: Night) -> u8 {
-  for target in tonight.targets { Console.print(target.name) }
+  timing = Timing.of(tonight)
+  requests = tonight.targets.map(target => {
+    Request { target, is_urgent: false, wanted: target.exposures }
+  })
+
+  visits = planner.plan(timing, requests, Outset { at: tonight.dusk })
+  io.write_stdout(report.plan(timing, tonight.targets, visits)) catch e {
+    fail Failure { exit_code: 3, message: "output was lost: {e}" }
+  }
+
   0
 }
 

@@ -9,9 +9,16 @@ fn with_tool(scene: fn()) {
   scenarios.run(main, autostart: false, files: files, scene)
 }
 
-test "plan reads a night" with scenarios {
+test "plan prints the visits, and what has no room" with scenarios {
+  expected = """
+    start     end       target  exposures
+    20:00:00  20:21:02  M42     2 x 600s
+    no room for 1 of 3: M42
+
+    """
+
   with_tool(() => {
-    expect run_command("plan night.json") == CommandResult { stdout: "M42\n" }
+    expect run_command("plan night.json") == CommandResult { stdout: expected }
   })
 }
 
