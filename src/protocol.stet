@@ -15,6 +15,7 @@ pub fn Command.line(self) -> Text {
 // Something that the console has printed. Each exposure has its own frame number.
 pub type Reply =
   | prompt
+  | slewing
   | tracking
   | exposing(frame: Int)
   | readout
@@ -24,6 +25,7 @@ pub type Reply =
 // Returns none for a line that means nothing to the driver.
 fn parse_line(line: Str) -> Reply? {
   match line.words().list() {
+    ["SLEWING", ..] => return :slewing
     ["TRACKING", ..] => return :tracking
     ["EXPOSING", number] if number.to_int() is some(frame) => return :exposing(frame)
     ["SAVED", number, ..] if number.to_int() is some(frame) => return :saved(frame)

@@ -7,6 +7,7 @@ test "commands are one line each" {
 }
 
 test parse_line {
+  "SLEWING"                   => :slewing
   "TRACKING"                  => :tracking
   "EXPOSING 7"                => :exposing(7)
   "READOUT 7"                 => :readout

@@ -12,14 +12,23 @@ pub fn Timing.of(tonight: Night, speed: Positive = 1) -> Timing {
 // in a rehearsal, so this grows with the speed.
 pub fn Timing.allowance(self) -> Duration { max(1s, 20ms * @speed) }
 
+// How long before the end of an exposure the interrupt key becomes too risky.
+pub fn Timing.key_margin(self) -> Duration { max(2s, 100ms * @speed) }
+
 pub fn Timing.opens(self, target: Target) -> Moment { max(target.from, @dusk) }
 
 pub fn Timing.closes(self, target: Target) -> Moment { min(target.until, @dawn) }
 
-// The time that a plan gives one exposure.
-pub fn Timing.slot(self, target: Target) -> Duration {
-  target.shutter + @telescope.readout + @allowance()
+pub fn Timing.expected_length(self, target: Target) -> Duration {
+  target.shutter + @telescope.readout
 }
+
+pub fn Timing.fits(self, target: Target, start: Moment) -> Bool {
+  @opens(target) <= start and @closes(target) - start - target.shutter >= @telescope.readout
+}
+
+// The time that a plan gives one exposure.
+pub fn Timing.slot(self, target: Target) -> Duration { @expected_length(target) + @allowance() }
 
 // The time that a plan gives a move. `from` is none if it isn't known where the telescope points.
 pub fn Timing.move(self, from: read Target?, to: Target) -> Duration {

@@ -1,0 +1,183 @@
+// The conversation with the console. Every keystroke goes through this module, and so does every
+// exposure that's counted, so the safety rules hold whatever the planner asks for.
+import ./night { Target }
+import ./protocol { Reply }
+import ./station { Station }
+import ./timing { Timing }
+
+pub type Stage =
+  | at_prompt
+  | unanswered  // A command has been typed, and the console has yet to say anything about it.
+  | busy
+  | exposing
+  | aborting
+  | reading_out
+
+// A command that has been typed, and not yet confirmed. An exposure has a frame number.
+pub data Job { target: Target, typed_at: Moment, frame: Int? }
+
+pub data Frame { number: Int, target: Text }
+
+// How a job ended.
+pub type Outcome = arrived | confirmed(Job) | aborted(Job) | failed(Job)
+
+// Whether the console has announced readout, and shown no prompt since.
+spec fn is_readout_open(heard: [Reply]) -> Bool {
+  last = heard.last() else return false
+  last is :readout or (last is not :prompt and is_readout_open(heard[..heard.size - 1]))
+}
+
+pub type Session {
+  pub readonly stage: Stage = :busy,
+  pub readonly job: Job? = none,
+  pub readonly pointing: Target? = none,  // where the console last said that it was tracking
+  last_frame: Int = 0,
+  counts: Map<Text, Int> = Map(),
+  credited: ProofOnly<List<Frame>> = proof_only([]),
+  heard: ProofOnly<List<Reply>> = proof_only([]),
+}
+  claim (@stage is :reading_out) == is_readout_open(@heard)
+
+  // A target's count is that of its frames that the console said it had saved, each taken once.
+  claim every name: Text {
+    (@counts.get(name) else 0) == @credited.count(frame => frame.target == name)
+  }
+  claim every frame in @credited { @heard.has(:saved(frame.number)) }
+  claim every i in 1..@credited.size { @credited[i - 1].number < @credited[i].number }
+  claim every frame in @credited { frame.number <= @last_frame }
+  claim if @job is some(job) and job.frame is some(number) {
+    number == @last_frame and every frame in @credited { frame.number < number }
+  }
+
+pub fn Session.new() -> Session { Session {} }
+
+pub fn Session.confirmed(self, name: Str) -> Int { @counts.get(name) else 0 }
+
+pub fn Session.hear(edit self, reply: Reply) -> Outcome? {
+  claim @heard == old @heard + [reply]
+
+  // A count changes just when the console saves the frame that's being taken for that target.
+  claim every name: Text {
+    is_its_frame = old @job is some(job)
+      and job.target.name == name
+      and reply is :saved(number)
+      and job.frame == number
+    @confirmed(name) == (old self).confirmed(name) + if is_its_frame { 1 } else { 0 }
+  }
+
+  // The telescope is only taken to be on a target once the console has confirmed the slew to it.
+  claim @pointing is none
+    or identical(@pointing, old @pointing)
+    or (reply is :tracking
+      and old @job is some(job)
+      and job.frame is none
+      and identical(@pointing, job.target))
+
+  before = @stage
+  @stage = next_stage(before, reply, @job?.frame)
+  @heard = proof_only(@heard + [reply])
+  job = copy try @job
+  outcome: Outcome = match reply {
+    :tracking if job.frame is none => {
+      @pointing = job.target
+      :arrived
+    }
+    :saved(number) if job.frame == number => {
+      @counts[job.target.name] = @confirmed(job.target.name) + 1
+      @credited = proof_only(@credited + [Frame { number, target: job.target.name }])
+      :confirmed(job)
+    }
+    :prompt if before is :aborting => :aborted(job)
+    :prompt if before is not :unanswered => {
+      @pointing = none  // The fault may have moved the telescope.
+      :failed(job)
+    }
+    else => return none
+  }
+
+  @job = none
+  outcome
+}
+
+fn next_stage(stage: Stage, reply: Reply, frame: Int?) -> Stage {
+  match (stage, reply) {
+    // A key that lands on the prompt brings a second one. Taking that for the end of the next
+    // command would leave the driver a step ahead of the console.
+    (:unanswered, :prompt) => :unanswered
+    (_, :prompt) => :at_prompt
+    (_, :readout) => :reading_out
+    (:unanswered, :exposing(number)) if frame == number => :exposing
+    (:unanswered | :exposing, _) => :busy
+    (:at_prompt | :busy | :aborting | :reading_out, _) => stage
+  }
+}
+
+pub fn Session.slew(edit self, target: Target) {
+  require @stage is :at_prompt
+  claim before Station.type_command(command) { command is :slew(_) }
+
+  @job = Job { target, typed_at: Station.now(), frame: none }
+  @stage = :unanswered
+  @pointing = none
+  Station.type_command(:slew(target))
+}
+
+// Starts an exposure, unless it doesn't fit or the telescope isn't on the target. It reads the
+// clock itself, since time passes while a plan is made.
+pub fn Session.try_expose(edit self, timing: Timing, target: Target) -> Bool {
+  require @stage is :at_prompt
+  claim before Station.type_command(command) {
+    command is :expose(_, exposed)
+      and identical(exposed, target)
+      and (old @pointing)?.name == target.name
+      and last Station.now returned now
+      and lies_within_window(timing, target, now)
+  }
+
+  claim result == Station.type_command called
+
+  now = Station.now()
+  if @pointing?.name != target.name or not timing.fits(target, now) { return false }
+  @last_frame += 1
+  @job = Job { target, typed_at: now, frame: @last_frame }
+  @stage = :unanswered
+  Station.type_command(:expose(@last_frame, target))
+  true
+}
+
+spec fn lies_within_window(timing: Timing, target: Target, start: Moment) -> Bool {
+  end = start.micros() + target.shutter.micros() + timing.telescope.readout.micros()
+  target.from <= start
+    and timing.dusk <= start
+    and end <= target.until.micros()
+    and end <= timing.dawn.micros()
+}
+
+// Presses the interrupt key, if that's safe.
+pub fn Session.try_interrupt(edit self, timing: Timing) -> Bool {
+  claim before Station.press_interrupt() {
+    not is_readout_open(old @heard) and last Station.is_quiet returned true
+  }
+
+  // An announcement can't be on its way either, unless the console closes the shutter early.
+  claim before Station.press_interrupt() {
+    old @job is some(job)
+      and last Station.now returned now
+      and now.micros() + (2s).micros() <= job.typed_at.micros() + job.target.shutter.micros()
+  }
+
+  claim result == Station.press_interrupt called
+
+  if not (@can_interrupt(timing, Station.now()) and Station.is_quiet()) { return false }
+  Station.press_interrupt()
+  @stage = :aborting
+  true
+}
+
+// The time counts from when the command was typed, which is before the shutter opened, so a slow
+// terminal only makes this more careful.
+pub fn Session.can_interrupt(self, timing: Timing, now: Moment) -> Bool {
+  @stage is :exposing
+    and @job is some(job)
+    and now - job.typed_at <= job.target.shutter - timing.key_margin()
+}

@@ -1,0 +1,111 @@
+import ./protocol { Command }
+import ./samples { dusk, target, ten_hours }
+
+type Bench { time: Moment = dusk, has_unread_output: Bool = false }
+
+Bench is Station {
+  fn now(self) -> Moment { @time }
+  fn type_command(self, _command: Command) {}
+  fn is_quiet(self) -> Bool { not @has_unread_output }
+  fn press_interrupt(self) {}
+}
+
+with Station = Bench {}
+
+fn Session.hear_all(edit self, replies: [Reply]) {
+  for reply in replies { _ = @hear(reply) }
+}
+
+fn tracking(target: Target) -> Session {
+  var session = Session.new()
+  session.hear_all([:prompt])
+  session.slew(target)
+  session.hear_all([:slewing, :tracking, :prompt])
+  session
+}
+
+// Frame 1, of ten minutes, has been typed at dusk.
+fn after_expose(replies: [Reply]) -> Session {
+  var session = tracking(target("a"))
+  expect session.try_expose(ten_hours, target("a"))
+  session.hear_all(replies)
+  session
+}
+
+test "an exposure counts once, when its own frame is saved" {
+  var session = after_expose([:exposing(1), :readout, :saved(2)])
+  expect session.confirmed("a") == 0
+  session.hear_all([:saved(1), :saved(1), :prompt, :saved(1)])
+  expect session.confirmed("a") == 1
+}
+
+test "a readout that ends with no confirmation has failed" {
+  var session = after_expose([:exposing(1), :readout])
+  expect session.hear(:prompt) is some(:failed(_))
+  expect session.confirmed("a") == 0 and session.pointing is none
+}
+
+test "a stray prompt doesn't end a command that the console hasn't begun" {
+  var session = after_expose([:prompt])
+  expect session.stage == :unanswered
+  session.hear_all([:exposing(1), :readout, :saved(1), :prompt])
+  expect session.confirmed("a") == 1 and session.stage == :at_prompt
+}
+
+test "an exposure and its readout have to fit the window and the night, to the microsecond" {
+  (from, until, start, fits) = each(
+    (1h, 2h, 1h - 1us, false),
+    (1h, 2h, 1h, true),
+    (1h, 2h, 2h - 630s, true),
+    (1h, 2h, 2h - 630s + 1us, false),
+    (-1h, 2h, -1us, false),
+    (1h, 11h, 10h - 630s + 1us, false),
+  )
+
+  wanted = target("a", from: from, until: until)
+  var session = tracking(wanted)
+  Station.time = dusk + start
+  expect session.try_expose(ten_hours, wanted) == fits
+}
+
+test "no exposure starts until the console is on the target" {
+  var session = tracking(target("a"))
+  expect not session.try_expose(ten_hours, target("b"))
+  session.slew(target("b"))
+  session.hear_all([:complaint("ERROR limit"), :prompt])
+  expect not session.try_expose(ten_hours, target(each("a", "b")))
+}
+
+test "the key is pressed once, and the exposure is then aborted" {
+  var session = after_expose([:exposing(1)])
+  Station.time = dusk + 598s
+  expect session.try_interrupt(ten_hours)
+  expect not session.try_interrupt(ten_hours)
+  expect session.hear(:prompt) is some(:aborted(_))
+  expect session.confirmed("a") == 0 and session.pointing?.name == "a"
+}
+
+test "the key is withheld unless this very frame is being exposed" {
+  stories: List<List<Reply>> = [
+    [],
+    [:exposing(2)],
+    [:exposing(1), :readout],
+    [:exposing(1), :readout, :exposing(1)],
+    [:exposing(1), :readout, :saved(1)],
+    [:exposing(1), :prompt],
+  ]
+
+  var session = after_expose(stories[each(0..stories.size)])
+  expect not session.try_interrupt(ten_hours)
+}
+
+test "the key is withheld while output is unread, and just before readout is due" {
+  var session = after_expose([:exposing(1)])
+  if each(true, false) {
+    Station.has_unread_output = true
+  } else {
+    Station.time = dusk + 598s + 1us
+  }
+
+  expect not session.try_interrupt(ten_hours)
+}
