@@ -1,0 +1,38 @@
+// The night's targets, and which of them are resting after a failure.
+import ./night { Target }
+import ./planner { Request }
+import ./session { Session }
+
+// `pause` is how long the target will rest if it fails again.
+type Entry { target: Target, is_urgent: Bool, rests_until: Moment? = none, pause: Duration = 0s }
+
+pub type Roster { entries: Map<Text, Entry> }
+
+pub fn Roster.new(targets: [Target]) -> Roster {
+  Roster { entries: Map.of(targets, target => (target.name, Entry { target, is_urgent: false })) }
+}
+
+pub fn Roster.targets(self) -> List<Target> { @entries.map((_, entry) => entry.target) }
+
+// What's left to do, going by what the console has confirmed.
+pub fn Roster.requests(self, session: Session) -> List<Request> {
+  @entries.filter_map((name, entry) => {
+    wanted = entry.target.exposures - session.confirmed(name)
+    from = max(entry.target.from, entry.rests_until else entry.target.from)
+    if wanted <= 0 or from >= entry.target.until { return none }
+    Request { target: Target { ..entry.target, from }, is_urgent: entry.is_urgent, wanted }
+  })
+}
+
+// A first failure is tried again at once. After that the rests double, so that one bad target can't
+// take the night, and a passing fault doesn't cost a target for good.
+pub fn Roster.note_failure(edit self, name: Str, now: Moment, wasted: Duration) {
+  edit entry = @entries.get(name) else panic("only the roster's targets are observed")
+  entry.rests_until = now + entry.pause
+  entry.pause = max(entry.pause * 2, max(wasted, 1m))
+}
+
+pub fn Roster.note_success(edit self, name: Str) {
+  edit entry = @entries.get(name) else panic("only the roster's targets are observed")
+  entry.pause = 0s
+}

@@ -1,0 +1,25 @@
+import ./samples { dusk, target }
+
+fn Roster.next_try(self) -> Duration? {
+  @requests(Session.new()).first().map(request => request.target.from - dusk)
+}
+
+test "a target that keeps failing rests for longer each time, until it succeeds" {
+  var roster = Roster.new([target("a")])
+  for rest in [0s, 1m, 2m, 4m] {
+    roster.note_failure("a", dusk + 1h, wasted: 1s)
+    expect roster.next_try() == 1h + rest
+  }
+
+  roster.note_success("a")
+  roster.note_failure("a", dusk + 2h, wasted: 30m)
+  expect roster.next_try() == 2h
+  roster.note_failure("a", dusk + 3h, wasted: 30m)
+  expect roster.next_try() == 3h + 30m
+}
+
+test "a target that rests past its window is no longer asked for" {
+  var roster = Roster.new([target("a", until: 1h)])
+  roster.note_failure("a", dusk + 1h, wasted: 1s)
+  expect roster.next_try() is none
+}
