@@ -1,6 +1,7 @@
 // The text that the program prints.
 import time
 import unicode
+import ./ledger { Activity, Ledger }
 import ./night { Target }
 import ./planner { Visit }
 import ./timing { Timing }
@@ -9,6 +10,30 @@ import ./timing { Timing }
 pub fn clock(moment: Moment) -> Text {
   of_day = time.time_of_day(moment)
   "{of_day.hour.zero_pad(2)}:{of_day.minute.zero_pad(2)}:{of_day.second.zero_pad(2)}"
+}
+
+// A length of time to the nearest second, as in 1:04:30.
+pub fn span(time: Duration) -> Text {
+  seconds = (time + 500ms).seconds()
+  "{seconds / 3600}:{(seconds / 60 % 60).zero_pad(2)}:{(seconds % 60).zero_pad(2)}"
+}
+
+// `discarded` is the part of the time spent exposing that gave no confirmed image.
+pub fn summary(results: [(Target, Int)], ledger: Ledger, discarded: Duration) -> Text {
+  var counts: List<List<Text>> = [["target", "confirmed"]]
+  for (target, confirmed) in results {
+    counts.push([target.name, "{confirmed} of {target.exposures}"])
+  }
+
+  var times = List<List<Text>>()
+  for activity in Activity.all {
+    var row: List<Text> = [activity.label, span(ledger.spent(activity))]
+    if activity is :exposing and discarded > 0s { row.push("({span(discarded)} discarded)") }
+    times.push(row)
+  }
+
+  times.push(["total", span(ledger.through - ledger.began)])
+  "\n{unicode.format_table(counts, [])}\n{unicode.format_table(times, [:left, :right])}"
 }
 
 pub fn plan(timing: Timing, targets: [Target], visits: [Visit]) -> Text {

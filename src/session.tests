@@ -8,6 +8,8 @@ Bench is Station {
   fn type_command(self, _command: Command) {}
   fn is_quiet(self) -> Bool { not @has_unread_output }
   fn press_interrupt(self) {}
+  fn next_events(self, _until: Moment) -> Station.next_events { :ok([]) }
+  fn log(self, _line: Str) -> Station.log { :ok }
 }
 
 with Station = Bench {}

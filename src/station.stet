@@ -1,5 +1,7 @@
 // All that the driver can see and do.
-import ./protocol { Command }
+import ./protocol { Command, Reply }
+
+pub type Event = reply(Reply) | console_lost(reason: Text)
 
 pub port Station {
   // The sky's time, which never goes backward.
@@ -10,4 +12,11 @@ pub port Station {
   // has printed.
   is_quiet() -> Bool
   press_interrupt()
+
+  // Returns all that has happened since the last call. If nothing has, it first waits for
+  // something, or for the sky's time to reach `until`.
+  next_events(until: Moment) within forever -> List<Event>
+
+  // Adds a line to the night's log.
+  log(line: Str) within forever
 }

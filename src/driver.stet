@@ -1,0 +1,209 @@
+// Runs the night: follows the plan, listens to the console, and plans again when things change.
+import ./ledger { Activity, Ledger }
+import ./night { Night, Target }
+import ./planner { Outset, Visit }
+import ./protocol { Reply }
+import ./report
+import ./roster { Roster }
+import ./session { Job, Outcome, Session }
+import ./station { Event, Station }
+import ./timing { Timing }
+
+pub type Ending = finished | console_failed(reason: Text)
+
+// `results` has each target with its confirmed exposures.
+pub data Summary {
+  ending: Ending,
+  results: List<(Target, Int)>,
+  ledger: Ledger,
+  discarded: Duration,
+}
+
+pub fn Summary.text(self) -> Text { report.summary(@results, @ledger, @discarded) }
+
+type Driver {
+  timing: Timing,
+  roster: Roster,
+  session: Session,
+  ledger: Ledger,
+  plan: List<Visit>? = none,  // It's none when a new one is needed.
+  answer_due: Moment,         // when the console should be back at its prompt
+  has_reported_delay: Bool = false,
+  exposing_before_job: Duration = 0s,
+  confirmed_exposing: Duration = 0s,
+}
+
+// What the driver does once it has acted.
+type Next = wait(until: Moment) | end(Ending)
+
+pub fn run(tonight: Night, timing: Timing) -> Summary {
+  now = Station.now()
+  var driver = Driver {
+    timing,
+    roster: Roster.new(tonight.targets),
+    session: Session.new(),
+    ledger: Ledger.new(max(now, timing.dusk)),
+    answer_due: now,
+  }
+
+  ending = driver.drive()
+  driver.book()
+  Summary {
+    ending,
+    results: driver.roster.targets().map(target => (target, driver.session.confirmed(target.name))),
+    ledger: driver.ledger,
+    discarded: driver.ledger.spent(:exposing) - driver.confirmed_exposing,
+  }
+}
+
+fn Driver.drive(edit self) -> Ending {
+  loop {
+    until = match if @session.stage is :at_prompt { @take_next_step() } else { @watch_console() } {
+      :wait(moment) => moment
+      :end(ending) => return ending
+    }
+
+    @book()
+    :ok(events) = Station.next_events(until) else panic("nothing cancels the driver")
+    for event in events {
+      @book()
+      if @handle(event) is some(ending) { return ending }
+    }
+
+    @book()
+  }
+}
+
+fn Driver.book(edit self) { @ledger.enter(Station.now(), @activity()) }
+
+fn Driver.activity(self) -> Activity {
+  if @session.stage is :reading_out { return :reading_out }
+  job = @session.job else return :waiting
+  if job.frame is none { :moving } else { :exposing }
+}
+
+fn log(line: Str) { _ = Station.log("{report.clock(Station.now())}  {line}") }
+
+fn Driver.outset(self) -> Outset { Outset { at: Station.now(), pointing: @session.pointing } }
+
+fn Driver.take_next_step(edit self) -> Next {
+  now = Station.now()
+  if now >= @timing.dawn { return :end(:finished) }
+  plan = @plan else {
+    @replan()
+    return :wait(now)  // Something may have happened while the plan was being made.
+  }
+
+  target = copy (plan.first() else return :end(:finished)).target
+  move = @timing.move(@session.pointing, target)
+
+  // It leaves just in time, so as not to point at something that has yet to rise.
+  leave_at = max(@timing.opens(target) - move, @timing.dusk)
+  if now < leave_at { return :wait(leave_at) }
+  if @session.pointing?.name == target.name { @expose(target) } else { @slew(target, move) }
+  :wait(now)
+}
+
+fn Driver.replan(edit self) {
+  visits = planner.plan(@timing, @roster.requests(@session), @outset())
+  log(
+    if visits.first() is some(next) {
+      count = visits.sum(visit => visit.count).with_noun("exposure", "exposures")
+      "plan: {count}, starting with {next.target.name} at {report.clock(next.start)}"
+    } else {
+      "plan: nothing more to observe"
+    }
+  )
+
+  @plan = visits
+}
+
+fn Driver.slew(edit self, target: Target, expected: Duration) {
+  @book()
+  @session.slew(target)
+  @note_command(expected)
+  log("moving to {target.name}")
+}
+
+fn Driver.expose(edit self, target: Target) {
+  @book()
+  if not @session.try_expose(@timing, target) {
+    @plan = none
+    return
+  }
+
+  @note_command(@timing.expected_length(target))
+  number = @session.confirmed(target.name) + 1
+  log("exposing {target.name} for {target.shutter}, {number} of {target.exposures}")
+}
+
+fn Driver.note_command(edit self, expected: Duration) {
+  @book()
+  @answer_due = Station.now() + expected
+  @has_reported_delay = false
+  @exposing_before_job = @ledger.spent(:exposing)
+}
+
+// A late console may still be saving an image, and nothing can be observed without it anyway. So
+// it's waited for until the night is over.
+fn Driver.watch_console(edit self) -> Next {
+  now = Station.now()
+  stuck_at = @answer_due + @timing.patience()
+  if now < stuck_at { return :wait(stuck_at) }
+  if now >= @timing.dawn { return :end(:console_failed("it stopped answering")) }
+  if not @has_reported_delay { log("the console is {report.span(now - @answer_due)} late") }
+  @has_reported_delay = true
+  :wait(@timing.dawn)
+}
+
+fn Driver.handle(edit self, event: Event) -> Ending? {
+  match event {
+    :reply(reply) => @hear(reply)
+    :console_lost(reason) => return :console_failed(reason)
+  }
+
+  none
+}
+
+fn Driver.hear(edit self, reply: Reply) {
+  if @session.hear(reply) is some(outcome) { @settle(outcome) }
+  match reply {
+    :complaint(line) => log("the console says: {line}")
+    :readout => @answer_due = max(@answer_due, Station.now() + @timing.telescope.readout)
+    :prompt => if @plan is some(visits) and not planner.still_fits(@timing, visits, @outset()) {
+      @plan = none
+    }
+    :slewing | :tracking | :exposing(_) | :saved(_) => {}
+  }
+}
+
+fn Driver.settle(edit self, outcome: Outcome) {
+  match outcome {
+    :arrived => {}
+    :confirmed(job) => @note_confirmed(job)
+    :aborted(job) => {
+      @plan = none
+      log("aborted an exposure of {job.target.name}")
+    }
+    :failed(job) => {
+      @plan = none
+      @roster.note_failure(job.target.name, Station.now(), wasted: Station.now() - job.typed_at)
+      what = if job.frame is none { "the move to" } else { "an exposure of" }
+      log("the console didn't confirm {what} {job.target.name}")
+    }
+  }
+}
+
+fn Driver.note_confirmed(edit self, job: Job) {
+  name = job.target.name
+  @confirmed_exposing += @ledger.spent(:exposing) - @exposing_before_job
+  @roster.note_success(name)
+  log("confirmed {name}, {@session.confirmed(name)} of {job.target.exposures}")
+
+  // The plan only changes at the prompt, so its first visit is the one that this exposure was for.
+  if edit @plan is some(visits) {
+    visits[0].count -= 1
+    if visits[0].count == 0 { _ = visits.remove(0) }
+    if visits.is_empty() { @plan = none }  // Time that was saved may leave room for more.
+  }
+}

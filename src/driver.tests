@@ -1,0 +1,107 @@
+import ./mock_station { MockStation, Quirk }
+import ./planner { Request }
+import ./samples { Sketch, dusk, target, ten_hours }
+
+with Station = MockStation.new()
+
+fn observe(targets: [Target]) -> Summary {
+  run(Night { dusk, dawn: ten_hours.dawn, targets: copy targets }, ten_hours)
+}
+
+fn Summary.counts(self) -> List<Int> { @results.map(((_, confirmed)) => confirmed) }
+
+test "a clear night is logged and accounted for" {
+  summary = observe([target("a", exposures: 2), target("b", from: 1h, ra: 60.0)])
+  expect Station.lines.join("\n") + "\n" + summary.text() == """
+    19:00:00  plan: 3 exposures, starting with a at 19:01:41
+    19:00:00  moving to a
+    19:00:40  exposing a for 600s, 1 of 2
+    19:11:10  confirmed a, 1 of 2
+    19:11:10  exposing a for 600s, 2 of 2
+    19:21:40  confirmed a, 2 of 2
+    19:59:19  moving to b
+    20:00:00  exposing b for 600s, 1 of 1
+    20:10:30  confirmed b, 1 of 1
+    20:10:30  plan: nothing more to observe
+
+    target  confirmed
+    a       2 of 2
+    b       1 of 1
+
+    moving              0:01:20
+    exposing            0:30:00
+    reading out         0:01:30
+    waiting             0:37:40
+    waiting for clouds  0:00:00
+    total               1:10:30
+
+    """
+}
+
+test "an exposure that isn't confirmed is taken again" {
+  Station.quirks = [:normal, each(Quirk.lost, Quirk.wrong_frame)]
+  summary = observe([target("a", exposures: 2)])
+  expect summary.counts() == [2] and summary.discarded == 10m
+  expect summary.ledger.spent(:exposing) == 30m
+}
+
+test "a delay costs the lesser target, and not the better one that comes after it" {
+  targets = [target("low", until: 20m), target("high", priority: 2, from: 5m, until: 24m)]
+  is_slow = each(false, true)
+  if is_slow { Station.quirks = [:slow] }
+  expect observe(targets).counts() == [if is_slow { 0 } else { 1 }, 1]
+}
+
+test "a console that refuses everything isn't flooded with commands" {
+  Station.quirks = List.filled(100, :refused)
+  expect observe([target("a")]).counts() == [0]
+  expect Station.type_command.calls.size == 11
+}
+
+test "what was confirmed is kept when the console crashes" {
+  Station.quirks = [:normal, :normal, :crashed]
+  summary = observe([target("a", exposures: 3)])
+  expect summary.ending == :console_failed("it crashed")
+  expect summary.counts() == [1] and summary.discarded == 1m
+}
+
+test "a stuck console is reported once, and waited for until dawn" {
+  Station.quirks = [:normal, :hung]
+  summary = observe([target("a")])
+  expect summary.ending == :console_failed("it stopped answering")
+  expect Station.lines.last() == "19:16:10  the console is 0:05:00 late"
+  expect Station.time == ten_hours.dawn and Station.keys == 0
+}
+
+fn targets_of(sketches: [Sketch]) -> List<Target> {
+  List.filled_by(sketches.size, at => sketches[at].named("t{at}"))
+}
+
+type Lag = Int where 0 <= it <= 3000
+
+test "whatever the console does, the counts are its own" (
+  sketches: [Sketch],
+  quirks: List<Quirk>,
+  lag_ms: Lag,
+) {
+  Station.quirks = quirks
+  Station.lag = 1ms * lag_ms
+  summary = observe(targets_of(sketches))
+  for (wanted, confirmed) in summary.results {
+    expect confirmed == Station.saved.count(name => name == wanted.name)
+    expect confirmed <= wanted.exposures
+  }
+
+  expect Activity.all.sum(activity => summary.ledger.spent(activity)) == Station.time - dusk
+}
+
+test "a night with no surprises gets all that was planned" (sketches: [Sketch]) {
+  // The mock takes 40 s for every slew.
+  timing = Timing { ..ten_hours, telescope: night.Telescope { settle: 40s } }
+  targets = targets_of(sketches)
+  requests = targets.map(each => Request { target: each, is_urgent: false, wanted: each.exposures })
+  visits = planner.plan(timing, requests, Outset { at: dusk })
+  for (wanted, confirmed) in run(Night { dusk, dawn: timing.dawn, targets }, timing).results {
+    expect confirmed >= visits.filter(visit => visit.target == wanted).sum(visit => visit.count)
+  }
+}

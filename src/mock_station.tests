@@ -1,0 +1,122 @@
+// An observatory in simulated time. It checks the night's rules from the console's side, at every
+// keystroke, and calls nothing of the driver's to do so.
+import ./night { Night, Position, Target }
+import ./protocol { Command, Reply }
+import ./samples { dusk }
+import ./station { Event, Station }
+
+// How the console treats one command.
+pub type Quirk =
+  | normal
+  | slow   // It takes three minutes longer.
+  | early  // The shutter closes halfway through.
+  | refused
+  | lost  // The readout ends with no image.
+  | wrong_frame
+  | deaf  // It ignores the interrupt key.
+  | hung
+  | crashed
+
+// Something that happens at a given time. The driver learns of it after the terminal's lag.
+data Happening { at: Moment, event: Event }
+
+pub shared type MockStation {
+  pub quirks: List<Quirk> = [],  // one for each command, after which the console is normal
+  pub lag: Duration = 0s,
+  pub lines: List<Text> = [],
+  pub saved: List<Text> = [],  // the target of each image whose confirmation was delivered
+  pub keys: Int = 0,
+  pub time: Moment = dusk,
+  pub dawn: Moment = dusk + 10h,
+  output: List<Happening> = [Happening { at: dusk, event: :reply(:prompt) }],
+  position: Position? = none,
+  quirk: Quirk = :normal,
+  frames: Map<Int, Text> = Map(),
+  shutter_closes: Moment = dusk,
+}
+
+pub fn MockStation.new() -> MockStation { MockStation {} }
+
+fn MockStation.say(edit self, after: Duration, reply: Reply) {
+  @output.push(Happening { at: @time + after, event: :reply(reply) })
+}
+
+fn MockStation.slew(edit self, target: Target, extra: Duration) {
+  @say(0s, :slewing)
+  @position = target.position()
+  @say(40s + extra, :tracking)
+  @say(40s + extra, :prompt)
+}
+
+fn MockStation.expose(edit self, frame: Int, target: Target, extra: Duration) {
+  expect @position == target.position()
+  expect @time >= max(target.from, dusk)
+  expect @time + target.shutter + 30s <= min(target.until, @dawn)
+  expect not @frames.has(frame)
+  @frames[frame] = target.name
+
+  shutter = if @quirk is :early { target.shutter / 2 } else { target.shutter }
+  done = shutter + 30s + extra
+  @shutter_closes = @time + shutter
+  @say(0s, :exposing(frame))
+  @say(shutter, :readout)
+  @say(done, match @quirk {
+    :lost => :complaint("LOST {frame}")
+    :wrong_frame => :saved(-frame)
+    else => :saved(frame)
+  })
+
+  @say(done, :prompt)
+}
+
+pub MockStation is Station {
+  fn now(self) -> Moment { @time }
+
+  fn type_command(edit self, command: Command) {
+    expect @output.is_empty()  // The console is at its prompt.
+    @quirk = if @quirks.is_empty() { :normal } else { @quirks.remove(0) }
+    extra = if @quirk is :slow { 3m } else { 0s }
+    match (@quirk, command) {
+      (:hung, _) => @say(1000h, :prompt)
+      (:crashed, _) =>
+        @output.push(Happening { at: @time + 1m, event: :console_lost("it crashed") })
+      (:refused, _) => {
+        @say(1s, :complaint("ERROR no"))
+        @say(1s, :prompt)
+      }
+      (_, :slew(target)) => @slew(target, extra)
+      (_, :expose(frame, target)) => @expose(frame, target, extra)
+    }
+  }
+
+  fn is_quiet(self) -> Bool { @output.all(happening => happening.at > @time) }
+
+  fn press_interrupt(edit self) {
+    expect @time < @shutter_closes
+    @keys += 1
+    if @quirk is :deaf { return }
+    @output.clear()
+    @shutter_closes = @time
+    @say(0s, :prompt)
+  }
+
+  fn next_events(edit self, until: Moment) -> Station.next_events {
+    soonest = @output.first().map(happening => happening.at + @lag) else until
+    @time = max(@time, min(soonest, until))
+    var events = List<Event>()
+    while @output.first() is some(first) and first.at + @lag <= @time {
+      event = @output.remove(0).event
+      if event is :reply(:saved(frame)) and @frames.get(frame) is some(name) { @saved.push(name) }
+      events.push(event)
+    }
+
+    // Waiting for output that's there doesn't take long, but it takes some time.
+    if events.is_empty() and not @is_quiet() { @time += 1ms }
+    :ok(events)
+  }
+
+  fn log(edit self, line: Str) -> Station.log {
+    @lines.push(line)
+    :ok
+  }
+}
