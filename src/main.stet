@@ -1,25 +1,39 @@
 import cli
+import exec { any_argument }
 import io
 import system
+import ./driver
 import ./night { Night, Overhead, Positive, SlewRate, Telescope }
 import ./planner { Outset, Request }
 import ./report
 import ./stand_in
+import ./station { Station }
+import ./terminal_station { SkyClock, TerminalStation }
 import ./timing { Timing }
 
 // Drives a telescope's console through a night's targets.
-type Command =
-  | plan(night: cli.File)    // print the plan for a clear night
-  | console(ConsoleOptions)  // be the stand-in console, on this terminal
+type Action =
+  | plan(night: cli.File)             // print the plan for a clear night
+  | run(night: cli.File, RunOptions)  // observe the night
+  | console(ConsoleOptions)           // be the stand-in console, on this terminal
+
+data RunOptions {
+  rehearse: Positive?,    // start the clock at dusk, and run it SPEED times faster than the sky
+  console: cli.Setting?,  // the console to drive, in place of the stand-in
+}
 
 data ConsoleOptions {
   speed: Positive = 1,                                    // run N times faster than the sky
   degrees_per_second: SlewRate = Telescope {}.slew_rate,  // how fast it slews
-  settle: Overhead = Telescope {}.settle,                 // the pause after each slew
-  readout: Overhead = Telescope {}.readout,               // the time to save an image
+  settle: Overhead = Telescope {}.settle,                 // seconds to pause after each slew
+  readout: Overhead = Telescope {}.readout,               // seconds to save an image
 }
 
-Command is cli.Cli
+Action is cli.Cli
+
+RunOptions is cli.Cli {
+  rehearse as "--rehearse SPEED", console as "--console PROGRAM"
+}
 
 // Why a command ended badly.
 data Failure { exit_code: u8, message: Text }
@@ -36,11 +50,48 @@ fn print_plan(tonight: Night) -> u8 {
   })
 
   visits = planner.plan(timing, requests, Outset { at: tonight.dusk })
-  io.write_stdout(report.plan(timing, tonight.targets, visits)) catch e {
-    fail Failure { exit_code: 3, message: "output was lost: {e}" }
+  io.write_stdout(report.plan(timing, tonight.targets, visits)) catch e { fail lost_output(e) }
+  0
+}
+
+fn lost_output(cause: io.Error) -> Failure {
+  Failure { exit_code: 3, message: "output was lost: {cause}" }
+}
+
+fn stand_in_command(timing: Timing) -> Command {
+  rate = any_argument("{timing.telescope.slew_rate}")
+  settle = any_argument("{timing.telescope.settle.float_seconds()}")
+  readout = any_argument("{timing.telescope.readout.float_seconds()}")
+  "/proc/self/exe console --speed {timing.speed} --degrees-per-second={rate} --settle={settle} --readout={readout}"
+}
+
+fn observe(tonight: Night, options: RunOptions) -> u8 {
+  timing = Timing.of(tonight, options.rehearse else 1)
+  origin = if options.rehearse is none { Clock.now() } else { tonight.dusk }
+  if origin >= tonight.dawn {
+    fail Failure { exit_code: 2, message: "that night is over, but --rehearse can play it" }
   }
 
-  0
+  command: Command = match options.console {
+    some(program) => "{program.setting()}"
+    none => stand_in_command(timing)
+  }
+
+  var station = TerminalStation.start(command, SkyClock.starting_at(origin, timing.speed)) catch e {
+    fail Failure { exit_code: 1, message: "the console didn't start: {e.reason}" }
+  }
+
+  summary = with Station = edit station { driver.run(tonight, timing) }
+  station.hang_up()
+  io.write_stdout(summary.text()) catch e { fail lost_output(e) }
+  if station.log_failure is some(cause) { fail lost_output(cause) }
+  match summary.ending {
+    :finished => 0
+    :console_failed(reason) => fail Failure {
+      exit_code: 1,
+      message: "the console failed: {reason}",
+    }
+  }
 }
 
 fn be_console(options: ConsoleOptions) -> u8 {
@@ -56,16 +107,17 @@ fn be_console(options: ConsoleOptions) -> u8 {
   0
 }
 
-fn perform(command: Command) -> u8 {
-  match command {
+fn perform(action: Action) -> u8 {
+  match action {
     :plan(file) => print_plan(read_night(file.path()))
+    :run(file, options) => observe(read_night(file.path()), options)
     :console(options) => be_console(options)
   }
 }
 
 fn main() -> u8 {
-  command = cli.read<Command>("observe") catch e { return cli.report(e) }
-  perform(command) catch failure {
+  action = cli.read<Action>("observe") catch e { return cli.report(e) }
+  perform(action) catch failure {
     io.report(failure.exit_code, "observe: {system.unquoted_line(failure.message)}")
   }
 }

@@ -1,4 +1,5 @@
 // These tests run the real main on a simulated machine.
+import exec
 import tasks
 import server/scenarios { CommandResult, HostProcess, run_command, start_command }
 
@@ -78,5 +79,24 @@ test "an interrupt aborts the stand-in's exposure, and ruins its readout" with s
     console.signal(:int)
     expect last_line_after(console, 1m) == outcome
     expect console.stdout().ends_with("tcs> ")
+  })
+}
+
+test "a night that's over isn't run" with scenarios {
+  with_tool(() => {
+    expect run_command("run night.json") == CommandResult {
+      exit_code: 2,
+      stderr: "observe: that night is over, but --rehearse can play it\n",
+    }
+  })
+}
+
+test "a console that's missing is reported" with scenarios {
+  with_tool(() => {
+    Exec.only_scripts = true
+    expect run_command("run night.json --rehearse 1 --console tcs") == CommandResult {
+      exit_code: 1,
+      stderr: "observe: the console didn't start: no such file or folder\n",
+    }
   })
 }

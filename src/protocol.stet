@@ -39,7 +39,7 @@ fn parse_line(line: Str) -> Reply? {
 }
 
 // Turns the console's output into replies, however the terminal has cut it into pieces.
-pub type Listener { unfinished: List<u8> = [] }
+pub type Listener { pub readonly last_line: Text = "", unfinished: List<u8> = [] }
 
 pub fn Listener.new() -> Listener { Listener {} }
 
@@ -47,7 +47,9 @@ pub fn Listener.feed(edit self, bytes: [u8]) -> List<Reply> {
   var replies = List<Reply>()
   for byte in bytes {
     if byte is '\r' | '\n' {
-      if parse_line(@unfinished.utf8_lossy()) is some(reply) { replies.push(reply) }
+      if @unfinished.is_empty() { continue }
+      @last_line = @unfinished.utf8_lossy()
+      if parse_line(@last_line) is some(reply) { replies.push(reply) }
       @unfinished.clear()
       continue
     }

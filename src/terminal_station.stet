@@ -1,0 +1,135 @@
+// The real station: a console that runs as a child process on a pseudo-terminal.
+import exec
+import io
+import net
+import printf
+import tasks
+import ./night { Positive }
+import ./protocol { Listener }
+import ./station { Event, Station }
+
+// The sky's time. It follows the monotonic clock, so that setting the system's clock can't make an
+// exposure look younger than it is.
+pub type SkyClock { origin: Moment, started: MonotonicTime, speed: Positive }
+
+pub fn SkyClock.starting_at(origin: Moment, speed: Positive) -> SkyClock {
+  SkyClock { origin, started: Clock.monotonic(), speed }
+}
+
+fn SkyClock.now(self) -> Moment { @origin + (Clock.monotonic() - @started) * @speed }
+
+fn SkyClock.real_time_until(self, moment: Moment) -> Duration { (moment - @now()) / @speed }
+
+pub type TerminalStation {
+  clock: SkyClock,
+  console: exec.Child,
+  terminal: net.ConnId,
+  listener: Listener = Listener.new(),
+  pending: List<Event> = [],
+  pub readonly log_failure: io.Error? = none,
+}
+
+pub data CannotStart { reason: Text }
+
+const chunk_bytes = 1 << 16
+
+// How long the console gets to exit once it has been hung up on.
+const exit_grace = 5s
+
+pub fn TerminalStation.start(command: Command, clock: SkyClock) -> TerminalStation {
+  // With no echo, all that's read is the console's own. Without noflsh, the kernel would answer the
+  // interrupt key by throwing away what the console has just printed.
+  var modes = exec.TerminalModes {}
+  modes.set([:echo], false)
+  modes.set([:noflsh], true)
+
+  // A terminal gives the console a session of its own, where the operator's Ctrl-C can't reach it.
+  options = exec.Start {
+    input: :terminal,
+    output: :terminal,
+    error: :terminal,
+    terminal_modes: modes,
+    input_permit: exec.any_input(),
+  }
+
+  console = match exec.start(command, options) {
+    :started(child) => child
+    :not_runnable => fail CannotStart { reason: "it isn't a program" }
+    :failed(cause) => fail CannotStart { reason: "{cause}" }
+  }
+
+  terminal = Exec.stream(console, :input) else panic("the console's input is a terminal")
+  TerminalStation { clock, console, terminal }
+}
+
+pub fn TerminalStation.hang_up(self) { _ = exec.stop(@console, :hup, exit_grace) }
+
+fn TerminalStation.lose_console(edit self, reason: Str) {
+  said = @listener.last_line
+  @pending.push(
+    :console_lost(if said.is_empty() { reason } else { "{reason}, after saying: {said}" })
+  )
+}
+
+// This never waits, so nothing can come between a check and the keys that it allowed.
+fn TerminalStation.send(edit self, keys: [u8]) {
+  if Net.write_some(@terminal, keys) != :sent(keys.size) {
+    @lose_console("its terminal takes no more input")
+  }
+}
+
+// Reads what the console has printed, without waiting. Returns false if there was nothing.
+fn TerminalStation.poll_console(edit self) -> Bool {
+  var output = List<u8>()
+  reading = Net.read_some(@terminal, edit output, chunk_bytes)
+  @hear(output)
+  if reading is :closed | :broken { @lose_console("it closed its terminal") }
+  not output.is_empty()
+}
+
+fn TerminalStation.hear(edit self, output: [u8]) {
+  for reply in take @listener.feed(output) { @pending.push(:reply(reply)) }
+}
+
+fn TerminalStation.wait(edit self, limit: Duration) {
+  terminal = @terminal
+  console = @console.id()
+  var output = List<u8>()
+  (reading, _, _) = tasks.race(
+    () => Net.read(terminal, edit output, chunk_bytes),
+    () => Exec.wait_without_reaping(console),
+    () => tasks.sleep(limit),
+  )
+
+  @hear(output)
+
+  // A process that the console left behind may keep its terminal open. Either way, its last words
+  // come first.
+  if Exec.has_ended(@console) {
+    if not @poll_console() { @lose_console("it exited") }
+  } else if reading is :closed | :malformed {
+    @lose_console("it closed its terminal")
+  }
+}
+
+pub TerminalStation is Station {
+  fn now(self) -> Moment { @clock.now() }
+
+  fn type_command(edit self, command: protocol.Command) { @send("{command.line()}\r") }
+
+  fn is_quiet(edit self) -> Bool {
+    not @poll_console() and @pending.is_empty() and not @listener.is_mid_line()
+  }
+
+  fn press_interrupt(edit self) { @send([exec.TerminalModes {}.character(:intr)]) }
+
+  fn next_events(edit self, until: Moment) -> Station.next_events {
+    @wait(if @pending.is_empty() { @clock.real_time_until(until) } else { 0s })
+    :ok(replace(edit @pending, []))
+  }
+
+  fn log(edit self, line: Str) -> Station.log {
+    io.write_stdout("{printf.replace_control_chars(line)}\n") catch e { @log_failure = e }
+    :ok
+  }
+}

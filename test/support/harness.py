@@ -1,0 +1,85 @@
+"""Runs the built driver against a console that the test plays by hand.
+
+The driver starts relay.py on its pseudo-terminal. The relay passes the terminal to the test, which
+then reads and writes it directly, and forwards each signal that the terminal raises.
+"""
+import json
+import os
+import select
+import shlex
+import socket
+import subprocess
+import sys
+
+PROGRAM = os.environ["PROGRAM"]
+RELAY = os.path.join(os.path.dirname(os.path.abspath(__file__)), "relay.py")
+PATIENCE = 30
+
+
+def target(name, seconds, exposures=1, until="23:00:00", **rest):
+    window = {"from": "2027-01-07T19:00:00Z", "until": f"2027-01-07T{until}Z"}
+    where = {"ra": 10, "dec": 20, "priority": 1}
+    return {"name": name, "seconds": seconds, "exposures": exposures, **window, **where, **rest}
+
+
+def write_night(targets, **rest):
+    night = {"dusk": "2027-01-07T19:00:00Z", "dawn": "2027-01-08T05:00:00Z", "targets": targets}
+    with open("night.json", "w") as file:
+        json.dump({**night, **rest}, file)
+
+
+class Night:
+    def __init__(self, targets):
+        write_night(targets)
+        with open("console", "w") as file:
+            file.write(f"#!/bin/sh\nexec {shlex.join([sys.executable, RELAY])}\n")
+        os.chmod("console", 0o755)
+        if os.path.exists("relay.socket"):
+            os.remove("relay.socket")
+        with socket.socket(socket.AF_UNIX) as listener:
+            listener.bind("relay.socket")
+            listener.listen()
+            listener.settimeout(PATIENCE)
+            self.driver = subprocess.Popen(
+                [PROGRAM, "run", "night.json", "--rehearse", "1", "--console", "./console"],
+                stdin=subprocess.PIPE, stdout=subprocess.PIPE, stderr=subprocess.PIPE,
+                bufsize=0, start_new_session=True)
+            self.relay, _ = listener.accept()
+        self.relay.settimeout(PATIENCE)
+        _, [self.terminal], _, _ = socket.recv_fds(self.relay, 1, 1)
+        self.say("tcs> ")
+
+    def __enter__(self):
+        return self
+
+    def __exit__(self, *_):
+        self.driver.kill()
+        self.driver.wait()
+        self.relay.close()
+        os.close(self.terminal)
+
+    def say(self, text):
+        os.write(self.terminal, text.encode())
+
+    def expect_command(self, expected):
+        assert select.select([self.terminal], [], [], PATIENCE)[0], f"no {expected}"
+        typed = os.read(self.terminal, 4096).decode()
+        assert typed == expected + "\n", (typed, expected)
+
+    def arrive(self, command="slew 10 20"):
+        self.expect_command(command)
+        self.say("SLEWING\nTRACKING\ntcs> ")
+
+    def expect_signal(self, name):
+        got = self.relay.recv(3).decode()
+        assert got == name, (got, name)
+
+    def expect_silence(self, seconds=0.5):
+        """The console gets no signal and no command for a while."""
+        assert not select.select([self.relay, self.terminal], [], [], seconds)[0]
+
+    def finish(self, exit_code):
+        """Returns the words of the driver's output and errors, with single spaces between."""
+        output, errors = self.driver.communicate(timeout=PATIENCE)
+        assert self.driver.returncode == exit_code, (self.driver.returncode, output, errors)
+        return " ".join((output + errors).decode().split())

@@ -1,0 +1,46 @@
+#!/usr/bin/env python3
+"""Tries the built driver on a real pseudo-terminal."""
+import subprocess
+
+from support.harness import PROGRAM, Night, target, write_night
+
+
+def only_confirmed_exposures_count():
+    with Night([target("M 42", 60, exposures=2)]) as night:
+        night.arrive()
+        night.expect_command("expose 1 60 M 42")
+        night.say("EXPOSING 1\nREADOUT 1\nSAVED 1\nSAVED 1\ntcs> ")
+        night.expect_command("expose 2 60 M 42")
+        night.say("EXPOSING 2\nREADOUT 2\nLOST 2 disk \x1b[31mfull\ntcs> ")
+        night.arrive()
+        night.expect_command("expose 3 60 M 42")
+        night.say("EXPOSING 3\nREADOUT 3\nSAVED 3\n")
+        night.expect_silence()
+        night.say("tcs> ")
+        night.expect_signal("HUP")
+        output = night.finish(0)
+        assert "M 42 2 of 2 moving" in output and "\x1b" not in output, output
+
+
+def the_last_words_of_a_console_that_exits_count():
+    with Night([target("a", 60, exposures=2)]) as night:
+        night.arrive()
+        night.expect_command("expose 1 60 a")
+        night.say("EXPOSING 1\nREADOUT 1\nSAVED 1\n")
+        night.relay.send(b".")
+        output = night.finish(1)
+        assert "a 1 of 2 moving" in output and "the console failed" in output, output
+        assert output.endswith("after saying: SAVED 1"), output
+
+
+def the_stand_in_is_driven_through_a_night():
+    write_night([target("a", 60, exposures=2), target("b", 30, ra=30)])
+    command = [PROGRAM, "run", "night.json", "--rehearse", "200"]
+    done = subprocess.run(command, input="", capture_output=True, text=True, timeout=60)
+    assert done.returncode == 0, done
+    assert "a 2 of 2 b 1 of 1" in " ".join(done.stdout.split()), done.stdout
+
+
+only_confirmed_exposures_count()
+the_last_words_of_a_console_that_exits_count()
+the_stand_in_is_driven_through_a_night()
