@@ -1,6 +1,6 @@
 // Runs the night: follows the plan, listens to the console, and plans again when things change.
 import ./ledger { Activity, Ledger }
-import ./night { Night, Target }
+import ./night { Bulletin, News, Night, Target }
 import ./planner { Outset, Visit }
 import ./protocol { Reply }
 import ./report
@@ -8,6 +8,7 @@ import ./roster { Roster }
 import ./session { Job, Outcome, Session }
 import ./station { Event, Station }
 import ./timing { Timing }
+import ./weighing { Verdict }
 
 pub type Ending = finished | console_failed(reason: Text)
 
@@ -29,6 +30,9 @@ type Driver {
   plan: List<Visit>? = none,  // It's none when a new one is needed.
   answer_due: Moment,         // when the console should be back at its prompt
   has_reported_delay: Bool = false,
+  bulletins: List<Bulletin>,  // those still to come, the next one last
+  is_cloudy: Bool = false,
+  has_unweighed_news: Bool = false,
   exposing_before_job: Duration = 0s,
   confirmed_exposing: Duration = 0s,
 }
@@ -44,6 +48,7 @@ pub fn run(tonight: Night, timing: Timing) -> Summary {
     session: Session.new(),
     ledger: Ledger.new(max(now, timing.dusk)),
     answer_due: now,
+    bulletins: tonight.news.sorted_by(bulletin => bulletin.at).reversed(),
   }
 
   ending = driver.drive()
@@ -64,10 +69,16 @@ fn Driver.drive(edit self) -> Ending {
     }
 
     @book()
-    :ok(events) = Station.next_events(until) else panic("nothing cancels the driver")
+    wake_at = min(until, @bulletins.last()?.at else until)
+    :ok(events) = Station.next_events(wake_at) else panic("nothing cancels the driver")
     for event in events {
       @book()
       if @handle(event) is some(ending) { return ending }
+    }
+
+    while @bulletins.last() is some(bulletin) and bulletin.at <= Station.now() {
+      @take_news(bulletin.news.value)
+      _ = @bulletins.pop()
     }
 
     @book()
@@ -78,7 +89,7 @@ fn Driver.book(edit self) { @ledger.enter(Station.now(), @activity()) }
 
 fn Driver.activity(self) -> Activity {
   if @session.stage is :reading_out { return :reading_out }
-  job = @session.job else return :waiting
+  job = @session.job else return if @is_cloudy { :clouded } else { :waiting }
   if job.frame is none { :moving } else { :exposing }
 }
 
@@ -87,14 +98,18 @@ fn log(line: Str) { _ = Station.log("{report.clock(Station.now())}  {line}") }
 fn Driver.outset(self) -> Outset { Outset { at: Station.now(), pointing: @session.pointing } }
 
 fn Driver.take_next_step(edit self) -> Next {
+  claim if old @is_cloudy { Station.type_command never called }
+
+  @has_unweighed_news = false
   now = Station.now()
   if now >= @timing.dawn { return :end(:finished) }
+  if @is_cloudy { return @await_news() }
   plan = @plan else {
     @replan()
     return :wait(now)  // Something may have happened while the plan was being made.
   }
 
-  target = copy (plan.first() else return :end(:finished)).target
+  target = copy (plan.first() else return @await_news()).target
   move = @timing.move(@session.pointing, target)
 
   // It leaves just in time, so as not to point at something that has yet to rise.
@@ -102,6 +117,11 @@ fn Driver.take_next_step(edit self) -> Next {
   if now < leave_at { return :wait(leave_at) }
   if @session.pointing?.name == target.name { @expose(target) } else { @slew(target, move) }
   :wait(now)
+}
+
+// With nothing to observe, the night only goes on while news may still come.
+fn Driver.await_news(self) -> Next {
+  if @bulletins.is_empty() { :end(:finished) } else { :wait(@timing.dawn) }
 }
 
 fn Driver.replan(edit self) {
@@ -144,9 +164,35 @@ fn Driver.note_command(edit self, expected: Duration) {
   @exposing_before_job = @ledger.spent(:exposing)
 }
 
+// Decides the fate of the exposure that's under way, if any. Returns false if it has to look again
+// soon, because the key was wanted while the console was printing.
+fn Driver.weigh_news(edit self) -> Bool {
+  if not @has_unweighed_news or @session.stage is not :exposing | :reading_out { return true }
+  job = copy (@session.job else return true)
+  if not @session.can_interrupt(@timing, Station.now()) {
+    log("finishing {job.target.name}: readout is too close, or has begun")
+  } else {
+    verdict = @verdict_on(job)
+    if verdict.interrupts and not @session.try_interrupt(@timing) { return false }
+    decision = if verdict.interrupts { "interrupting" } else { "finishing" }
+    log("{decision} {job.target.name}: {verdict.reason}")
+  }
+
+  @has_unweighed_news = false
+  true
+}
+
+fn Driver.verdict_on(self, job: Job) -> Verdict {
+  now = Station.now()
+  elapsed = now - job.typed_at
+  if @is_cloudy { return weighing.for_clouds(job.target.shutter, elapsed) }
+  weighing.for_urgent(@timing, @roster.requests(@session), job.target, elapsed, now)
+}
+
 // A late console may still be saving an image, and nothing can be observed without it anyway. So
 // it's waited for until the night is over.
 fn Driver.watch_console(edit self) -> Next {
+  if not @weigh_news() { return :wait(Station.now() + @timing.allowance()) }
   now = Station.now()
   stuck_at = @answer_due + @timing.patience()
   if now < stuck_at { return :wait(stuck_at) }
@@ -163,6 +209,30 @@ fn Driver.handle(edit self, event: Event) -> Ending? {
   }
 
   none
+}
+
+fn Driver.take_news(edit self, news: News) {
+  @book()
+  match news {
+    :clouds => {
+      @is_cloudy = true
+      log("clouds have come")
+    }
+    :clear => {
+      @is_cloudy = false
+      log("the sky is clear")
+    }
+    :urgent(target) => {
+      if not @roster.add_urgent(target) {
+        return log("ignored a second target named {target.name}")
+      }
+
+      log("urgent request for {target.name}")
+    }
+  }
+
+  @plan = none
+  @has_unweighed_news = true
 }
 
 fn Driver.hear(edit self, reply: Reply) {
@@ -200,7 +270,7 @@ fn Driver.note_confirmed(edit self, job: Job) {
   @roster.note_success(name)
   log("confirmed {name}, {@session.confirmed(name)} of {job.target.exposures}")
 
-  // The plan only changes at the prompt, so its first visit is the one that this exposure was for.
+  // Plans are only made at the prompt, so the first visit is the one that this exposure was for.
   if edit @plan is some(visits) {
     visits[0].count -= 1
     if visits[0].count == 0 { _ = visits.remove(0) }

@@ -1,12 +1,18 @@
+import format
 import ./mock_station { MockStation, Quirk }
 import ./planner { Request }
 import ./samples { Sketch, dusk, target, ten_hours }
 
 with Station = MockStation.new()
 
-fn observe(targets: [Target]) -> Summary {
-  run(Night { dusk, dawn: ten_hours.dawn, targets: copy targets }, ten_hours)
+// Each piece of news has its time since dusk.
+fn observe(targets: [Target], news: [(Duration, News)] = []) -> Summary {
+  bulletins = news.map(((after, what)) => Bulletin { at: dusk + after, news: format.Flat(what) })
+  Station.weather = bulletins
+  run(Night { dusk, dawn: ten_hours.dawn, targets: copy targets, news: bulletins }, ten_hours)
 }
+
+fn has_logged(text: Str) -> Bool { Station.lines.any(line => line.contains(text)) }
 
 fn Summary.counts(self) -> List<Int> { @results.map(((_, confirmed)) => confirmed) }
 
@@ -73,20 +79,95 @@ test "a stuck console is reported once, and waited for until dawn" {
   expect Station.time == ten_hours.dawn and Station.keys == 0
 }
 
+// In these tests the first exposure begins 40 s after dusk, and its readout at 640 s.
+
+test "clouds interrupt an exposure, which is taken again when they clear" {
+  summary = observe([target("a")], [(1h, :clear), (100s, :clouds)])
+  expect has_logged("19:01:40  interrupting a: clouds would spoil it")
+  expect summary.counts() == [1] and summary.discarded == 1m
+  expect summary.ledger.spent(:clouded) == 1h - 100s
+}
+
+test "an exposure that's nearly done is finished under clouds" {
+  summary = observe([target("a", exposures: 2)], [(600s, :clouds)])
+  expect has_logged("finishing a: it's nearly done")
+  expect summary.counts() == [1] and Station.keys == 0
+}
+
+test "an urgent request interrupts, and the night then goes on" {
+  summary = observe([target("a", exposures: 2)], [(100s, :urgent(target("burst", ra: 9.0)))])
+  expect Station.saved == ["burst", "a", "a"] and Station.keys == 1
+  expect summary.counts() == [2, 1]
+}
+
+test "an urgent request during a slew is served before anything is exposed" {
+  _ = observe([target("a")], [(10s, :urgent(target("burst", ra: 9.0)))])
+  expect Station.saved == ["burst", "a"] and Station.keys == 0
+}
+
+test "no request is urgent enough to interrupt a readout, or to race one" {
+  burst = target("burst", priority: 1_000_000)
+  _ = observe([target("a")], [(each(639s, 640s, 641s, 669s), :urgent(burst))])
+  expect has_logged("finishing a: readout is too close, or has begun")
+  expect Station.saved == ["a", "burst"] and Station.keys == 0
+}
+
+test "an early readout that the driver has yet to read isn't interrupted" {
+  Station.quirks = [:normal, :early]
+  Station.lag = 3s
+  _ = observe([target("a")], [(347s, :clouds)])  // It was announced at 346 s.
+  expect Station.saved == ["a"] and Station.keys == 0
+}
+
+test "an exposure counts if the console ignores the key and saves it" {
+  Station.quirks = [:normal, :deaf]
+  summary = observe([target("a")], [(100s, :clouds), (200s, :clouds)])
+  expect summary.counts() == [1] and Station.keys == 1
+}
+
+test "a request that's repeated is only served once" {
+  burst = News.urgent(target("burst"))
+  expect observe([], [(1m, burst), (1h, burst)]).counts() == [1]
+  expect has_logged("ignored a second target named burst")
+}
+
 fn targets_of(sketches: [Sketch]) -> List<Target> {
   List.filled_by(sketches.size, at => sketches[at].named("t{at}"))
 }
 
 type Lag = Int where 0 <= it <= 3000
+type Gap = Int where 0 <= it <= 1200
+type Story = clouds | clear | urgent(Sketch)
 
-test "whatever the console does, the counts are its own" (
+// Each story comes that many seconds after the one before.
+fn news_of(stories: [(Gap, Story)]) -> List<(Duration, News)> {
+  var news = List<(Duration, News)>(), after = 0s
+  for at, (gap, story) in stories {
+    after += 1s * gap
+    news.push(
+      (
+        after,
+        match story {
+          :clouds => :clouds
+          :clear => :clear
+          :urgent(sketch) => :urgent(sketch.named("urgent{at}"))
+        },
+      )
+    )
+  }
+
+  news
+}
+
+test "whatever the console and the sky do, the rules hold and the counts are the console's" (
   sketches: [Sketch],
+  stories: [(Gap, Story)],
   quirks: List<Quirk>,
   lag_ms: Lag,
 ) {
   Station.quirks = quirks
   Station.lag = 1ms * lag_ms
-  summary = observe(targets_of(sketches))
+  summary = observe(targets_of(sketches), news_of(stories))
   for (wanted, confirmed) in summary.results {
     expect confirmed == Station.saved.count(name => name == wanted.name)
     expect confirmed <= wanted.exposures

@@ -1,6 +1,6 @@
 // An observatory in simulated time. It checks the night's rules from the console's side, at every
 // keystroke, and calls nothing of the driver's to do so.
-import ./night { Night, Position, Target }
+import ./night { Bulletin, Position, Target }
 import ./protocol { Command, Reply }
 import ./samples { dusk }
 import ./station { Event, Station }
@@ -23,6 +23,7 @@ data Happening { at: Moment, event: Event }
 pub shared type MockStation {
   pub quirks: List<Quirk> = [],  // one for each command, after which the console is normal
   pub lag: Duration = 0s,
+  pub weather: List<Bulletin> = [],
   pub lines: List<Text> = [],
   pub saved: List<Text> = [],  // the target of each image whose confirmation was delivered
   pub keys: Int = 0,
@@ -41,6 +42,11 @@ fn MockStation.say(edit self, after: Duration, reply: Reply) {
   @output.push(Happening { at: @time + after, event: :reply(reply) })
 }
 
+fn MockStation.is_cloudy(self) -> Bool {
+  so_far = @weather.filter(each => each.at <= @time and each.news.value is :clouds | :clear)
+  so_far.sorted_by(each => each.at).last()?.news.value == :clouds
+}
+
 fn MockStation.slew(edit self, target: Target, extra: Duration) {
   @say(0s, :slewing)
   @position = target.position()
@@ -53,6 +59,7 @@ fn MockStation.expose(edit self, frame: Int, target: Target, extra: Duration) {
   expect @time >= max(target.from, dusk)
   expect @time + target.shutter + 30s <= min(target.until, @dawn)
   expect not @frames.has(frame)
+  expect not @is_cloudy()
   @frames[frame] = target.name
 
   shutter = if @quirk is :early { target.shutter / 2 } else { target.shutter }

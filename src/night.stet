@@ -1,4 +1,5 @@
-// What a scripter supplies: the night, its telescope and its targets.
+// What a scripter supplies: the night, its telescope, its targets and its news.
+import format
 import json { Json }
 import time
 
@@ -57,11 +58,19 @@ pub fn Telescope.slew_time(self, from: Position?, to: Position) -> Duration {
   @settle + (Duration.from_float_seconds(degrees / @slew_rate) else forever)
 }
 
+pub type News = clouds | clear | urgent(Target)
+
+pub News is Json { tag = :member("event") }
+
+// News that the file holds back until a set time.
+pub data Bulletin { at: Moment, news: format.Flat<News> }
+
 pub data Night {
   dusk: Moment,
   dawn: Moment,
   telescope: Telescope = Telescope {},
   targets: List<Target>,
+  news: List<Bulletin> = [],
 } where dusk < dawn, "\"dusk\" has to be before \"dawn\""
 
 Night is Json
@@ -75,7 +84,13 @@ RepeatedName is Shown {
 pub fn parse(source: [u8]) -> Night {
   night = json.decode_strict<Night>(source, accepts_non_finite: false)
   var names = Set<Text>()
-  for target in night.targets {
+  urgent = night.news.filter_map(bulletin => if bulletin.news.value is :urgent(target) {
+    target
+  } else {
+    none
+  })
+
+  for target in night.targets + urgent {
     if not names.add(target.name) { fail RepeatedName { name: target.name } }
   }
 

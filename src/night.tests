@@ -38,6 +38,19 @@ test "two targets can't share a name" {
   expect parse(night_with("{m42}, {m42}")) fails RepeatedName { name: "M 42" }
 }
 
+fn night_with_news(news: Str) -> Text {
+  night_with(m42).replace("]}", `], "news": [` + news + "]}")
+}
+
+test "news is read, and an urgent request needs a name of its own" {
+  clouds = `{"at": "2027-01-07T21:00:00Z", "event": "clouds"}`
+  urgent = `{"at": "2027-01-07T22:00:00Z", "event": "urgent", ` + m42[1..]
+  night = parse(night_with_news("{clouds}, {urgent.replace("M 42", "GRB")}"))
+  expect night.news[0] == Bulletin { at: night.dusk + 2h, news: format.Flat(News.clouds) }
+  expect night.news[1].news.value is :urgent(target) and target.name == "GRB"
+  expect parse(night_with_news(urgent)) fails RepeatedName { name: "M 42" }
+}
+
 test "a slew takes the short way round, and the longer axis sets its time" {
   from = Position { ra: 350.0, dec: 0.0 }
   expect Telescope {}.slew_time(from, Position { ra: 10.0, dec: 4.0 }) == 20s

@@ -12,6 +12,13 @@ pub fn Roster.new(targets: [Target]) -> Roster {
   Roster { entries: Map.of(targets, target => (target.name, Entry { target, is_urgent: false })) }
 }
 
+// Returns false if the name is taken.
+pub fn Roster.add_urgent(edit self, target: Target) -> Bool {
+  if @entries.has(target.name) { return false }
+  @entries[target.name] = Entry { target, is_urgent: true }
+  true
+}
+
 pub fn Roster.targets(self) -> List<Target> { @entries.map((_, entry) => entry.target) }
 
 // What's left to do, going by what the console has confirmed.
