@@ -31,6 +31,7 @@ type Driver {
   answer_due: Moment,         // when the console should be back at its prompt
   has_reported_delay: Bool = false,
   bulletins: List<Bulletin>,  // those still to come, the next one last
+  is_listening_for_news: Bool = true,
   is_cloudy: Bool = false,
   has_unweighed_news: Bool = false,
   exposing_before_job: Duration = 0s,
@@ -121,7 +122,11 @@ fn Driver.take_next_step(edit self) -> Next {
 
 // With nothing to observe, the night only goes on while news may still come.
 fn Driver.await_news(self) -> Next {
-  if @bulletins.is_empty() { :end(:finished) } else { :wait(@timing.dawn) }
+  if @is_listening_for_news or not @bulletins.is_empty() {
+    :wait(@timing.dawn)
+  } else {
+    :end(:finished)
+  }
 }
 
 fn Driver.replan(edit self) {
@@ -206,6 +211,9 @@ fn Driver.handle(edit self, event: Event) -> Ending? {
   match event {
     :reply(reply) => @hear(reply)
     :console_lost(reason) => return :console_failed(reason)
+    :news(news) => @take_news(news)
+    :bad_news(reason) => log("ignored news: {reason}")
+    :end_of_news => @is_listening_for_news = false
   }
 
   none

@@ -131,6 +131,12 @@ test "a request that's repeated is only served once" {
   expect has_logged("ignored a second target named burst")
 }
 
+test "while news may still come, an idle night lasts until dawn" {
+  Station.hears_news_all_night = true
+  summary = observe([])
+  expect summary.ending == :finished and summary.ledger.spent(:waiting) == 10h
+}
+
 fn targets_of(sketches: [Sketch]) -> List<Target> {
   List.filled_by(sketches.size, at => sketches[at].named("t{at}"))
 }

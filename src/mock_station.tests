@@ -24,6 +24,8 @@ pub shared type MockStation {
   pub quirks: List<Quirk> = [],  // one for each command, after which the console is normal
   pub lag: Duration = 0s,
   pub weather: List<Bulletin> = [],
+  pub hears_news_all_night: Bool = false,
+  has_ended_news: Bool = false,
   pub lines: List<Text> = [],
   pub saved: List<Text> = [],  // the target of each image whose confirmation was delivered
   pub keys: Int = 0,
@@ -108,6 +110,10 @@ pub MockStation is Station {
   }
 
   fn next_events(edit self, until: Moment) -> Station.next_events {
+    if not @hears_news_all_night and not replace(edit @has_ended_news, true) {
+      return :ok([:end_of_news])
+    }
+
     soonest = @output.first().map(happening => happening.at + @lag) else until
     @time = max(@time, min(soonest, until))
     var events = List<Event>()

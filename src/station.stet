@@ -1,7 +1,13 @@
 // All that the driver can see and do.
+import ./night { News }
 import ./protocol { Command, Reply }
 
-pub type Event = reply(Reply) | console_lost(reason: Text)
+pub type Event =
+  | reply(Reply)
+  | console_lost(reason: Text)
+  | news(News)
+  | bad_news(reason: Text)
+  | end_of_news
 
 pub port Station {
   // The sky's time, which never goes backward.

@@ -4,6 +4,7 @@ import io
 import net
 import printf
 import tasks
+import ./news_feed { NewsFeed }
 import ./night { Positive }
 import ./protocol { Listener }
 import ./station { Event, Station }
@@ -25,6 +26,7 @@ pub type TerminalStation {
   console: exec.Child,
   terminal: net.ConnId,
   listener: Listener = Listener.new(),
+  news: NewsFeed = NewsFeed.new(),
   pending: List<Event> = [],
   pub readonly log_failure: io.Error? = none,
 }
@@ -95,12 +97,15 @@ fn TerminalStation.wait(edit self, limit: Duration) {
   terminal = @terminal
   console = @console.id()
   var output = List<u8>()
-  (reading, _, _) = tasks.race(
+  is_news_open = @news.is_open
+  (reading, input, _, _) = tasks.race(
     () => Net.read(terminal, edit output, chunk_bytes),
+    () => news_feed.wait_for_input(is_news_open),
     () => Exec.wait_without_reaping(console),
     () => tasks.sleep(limit),
   )
 
+  @pending.append(@news.events_from(input))
   @hear(output)
 
   // A process that the console left behind may keep its terminal open. Either way, its last words

@@ -6,7 +6,7 @@ from support.harness import PROGRAM, Night, target, write_night
 
 
 def only_confirmed_exposures_count():
-    with Night([target("M 42", 60, exposures=2)]) as night:
+    with Night([target("M 42", 60, exposures=2)], takes_news=False) as night:
         night.arrive()
         night.expect_command("expose 1 60 M 42")
         night.say("EXPOSING 1\nREADOUT 1\nSAVED 1\nSAVED 1\ntcs> ")
@@ -33,6 +33,62 @@ def the_last_words_of_a_console_that_exits_count():
         assert output.endswith("after saying: SAVED 1"), output
 
 
+def an_urgent_request_presses_the_key():
+    with Night([target("a", 600)]) as night:
+        night.arrive()
+        night.expect_command("expose 1 600 a")
+        night.say("EXPOSING 1\n")
+        night.tell("urgent", **target("burst", 5, ra=11))
+        night.expect_signal("INT")
+        night.say("ABORTED 1\ntcs> ")
+        night.arrive("slew 11 20")
+        night.expect_command("expose 2 5 burst")
+        night.say("EXPOSING 2\nREADOUT 2\nSAVED 2\ntcs> ")
+        night.arrive()
+        night.expect_command("expose 3 600 a")
+        night.say("EXPOSING 3\nREADOUT 3\nSAVED 3\ntcs> ")
+        output = night.finish(0)
+        assert "a 1 of 1 burst 1 of 1" in output, output
+
+
+def news_that_comes_with_a_readout_presses_nothing(first_piece, second_piece):
+    with Night([target("a", 600)]) as night:
+        night.arrive()
+        night.expect_command("expose 1 600 a")
+        night.say("EXPOSING 1\n")
+        night.expect_silence(0.1)
+        with night.frozen():
+            night.tell("clouds")
+            night.say(first_piece)
+        night.expect_silence()
+        night.say(second_piece + "SAVED 1\n")
+        night.expect_silence()
+        night.say("tcs> ")
+        assert "a 1 of 1 moving" in night.finish(0)
+
+
+def the_key_follows_once_a_line_turns_out_harmless():
+    with Night([target("a", 600)]) as night:
+        night.arrive()
+        night.expect_command("expose 1 600 a")
+        night.say("EXPOSING 1\nREAD")
+        night.tell("clouds")
+        night.expect_silence()
+        night.say("Y for guiding\n")
+        night.expect_signal("INT")
+
+
+def clouds_that_come_with_the_prompt_start_nothing():
+    with Night([target("a", 600)]) as night:
+        night.expect_command("slew 10 20")
+        with night.frozen():
+            night.say("SLEWING\nTRACKING\ntcs> ")
+            night.tell("clouds")
+        night.expect_silence()
+        night.tell("clear")
+        night.expect_command("expose 1 600 a")
+
+
 def the_stand_in_is_driven_through_a_night():
     write_night([target("a", 60, exposures=2), target("b", 30, ra=30)])
     command = [PROGRAM, "run", "night.json", "--rehearse", "200"]
@@ -43,4 +99,10 @@ def the_stand_in_is_driven_through_a_night():
 
 only_confirmed_exposures_count()
 the_last_words_of_a_console_that_exits_count()
+an_urgent_request_presses_the_key()
+news_that_comes_with_a_readout_presses_nothing("READOUT 1\n", "")
+news_that_comes_with_a_readout_presses_nothing("READ", "OUT 1\n")
+news_that_comes_with_a_readout_presses_nothing("guiding\n" * 800 + "READOUT 1\n", "")
+the_key_follows_once_a_line_turns_out_harmless()
+clouds_that_come_with_the_prompt_start_nothing()
 the_stand_in_is_driven_through_a_night()

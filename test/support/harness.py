@@ -3,10 +3,12 @@
 The driver starts relay.py on its pseudo-terminal. The relay passes the terminal to the test, which
 then reads and writes it directly, and forwards each signal that the terminal raises.
 """
+import contextlib
 import json
 import os
 import select
 import shlex
+import signal
 import socket
 import subprocess
 import sys
@@ -29,7 +31,7 @@ def write_night(targets, **rest):
 
 
 class Night:
-    def __init__(self, targets):
+    def __init__(self, targets, takes_news=True):
         write_night(targets)
         with open("console", "w") as file:
             file.write(f"#!/bin/sh\nexec {shlex.join([sys.executable, RELAY])}\n")
@@ -47,6 +49,9 @@ class Night:
             self.relay, _ = listener.accept()
         self.relay.settimeout(PATIENCE)
         _, [self.terminal], _, _ = socket.recv_fds(self.relay, 1, 1)
+        if not takes_news:
+            self.driver.stdin.close()
+            self.driver.stdin = None
         self.say("tcs> ")
 
     def __enter__(self):
@@ -60,6 +65,17 @@ class Night:
 
     def say(self, text):
         os.write(self.terminal, text.encode())
+
+    def tell(self, event, **fields):
+        self.driver.stdin.write(json.dumps({"event": event, **fields}).encode() + b"\n")
+
+    @contextlib.contextmanager
+    def frozen(self):
+        """The driver finds all that's sent meanwhile at once."""
+        self.driver.send_signal(signal.SIGSTOP)
+        os.waitpid(self.driver.pid, os.WUNTRACED)
+        yield
+        self.driver.send_signal(signal.SIGCONT)
 
     def expect_command(self, expected):
         assert select.select([self.terminal], [], [], PATIENCE)[0], f"no {expected}"

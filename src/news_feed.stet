@@ -1,0 +1,46 @@
+// News that comes on standard input during the night, one JSON object on each line.
+import json
+import streams
+import system
+import tasks
+import ./night { News }
+import ./station { Event }
+
+pub type NewsFeed { pub readonly is_open: Bool = true, lines: streams.LineReader }
+
+pub fn NewsFeed.new() -> NewsFeed { NewsFeed { lines: streams.LineReader.new(system.no_limit) } }
+
+// One side of a race. Once the input has ended, it never wins.
+pub fn wait_for_input(is_open: Bool) -> Stdin.read {
+  if is_open { return Stdin.read(1 << 16) }
+  _ = tasks.sleep(forever)
+  :canceled
+}
+
+pub fn NewsFeed.events_from(edit self, take input: Stdin.read) -> List<Event> {
+  var events = List<Event>(), bytes = List<u8>()
+  match take input {
+    :timed_out | :canceled => return events
+    :ok(came) => bytes = came
+    :closed => @is_open = false
+    :failed(_) | :malformed => {
+      @is_open = false
+      return [:bad_news("standard input can't be read"), :end_of_news]
+    }
+  }
+
+  while @lines.next_from_buffer(edit bytes, not @is_open) catch _ { panic("lines have no limit") } {
+    if not @lines.line().trim().is_empty() { events.push(parse(@lines.line(), @lines.number)) }
+  }
+
+  if not @is_open { events.push(:end_of_news) }
+  events
+}
+
+fn parse(line: [u8], number: Int) -> Event {
+  news = json.decode_strict<News>(line, accepts_non_finite: false) catch e {
+    return :bad_news("line {number}: {e}")
+  }
+
+  :news(news)
+}
