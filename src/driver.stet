@@ -10,7 +10,7 @@ import ./station { Event, Station }
 import ./timing { Timing }
 import ./weighing { Verdict }
 
-pub type Ending = finished | console_failed(reason: Text)
+pub type Ending = finished | stopped | console_failed(reason: Text)
 
 // `results` has each target with its confirmed exposures.
 pub data Summary {
@@ -32,6 +32,7 @@ type Driver {
   has_reported_delay: Bool = false,
   bulletins: List<Bulletin>,  // those still to come, the next one last
   is_listening_for_news: Bool = true,
+  is_stopping: Bool = false,
   is_cloudy: Bool = false,
   has_unweighed_news: Bool = false,
   exposing_before_job: Duration = 0s,
@@ -63,6 +64,9 @@ pub fn run(tonight: Night, timing: Timing) -> Summary {
 }
 
 fn Driver.drive(edit self) -> Ending {
+  // Only a console that has failed is left in the middle of a readout.
+  claim result is :console_failed(_) or @session.stage is not :reading_out
+
   loop {
     until = match if @session.stage is :at_prompt { @take_next_step() } else { @watch_console() } {
       :wait(moment) => moment
@@ -99,9 +103,10 @@ fn log(line: Str) { _ = Station.log("{report.clock(Station.now())}  {line}") }
 fn Driver.outset(self) -> Outset { Outset { at: Station.now(), pointing: @session.pointing } }
 
 fn Driver.take_next_step(edit self) -> Next {
-  claim if old @is_cloudy { Station.type_command never called }
+  claim if old @is_cloudy or old @is_stopping { Station.type_command never called }
 
   @has_unweighed_news = false
+  if @is_stopping { return :end(:stopped) }
   now = Station.now()
   if now >= @timing.dawn { return :end(:finished) }
   if @is_cloudy { return @await_news() }
@@ -188,6 +193,7 @@ fn Driver.weigh_news(edit self) -> Bool {
 }
 
 fn Driver.verdict_on(self, job: Job) -> Verdict {
+  if @is_stopping { return :stopping }
   now = Station.now()
   elapsed = now - job.typed_at
   if @is_cloudy { return weighing.for_clouds(job.target.shutter, elapsed) }
@@ -195,13 +201,15 @@ fn Driver.verdict_on(self, job: Job) -> Verdict {
 }
 
 // A late console may still be saving an image, and nothing can be observed without it anyway. So
-// it's waited for until the night is over.
+// it's waited for until the night is over or the driver is told to stop.
 fn Driver.watch_console(edit self) -> Next {
+  is_occupied = @session.job is not none or @session.stage is :reading_out
+  if @is_stopping and not is_occupied { return :end(:stopped) }
   if not @weigh_news() { return :wait(Station.now() + @timing.allowance()) }
   now = Station.now()
   stuck_at = @answer_due + @timing.patience()
   if now < stuck_at { return :wait(stuck_at) }
-  if now >= @timing.dawn { return :end(:console_failed("it stopped answering")) }
+  if now >= @timing.dawn or @is_stopping { return :end(:console_failed("it stopped answering")) }
   if not @has_reported_delay { log("the console is {report.span(now - @answer_due)} late") }
   @has_reported_delay = true
   :wait(@timing.dawn)
@@ -214,6 +222,11 @@ fn Driver.handle(edit self, event: Event) -> Ending? {
     :news(news) => @take_news(news)
     :bad_news(reason) => log("ignored news: {reason}")
     :end_of_news => @is_listening_for_news = false
+    :stop => {
+      @is_stopping = true
+      @has_unweighed_news = true
+      log("stopping as soon as the console is free")
+    }
   }
 
   none

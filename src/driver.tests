@@ -1,7 +1,7 @@
 import format
 import ./mock_station { MockStation, Quirk }
 import ./planner { Request }
-import ./samples { Sketch, dusk, target, ten_hours }
+import ./samples { Few, Sketch, dusk, target, ten_hours }
 
 with Station = MockStation.new()
 
@@ -137,6 +137,22 @@ test "while news may still come, an idle night lasts until dawn" {
   expect summary.ending == :finished and summary.ledger.spent(:waiting) == 10h
 }
 
+test "a stop waits for a slew or a readout, and interrupts an exposure" {
+  (after, ends, keys, saved) =
+    each((10s, 40s, 0, 0), (600s, 600s, 1, 0), (639s, 670s, 0, 1), (650s, 670s, 0, 1))
+  Station.stop_at = dusk + after
+  summary = observe([target("a", exposures: 2)])
+  expect summary.ending == :stopped and Station.time == dusk + ends
+  expect Station.keys == keys and summary.counts() == [saved]
+}
+
+test "a stop doesn't wait until dawn for a stuck console" {
+  Station.quirks = [:hung]
+  Station.stop_at = dusk + 1h
+  expect observe([target("a")]).ending == :console_failed("it stopped answering")
+  expect Station.time == dusk + 1h
+}
+
 fn targets_of(sketches: [Sketch]) -> List<Target> {
   List.filled_by(sketches.size, at => sketches[at].named("t{at}"))
 }
@@ -170,15 +186,18 @@ test "whatever the console and the sky do, the rules hold and the counts are the
   stories: [(Gap, Story)],
   quirks: List<Quirk>,
   lag_ms: Lag,
+  stop_after: (Few, Gap)?,
 ) {
   Station.quirks = quirks
   Station.lag = 1ms * lag_ms
+  Station.stop_at = stop_after.map(((times, gap)) => dusk + 1s * times * gap)
   summary = observe(targets_of(sketches), news_of(stories))
   for (wanted, confirmed) in summary.results {
     expect confirmed == Station.saved.count(name => name == wanted.name)
     expect confirmed <= wanted.exposures
   }
 
+  expect not Station.is_reading_out()
   expect Activity.all.sum(activity => summary.ledger.spent(activity)) == Station.time - dusk
 }
 

@@ -1,15 +1,22 @@
 import cli
 import exec { any_argument }
 import io
+import sockets
 import system
 import ./driver
 import ./night { Night, Overhead, Positive, SlewRate, Telescope }
 import ./planner { Outset, Request }
 import ./report
+import ./session
 import ./stand_in
 import ./station { Station }
+import ./stop_signals { StopSignals }
 import ./terminal_station { SkyClock, TerminalStation }
 import ./timing { Timing }
+
+// No keystroke gets around the session, whose claims say when each may be sent.
+claim never uses Station.press_interrupt except [session.Session.try_interrupt]
+claim never uses Station.type_command except [session.Session.slew, session.Session.try_expose]
 
 // Drives a telescope's console through a night's targets.
 type Action =
@@ -77,16 +84,24 @@ fn observe(tonight: Night, options: RunOptions) -> u8 {
     none => stand_in_command(timing)
   }
 
-  var station = TerminalStation.start(command, SkyClock.starting_at(origin, timing.speed)) catch e {
-    fail Failure { exit_code: 1, message: "the console didn't start: {e.reason}" }
-  }
+  clock = SkyClock.starting_at(origin, timing.speed)
+  sockets.receive_signals(stop_signals.kinds, queue => {
+    station = TerminalStation.start(command, clock) catch e {
+      fail Failure { exit_code: 1, message: "the console didn't start: {e.reason}" }
+    }
 
+    with StopSignals = stop_signals.Queued { queue } { drive(station, tonight, timing) }
+  })
+}
+
+fn drive(take station: TerminalStation, tonight: Night, timing: Timing) -> u8 {
   summary = with Station = edit station { driver.run(tonight, timing) }
   station.hang_up()
   io.write_stdout(summary.text()) catch e { fail lost_output(e) }
   if station.log_failure is some(cause) { fail lost_output(cause) }
   match summary.ending {
     :finished => 0
+    :stopped => (station.stop_signal else panic("the log is whole, so a signal came")).exit_code()
     :console_failed(reason) => fail Failure {
       exit_code: 1,
       message: "the console failed: {reason}",

@@ -26,6 +26,7 @@ pub shared type MockStation {
   pub weather: List<Bulletin> = [],
   pub hears_news_all_night: Bool = false,
   has_ended_news: Bool = false,
+  pub stop_at: Moment? = none,
   pub lines: List<Text> = [],
   pub saved: List<Text> = [],  // the target of each image whose confirmation was delivered
   pub keys: Int = 0,
@@ -36,6 +37,7 @@ pub shared type MockStation {
   quirk: Quirk = :normal,
   frames: Map<Int, Text> = Map(),
   shutter_closes: Moment = dusk,
+  readout_ends: Moment = dusk,
 }
 
 pub fn MockStation.new() -> MockStation { MockStation {} }
@@ -43,6 +45,9 @@ pub fn MockStation.new() -> MockStation { MockStation {} }
 fn MockStation.say(edit self, after: Duration, reply: Reply) {
   @output.push(Happening { at: @time + after, event: :reply(reply) })
 }
+
+// Whether the console has closed the shutter on an image, and has yet to finish with it.
+pub fn MockStation.is_reading_out(self) -> Bool { @shutter_closes <= @time < @readout_ends }
 
 fn MockStation.is_cloudy(self) -> Bool {
   so_far = @weather.filter(each => each.at <= @time and each.news.value is :clouds | :clear)
@@ -67,6 +72,7 @@ fn MockStation.expose(edit self, frame: Int, target: Target, extra: Duration) {
   shutter = if @quirk is :early { target.shutter / 2 } else { target.shutter }
   done = shutter + 30s + extra
   @shutter_closes = @time + shutter
+  @readout_ends = @time + done
   @say(0s, :exposing(frame))
   @say(shutter, :readout)
   @say(done, match @quirk {
@@ -106,6 +112,7 @@ pub MockStation is Station {
     if @quirk is :deaf { return }
     @output.clear()
     @shutter_closes = @time
+    @readout_ends = @time
     @say(0s, :prompt)
   }
 
@@ -115,8 +122,13 @@ pub MockStation is Station {
     }
 
     soonest = @output.first().map(happening => happening.at + @lag) else until
-    @time = max(@time, min(soonest, until))
+    @time = max(@time, min(min(soonest, until), @stop_at else until))
     var events = List<Event>()
+    if @stop_at is some(moment) and moment <= @time {
+      @stop_at = none
+      events.push(:stop)
+    }
+
     while @output.first() is some(first) and first.at + @lag <= @time {
       event = @output.remove(0).event
       if event is :reply(:saved(frame)) and @frames.get(frame) is some(name) { @saved.push(name) }

@@ -8,6 +8,7 @@ pub type Event =
   | news(News)
   | bad_news(reason: Text)
   | end_of_news
+  | stop
 
 pub port Station {
   // The sky's time, which never goes backward.

@@ -4,10 +4,12 @@ import io
 import net
 import printf
 import tasks
+import unix
 import ./news_feed { NewsFeed }
 import ./night { Positive }
 import ./protocol { Listener }
 import ./station { Event, Station }
+import ./stop_signals { StopSignals }
 
 // The sky's time. It follows the monotonic clock, so that setting the system's clock can't make an
 // exposure look younger than it is.
@@ -28,6 +30,7 @@ pub type TerminalStation {
   listener: Listener = Listener.new(),
   news: NewsFeed = NewsFeed.new(),
   pending: List<Event> = [],
+  pub readonly stop_signal: unix.SignalKind? = none,
   pub readonly log_failure: io.Error? = none,
 }
 
@@ -51,6 +54,7 @@ pub fn TerminalStation.start(command: Command, clock: SkyClock) -> TerminalStati
     output: :terminal,
     error: :terminal,
     terminal_modes: modes,
+    parent_death_signal: :hup,  // If the driver is killed, the console may still save its image.
     input_permit: exec.any_input(),
   }
 
@@ -98,12 +102,18 @@ fn TerminalStation.wait(edit self, limit: Duration) {
   console = @console.id()
   var output = List<u8>()
   is_news_open = @news.is_open
-  (reading, input, _, _) = tasks.race(
+  (reading, input, signal, _, _) = tasks.race(
     () => Net.read(terminal, edit output, chunk_bytes),
     () => news_feed.wait_for_input(is_news_open),
+    () => StopSignals.next(),
     () => Exec.wait_without_reaping(console),
     () => tasks.sleep(limit),
   )
+
+  if signal is :received(kind) {
+    @stop_signal = kind
+    @pending.push(:stop)
+  }
 
   @pending.append(@news.events_from(input))
   @hear(output)
@@ -133,8 +143,14 @@ pub TerminalStation is Station {
     :ok(replace(edit @pending, []))
   }
 
+  // A night that nobody can account for is stopped, but as gently as a signal would stop it.
   fn log(edit self, line: Str) -> Station.log {
-    io.write_stdout("{printf.replace_control_chars(line)}\n") catch e { @log_failure = e }
+    if @log_failure is not none { return :ok }
+    io.write_stdout("{printf.replace_control_chars(line)}\n") catch e {
+      @log_failure = e
+      @pending.push(:stop)
+    }
+
     :ok
   }
 }

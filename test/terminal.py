@@ -1,5 +1,7 @@
 #!/usr/bin/env python3
 """Tries the built driver on a real pseudo-terminal."""
+import os
+import signal
 import subprocess
 
 from support.harness import PROGRAM, Night, target, write_night
@@ -89,6 +91,41 @@ def clouds_that_come_with_the_prompt_start_nothing():
         night.expect_command("expose 1 600 a")
 
 
+def a_signal_to_the_drivers_group_waits_for_readout(number):
+    with Night([target("a", 600, exposures=2)]) as night:
+        night.arrive()
+        night.expect_command("expose 1 600 a")
+        night.say("EXPOSING 1\nREADOUT 1\n")
+        for _ in range(2):
+            os.killpg(night.driver.pid, number)  # This is what the operator's terminal does.
+            night.expect_silence(0.3)
+        night.say("SAVED 1\ntcs> ")
+        night.expect_signal("HUP")
+        assert "a 1 of 2 moving" in night.finish(128 + number)
+
+
+def a_lost_log_waits_for_readout():
+    with Night([target("a", 600, exposures=2)]) as night:
+        night.arrive()
+        night.expect_command("expose 1 600 a")
+        while b"exposing a" not in night.driver.stdout.readline():
+            pass
+        night.say("EXPOSING 1\nREADOUT 1\n")
+        night.driver.stdout.close()
+        night.driver.stdout = None
+        night.tell("clear")
+        night.expect_silence()
+        night.say("SAVED 1\ntcs> ")
+        assert night.driver.wait(30) == 3
+
+
+def a_killed_driver_only_hangs_up():
+    with Night([target("a", 600)]) as night:
+        night.arrive()
+        night.driver.kill()
+        night.expect_signal("HUP")
+
+
 def the_stand_in_is_driven_through_a_night():
     write_night([target("a", 60, exposures=2), target("b", 30, ra=30)])
     command = [PROGRAM, "run", "night.json", "--rehearse", "200"]
@@ -105,4 +142,8 @@ news_that_comes_with_a_readout_presses_nothing("READ", "OUT 1\n")
 news_that_comes_with_a_readout_presses_nothing("guiding\n" * 800 + "READOUT 1\n", "")
 the_key_follows_once_a_line_turns_out_harmless()
 clouds_that_come_with_the_prompt_start_nothing()
+for stop in [signal.SIGINT, signal.SIGTERM, signal.SIGQUIT]:
+    a_signal_to_the_drivers_group_waits_for_readout(stop)
+a_lost_log_waits_for_readout()
+a_killed_driver_only_hangs_up()
 the_stand_in_is_driven_through_a_night()
