@@ -27,8 +27,9 @@ type Driver {
   roster: Roster,
   session: Session,
   ledger: Ledger,
-  plan: List<Visit>? = none,  // It's none when a new one is needed.
-  answer_due: Moment,         // when the console should be back at its prompt
+  plan: List<Visit>? = none,     // It's none when a new one is needed.
+  planning_time: Duration = 0s,  // what the last plan took to make
+  answer_due: Moment,            // when the console should be back at its prompt
   has_reported_delay: Bool = false,
   bulletins: List<Bulletin>,  // those still to come, the next one last
   is_listening_for_news: Bool = true,
@@ -42,9 +43,9 @@ type Driver {
 // What the driver does once it has acted.
 type Next = wait(until: Moment) | end(Ending)
 
-pub fn run(tonight: Night, timing: Timing) -> Summary {
+fn Driver.new(tonight: Night, timing: Timing) -> Driver {
   now = Station.now()
-  var driver = Driver {
+  Driver {
     timing,
     roster: Roster.new(tonight.targets),
     session: Session.new(),
@@ -52,7 +53,10 @@ pub fn run(tonight: Night, timing: Timing) -> Summary {
     answer_due: now,
     bulletins: tonight.news.sorted_by(bulletin => bulletin.at).reversed(),
   }
+}
 
+pub fn run(tonight: Night, timing: Timing) -> Summary {
+  var driver = Driver.new(tonight, timing)
   ending = driver.drive()
   driver.book()
   Summary {
@@ -134,8 +138,19 @@ fn Driver.await_news(self) -> Next {
   }
 }
 
+// A plan for a long list takes a while to make. If it began now, it would be late when it was
+// ready, and so would each plan that replaced it.
 fn Driver.replan(edit self) {
-  visits = planner.plan(@timing, @roster.requests(@session), @outset())
+  began = Station.now()
+  outset = Outset { at: began + @planning_time * 2, pointing: @session.pointing }
+  visits = planner.plan(@timing, @roster.requests(@session), outset)
+  ready = @outset()
+
+  // One slow plan, as when the driver was suspended, mustn't cost the next plan hours of the night.
+  was_too_careful = @planning_time > (ready.at - began) * 4 + @timing.allowance()
+  @planning_time = ready.at - began
+  if was_too_careful or not planner.still_fits(@timing, visits, ready) { return }
+
   log(
     if visits.first() is some(next) {
       count = visits.sum(visit => visit.count).with_noun("exposure", "exposures")

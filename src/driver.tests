@@ -58,6 +58,25 @@ test "a delay costs the lesser target, and not the better one that comes after i
   expect observe(targets).counts() == [if is_slow { 0 } else { 1 }, 1]
 }
 
+test "a plan that's late when it's ready is made again, with time left for making it" {
+  tight = target("a", exposures: 100, shutter: 29s, until: 30m)
+  var driver = Driver.new(Night { dusk, dawn: ten_hours.dawn, targets: [tight] }, ten_hours)
+  for began in [dusk, dusk + 2m] {
+    expect driver.plan is none
+    Station.now.answer_next(began)
+    Station.time = began + 2m
+    driver.replan()
+  }
+
+  expect driver.plan is some(visits) and visits[0].count == 22
+}
+
+test "one slow plan doesn't cost the rest of the night" {
+  var driver = Driver.new(Night { dusk, dawn: ten_hours.dawn, targets: [target("a")] }, ten_hours)
+  driver.planning_time = 6h
+  expect driver.drive() == :finished and Station.saved == ["a"]
+}
+
 test "a console that refuses everything isn't flooded with commands" {
   Station.quirks = List.filled(100, :refused)
   expect observe([target("a")]).counts() == [0]

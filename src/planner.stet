@@ -83,6 +83,8 @@ fn Route.add(edit self, request: Request) {
 fn Route.best_offer(self, request: Request, wanted: Int) -> Offer? {
   var best: Offer? = none
   for at in 0..=@visits.size {
+    if not @may_have_room(at, request.target) { continue }
+
     // Splitting a visit only helps near the moment when the new target rises.
     risen = @exposures_before(at, @timing.opens(request.target))
     for split in [0, risen, risen + 1] {
@@ -93,6 +95,13 @@ fn Route.best_offer(self, request: Request, wanted: Int) -> Offer? {
   }
 
   best
+}
+
+// A quick test that spares most of the work on a crowded night. It leaves out the moves.
+fn Route.may_have_room(self, at: Size, target: Target) -> Bool {
+  next = @visits.get(at) else return true
+  free_at = if at > 0 { @visits[at - 1].end(@timing) } else { @outset.at }
+  next.start + @slack[at] - free_at >= target.shutter
 }
 
 // How many exposures the visit at `at` would have finished by `moment`, if it went on for ever.
