@@ -21,4 +21,28 @@
 3. No exposure starts unless its expected length fits the target's window, and the night.
 4. No exposure starts under clouds, or before the console says that it's on the target.
 5. Every moment of the run is accounted for, exactly once.
-6. Stopping the driver doesn't cut a readout short.
+6. Stopping the driver doesn't cut a readout short, unless the console is stuck in it.
+
+## Other rules that a user would notice
+
+- Urgent requests rank above all other targets. Then a higher priority wins, and then the window
+  that closes first. In a plan, a lesser target may delay a better one but never costs it an
+  exposure, and only an urgent request may delay another.
+- The night is planned again after news, a failure or an interruption, when the plan no longer fits,
+  and when it runs out.
+- A plan allows one second for each command. In a rehearsal that allowance is at least 20 ms of real
+  time, and the key's margin at least 100 ms, so a very fast rehearsal fits fewer exposures.
+- A slew is never interrupted. It starts just in time for its target, and never before dusk.
+- An exposure that's finished under clouds counts, if the console confirms it.
+- After a failure the telescope slews again, and the target is tried again at once. If it keeps
+  failing, it rests for a minute or for as long as the failure took, and twice as long each time.
+- A prompt is ignored if the console hasn't yet answered the command that was typed.
+- A console that's five minutes late is stuck (in a rehearsal, at least five real seconds). That's
+  logged, and it's waited for until dawn or a stop. It then gets SIGHUP, and SIGKILL 5 s later.
+- A console that exits ends the night. Nothing is saved between runs, so a new run counts from zero.
+- If the driver is killed, the console gets SIGHUP. If the log can't be written, the night stops.
+- A line of news that's malformed, or an urgent request whose name is taken, is logged and ignored.
+- A name is 1 to 200 bytes, with no control characters, because it's typed into a terminal.
+- The accounts run from dusk, or from the start of the run if that's later, to the end of the run.
+- The system's clock is read once, at the start, and time is counted from there. So setting the
+  clock later changes nothing, and time that the machine spends asleep is missed.
