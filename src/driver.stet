@@ -248,6 +248,8 @@ fn Driver.handle(edit self, event: Event) -> Ending? {
 }
 
 fn Driver.take_news(edit self, news: News) {
+  // A weather station may say the same thing every minute.
+  if news == if @is_cloudy { :clouds } else { :clear } { return }
   @book()
   match news {
     :clouds => {

@@ -140,8 +140,13 @@ test "an early readout that the driver has yet to read isn't interrupted" {
 
 test "an exposure counts if the console ignores the key and saves it" {
   Station.quirks = [:normal, :deaf]
-  summary = observe([target("a")], [(100s, :clouds), (200s, :clouds)])
+  summary = observe([target("a")], [(100s, :clouds), (150s, :clear), (200s, :clouds)])
   expect summary.counts() == [1] and Station.keys == 1
+}
+
+test "weather that hasn't changed isn't news" {
+  _ = observe([target("a")], [(10s, :clear), (100s, :clear)])
+  expect not has_logged("clear") and not has_logged("finishing")
 }
 
 test "a request that's repeated is only served once" {
