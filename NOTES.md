@@ -33,6 +33,7 @@
 - A plan allows one second for each command. In a rehearsal that allowance is at least 20 ms of real
   time, and the key's margin at least 100 ms, so a very fast rehearsal fits fewer exposures.
 - A slew is never interrupted. It starts just in time for its target, and never before dusk.
+- A weather report that repeats the last one is ignored.
 - An exposure that's finished under clouds counts, if the console confirms it.
 - After a failure the telescope slews again, and the target is tried again at once. If it keeps
   failing, it rests for a minute or for as long as the failure took, and twice as long each time.

@@ -51,7 +51,11 @@ pub type Session {
 
 pub fn Session.new() -> Session { Session {} }
 
-pub fn Session.confirmed(self, name: Str) -> Int { @counts.get(name) else 0 }
+pub fn Session.confirmed(self, name: Str) -> Int {
+  claim result == @credited.count(frame => frame.target == name)
+
+  @counts.get(name) else 0
+}
 
 pub fn Session.hear(edit self, reply: Reply) -> Outcome? {
   claim @heard == old @heard + [reply]
@@ -114,7 +118,11 @@ fn next_stage(stage: Stage, reply: Reply, frame: Int?) -> Stage {
 
 pub fn Session.slew(edit self, target: Target) {
   require @stage is :at_prompt
-  claim before Station.type_command(command) { command is :slew(_) }
+  claim before Station.type_command(command) { command is :slew(to) and identical(to, target) }
+  claim @pointing is none
+    and @job is some(job)
+    and identical(job.target, target)
+    and job.frame is none
 
   @job = Job { target, typed_at: Station.now(), frame: none }
   @stage = :unanswered
@@ -135,6 +143,17 @@ pub fn Session.try_expose(edit self, timing: Timing, target: Target) -> Bool {
   }
 
   claim result == Station.type_command called
+
+  // The job records just what was typed, and when.
+  claim if result {
+    @job is some(job)
+      and identical(job.target, target)
+      and last Station.now returned now
+      and job.typed_at == now
+      and last Station.type_command(command) returned _
+      and command is :expose(frame, _)
+      and job.frame == frame
+  }
 
   now = Station.now()
   if @pointing?.name != target.name or not timing.fits(target, now) { return false }
