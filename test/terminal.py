@@ -113,7 +113,7 @@ def a_lost_log_waits_for_readout():
         night.say("EXPOSING 1\nREADOUT 1\n")
         night.driver.stdout.close()
         night.driver.stdout = None
-        night.tell("clear")
+        night.tell("clouds")  # The driver finds out when it logs this.
         night.expect_silence()
         night.say("SAVED 1\ntcs> ")
         assert night.driver.wait(30) == 3
