@@ -33,6 +33,8 @@
 - A plan allows one second for each command. In a rehearsal that allowance is at least 20 ms of real
   time, and the key's margin at least 100 ms, so a very fast rehearsal fits fewer exposures.
 - A slew is never interrupted. It starts just in time for its target, and never before dusk.
+- A log that nobody reads holds the driver up. After any delay of more than a command's allowance,
+  it catches up on the news before it types, and on the console before it calls that stuck.
 - A weather report that repeats the last one is ignored.
 - An exposure that's finished under clouds counts, if the console confirms it.
 - After a failure the telescope slews again, and the target is tried again at once. If it keeps

@@ -30,6 +30,7 @@ type Driver {
   plan: List<Visit>? = none,     // It's none when a new one is needed.
   planning_time: Duration = 0s,  // what the last plan took to make
   answer_due: Moment,            // when the console should be back at its prompt
+  looked_at: Moment,             // when it last asked the station what had happened
   has_reported_delay: Bool = false,
   bulletins: List<Bulletin>,  // those still to come, the next one last
   is_listening_for_news: Bool = true,
@@ -51,6 +52,7 @@ fn Driver.new(tonight: Night, timing: Timing) -> Driver {
     session: Session.new(),
     ledger: Ledger.new(max(now, timing.dusk)),
     answer_due: now,
+    looked_at: now,
     bulletins: tonight.news.sorted_by(bulletin => bulletin.at).reversed(),
   }
 }
@@ -80,6 +82,7 @@ fn Driver.drive(edit self) -> Ending {
     @book()
     wake_at = min(until, @bulletins.last()?.at else until)
     :ok(events) = Station.next_events(wake_at) else panic("nothing cancels the driver")
+    @looked_at = Station.now()
     for event in events {
       @book()
       if @handle(event) is some(ending) { return ending }
@@ -125,6 +128,9 @@ fn Driver.take_next_step(edit self) -> Next {
   // It leaves just in time, so as not to point at something that has yet to rise.
   leave_at = max(@timing.opens(target) - move, @timing.dusk)
   if now < leave_at { return :wait(leave_at) }
+
+  // A log that nobody is reading can hold the driver up, and clouds may have come meanwhile.
+  if now - @looked_at > @timing.allowance() { return :wait(now) }
   if @session.pointing?.name == target.name { @expose(target) } else { @slew(target, move) }
   :wait(now)
 }
@@ -221,9 +227,11 @@ fn Driver.watch_console(edit self) -> Next {
   is_occupied = @session.job is not none or @session.stage is :reading_out
   if @is_stopping and not is_occupied { return :end(:stopped) }
   if not @weigh_news() { return :wait(Station.now() + @timing.allowance()) }
-  now = Station.now()
+
+  // If the driver has been held up, the console's answer may just be unread.
   stuck_at = @answer_due + @timing.patience()
-  if now < stuck_at { return :wait(stuck_at) }
+  if @looked_at < stuck_at { return :wait(stuck_at) }
+  now = Station.now()
   if now >= @timing.dawn or @is_stopping { return :end(:console_failed("it stopped answering")) }
   if not @has_reported_delay { log("the console is {report.span(now - @answer_due)} late") }
   @has_reported_delay = true

@@ -5,11 +5,13 @@ import ./samples { Few, Sketch, dusk, target, ten_hours }
 
 with Station = MockStation.new()
 
-// Each piece of news has its time since dusk.
-fn observe(targets: [Target], news: [(Duration, News)] = []) -> Summary {
+// Each piece of news has its time since dusk. It's in the night's file, unless it's live.
+fn observe(targets: [Target], news: [(Duration, News)] = [], is_live: Bool = false) -> Summary {
   bulletins = news.map(((after, what)) => Bulletin { at: dusk + after, news: format.Flat(what) })
   Station.weather = bulletins
-  run(Night { dusk, dawn: ten_hours.dawn, targets: copy targets, news: bulletins }, ten_hours)
+  var tonight = Night { dusk, dawn: ten_hours.dawn, targets: copy targets }
+  if is_live { Station.live_news = bulletins } else { tonight.news = bulletins }
+  run(tonight, ten_hours)
 }
 
 fn has_logged(text: Str) -> Bool { Station.lines.any(line => line.contains(text)) }
@@ -175,6 +177,19 @@ test "a stop doesn't wait until dawn for a stuck console" {
   Station.stop_at = dusk + 1h
   expect observe([target("a")]).ending == :console_failed("it stopped answering")
   expect Station.time == dusk + 1h
+}
+
+test "clouds that come while the log is held up start nothing" {
+  Station.stalls = [0s, 0s, 0s, 1m]  // The fourth line confirms the first exposure, at 670 s.
+  summary = observe([target("a", exposures: 2)], [(700s, :clouds)], is_live: true)
+  expect summary.counts() == [1] and Station.type_command.calls.size == 2
+}
+
+test "a console that answered while the log was held up isn't taken to be stuck" {
+  Station.stalls = List.filled(each(3, 4), 0s) + [1h]  // The stop, or the decision to finish.
+  Station.stop_at = dusk + 650s
+  summary = observe([target("a", exposures: 2)])
+  expect summary.ending == :stopped and summary.counts() == [1]
 }
 
 fn targets_of(sketches: [Sketch]) -> List<Target> {

@@ -24,6 +24,8 @@ pub shared type MockStation {
   pub quirks: List<Quirk> = [],  // one for each command, after which the console is normal
   pub lag: Duration = 0s,
   pub weather: List<Bulletin> = [],
+  pub live_news: List<Bulletin> = [],  // what has yet to come on standard input, in order
+  pub stalls: List<Duration> = [],     // how long each of the next lines takes to log
   pub hears_news_all_night: Bool = false,
   has_ended_news: Bool = false,
   pub stop_at: Moment? = none,
@@ -117,16 +119,20 @@ pub MockStation is Station {
   }
 
   fn next_events(edit self, until: Moment) -> Station.next_events {
-    if not @hears_news_all_night and not replace(edit @has_ended_news, true) {
-      return :ok([:end_of_news])
-    }
+    has_more_news = @hears_news_all_night or not @live_news.is_empty()
+    if not has_more_news and not replace(edit @has_ended_news, true) { return :ok([:end_of_news]) }
 
     soonest = @output.first().map(happening => happening.at + @lag) else until
-    @time = max(@time, min(min(soonest, until), @stop_at else until))
+    next_news = @live_news.first()?.at else until
+    @time = max(@time, min(min(soonest, until), min(next_news, @stop_at else until)))
     var events = List<Event>()
     if @stop_at is some(moment) and moment <= @time {
       @stop_at = none
       events.push(:stop)
+    }
+
+    while @live_news.first() is some(next) and next.at <= @time {
+      events.push(:news(@live_news.remove(0).news.value))
     }
 
     while @output.first() is some(first) and first.at + @lag <= @time {
@@ -142,6 +148,7 @@ pub MockStation is Station {
 
   fn log(edit self, line: Str) -> Station.log {
     @lines.push(line)
+    if not @stalls.is_empty() { @time += @stalls.remove(0) }
     :ok
   }
 }

@@ -91,6 +91,33 @@ def clouds_that_come_with_the_prompt_start_nothing():
         night.expect_command("expose 1 600 a")
 
 
+def clouds_that_come_while_the_log_is_held_up_start_nothing():
+    with Night([target("a", 600, exposures=2)]) as night:
+        night.arrive()
+        night.expect_command("expose 1 600 a")
+        night.await_log("exposing a")
+        with night.log_held_up():
+            night.say("EXPOSING 1\nREADOUT 1\nSAVED 1\ntcs> ")
+            night.expect_silence()
+            night.tell("clouds")
+            night.expect_silence(1.5)
+        night.expect_silence()
+        night.tell("clear")
+        night.expect_command("expose 2 600 a")
+
+
+def clouds_that_come_while_the_driver_is_suspended_start_nothing():
+    # The move of 101 s is due to start 2 s after dusk.
+    with Night([{**target("a", 600), "from": "2027-01-07T19:01:43Z"}]) as night:
+        night.await_log("plan: 1 exposure")
+        with night.frozen():
+            night.expect_silence(2.2)
+            night.tell("clouds")
+        night.expect_silence()
+        night.tell("clear")
+        night.expect_command("slew 10 20")
+
+
 def a_signal_to_the_drivers_group_waits_for_readout(number):
     with Night([target("a", 600, exposures=2)]) as night:
         night.arrive()
@@ -108,8 +135,7 @@ def a_lost_log_waits_for_readout():
     with Night([target("a", 600, exposures=2)]) as night:
         night.arrive()
         night.expect_command("expose 1 600 a")
-        while b"exposing a" not in night.driver.stdout.readline():
-            pass
+        night.await_log("exposing a")
         night.say("EXPOSING 1\nREADOUT 1\n")
         night.driver.stdout.close()
         night.driver.stdout = None
@@ -142,6 +168,8 @@ news_that_comes_with_a_readout_presses_nothing("READ", "OUT 1\n")
 news_that_comes_with_a_readout_presses_nothing("guiding\n" * 800 + "READOUT 1\n", "")
 the_key_follows_once_a_line_turns_out_harmless()
 clouds_that_come_with_the_prompt_start_nothing()
+clouds_that_come_while_the_log_is_held_up_start_nothing()
+clouds_that_come_while_the_driver_is_suspended_start_nothing()
 for stop in [signal.SIGINT, signal.SIGTERM, signal.SIGQUIT]:
     a_signal_to_the_drivers_group_waits_for_readout(stop)
 a_lost_log_waits_for_readout()
