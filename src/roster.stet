@@ -7,13 +7,37 @@ import ./session { Session }
 type Entry { target: Target, is_urgent: Bool, rests_until: Moment? = none, pause: Duration = 0s }
 
 pub type Roster { entries: Map<Text, Entry> }
+  claim every name, entry in @entries { entry.target.name == name }
+
+  // A target stays as the scripter gave it.
+  claim every method {
+    every name: Text {
+      if (old self).given(name) is some(target) { identical(@given(name), target) }
+    }
+  }
+
+// The target of this name, as the scripter gave it.
+pub fn Roster.given(self, name: Str) -> Target? { @entries.get(name)?.target }
 
 pub fn Roster.new(targets: [Target]) -> Roster {
+  claim every target in targets { result.given(target.name) is not none }
+  claim every name: Text {
+    if result.given(name) is some(kept) {
+      any target in targets { identical(target, kept) }
+    }
+  }
+
   Roster { entries: Map.of(targets, target => (target.name, Entry { target, is_urgent: false })) }
 }
 
 // Returns false if the name is taken.
 pub fn Roster.add_urgent(edit self, target: Target) -> Bool {
+  claim result == ((old self).given(target.name) is none)
+  claim every name: Text {
+    is_added = result and name == target.name
+    identical(@given(name), if is_added { target } else { (old self).given(name) })
+  }
+
   if @entries.has(target.name) { return false }
   @entries[target.name] = Entry { target, is_urgent: true }
   true
@@ -23,6 +47,21 @@ pub fn Roster.targets(self) -> List<Target> { @entries.map((_, entry) => entry.t
 
 // What's left to do, going by what the console has confirmed.
 pub fn Roster.requests(self, session: Session) -> List<Request> {
+  // A rest can only make a window open later, and a request is for just what the target lacks.
+  claim every request in result {
+    @given(request.target.name) is some(given)
+      and given.from <= request.target.from
+      and identical(request.target, Target { ..given, from: request.target.from })
+      and 0 < request.wanted == given.exposures - session.confirmed(given.name)
+  }
+
+  // A target that lacks exposures is only left out if it's resting until its window has closed.
+  claim every name, entry in @entries {
+    session.confirmed(name) >= entry.target.exposures
+      or (entry.rests_until is some(rested) and rested >= entry.target.until)
+      or result.any(request => request.target.name == name)
+  }
+
   @entries.filter_map((name, entry) => {
     wanted = entry.target.exposures - session.confirmed(name)
     from = max(entry.target.from, entry.rests_until else entry.target.from)

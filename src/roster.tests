@@ -23,3 +23,9 @@ test "a target that rests past its window is no longer asked for" {
   roster.note_failure("a", dusk + 1h, wasted: 1s)
   expect roster.next_try() is none
 }
+
+test "a rest doesn't open a window that has yet to open" {
+  var roster = Roster.new([target("a", from: 2h)])
+  roster.note_failure("a", dusk + 1h, wasted: 1s)
+  expect roster.next_try() == 2h
+}
