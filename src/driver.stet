@@ -57,7 +57,37 @@ fn Driver.new(tonight: Night, timing: Timing) -> Driver {
   }
 }
 
+spec fn is_announced(bulletins: [Bulletin], target: Target) -> Bool {
+  any bulletin in bulletins {
+    bulletin.news.value is :urgent(asked) and identical(asked, target)
+  }
+}
+
+spec fn is_among(events: [Event], target: Target) -> Bool {
+  any event in events { event is :news(:urgent(asked)) and identical(asked, target) }
+}
+
+spec fn has_come_as_news(target: Target) -> Bool {
+  any Station.next_events(_) returned answer { answer is :ok(events) and is_among(events, target) }
+}
+
+// Whether the scripter gave this very target, in the night's file or during the night.
+spec fn is_asked_for(tonight: Night, target: Target) -> Bool {
+  (any listed in tonight.targets { identical(listed, target) })
+    or is_announced(tonight.news, target)
+    or has_come_as_news(target)
+}
+
 pub fn run(tonight: Night, timing: Timing) -> Summary {
+  // Whatever the plan says, an exposure fits the night and the window that the scripter gave.
+  claim before Station.type_command(command) {
+    if command is :expose(_, target) {
+      is_asked_for(tonight, target)
+        and last Station.now returned now
+        and session.lies_within_window(timing, target, now)
+    }
+  }
+
   var driver = Driver.new(tonight, timing)
   ending = driver.drive()
   driver.book()
@@ -69,11 +99,33 @@ pub fn run(tonight: Night, timing: Timing) -> Summary {
   }
 }
 
+// The same, for a driver that's already set up.
+spec fn is_known(start: Driver, target: Target) -> Bool {
+  identical(start.roster.given(target.name), target)
+    or is_announced(start.bulletins, target)
+    or has_come_as_news(target)
+}
+
 fn Driver.drive(edit self) -> Ending {
   // Only a console that has failed is left in the middle of a readout.
   claim result is :console_failed(_) or @session.stage is not :reading_out
+  claim before Station.type_command(command) {
+    if command is :expose(_, target) {
+      is_known(old self, target)
+        and last Station.now returned now
+        and session.lies_within_window(old @timing, target, now)
+    }
+  }
 
   loop {
+    invariant every name: Text {
+      if @roster.given(name) is some(target) { is_known(old self, target) }
+    }
+
+    invariant every target: Target {
+      if is_announced(@bulletins, target) { is_announced(old @bulletins, target) }
+    }
+
     until = match if @session.stage is :at_prompt { @take_next_step() } else { @watch_console() } {
       :wait(moment) => moment
       :end(ending) => return ending
@@ -83,17 +135,58 @@ fn Driver.drive(edit self) -> Ending {
     wake_at = min(until, @bulletins.last()?.at else until)
     :ok(events) = Station.next_events(wake_at) else panic("nothing cancels the driver")
     @looked_at = Station.now()
-    for event in events {
-      @book()
-      if @handle(event) is some(ending) { return ending }
-    }
+    if @handle_all(events) is some(ending) { return ending }
+    @take_due_bulletins()
+    @book()
+  }
+}
 
-    while @bulletins.last() is some(bulletin) and bulletin.at <= Station.now() {
-      @take_news(bulletin.news.value)
-      _ = @bulletins.pop()
+fn Driver.handle_all(edit self, events: [Event]) -> Ending? {
+  claim identical(@bulletins, old @bulletins)
+  claim every name: Text {
+    if @roster.given(name) is some(target) {
+      identical((old @roster).given(name), target) or is_among(events, target)
+    }
+  }
+
+  for event in events {
+    invariant every name: Text {
+      if @roster.given(name) is some(target) {
+        identical((old @roster).given(name), target) or is_among(events, target)
+      }
     }
 
     @book()
+    if @handle(event) is some(ending) { return ending }
+  }
+
+  none
+}
+
+fn Driver.take_due_bulletins(edit self) {
+  claim every target: Target {
+    if is_announced(@bulletins, target) { is_announced(old @bulletins, target) }
+  }
+
+  claim every name: Text {
+    if @roster.given(name) is some(target) {
+      identical((old @roster).given(name), target) or is_announced(old @bulletins, target)
+    }
+  }
+
+  while @bulletins.last() is some(bulletin) and bulletin.at <= Station.now() {
+    invariant every target: Target {
+      if is_announced(@bulletins, target) { is_announced(old @bulletins, target) }
+    }
+
+    invariant every name: Text {
+      if @roster.given(name) is some(target) {
+        identical((old @roster).given(name), target) or is_announced(old @bulletins, target)
+      }
+    }
+
+    @take_news(bulletin.news.value)
+    _ = @bulletins.pop()
   }
 }
 
@@ -131,7 +224,7 @@ fn Driver.take_next_step(edit self) -> Next {
 
   // A log that nobody is reading can hold the driver up, and clouds may have come meanwhile.
   if now - @looked_at > @timing.allowance() { return :wait(now) }
-  if @session.pointing?.name == target.name { @expose(target) } else { @slew(target, move) }
+  if @session.pointing?.name == target.name { @expose(target.name) } else { @slew(target, move) }
   :wait(now)
 }
 
@@ -176,7 +269,9 @@ fn Driver.slew(edit self, target: Target, expected: Duration) {
   log("moving to {target.name}")
 }
 
-fn Driver.expose(edit self, target: Target) {
+// The session checks the target as the scripter gave it, and not the plan's copy.
+fn Driver.expose(edit self, name: Str) {
+  target = @roster.given(name) else panic("only the roster's targets are planned")
   @book()
   if not @session.try_expose(@timing, target) {
     @plan = none
@@ -184,8 +279,8 @@ fn Driver.expose(edit self, target: Target) {
   }
 
   @note_command(@timing.expected_length(target))
-  number = @session.confirmed(target.name) + 1
-  log("exposing {target.name} for {target.shutter}, {number} of {target.exposures}")
+  number = @session.confirmed(name) + 1
+  log("exposing {name} for {target.shutter}, {number} of {target.exposures}")
 }
 
 fn Driver.note_command(edit self, expected: Duration) {
@@ -282,6 +377,8 @@ fn Driver.take_news(edit self, news: News) {
 }
 
 fn Driver.hear(edit self, reply: Reply) {
+  claim every name: Text { identical(@roster.given(name), (old @roster).given(name)) }
+
   if @session.hear(reply) is some(outcome) { @settle(outcome) }
   match reply {
     :complaint(line) => log("the console says: {line}")

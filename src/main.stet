@@ -18,6 +18,16 @@ import ./timing { Timing }
 claim never uses Station.press_interrupt except [session.Session.try_interrupt]
 claim never uses Station.type_command except [session.Session.slew, session.Session.try_expose]
 
+// Nor does one get around the driver, which is given the night just as it was read.
+claim never uses Station except [driver.run]
+
+claim before driver.run(tonight, timing) {
+  last night.parse returned parsed
+    and identical(tonight, parsed)
+    and (timing.dusk, timing.dawn) == (parsed.dusk, parsed.dawn)
+    and identical(timing.telescope, parsed.telescope)
+}
+
 // Drives a telescope's console through a night's targets.
 type Action =
   | plan(night: cli.File)             // print the plan for a clear night

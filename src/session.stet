@@ -164,7 +164,7 @@ pub fn Session.try_expose(edit self, timing: Timing, target: Target) -> Bool {
   true
 }
 
-spec fn lies_within_window(timing: Timing, target: Target, start: Moment) -> Bool {
+pub spec fn lies_within_window(timing: Timing, target: Target, start: Moment) -> Bool {
   end = start.micros() + target.shutter.micros() + timing.telescope.readout.micros()
   target.from <= start
     and timing.dusk <= start
