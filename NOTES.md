@@ -17,7 +17,8 @@
 
 1. No image is spoiled by the interrupt key: it's never sent from the console's announcement of
    readout until its prompt returns.
-2. A target is only credited with exposures that the console confirmed, each of them once.
+2. A target is only credited with exposures that the console confirmed, each of them once, and
+   no exposure starts for a target that has all that it asked for.
 3. No exposure starts unless its expected length fits the target's window, and the night.
 4. No exposure starts under clouds, or before the console says that it's on the target.
 5. Every moment of the run is accounted for, exactly once.

@@ -40,6 +40,13 @@ type Driver {
   exposing_before_job: Duration = 0s,
   confirmed_exposing: Duration = 0s,
 }
+  // No target gets more exposures than it asked for, and nothing else gets any.
+  claim every name: Text {
+    @session.confirmed(name) <= (@roster.given(name)?.exposures else 0)
+  }
+  claim if @session.job is some(job) and job.frame is not none {
+    identical(@roster.given(job.target.name), job.target)
+  }
 
 // What the driver does once it has acted.
 type Next = wait(until: Moment) | end(Ending)

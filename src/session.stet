@@ -49,6 +49,11 @@ pub type Session {
     number == @last_frame and every frame in @credited { frame.number < number }
   }
 
+  // An exposure is only under way for a target that still lacks one.
+  claim if @job is some(job) and job.frame is not none {
+    (@counts.get(job.target.name) else 0) < job.target.exposures
+  }
+
 pub fn Session.new() -> Session { Session {} }
 
 pub fn Session.confirmed(self, name: Str) -> Int {
@@ -68,6 +73,8 @@ pub fn Session.hear(edit self, reply: Reply) -> Outcome? {
       and job.frame == number
     @confirmed(name) == (old self).confirmed(name) + if is_its_frame { 1 } else { 0 }
   }
+
+  claim @job is none or identical(@job, old @job)
 
   // The telescope is only taken to be on a target once the console has confirmed the slew to it.
   claim @pointing is none
@@ -130,19 +137,29 @@ pub fn Session.slew(edit self, target: Target) {
   Station.type_command(:slew(target))
 }
 
-// Starts an exposure, unless it doesn't fit or the telescope isn't on the target. It reads the
-// clock itself, since time passes while a plan is made.
+// Starts an exposure, unless it isn't wanted, doesn't fit or the telescope isn't on the target. It
+// reads the clock itself, since time passes while a plan is made.
 pub fn Session.try_expose(edit self, timing: Timing, target: Target) -> Bool {
   require @stage is :at_prompt
   claim before Station.type_command(command) {
     command is :expose(_, exposed)
       and identical(exposed, target)
+      and (old self).confirmed(target.name) < target.exposures
       and (old @pointing)?.name == target.name
       and last Station.now returned now
       and lies_within_window(timing, target, now)
   }
 
   claim result == Station.type_command called
+  claim Station.type_command.calls.size <= 1
+
+  // It's refused for no other reason, and then nothing changes.
+  claim result
+    or (identical(self, old self)
+      and last Station.now returned now
+      and not (@confirmed(target.name) < target.exposures
+        and @pointing?.name == target.name
+        and lies_within_window(timing, target, now)))
 
   // The job records just what was typed, and when.
   claim if result {
@@ -156,6 +173,7 @@ pub fn Session.try_expose(edit self, timing: Timing, target: Target) -> Bool {
   }
 
   now = Station.now()
+  if @confirmed(target.name) >= target.exposures { return false }
   if @pointing?.name != target.name or not timing.fits(target, now) { return false }
   @last_frame += 1
   @job = Job { target, typed_at: now, frame: @last_frame }

@@ -78,6 +78,12 @@ test "no exposure starts until the console is on the target" {
   expect not session.try_expose(ten_hours, target(each("a", "b")))
 }
 
+test "a target that has all its exposures gets no more" {
+  var session = after_expose([:exposing(1), :readout, :saved(1), :prompt])
+  expect not session.try_expose(ten_hours, target("a"))
+  expect session.try_expose(ten_hours, target("a", exposures: 2))
+}
+
 test "the key is pressed once, and the exposure is then aborted" {
   var session = after_expose([:exposing(1)])
   Station.time = dusk + 598s
