@@ -47,6 +47,7 @@ type Driver {
   claim if @session.job is some(job) and job.frame is not none {
     identical(@roster.given(job.target.name), job.target)
   }
+  claim every method { @roster.keeps_all_of(old @roster) }
 
 // What the driver does once it has acted.
 type Next = wait(until: Moment) | end(Ending)
@@ -85,6 +86,15 @@ spec fn is_asked_for(tonight: Night, target: Target) -> Bool {
     or has_come_as_news(target)
 }
 
+spec fn has_row(results: [(Target, Int)], name: Text) -> Bool {
+  any (target, _) in results { target.name == name }
+}
+
+spec fn reports_counts(results: [(Target, Int)], session: Session) -> Bool {
+  (every (target, count) in results { count == session.confirmed(target.name) })
+    and every name: Text { session.confirmed(name) == 0 or has_row(results, name) }
+}
+
 pub fn run(tonight: Night, timing: Timing) -> Summary {
   // Whatever the plan says, an exposure fits the night and the window that the scripter gave.
   claim before Station.type_command(command) {
@@ -94,6 +104,16 @@ pub fn run(tonight: Night, timing: Timing) -> Summary {
         and session.lies_within_window(timing, target, now)
     }
   }
+
+  // The summary has the session's counts, and none that's above what the scripter asked for.
+  claim last Driver.drive(ended) returned _ and reports_counts(result.results, ended.session)
+  claim every (target, count) in result.results {
+    is_asked_for(tonight, target) and count <= target.exposures
+  }
+
+  // It has each of the file's targets, and no target twice.
+  claim every listed in tonight.targets { has_row(result.results, listed.name) }
+  claim result.results.all_distinct(row => row.0.name)
 
   var driver = Driver.new(tonight, timing)
   ending = driver.drive()
@@ -124,7 +144,13 @@ fn Driver.drive(edit self) -> Ending {
     }
   }
 
+  claim every name: Text {
+    if @roster.given(name) is some(target) { is_known(old self, target) }
+  }
+
   loop {
+    invariant @roster.keeps_all_of(old @roster)
+
     invariant every name: Text {
       if @roster.given(name) is some(target) { is_known(old self, target) }
     }
@@ -211,6 +237,8 @@ fn Driver.outset(self) -> Outset { Outset { at: Station.now(), pointing: @sessio
 
 fn Driver.take_next_step(edit self) -> Next {
   claim if old @is_cloudy or old @is_stopping { Station.type_command never called }
+  claim if result is :end(_) { identical(@session, old @session) }
+  claim identical(@roster, old @roster)
 
   @has_unweighed_news = false
   if @is_stopping { return :end(:stopped) }
@@ -326,6 +354,12 @@ fn Driver.verdict_on(self, job: Job) -> Verdict {
 // A late console may still be saving an image, and nothing can be observed without it anyway. So
 // it's waited for until the night is over or the driver is told to stop.
 fn Driver.watch_console(edit self) -> Next {
+  claim if result is :end(ending) {
+    ending is :console_failed(_) or @session.stage is not :reading_out
+  }
+
+  claim identical(@roster, old @roster)
+
   is_occupied = @session.job is not none or @session.stage is :reading_out
   if @is_stopping and not is_occupied { return :end(:stopped) }
   if not @weigh_news() { return :wait(Station.now() + @timing.allowance()) }

@@ -10,11 +10,13 @@ pub type Roster { entries: Map<Text, Entry> }
   claim every name, entry in @entries { entry.target.name == name }
 
   // A target stays as the scripter gave it.
-  claim every method {
-    every name: Text {
-      if (old self).given(name) is some(target) { identical(@given(name), target) }
-    }
+  claim every method { @keeps_all_of(old self) }
+
+pub spec fn Roster.keeps_all_of(self, earlier: Roster) -> Bool {
+  every name: Text {
+    if earlier.given(name) is some(target) { identical(@given(name), target) }
   }
+}
 
 // The target of this name, as the scripter gave it.
 pub fn Roster.given(self, name: Str) -> Target? { @entries.get(name)?.target }
@@ -43,7 +45,16 @@ pub fn Roster.add_urgent(edit self, target: Target) -> Bool {
   true
 }
 
-pub fn Roster.targets(self) -> List<Target> { @entries.map((_, entry) => entry.target) }
+pub fn Roster.targets(self) -> List<Target> {
+  claim every target in result { identical(@given(target.name), target) }
+  claim every name: Text {
+    @given(name) is none or result.any(target => target.name == name)
+  }
+
+  claim result.all_distinct(target => target.name)
+
+  @entries.map((_, entry) => entry.target)
+}
 
 // What's left to do, going by what the console has confirmed.
 pub fn Roster.requests(self, session: Session) -> List<Request> {
