@@ -48,6 +48,13 @@ type Driver {
     identical(@roster.given(job.target.name), job.target)
   }
   claim every method { @roster.keeps_all_of(old @roster) }
+  claim every method { follows_clock(old @ledger, @ledger) }
+
+// The accounts keep their start, and only move on to a time that the clock has shown.
+spec fn follows_clock(earlier: Ledger, later: Ledger) -> Bool {
+  later.began == earlier.began
+    and (later.through == earlier.through or any Station.now returned now { now == later.through })
+}
 
 // What the driver does once it has acted.
 type Next = wait(until: Moment) | end(Ending)
@@ -95,6 +102,11 @@ spec fn reports_counts(results: [(Target, Int)], session: Session) -> Bool {
     and every name: Text { session.confirmed(name) == 0 or has_row(results, name) }
 }
 
+// If this is true of the clock's latest reading, the clock has gone backward.
+spec fn has_clock_passed(moment: Moment) -> Bool {
+  any Station.now returned now { now > moment }
+}
+
 pub fn run(tonight: Night, timing: Timing) -> Summary {
   // Whatever the plan says, an exposure fits the night and the window that the scripter gave.
   claim before Station.type_command(command) {
@@ -114,6 +126,12 @@ pub fn run(tonight: Night, timing: Timing) -> Summary {
   // It has each of the file's targets, and no target twice.
   claim every listed in tonight.targets { has_row(result.results, listed.name) }
   claim result.results.all_distinct(row => row.0.name)
+
+  // The accounts run from the clock's first reading to its last, leaving out any time before dusk.
+  claim Station.now.calls.first()?.result is some(start)
+    and result.ledger.began == max(start, timing.dusk)
+  claim last Station.now returned end
+    and (result.ledger.through == max(end, result.ledger.began) or has_clock_passed(end))
 
   var driver = Driver.new(tonight, timing)
   ending = driver.drive()

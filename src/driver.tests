@@ -198,6 +198,7 @@ fn targets_of(sketches: [Sketch]) -> List<Target> {
 
 type Lag = Int where 0 <= it <= 3000
 type Gap = Int where 0 <= it <= 1200
+type Stall = Int where 0 <= it <= 20  // minutes
 type Story = clouds | clear | urgent(Sketch)
 
 // Each story comes that many seconds after the one before.
@@ -225,12 +226,15 @@ test "whatever the console and the sky do, the rules hold and the counts are the
   stories: [(Gap, Story)],
   quirks: List<Quirk>,
   lag_ms: Lag,
+  stalls: [Stall],
+  is_live: Bool,
   stop_after: (Few, Gap)?,
 ) {
   Station.quirks = quirks
   Station.lag = 1ms * lag_ms
   Station.stop_at = stop_after.map(((times, gap)) => dusk + 1s * times * gap)
-  summary = observe(targets_of(sketches), news_of(stories))
+  Station.stalls = stalls.map(minutes => 1m * minutes)
+  summary = observe(targets_of(sketches), news_of(stories), is_live)
   for (wanted, confirmed) in summary.results {
     expect confirmed == Station.saved.count(name => name == wanted.name)
     expect confirmed <= wanted.exposures
@@ -238,6 +242,30 @@ test "whatever the console and the sky do, the rules hold and the counts are the
 
   expect not Station.is_reading_out()
   expect Activity.all.sum(activity => summary.ledger.spent(activity)) == Station.time - dusk
+}
+
+test "each moment is counted under what the console was doing" (
+  sketches: [Sketch],
+  stories: [(Gap, Story)],
+  quirks: List<Quirk>,
+  is_live: Bool,
+) {
+  Station.quirks = quirks
+  summary = observe(targets_of(sketches), news_of(stories), is_live)
+  for activity in Activity.all {
+    expect summary.ledger.spent(activity) == (Station.spent.get(activity) else 0s)
+  }
+
+  expect summary.discarded == summary.ledger.spent(:exposing) - Station.kept_exposing
+}
+
+test "the accounts begin at dusk, or when the run does if that's later" {
+  (start, began, total) = each((-2h, 0h, 10h), (3h, 3h, 7h))
+  Station.time = dusk + start
+  Station.hears_news_all_night = true
+  ledger = observe([target("a")]).ledger
+  expect ledger.began == dusk + began
+  expect Activity.all.sum(activity => ledger.spent(activity)) == total
 }
 
 test "a night with no surprises gets all that was planned" (sketches: [Sketch]) {

@@ -1,5 +1,6 @@
 // An observatory in simulated time. It checks the night's rules from the console's side, at every
 // keystroke, and calls nothing of the driver's to do so.
+import ./ledger { Activity }
 import ./night { Bulletin, Position, Target }
 import ./protocol { Command, Reply }
 import ./samples { dusk }
@@ -34,10 +35,13 @@ pub shared type MockStation {
   pub keys: Int = 0,
   pub time: Moment = dusk,
   pub dawn: Moment = dusk + 10h,
+  pub spent: Map<Activity, Duration> = Map(),  // what the console did while the driver waited
+  pub kept_exposing: Duration = 0s,            // the shutter time of the images in `saved`
+  work: Activity = :waiting,                   // what the last command began
   output: List<Happening> = [Happening { at: dusk, event: :reply(:prompt) }],
   position: Position? = none,
   quirk: Quirk = :normal,
-  frames: Map<Int, Text> = Map(),
+  frames: Map<Int, (Text, Duration)> = Map(),
   shutter_closes: Moment = dusk,
   readout_ends: Moment = dusk,
 }
@@ -56,6 +60,19 @@ fn MockStation.is_cloudy(self) -> Bool {
   so_far.sorted_by(each => each.at).last()?.news.value == :clouds
 }
 
+fn MockStation.activity(self) -> Activity {
+  if @is_reading_out() { return :reading_out }
+  if not @output.is_empty() { return @work }
+  if @is_cloudy() { :clouded } else { :waiting }
+}
+
+fn MockStation.pass_time(edit self, until: Moment) {
+  if until <= @time { return }
+  activity = @activity()
+  @spent.get_or_insert(activity, 0s) += until - @time
+  @time = until
+}
+
 fn MockStation.slew(edit self, target: Target, extra: Duration) {
   @say(0s, :slewing)
   @position = target.position()
@@ -69,9 +86,9 @@ fn MockStation.expose(edit self, frame: Int, target: Target, extra: Duration) {
   expect @time + target.shutter + 30s <= min(target.until, @dawn)
   expect not @frames.has(frame)
   expect not @is_cloudy()
-  @frames[frame] = target.name
 
   shutter = if @quirk is :early { target.shutter / 2 } else { target.shutter }
+  @frames[frame] = (target.name, shutter)
   done = shutter + 30s + extra
   @shutter_closes = @time + shutter
   @readout_ends = @time + done
@@ -92,6 +109,7 @@ pub MockStation is Station {
   fn type_command(edit self, command: Command) {
     expect @output.is_empty()  // The console is at its prompt.
     @quirk = if @quirks.is_empty() { :normal } else { @quirks.remove(0) }
+    @work = if command is :slew(_) { :moving } else { :exposing }
     extra = if @quirk is :slow { 3m } else { 0s }
     match (@quirk, command) {
       (:hung, _) => @say(1000h, :prompt)
@@ -124,7 +142,7 @@ pub MockStation is Station {
 
     soonest = @output.first().map(happening => happening.at + @lag) else until
     next_news = @live_news.first()?.at else until
-    @time = max(@time, min(min(soonest, until), min(next_news, @stop_at else until)))
+    @pass_time(min(min(soonest, until), min(next_news, @stop_at else until)))
     var events = List<Event>()
     if @stop_at is some(moment) and moment <= @time {
       @stop_at = none
@@ -137,7 +155,11 @@ pub MockStation is Station {
 
     while @output.first() is some(first) and first.at + @lag <= @time {
       event = @output.remove(0).event
-      if event is :reply(:saved(frame)) and @frames.get(frame) is some(name) { @saved.push(name) }
+      if event is :reply(:saved(frame)) and @frames.get(frame) is some((name, shutter)) {
+        @saved.push(name)
+        @kept_exposing += shutter
+      }
+
       events.push(event)
     }
 
