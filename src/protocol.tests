@@ -40,3 +40,8 @@ test "readout is heard after any noise" (noise: List<u8>) {
   _ = listener.feed(noise)
   expect listener.feed("\r\nREADOUT 1\r\n").last() == :readout
 }
+
+test "readout is heard among bytes that aren't text" {
+  var listener = Listener.new()
+  expect listener.feed(concat([[0xe2], "READOUT", [0xff], "\n"])) == [:readout]
+}

@@ -1,7 +1,7 @@
 // The conversation with the console. Every keystroke goes through this module, and so does every
 // exposure that's counted, so the safety rules hold whatever the planner asks for.
 import ./night { Target }
-import ./protocol { Reply }
+import ./protocol { Reply, is_readout_open }
 import ./station { Station }
 import ./timing { Timing }
 
@@ -20,12 +20,6 @@ pub data Frame { number: Int, target: Text }
 
 // How a job ended.
 pub type Outcome = arrived | confirmed(Job) | aborted(Job) | failed(Job)
-
-// Whether the console has announced readout, and shown no prompt since.
-spec fn is_readout_open(heard: [Reply]) -> Bool {
-  last = heard.last() else return false
-  last is :readout or (last is not :prompt and is_readout_open(heard[..heard.size - 1]))
-}
 
 pub type Session {
   pub readonly stage: Stage = :busy,
