@@ -6,6 +6,7 @@ import system
 import ./driver
 import ./night { Night, Overhead, Positive, SlewRate, Telescope }
 import ./planner { Outset, Request }
+import ./protocol
 import ./report
 import ./session
 import ./stand_in
@@ -27,6 +28,11 @@ claim before driver.run(tonight, timing) {
     and (timing.dusk, timing.dawn) == (parsed.dusk, parsed.dawn)
     and identical(timing.telescope, parsed.telescope)
 }
+
+// The terminal is only read by the two functions that claim to pass on all they read, and the
+// listener hears nothing else.
+claim never uses Net.read except [TerminalStation.wait, TerminalStation.poll_console]
+claim never uses protocol.Listener.feed except [TerminalStation.wait, TerminalStation.poll_console]
 
 // Drives a telescope's console through a night's targets.
 type Action =

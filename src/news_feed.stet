@@ -4,7 +4,7 @@ import streams
 import system
 import tasks
 import ./night { News }
-import ./station { Event }
+import ./station { Event, replies_among }
 
 pub type NewsFeed { pub readonly is_open: Bool = true, lines: streams.LineReader }
 
@@ -18,6 +18,9 @@ pub fn wait_for_input(is_open: Bool) -> Stdin.read {
 }
 
 pub fn NewsFeed.events_from(edit self, take input: Stdin.read) -> List<Event> {
+  // Nothing on standard input can pass for the console's.
+  claim replies_among(result).is_empty()
+
   var events = List<Event>(), bytes = List<u8>()
   match take input {
     :timed_out | :canceled => return events

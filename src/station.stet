@@ -10,6 +10,15 @@ pub type Event =
   | end_of_news
   | stop
 
+pub spec fn replies_among(events: [Event]) -> [Reply] {
+  last = events.last() else return []
+  replies_among(events[..events.size - 1]) + if last is :reply(reply) { [reply] } else { [] }
+}
+
+pub proof fn replies_join(first: [Event], second: [Event]) {
+  claim replies_among(first + second) == replies_among(first) + replies_among(second)
+}
+
 pub port Station {
   // The sky's time, which never goes backward.
   now() -> Moment

@@ -7,8 +7,8 @@ import tasks
 import unix
 import ./news_feed { NewsFeed }
 import ./night { Positive }
-import ./protocol { Listener }
-import ./station { Event, Station }
+import ./protocol { Listener, Reply, is_readout_open, shows_readout, shows_saved, unfinished_line }
+import ./station { Event, Station, replies_among }
 import ./stop_signals { StopSignals }
 
 // The sky's time. It follows the monotonic clock, so that setting the system's clock can't make an
@@ -30,9 +30,13 @@ pub type TerminalStation {
   listener: Listener = Listener.new(),
   news: NewsFeed = NewsFeed.new(),
   pending: List<Event> = [],
+  delivered: ProofOnly<List<Reply>> = proof_only([]),
   pub readonly stop_signal: unix.SignalKind? = none,
   pub readonly log_failure: io.Error? = none,
 }
+  // Each reply has been delivered or is waiting to be, once and in order.
+  claim @listener.replies == @delivered + replies_among(@pending)
+  claim every method { (old @listener.printed).is_prefix_of(@listener.printed) }
 
 pub data CannotStart { reason: Text }
 
@@ -86,6 +90,13 @@ fn TerminalStation.send(edit self, keys: [u8]) {
 
 // Reads what the console has printed, without waiting. Returns false if there was nothing.
 fn TerminalStation.poll_console(edit self) -> Bool {
+  claim Net.read_some.calls.size == 1
+  claim last Net.read_some(from, bytes, most) returned reading
+    and from == @terminal
+    and most > 0
+    and @listener.printed == old @listener.printed + bytes
+    and (result or reading == :ok(0) or not @pending.is_empty())
+
   var output = List<u8>()
   reading = Net.read_some(@terminal, edit output, chunk_bytes)
   @hear(output)
@@ -94,10 +105,28 @@ fn TerminalStation.poll_console(edit self) -> Bool {
 }
 
 fn TerminalStation.hear(edit self, output: [u8]) {
-  for reply in take @listener.feed(output) { @pending.push(:reply(reply)) }
+  claim @listener.printed == old @listener.printed + output
+
+  replies = @listener.feed(output)
+  for at, reply in replies {
+    invariant replies_among(@pending) == replies_among(old @pending) + replies[..at]
+
+    @pending.push(:reply(reply))
+  }
 }
 
 fn TerminalStation.wait(edit self, limit: Duration) {
+  // All that's read is given to the listener, in order.
+  claim Net.read.calls.size == 1 and Net.read_some.calls.size <= 1
+  claim last Net.read(from, bytes, _) returned _
+    and from == @terminal
+    and if Net.read_some called {
+      last Net.read_some(_, more, _) returned _
+        and @listener.printed == old @listener.printed + bytes + more
+    } else {
+      @listener.printed == old @listener.printed + bytes
+    }
+
   terminal = @terminal
   console = @console.id()
   var output = List<u8>()
@@ -115,7 +144,9 @@ fn TerminalStation.wait(edit self, limit: Duration) {
     @pending.push(:stop)
   }
 
-  @pending.append(@news.events_from(input))
+  news = @news.events_from(input)
+  proof station.replies_join(@pending, news)
+  @pending.append(news)
   @hear(output)
 
   // A process that the console left behind may keep its terminal open. Either way, its last words
@@ -133,13 +164,31 @@ pub TerminalStation is Station {
   fn type_command(edit self, command: protocol.Command) { @send("{command.line()}\r") }
 
   fn is_quiet(edit self) -> Bool {
+    // It's only quiet if a read has just found nothing, no line is unfinished, and the driver has
+    // been given every reply. So the driver knows of any readout that the console has announced.
+    claim if result {
+      last Net.read_some(from, _, most) returned :ok(0)
+        and from == @terminal
+        and most > 0
+        and unfinished_line(@listener.printed).is_empty()
+        and @delivered == @listener.replies
+        and (is_readout_open(@delivered) or not shows_readout(@listener.printed))
+    }
+
     not @poll_console() and @pending.is_empty() and not @listener.is_mid_line()
   }
 
   fn press_interrupt(edit self) { @send([exec.TerminalModes {}.character(:intr)]) }
 
   fn next_events(edit self, until: Moment) -> Station.next_events {
+    // It holds no reply back, and makes none up.
+    claim result is :ok(events) and @delivered == old @delivered + replies_among(events)
+    claim every frame: Int {
+      @delivered.has(:saved(frame)) == shows_saved(@listener.printed, frame)
+    }
+
     @wait(if @pending.is_empty() { @clock.real_time_until(until) } else { 0s })
+    @delivered = proof_only(@delivered + replies_among(@pending))
     :ok(replace(edit @pending, []))
   }
 
