@@ -2,11 +2,11 @@
 import ./ledger { Activity, Ledger }
 import ./night { Bulletin, News, Night, Target }
 import ./planner { Outset, Visit }
-import ./protocol { Reply }
+import ./protocol { Reply, is_readout_open }
 import ./report
 import ./roster { Roster }
 import ./session { Job, Outcome, Session }
-import ./station { Event, Station }
+import ./station { Event, Station, replies_among }
 import ./timing { Timing }
 import ./weighing { Verdict }
 
@@ -102,6 +102,15 @@ spec fn reports_counts(results: [(Target, Int)], session: Session) -> Bool {
     and every name: Text { session.confirmed(name) == 0 or has_row(results, name) }
 }
 
+// Every reply that the station has delivered, in order.
+spec fn replies_delivered() -> [Reply] {
+  Station.next_events.calls.flat_map(call => if call.result is some(:ok(events)) {
+    replies_among(events)
+  } else {
+    []
+  })
+}
+
 // If this is true of the clock's latest reading, the clock has gone backward.
 spec fn has_clock_passed(moment: Moment) -> Bool {
   any Station.now returned now { now > moment }
@@ -116,6 +125,16 @@ pub fn run(tonight: Night, timing: Timing) -> Summary {
         and session.lies_within_window(timing, target, now)
     }
   }
+
+  // The key is never pressed during a readout that the station has told of.
+  claim before Station.press_interrupt() {
+    not is_readout_open(replies_delivered()) and last Station.is_quiet returned true
+  }
+
+  // The session hears just what was delivered, up to where the console was lost.
+  claim last Driver.drive(ended) returned _
+    and ended.session.heard.is_prefix_of(replies_delivered())
+    and (result.ending is :console_failed(_) or ended.session.heard == replies_delivered())
 
   // The summary has the session's counts, and none that's above what the scripter asked for.
   claim last Driver.drive(ended) returned _ and reports_counts(result.results, ended.session)
@@ -166,7 +185,16 @@ fn Driver.drive(edit self) -> Ending {
     if @roster.given(name) is some(target) { is_known(old self, target) }
   }
 
+  claim before Station.press_interrupt() {
+    not is_readout_open(old @session.heard + replies_delivered())
+      and last Station.is_quiet returned true
+  }
+
+  claim @session.heard.is_prefix_of(old @session.heard + replies_delivered())
+  claim result is :console_failed(_) or @session.heard == old @session.heard + replies_delivered()
+
   loop {
+    invariant @session.heard == old @session.heard + replies_delivered()
     invariant @roster.keeps_all_of(old @roster)
 
     invariant every name: Text {
@@ -193,6 +221,9 @@ fn Driver.drive(edit self) -> Ending {
 }
 
 fn Driver.handle_all(edit self, events: [Event]) -> Ending? {
+  claim result is none | some(:console_failed(_))
+  claim @session.heard.is_prefix_of(old @session.heard + replies_among(events))
+  claim result is not none or @session.heard == old @session.heard + replies_among(events)
   claim identical(@bulletins, old @bulletins)
   claim every name: Text {
     if @roster.given(name) is some(target) {
@@ -200,7 +231,8 @@ fn Driver.handle_all(edit self, events: [Event]) -> Ending? {
     }
   }
 
-  for event in events {
+  for at, event in events {
+    invariant @session.heard == old @session.heard + replies_among(events[..at])
     invariant every name: Text {
       if @roster.given(name) is some(target) {
         identical((old @roster).given(name), target) or is_among(events, target)
@@ -208,6 +240,7 @@ fn Driver.handle_all(edit self, events: [Event]) -> Ending? {
     }
 
     @book()
+    proof station.replies_so_far(events, at)
     if @handle(event) is some(ending) { return ending }
   }
 
@@ -256,7 +289,7 @@ fn Driver.outset(self) -> Outset { Outset { at: Station.now(), pointing: @sessio
 fn Driver.take_next_step(edit self) -> Next {
   claim if old @is_cloudy or old @is_stopping { Station.type_command never called }
   claim if result is :end(_) { identical(@session, old @session) }
-  claim identical(@roster, old @roster)
+  claim identical(@roster, old @roster) and @session.heard == old @session.heard
 
   @has_unweighed_news = false
   if @is_stopping { return :end(:stopped) }
@@ -372,11 +405,15 @@ fn Driver.verdict_on(self, job: Job) -> Verdict {
 // A late console may still be saving an image, and nothing can be observed without it anyway. So
 // it's waited for until the night is over or the driver is told to stop.
 fn Driver.watch_console(edit self) -> Next {
+  claim before Station.press_interrupt() {
+    not is_readout_open(old @session.heard) and last Station.is_quiet returned true
+  }
+
   claim if result is :end(ending) {
     ending is :console_failed(_) or @session.stage is not :reading_out
   }
 
-  claim identical(@roster, old @roster)
+  claim identical(@roster, old @roster) and @session.heard == old @session.heard
 
   is_occupied = @session.job is not none or @session.stage is :reading_out
   if @is_stopping and not is_occupied { return :end(:stopped) }
@@ -393,6 +430,15 @@ fn Driver.watch_console(edit self) -> Next {
 }
 
 fn Driver.handle(edit self, event: Event) -> Ending? {
+  claim result is none | some(:console_failed(_))
+  claim @session.heard == old @session.heard + if event is :reply(reply) { [reply] } else { [] }
+  claim every name: Text {
+    if @roster.given(name) is some(target) {
+      identical((old @roster).given(name), target)
+        or (event is :news(:urgent(asked)) and identical(asked, target))
+    }
+  }
+
   match event {
     :reply(reply) => @hear(reply)
     :console_lost(reason) => return :console_failed(reason)
@@ -436,6 +482,7 @@ fn Driver.take_news(edit self, news: News) {
 }
 
 fn Driver.hear(edit self, reply: Reply) {
+  claim @session.heard == old @session.heard + [reply]
   claim every name: Text { identical(@roster.given(name), (old @roster).given(name)) }
 
   if @session.hear(reply) is some(outcome) { @settle(outcome) }

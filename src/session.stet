@@ -28,7 +28,7 @@ pub type Session {
   last_frame: Int = 0,
   counts: Map<Text, Int> = Map(),
   credited: ProofOnly<List<Frame>> = proof_only([]),
-  heard: ProofOnly<List<Reply>> = proof_only([]),
+  pub readonly heard: ProofOnly<List<Reply>> = proof_only([]),
 }
   claim (@stage is :reading_out) == is_readout_open(@heard)
 

@@ -19,6 +19,15 @@ pub proof fn replies_join(first: [Event], second: [Event]) {
   claim replies_among(first + second) == replies_among(first) + replies_among(second)
 }
 
+pub proof fn replies_so_far(events: [Event], at: Int) {
+  require 0 <= at < events.size
+  claim replies_among(events[..at + 1])
+    == replies_among(events[..at]) + if events[at] is :reply(reply) { [reply] } else { [] }
+  claim replies_among(events[..at + 1]).is_prefix_of(replies_among(events))
+
+  replies_join(events[..at + 1], events[at + 1..])
+}
+
 pub port Station {
   // The sky's time, which never goes backward.
   now() -> Moment
