@@ -50,6 +50,18 @@ type Driver {
   claim every method { @roster.keeps_all_of(old @roster) }
   claim every method { follows_clock(old @ledger, @ledger) }
 
+  // Only news changes the sky, and nothing takes back a stop.
+  claim every method except [take_news] { follows_news(old @is_cloudy, @is_cloudy) }
+  claim every method { @is_stopping or not old @is_stopping }
+
+spec fn follows_news(was_cloudy: Bool, is_cloudy: Bool) -> Bool {
+  if Driver.take_news called {
+    last Driver.take_news(informed, _) returned _ and is_cloudy == informed.is_cloudy
+  } else {
+    is_cloudy == was_cloudy
+  }
+}
+
 // The accounts keep their start, and only move on to a time that the clock has shown.
 spec fn follows_clock(earlier: Ledger, later: Ledger) -> Bool {
   later.began == earlier.began
@@ -126,6 +138,9 @@ pub fn run(tonight: Night, timing: Timing) -> Summary {
     }
   }
 
+  // Only the step that minds the clouds and the stop can type.
+  claim never uses Station.type_command except [Driver.take_next_step]
+
   // The key is never pressed during a readout that the station has told of.
   claim before Station.press_interrupt() {
     not is_readout_open(replies_delivered()) and last Station.is_quiet returned true
@@ -194,6 +209,7 @@ fn Driver.drive(edit self) -> Ending {
   claim result is :console_failed(_) or @session.heard == old @session.heard + replies_delivered()
 
   loop {
+    invariant follows_news(old @is_cloudy, @is_cloudy)
     invariant @session.heard == old @session.heard + replies_delivered()
     invariant @roster.keeps_all_of(old @roster)
 
@@ -431,6 +447,8 @@ fn Driver.watch_console(edit self) -> Next {
 
 fn Driver.handle(edit self, event: Event) -> Ending? {
   claim result is none | some(:console_failed(_))
+  claim if event is :news(:clouds) { @is_cloudy }
+  claim if event is :stop { @is_stopping }
   claim @session.heard == old @session.heard + if event is :reply(reply) { [reply] } else { [] }
   claim every name: Text {
     if @roster.given(name) is some(target) {
@@ -456,6 +474,14 @@ fn Driver.handle(edit self, event: Event) -> Ending? {
 }
 
 fn Driver.take_news(edit self, news: News) {
+  claim @is_cloudy == (news is :clouds or (news is not :clear and old @is_cloudy))
+  claim every name: Text {
+    if @roster.given(name) is some(target) {
+      identical((old @roster).given(name), target)
+        or (news is :urgent(asked) and identical(asked, target))
+    }
+  }
+
   // A weather station may say the same thing every minute.
   if news == if @is_cloudy { :clouds } else { :clear } { return }
   @book()
