@@ -146,6 +146,15 @@ pub fn run(tonight: Night, timing: Timing) -> Summary {
     not is_readout_open(replies_delivered()) and last Station.is_quiet returned true
   }
 
+  // Only a console that has failed is left in a readout, or with a command that may lead to one.
+  claim result.ending is :console_failed(_)
+    or (not is_readout_open(replies_delivered())
+      and last Driver.drive(ended) returned _
+      and ended.session.job is none)
+
+  // The console isn't signaled or killed meanwhile, even by the station.
+  claim never uses programs except [Exec.wait_without_reaping, Exec.has_ended]
+
   // The session hears just what was delivered, up to where the console was lost.
   claim last Driver.drive(ended) returned _
     and ended.session.heard.is_prefix_of(replies_delivered())
@@ -186,8 +195,8 @@ spec fn is_known(start: Driver, target: Target) -> Bool {
 }
 
 fn Driver.drive(edit self) -> Ending {
-  // Only a console that has failed is left in the middle of a readout.
-  claim result is :console_failed(_) or @session.stage is not :reading_out
+  claim result is :console_failed(_)
+    or (@session.stage is not :reading_out and @session.job is none)
   claim before Station.type_command(command) {
     if command is :expose(_, target) {
       is_known(old self, target)
@@ -305,6 +314,7 @@ fn Driver.outset(self) -> Outset { Outset { at: Station.now(), pointing: @sessio
 fn Driver.take_next_step(edit self) -> Next {
   claim if old @is_cloudy or old @is_stopping { Station.type_command never called }
   claim if result is :end(_) { identical(@session, old @session) }
+  claim result is not :end(:console_failed(_))
   claim identical(@roster, old @roster) and @session.heard == old @session.heard
 
   @has_unweighed_news = false
@@ -426,8 +436,11 @@ fn Driver.watch_console(edit self) -> Next {
   }
 
   claim if result is :end(ending) {
-    ending is :console_failed(_) or @session.stage is not :reading_out
+    ending is :console_failed(_) or (@session.stage is not :reading_out and @session.job is none)
   }
+
+  // It only gives up on a console that was still silent five minutes after its answer was due.
+  claim if result is :end(:console_failed(_)) { @looked_at >= @answer_due + 5m }
 
   claim identical(@roster, old @roster) and @session.heard == old @session.heard
 

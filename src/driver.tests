@@ -172,6 +172,13 @@ test "a stop waits for a slew or a readout, and interrupts an exposure" {
   expect Station.keys == keys and summary.counts() == [saved]
 }
 
+test "a stop waits for a readout that's slow, but not yet stuck" {
+  Station.quirks = [:normal, :slow]
+  Station.stop_at = dusk + 700s
+  summary = observe([target("a", exposures: 2)])
+  expect summary.ending == :stopped and summary.counts() == [1]
+}
+
 test "a stop doesn't wait until dawn for a stuck console" {
   Station.quirks = [:hung]
   Station.stop_at = dusk + 1h

@@ -29,6 +29,12 @@ claim before driver.run(tonight, timing) {
     and identical(timing.telescope, parsed.telescope)
 }
 
+// Nothing else writes to the console's terminal, and it's only hung up once the driver is done.
+claim never uses Net.write except [TerminalStation.type_command, TerminalStation.press_interrupt]
+claim never uses TerminalStation.type_command except [Station.type_command]
+claim never uses TerminalStation.press_interrupt except [Station.press_interrupt]
+claim before TerminalStation.hang_up(_) { driver.run returned _ }
+
 // The terminal is only read by the two functions that claim to pass on all they read, and the
 // listener hears nothing else.
 claim never uses Net.read except [TerminalStation.wait, TerminalStation.poll_console]

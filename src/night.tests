@@ -19,6 +19,11 @@ test "a name that would press a key is refused" {
   }
 }
 
+test "no control character can be in a name" {
+  byte = u8(each(0..128))
+  expect (Name.of("M{Char(byte)}42") is none) == (byte < ' ' or byte == 0x7f)
+}
+
 test "a value out of range, a backward window and a misspelled field are refused" {
   (good, bad) = each(
     ("83.82", "360"),

@@ -6,6 +6,9 @@ pub const prompt = "tcs> "
 pub type Command = slew(Target) | expose(frame: Int, target: Target)
 
 pub fn Command.line(self) -> Text {
+  // A control character would act as a key. The prover doesn't know how a float is printed.
+  tested claim every byte in result.bytes { byte >= ' ' and byte != 0x7f }
+
   match self {
     :slew(target) => "slew {target.ra} {target.dec}"
     :expose(frame, target) => "expose {frame} {target.shutter.float_seconds()} {target.name}"

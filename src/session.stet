@@ -31,6 +31,7 @@ pub type Session {
   pub readonly heard: ProofOnly<List<Reply>> = proof_only([]),
 }
   claim (@stage is :reading_out) == is_readout_open(@heard)
+  claim @stage is not :at_prompt or @job is none
 
   // A target's count is that of its frames that the console said it had saved, each taken once.
   claim every name: Text {
@@ -198,6 +199,11 @@ pub fn Session.try_interrupt(edit self, timing: Timing) -> Bool {
   }
 
   claim result == Station.press_interrupt called
+
+  // It's withheld for no other reason.
+  claim result
+    or Station.is_quiet returned false
+    or (last Station.now returned now and not (old self).can_interrupt(timing, now))
 
   if not (@can_interrupt(timing, Station.now()) and Station.is_quiet()) { return false }
   Station.press_interrupt()
