@@ -1,4 +1,6 @@
 // Runs the night: follows the plan, listens to the console, and plans again when things change.
+part driver_terms
+
 import ./ledger { Activity, Ledger }
 import ./night { Bulletin, News, Night, Target }
 import ./planner { Outset, Visit }
@@ -54,20 +56,6 @@ type Driver {
   claim every method except [take_news] { follows_news(old @is_cloudy, @is_cloudy) }
   claim every method { @is_stopping or not old @is_stopping }
 
-spec fn follows_news(was_cloudy: Bool, is_cloudy: Bool) -> Bool {
-  if Driver.take_news called {
-    last Driver.take_news(informed, _) returned _ and is_cloudy == informed.is_cloudy
-  } else {
-    is_cloudy == was_cloudy
-  }
-}
-
-// The accounts keep their start, and only move on to a time that the clock has shown.
-spec fn follows_clock(earlier: Ledger, later: Ledger) -> Bool {
-  later.began == earlier.began
-    and (later.through == earlier.through or any Station.now returned now { now == later.through })
-}
-
 // What the driver does once it has acted.
 type Next = wait(until: Moment) | end(Ending)
 
@@ -82,50 +70,6 @@ fn Driver.new(tonight: Night, timing: Timing) -> Driver {
     looked_at: now,
     bulletins: tonight.news.sorted_by(bulletin => bulletin.at).reversed(),
   }
-}
-
-spec fn is_announced(bulletins: [Bulletin], target: Target) -> Bool {
-  any bulletin in bulletins {
-    bulletin.news.value is :urgent(asked) and identical(asked, target)
-  }
-}
-
-spec fn is_among(events: [Event], target: Target) -> Bool {
-  any event in events { event is :news(:urgent(asked)) and identical(asked, target) }
-}
-
-spec fn has_come_as_news(target: Target) -> Bool {
-  any Station.next_events(_) returned answer { answer is :ok(events) and is_among(events, target) }
-}
-
-// Whether the scripter gave this very target, in the night's file or during the night.
-spec fn is_asked_for(tonight: Night, target: Target) -> Bool {
-  (any listed in tonight.targets { identical(listed, target) })
-    or is_announced(tonight.news, target)
-    or has_come_as_news(target)
-}
-
-spec fn has_row(results: [(Target, Int)], name: Text) -> Bool {
-  any (target, _) in results { target.name == name }
-}
-
-spec fn reports_counts(results: [(Target, Int)], session: Session) -> Bool {
-  (every (target, count) in results { count == session.confirmed(target.name) })
-    and every name: Text { session.confirmed(name) == 0 or has_row(results, name) }
-}
-
-// Every reply that the station has delivered, in order.
-spec fn replies_delivered() -> [Reply] {
-  Station.next_events.calls.flat_map(call => if call.result is some(:ok(events)) {
-    replies_among(events)
-  } else {
-    []
-  })
-}
-
-// If this is true of the clock's latest reading, the clock has gone backward.
-spec fn has_clock_passed(moment: Moment) -> Bool {
-  any Station.now returned now { now > moment }
 }
 
 pub fn run(tonight: Night, timing: Timing) -> Summary {
@@ -185,13 +129,6 @@ pub fn run(tonight: Night, timing: Timing) -> Summary {
     ledger: driver.ledger,
     discarded: driver.ledger.spent(:exposing) - driver.confirmed_exposing,
   }
-}
-
-// The same, for a driver that's already set up.
-spec fn is_known(start: Driver, target: Target) -> Bool {
-  identical(start.roster.given(target.name), target)
-    or is_announced(start.bulletins, target)
-    or has_come_as_news(target)
 }
 
 fn Driver.drive(edit self) -> Ending {

@@ -1,0 +1,68 @@
+// The terms that the driver's claims use. None of this runs.
+part of driver
+
+spec fn is_announced(bulletins: [Bulletin], target: Target) -> Bool {
+  any bulletin in bulletins {
+    bulletin.news.value is :urgent(asked) and identical(asked, target)
+  }
+}
+
+spec fn is_among(events: [Event], target: Target) -> Bool {
+  any event in events { event is :news(:urgent(asked)) and identical(asked, target) }
+}
+
+spec fn has_come_as_news(target: Target) -> Bool {
+  any Station.next_events(_) returned answer { answer is :ok(events) and is_among(events, target) }
+}
+
+// Whether the scripter gave this very target, in the night's file or during the night.
+spec fn is_asked_for(tonight: Night, target: Target) -> Bool {
+  (any listed in tonight.targets { identical(listed, target) })
+    or is_announced(tonight.news, target)
+    or has_come_as_news(target)
+}
+
+// The same, for a driver that's already set up.
+spec fn is_known(start: Driver, target: Target) -> Bool {
+  identical(start.roster.given(target.name), target)
+    or is_announced(start.bulletins, target)
+    or has_come_as_news(target)
+}
+
+spec fn has_row(results: [(Target, Int)], name: Text) -> Bool {
+  any (target, _) in results { target.name == name }
+}
+
+spec fn reports_counts(results: [(Target, Int)], session: Session) -> Bool {
+  (every (target, count) in results { count == session.confirmed(target.name) })
+    and every name: Text { session.confirmed(name) == 0 or has_row(results, name) }
+}
+
+// Every reply that the station has delivered, in order.
+spec fn replies_delivered() -> [Reply] {
+  Station.next_events.calls.flat_map(call => if call.result is some(:ok(events)) {
+    replies_among(events)
+  } else {
+    []
+  })
+}
+
+// If this is true of the clock's latest reading, the clock has gone backward.
+spec fn has_clock_passed(moment: Moment) -> Bool {
+  any Station.now returned now { now > moment }
+}
+
+// The sky is as the latest piece of news left it.
+spec fn follows_news(was_cloudy: Bool, is_cloudy: Bool) -> Bool {
+  if Driver.take_news called {
+    last Driver.take_news(informed, _) returned _ and is_cloudy == informed.is_cloudy
+  } else {
+    is_cloudy == was_cloudy
+  }
+}
+
+// The accounts keep their start, and only move on to a time that the clock has shown.
+spec fn follows_clock(earlier: Ledger, later: Ledger) -> Bool {
+  later.began == earlier.began
+    and (later.through == earlier.through or any Station.now returned now { now == later.through })
+}
