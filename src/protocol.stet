@@ -78,27 +78,9 @@ pub proof fn only_a_prompt_ends_readout(printed: [u8], at: Int) {
   earlier = printed[..printed.size - 1]
   if printed.size == at + 8 {
     prove unfinished_line(printed[..at + 1]) == []
-    prove unfinished_line(printed[..at + 2]) == "R"
-    prove unfinished_line(printed[..at + 3]) == "RE"
-    prove unfinished_line(printed[..at + 4]) == "REA"
-    prove unfinished_line(printed[..at + 5]) == "READ"
-    prove unfinished_line(printed[..at + 6]) == "READO"
-    prove unfinished_line(printed[..at + 7]) == "READOU"
-    prove unfinished_line(printed) == "READOUT"
   } else {
-    prove every later in at..earlier.size {
-      if appears_at(earlier, "tcs> ", later) { appears_at(printed, "tcs> ", later) }
-    }
-
     only_a_prompt_ends_readout(earlier, at)
-    line = unfinished_line(earlier)
     prove not appears_at(printed, "tcs> ", printed.size - 5)
-    prove line + [printed[printed.size - 1]] != "tcs> "
-    if line.starts_with("READOUT") {
-      prove appears_at(line, "READOUT", 0)
-      prove line.word_list()[0][0] == 'R'
-      prove announces_readout(line)
-    }
   }
 }
 
@@ -150,9 +132,7 @@ pub fn Listener.feed(edit self, bytes: [u8]) -> List<Reply> {
   claim @printed == old @printed + bytes and @replies == old @replies + result
 
   var replies = List<Reply>()
-  for at, byte in bytes {
-    invariant @printed == old @printed + bytes[..at] and @replies == old @replies + replies
-
+  for byte in bytes {
     if @feed_byte(byte) is some(reply) { replies.push(reply) }
   }
 

@@ -24,8 +24,6 @@ pub proof fn replies_so_far(events: [Event], at: Int) {
   claim replies_among(events[..at + 1])
     == replies_among(events[..at]) + if events[at] is :reply(reply) { [reply] } else { [] }
   claim replies_among(events[..at + 1]).is_prefix_of(replies_among(events))
-
-  replies_join(events[..at + 1], events[at + 1..])
 }
 
 pub port Station {
