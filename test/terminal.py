@@ -1,8 +1,10 @@
 #!/usr/bin/env python3
 """Tries the built driver on a real pseudo-terminal."""
+import datetime
 import os
 import signal
 import subprocess
+import termios
 
 from support.harness import PROGRAM, Night, target, write_night
 
@@ -152,6 +154,28 @@ def a_killed_driver_only_hangs_up():
         night.expect_signal("HUP")
 
 
+def the_terminal_neither_echoes_nor_drops_output_at_the_key():
+    with Night([target("a", 600)]) as night:
+        local_modes = termios.tcgetattr(night.terminal)[3]
+        assert local_modes & (termios.ECHO | termios.NOFLSH) == termios.NOFLSH
+
+
+def a_real_night_goes_by_the_real_clock():
+    now = datetime.datetime.now(datetime.timezone.utc)
+
+    def at(minutes):
+        return (now + datetime.timedelta(minutes=minutes)).strftime("%Y-%m-%dT%H:%M:%SZ")
+
+    setting = {**target("setting", 600, ra=11, priority=9), "from": at(-120), "until": at(10)}
+    risen = {**target("risen", 600), "from": at(-1), "until": at(20)}
+    with Night([setting, risen], takes_news=False, clock=(), dusk=at(-120), dawn=at(120)) as night:
+        night.arrive()
+        night.expect_command("expose 1 600 risen")
+        night.say("EXPOSING 1\nREADOUT 1\nSAVED 1\ntcs> ")
+        output = night.finish(0)
+        assert "setting 0 of 1 risen 1 of 1" in output and "total 0:00:" in output, output
+
+
 def the_stand_in_is_driven_through_a_night():
     write_night([target("a", 60, exposures=2), target("b", 30, ra=30)])
     command = [PROGRAM, "run", "night.json", "--rehearse", "200"]
@@ -170,8 +194,10 @@ the_key_follows_once_a_line_turns_out_harmless()
 clouds_that_come_with_the_prompt_start_nothing()
 clouds_that_come_while_the_log_is_held_up_start_nothing()
 clouds_that_come_while_the_driver_is_suspended_start_nothing()
-for stop in [signal.SIGINT, signal.SIGTERM, signal.SIGQUIT]:
+for stop in [signal.SIGINT, signal.SIGTERM, signal.SIGHUP, signal.SIGQUIT]:
     a_signal_to_the_drivers_group_waits_for_readout(stop)
 a_lost_log_waits_for_readout()
 a_killed_driver_only_hangs_up()
+the_terminal_neither_echoes_nor_drops_output_at_the_key()
+a_real_night_goes_by_the_real_clock()
 the_stand_in_is_driven_through_a_night()

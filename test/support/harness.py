@@ -31,8 +31,8 @@ def write_night(targets, **rest):
 
 
 class Night:
-    def __init__(self, targets, takes_news=True):
-        write_night(targets)
+    def __init__(self, targets, takes_news=True, clock=("--rehearse", "1"), **bounds):
+        write_night(targets, **bounds)
         with open("console", "w") as file:
             file.write(f"#!/bin/sh\nexec {shlex.join([sys.executable, RELAY])}\n")
         os.chmod("console", 0o755)
@@ -43,7 +43,7 @@ class Night:
             listener.listen()
             listener.settimeout(PATIENCE)
             self.driver = subprocess.Popen(
-                [PROGRAM, "run", "night.json", "--rehearse", "1", "--console", "./console"],
+                [PROGRAM, "run", "night.json", *clock, "--console", "./console"],
                 stdin=subprocess.PIPE, stdout=subprocess.PIPE, stderr=subprocess.PIPE,
                 bufsize=0, start_new_session=True)
             self.relay, _ = listener.accept()
