@@ -53,6 +53,22 @@ test "an exposure that isn't confirmed is taken again" {
   expect summary.ledger.spent(:exposing) == 30m
 }
 
+test "a target rests for as long as its failure took, but only after two in a row" {
+  is_in_a_row = each(true, false)
+  Station.quirks = [:normal, :lost, :normal, :lost]
+  if not is_in_a_row { Station.quirks.insert(3, :normal) }
+  expect observe([target("a", exposures: 2)]).counts() == [2]
+
+  // There are three slews and four exposures. The last slew is made during the rest.
+  expect Station.time - dusk == 3 * 40s + 4 * 630s + if is_in_a_row { 630s - 40s } else { 0s }
+}
+
+test "the telescope doesn't move before dusk" {
+  Station.time = dusk - 2h
+  _ = observe([target("a", from: -1h)])
+  expect has_logged("19:00:00  moving to a")
+}
+
 test "a delay costs the lesser target, and not the better one that comes after it" {
   targets = [target("low", until: 20m), target("high", priority: 2, from: 5m, until: 24m)]
   is_slow = each(false, true)
@@ -140,6 +156,12 @@ test "an early readout that the driver has yet to read isn't interrupted" {
   expect Station.saved == ["a"] and Station.keys == 0
 }
 
+test "a key that's held back by harmless output is pressed a moment later" {
+  Station.is_quiet.answer_next(false)
+  _ = observe([target("a")], [(100s, :clouds)])
+  expect has_logged("19:01:41  interrupting a") and Station.keys == 1
+}
+
 test "an exposure counts if the console ignores the key and saves it" {
   Station.quirks = [:normal, :deaf]
   summary = observe([target("a")], [(100s, :clouds), (150s, :clear), (200s, :clouds)])
@@ -172,8 +194,8 @@ test "a stop waits for a slew or a readout, and interrupts an exposure" {
   expect Station.keys == keys and summary.counts() == [saved]
 }
 
-test "a stop waits for a readout that's slow, but not yet stuck" {
-  Station.quirks = [:normal, :slow]
+test "a stop waits for a readout that's slow or late, but not yet stuck" {
+  Station.quirks = [:normal, each(Quirk.slow, Quirk.late)]
   Station.stop_at = dusk + 700s
   summary = observe([target("a", exposures: 2)])
   expect summary.ending == :stopped and summary.counts() == [1]

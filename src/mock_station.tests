@@ -11,6 +11,7 @@ pub type Quirk =
   | normal
   | slow   // It takes three minutes longer.
   | early  // The shutter closes halfway through.
+  | late   // The shutter closes 320 s late, just before the console would count as stuck.
   | refused
   | lost  // The readout ends with no image.
   | wrong_frame
@@ -38,7 +39,7 @@ pub shared type MockStation {
   pub spent: Map<Activity, Duration> = Map(),  // what the console did while the driver waited
   pub kept_exposing: Duration = 0s,            // the shutter time of the images in `saved`
   work: Activity = :waiting,                   // what the last command began
-  output: List<Happening> = [Happening { at: dusk, event: :reply(:prompt) }],
+  output: List<Happening> = [Happening { at: dusk - 10h, event: :reply(:prompt) }],
   position: Position? = none,
   quirk: Quirk = :normal,
   frames: Map<Int, (Text, Duration)> = Map(),
@@ -87,7 +88,12 @@ fn MockStation.expose(edit self, frame: Int, target: Target, extra: Duration) {
   expect not @frames.has(frame)
   expect not @is_cloudy()
 
-  shutter = if @quirk is :early { target.shutter / 2 } else { target.shutter }
+  shutter = match @quirk {
+    :early => target.shutter / 2
+    :late => target.shutter + 320s
+    else => target.shutter
+  }
+
   @frames[frame] = (target.name, shutter)
   done = shutter + 30s + extra
   @shutter_closes = @time + shutter

@@ -24,6 +24,11 @@ test "no control character can be in a name" {
   expect (Name.of("M{Char(byte)}42") is none) == (byte < ' ' or byte == 0x7f)
 }
 
+test "a name is 1 to 200 bytes" {
+  size = each(0, 1, 200, 201)
+  expect (Name.of("x".repeat(size)) is none) == (size is 0 | 201)
+}
+
 test "a value out of range, a backward window and a misspelled field are refused" {
   (good, bad) = each(
     ("83.82", "360"),

@@ -28,6 +28,10 @@ test "the higher priority wins a contested window, and an urgent request beats b
   expect outline([urgent(low), regular(high)]) == "low1"
 }
 
+test "between equals, the window that closes first wins" {
+  expect outline([regular(target("a", until: 16m)), regular(target("b", until: 15m))]) == "b1"
+}
+
 test "a target that sets early goes ahead of a better one that can wait" {
   expect outline([regular(target("a", priority: 9)), regular(target("b", until: 15m))]) == "b1 a1"
 }

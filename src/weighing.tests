@@ -50,3 +50,8 @@ test "an exposure isn't stopped only to be started again" {
   tight = target("a", until: 15m)
   expect weigh(tight, 1s, [tight, target("b", priority: 9)]) == :worth_more
 }
+
+test "an urgent exposure that couldn't be taken again is finished, though another request waits" {
+  tight = target("a", until: 15m)
+  expect weigh(tight, 5m, [tight, target("b", priority: 9)]) == :worth_more
+}

@@ -177,11 +177,16 @@ def a_real_night_goes_by_the_real_clock():
 
 
 def the_stand_in_is_driven_through_a_night():
-    write_night([target("a", 60, exposures=2), target("b", 30, ra=30)])
+    write_night([target("a", 60, exposures=2), target("b", 30, ra=30)],
+                telescope={"settle_seconds": 50, "readout_seconds": 100})
     command = [PROGRAM, "run", "night.json", "--rehearse", "200"]
     done = subprocess.run(command, input="", capture_output=True, text=True, timeout=60)
     assert done.returncode == 0, done
     assert "a 2 of 2 b 1 of 1" in " ".join(done.stdout.split()), done.stdout
+
+    # Two slews, three exposures and their readouts can't take less on that telescope.
+    hours, minutes, seconds = map(int, done.stdout.split()[-1].split(":"))
+    assert hours * 3600 + minutes * 60 + seconds >= 2 * 50 + 45 + 150 + 3 * 100, done.stdout
 
 
 only_confirmed_exposures_count()
