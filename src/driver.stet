@@ -96,7 +96,9 @@ pub fn run(tonight: Night, timing: Timing) -> Summary {
       and last Driver.drive(ended) returned _
       and ended.session.job is none)
 
-  // The console isn't signaled or killed meanwhile, even by the station.
+  // The console isn't signaled, killed or cut off meanwhile, even by the station.
+  claim never uses Net except [Net.read, Net.read_some, Net.write_some]
+  claim never uses Exec except [Exec.wait_without_reaping, Exec.has_ended]
   claim never uses programs except [Exec.wait_without_reaping, Exec.has_ended]
 
   // The session hears just what was delivered, up to where the console was lost.
@@ -110,7 +112,11 @@ pub fn run(tonight: Night, timing: Timing) -> Summary {
     is_asked_for(tonight, target) and count <= target.exposures
   }
 
-  // It has each of the file's targets, and no target twice.
+  // It has each of the file's targets and each urgent one that was taken in, and none twice.
+  claim last Driver.drive(ended) returned _ and every name: Text {
+    ended.roster.given(name) is none or has_row(result.results, name)
+  }
+
   claim every listed in tonight.targets { has_row(result.results, listed.name) }
   claim result.results.all_distinct(row => row.0.name)
 
@@ -132,6 +138,10 @@ pub fn run(tonight: Night, timing: Timing) -> Summary {
 }
 
 fn Driver.drive(edit self) -> Ending {
+  // The console has only failed if it was lost, or is five minutes late.
+  claim result is not :console_failed(_)
+    or @looked_at >= @answer_due + 5m
+    or (last Station.next_events returned :ok(events) and loses_console(events))
   claim result is :console_failed(_)
     or (@session.stage is not :reading_out and @session.job is none)
   claim before Station.type_command(command) {
@@ -183,7 +193,7 @@ fn Driver.drive(edit self) -> Ending {
 }
 
 fn Driver.handle_all(edit self, events: [Event]) -> Ending? {
-  claim result is none | some(:console_failed(_))
+  claim result is none or (result is some(:console_failed(_)) and loses_console(events))
   claim @session.heard.is_prefix_of(old @session.heard + replies_among(events))
   claim result is not none or @session.heard == old @session.heard + replies_among(events)
   claim identical(@bulletins, old @bulletins)
@@ -250,6 +260,7 @@ fn Driver.outset(self) -> Outset { Outset { at: Station.now(), pointing: @sessio
 
 fn Driver.take_next_step(edit self) -> Next {
   claim if old @is_cloudy or old @is_stopping { Station.type_command never called }
+  claim @is_cloudy == old @is_cloudy and @is_stopping == old @is_stopping
   claim if result is :end(_) { identical(@session, old @session) }
   claim result is not :end(:console_failed(_))
   claim identical(@roster, old @roster) and @session.heard == old @session.heard
@@ -396,7 +407,7 @@ fn Driver.watch_console(edit self) -> Next {
 }
 
 fn Driver.handle(edit self, event: Event) -> Ending? {
-  claim result is none | some(:console_failed(_))
+  claim if event is :console_lost(_) { result is some(:console_failed(_)) } else { result is none }
   claim if event is :news(:clouds) { @is_cloudy }
   claim if event is :stop { @is_stopping }
   claim @session.heard == old @session.heard + if event is :reply(reply) { [reply] } else { [] }

@@ -47,6 +47,10 @@ spec fn replies_delivered() -> [Reply] {
   })
 }
 
+spec fn loses_console(events: [Event]) -> Bool {
+  any event in events { event is :console_lost(_) }
+}
+
 // If this is true of the clock's latest reading, the clock has gone backward.
 spec fn has_clock_passed(moment: Moment) -> Bool {
   any Station.now returned now { now > moment }
