@@ -9,6 +9,9 @@
   the console printed is unread. A console that reads out early, at the very instant of the key,
   could still get it, as could one whose driver is frozen between its last look and the key. Only
   the console itself could close that gap.
+- **How fresh does the weather have to be?** Here a command is only typed within one second of a
+  look at the news (in a rehearsal, within a command's allowance). Clouds that come in that second
+  are weighed like any that come during the exposure.
 - **What language does the console speak?** The spec gives none, so README.md defines one.
 - **Is part of a target worth having?** Here it is: a target gets as many exposures as fit, even if
   that's fewer than it asks for.
@@ -19,7 +22,8 @@
    readout until its prompt returns.
 2. A target is only credited with exposures that the console confirmed, each of them once, and
    no exposure starts for a target that has all that it asked for.
-3. No exposure starts unless its expected length fits the target's window, and the night.
+3. No exposure starts unless its expected length fits the night, and the target's window as the
+   scripter gave it.
 4. No exposure starts under clouds, or before the console says that it's on the target.
 5. Every moment of the run is accounted for, exactly once.
 6. Stopping the driver doesn't cut a readout short, unless the console is stuck in it.
@@ -48,5 +52,6 @@
 - A line of news that's malformed, or an urgent request whose name is taken, is logged and ignored.
 - A name is 1 to 200 bytes, with no control characters, because it's typed into a terminal.
 - The accounts run from dusk, or from the start of the run if that's later, to the end of the run.
+  They leave out starting the console and waiting for it to exit.
 - The system's clock is read once, at the start, and time is counted from there. So setting the
   clock later changes nothing, and time that the machine spends asleep is missed.
