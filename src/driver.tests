@@ -7,11 +7,22 @@ with Station = MockStation.new()
 
 // Each piece of news has its time since dusk. It's in the night's file, unless it's live.
 fn observe(targets: [Target], news: [(Duration, News)] = [], is_live: Bool = false) -> Summary {
-  bulletins = news.map(((after, what)) => Bulletin { at: dusk + after, news: format.Flat(what) })
-  Station.weather = bulletins
-  var tonight = Night { dusk, dawn: ten_hours.dawn, targets: copy targets }
-  if is_live { Station.live_news = bulletins } else { tonight.news = bulletins }
+  if is_live { observe_with_both(targets, [], news) } else { observe_with_both(targets, news, []) }
+}
+
+fn observe_with_both(
+  targets: [Target],
+  filed: [(Duration, News)],
+  live: [(Duration, News)],
+) -> Summary {
+  Station.live_news = bulletins_of(live)
+  Station.weather = bulletins_of(filed) + bulletins_of(live)
+  tonight = Night { dusk, dawn: ten_hours.dawn, targets: copy targets, news: bulletins_of(filed) }
   run(tonight, ten_hours)
+}
+
+fn bulletins_of(news: [(Duration, News)]) -> List<Bulletin> {
+  news.map(((after, what)) => Bulletin { at: dusk + after, news: format.Flat(what) })
 }
 
 fn has_logged(text: Str) -> Bool { Station.lines.any(line => line.contains(text)) }
@@ -212,6 +223,12 @@ test "clouds that come while the log is held up start nothing" {
   Station.stalls = [0s, 0s, 0s, 1m]  // The fourth line confirms the first exposure, at 670 s.
   summary = observe([target("a", exposures: 2)], [(700s, :clouds)], is_live: true)
   expect summary.counts() == [1] and Station.type_command.calls.size == 2
+}
+
+test "the file's old weather doesn't undo live clouds, when the run starts late" {
+  Station.time = dusk + 2h
+  summary = observe_with_both([target("a")], [(30m, :clouds), (1h, :clear)], [(2h, :clouds)])
+  expect summary.counts() == [0] and Station.type_command never called
 }
 
 test "a console that answered while the log was held up isn't taken to be stuck" {
