@@ -305,6 +305,40 @@ test "each moment is counted under what the console was doing" (
   expect summary.discarded == summary.ledger.spent(:exposing) - Station.kept_exposing
 }
 
+// The run starts just as story number `first` comes. From there on, each may be live or filed.
+fn observe_from(first: Few, stories: [(Gap, Story, Bool)]) -> Summary {
+  var filed = List<(Duration, News)>(), live = List<(Duration, News)>()
+  for at, (after, news) in news_of(stories.map(((gap, story, _)) => (gap, story))) {
+    time = after + 1ms * at  // No two come together, so the sky is never in doubt.
+    if at < first { Station.time = dusk + time }
+    if at + 1 >= first and stories[at].2 {
+      live.push((time, news))
+    } else {
+      filed.push((time, news))
+    }
+  }
+
+  observe_with_both([target("a", exposures: 12, shutter: 5m)], filed, live)
+}
+
+test "the newest weather holds, wherever it came from and whenever the run began" (
+  first: Few,
+  stories: [(Gap, Story, Bool)],
+) {
+  summary = observe_from(first, stories)
+  expect summary.ledger.spent(:clouded) == (Station.spent.get(:clouded) else 0s)
+}
+
+test "nothing starts under clouds, though news from both places piles up behind the log" (
+  first: Few,
+  stories: [(Gap, Story, Bool)],
+  stalls: [Stall],
+) {
+  Station.stalls = stalls.map(minutes => 1m * minutes)
+  summary = observe_from(first, stories)  // The mock checks the sky at each exposure.
+  expect summary.counts()[0] == Station.saved.count(name => name == "a")
+}
+
 test "the accounts begin at dusk, or when the run does if that's later" {
   (start, began, total) = each((-2h, 0h, 10h), (3h, 3h, 7h))
   Station.time = dusk + start
