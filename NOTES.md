@@ -41,6 +41,8 @@
 - A log that nobody reads holds the driver up. After any delay of more than a command's allowance,
   it catches up on the news before it types, and on the console before it calls that stuck.
 - A weather report that repeats the last one is ignored.
+- The newest weather holds, whether it's the file's or live. A run that starts late first takes in
+  the file's earlier news. If a delay hides which of two reports is newer, clouds win.
 - An exposure that's finished under clouds counts, if the console confirms it.
 - After a failure the telescope slews again, and the target is tried again at once. If it keeps
   failing, it rests for a minute or for as long as the failure took, and twice as long each time.

@@ -164,6 +164,7 @@ fn Driver.drive(edit self) -> Ending {
   claim @session.heard.is_prefix_of(old @session.heard + replies_delivered())
   claim result is :console_failed(_) or @session.heard == old @session.heard + replies_delivered()
 
+  @take_due_bulletins()  // What was due before the run began is older than any live news.
   loop {
     invariant follows_news(old @is_cloudy, @is_cloudy)
     invariant @session.heard == old @session.heard + replies_delivered()
@@ -186,10 +187,17 @@ fn Driver.drive(edit self) -> Ending {
     wake_at = min(until, @bulletins.last()?.at else until)
     :ok(events) = Station.next_events(wake_at) else panic("nothing cancels the driver")
     @looked_at = Station.now()
+
+    // Live news doesn't say when it came. If the file's is due too, clouds have the last word.
+    if ends_in_clouds(events) { @take_due_bulletins() }
     if @handle_all(events) is some(ending) { return ending }
     @take_due_bulletins()
     @book()
   }
+}
+
+fn ends_in_clouds(events: [Event]) -> Bool {
+  events.last_where(event => event is :news(:clouds | :clear)) is some(:news(:clouds))
 }
 
 fn Driver.handle_all(edit self, events: [Event]) -> Ending? {
@@ -219,6 +227,7 @@ fn Driver.handle_all(edit self, events: [Event]) -> Ending? {
   none
 }
 
+// One that has come due since the last look waits for the next, since older news may be unread.
 fn Driver.take_due_bulletins(edit self) {
   claim every target: Target {
     if is_announced(@bulletins, target) { is_announced(old @bulletins, target) }
@@ -230,7 +239,7 @@ fn Driver.take_due_bulletins(edit self) {
     }
   }
 
-  while @bulletins.last() is some(bulletin) and bulletin.at <= Station.now() {
+  while @bulletins.last() is some(bulletin) and bulletin.at <= @looked_at {
     invariant every target: Target {
       if is_announced(@bulletins, target) { is_announced(old @bulletins, target) }
     }
