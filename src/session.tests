@@ -78,6 +78,13 @@ test "no exposure starts until the console is on the target" {
   expect not session.try_expose(ten_hours, target(each("a", "b")))
 }
 
+test "a slew that ends in an error isn't confirmed by a TRACKING line beside it" {
+  var session = tracking(target("a"))
+  session.slew(target("b"))
+  session.hear_all([:tracking, :slewing, :complaint("ERROR limit"), :prompt])
+  expect not session.try_expose(ten_hours, target("b"))
+}
+
 test "a target that has all its exposures gets no more" {
   var session = after_expose([:exposing(1), :readout, :saved(1), :prompt])
   expect not session.try_expose(ten_hours, target("a"))
