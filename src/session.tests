@@ -85,6 +85,18 @@ test "a slew that ends in an error isn't confirmed by a TRACKING line beside it"
   expect not session.try_expose(ten_hours, target("b"))
 }
 
+test "a slew has arrived if the console says TRACKING and has no complaint, and else has failed" (
+  replies: [Reply],
+) {
+  answer = replies.filter(reply => reply is not :prompt)
+  var session = tracking(target("a"))
+  session.slew(target("b"))
+  outcomes = ([Reply.slewing] + answer + [Reply.prompt]).filter_map(reply => session.hear(reply))
+  has_arrived = answer.has(:tracking) and not answer.any(reply => reply is :complaint(_))
+  expect if has_arrived { outcomes[..] is [:arrived] } else { outcomes[..] is [:failed(_)] }
+  expect session.try_expose(ten_hours, target("b")) == has_arrived
+}
+
 test "a target that has all its exposures gets no more" {
   var session = after_expose([:exposing(1), :readout, :saved(1), :prompt])
   expect not session.try_expose(ten_hours, target("a"))
