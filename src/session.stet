@@ -25,6 +25,7 @@ pub type Session {
   pub readonly stage: Stage = :busy,
   pub readonly job: Job? = none,
   pub readonly pointing: Target? = none,  // where the console last said that it was tracking
+  has_complained: Bool = false,           // since the last slew was typed
   last_frame: Int = 0,
   counts: Map<Text, Int> = Map(),
   credited: ProofOnly<List<Frame>> = proof_only([]),
@@ -86,13 +87,18 @@ pub fn Session.hear(edit self, reply: Reply) -> Outcome? {
   outcome: Outcome = match reply {
     :tracking if job.frame is none => {
       @pointing = job.target
-      :arrived
+      return none  // The slew may still end in an error.
+    }
+    :complaint(_) => {
+      @has_complained = true
+      return none
     }
     :saved(number) if job.frame == number => {
       @counts[job.target.name] = @confirmed(job.target.name) + 1
       @credited = proof_only(@credited + [Frame { number, target: job.target.name }])
       :confirmed(job)
     }
+    :prompt if job.frame is none and @pointing is not none and not @has_complained => :arrived
     :prompt if before is :aborting => :aborted(job)
     :prompt if before is not :unanswered => {
       @pointing = none  // The fault may have moved the telescope.
@@ -129,6 +135,7 @@ pub fn Session.slew(edit self, target: Target) {
   @job = Job { target, typed_at: Station.now(), frame: none }
   @stage = :unanswered
   @pointing = none
+  @has_complained = false
   Station.type_command(:slew(target))
 }
 
