@@ -82,6 +82,15 @@ def the_key_follows_once_a_line_turns_out_harmless():
         night.expect_signal("INT")
 
 
+def a_status_line_does_not_hold_the_key_back():
+    with Night([target("a", 600)]) as night:
+        night.arrive()
+        night.expect_command("expose 1 600 a")
+        night.say("EXPOSING 1\nTRACKING 10 20\n")
+        night.tell("clouds")
+        night.expect_signal("INT")
+
+
 def clouds_that_come_with_the_prompt_start_nothing():
     with Night([target("a", 600)]) as night:
         night.expect_command("slew 10 20")
@@ -196,6 +205,7 @@ news_that_comes_with_a_readout_presses_nothing("READOUT 1\n", "")
 news_that_comes_with_a_readout_presses_nothing("READ", "OUT 1\n")
 news_that_comes_with_a_readout_presses_nothing("guiding\n" * 800 + "READOUT 1\n", "")
 the_key_follows_once_a_line_turns_out_harmless()
+a_status_line_does_not_hold_the_key_back()
 clouds_that_come_with_the_prompt_start_nothing()
 clouds_that_come_while_the_log_is_held_up_start_nothing()
 clouds_that_come_while_the_driver_is_suspended_start_nothing()
