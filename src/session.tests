@@ -112,6 +112,19 @@ test "the key is pressed once, and the exposure is then aborted" {
   expect session.confirmed("a") == 0 and session.pointing?.name == "a"
 }
 
+// Whether this says where the telescope or frame 1 is, and so ends nothing.
+fn is_status(reply: Reply) -> Bool { reply is :slewing | :tracking | :exposing(1) }
+
+test "a frame that the console says it's exposing can be interrupted, whatever else it remarks" (
+  earlier: [Reply],
+  later: [Reply],
+) {
+  var session = after_expose(earlier.filter(reply => is_status(reply) or reply is :complaint(_)))
+  session.hear_all([:exposing(1)])
+  session.hear_all(later.filter(is_status))
+  expect session.try_interrupt(ten_hours)
+}
+
 test "the key is withheld unless this very frame is being exposed" {
   stories: List<List<Reply>> = [
     [],
@@ -120,6 +133,9 @@ test "the key is withheld unless this very frame is being exposed" {
     [:exposing(1), :readout, :exposing(1)],
     [:exposing(1), :readout, :saved(1)],
     [:exposing(1), :prompt],
+    [:exposing(1), :complaint("LOST 1"), :tracking],
+    [:exposing(1), :exposing(2)],
+    [:exposing(1), :saved(1), :exposing(1)],
   ]
 
   var session = after_expose(stories[each(0..stories.size)])
