@@ -118,7 +118,8 @@ fn next_stage(stage: Stage, reply: Reply, frame: Int?) -> Stage {
     (:unanswered, :prompt) => :unanswered
     (_, :prompt) => :at_prompt
     (_, :readout) => :reading_out
-    (:unanswered, :exposing(number)) if frame == number => :exposing
+    (:unanswered | :busy | :exposing, :exposing(number)) if frame == number => :exposing
+    (:exposing, :slewing | :tracking) => :exposing  // The mount's status doesn't end an exposure.
     (:unanswered | :exposing, _) => :busy
     (:at_prompt | :busy | :aborting | :reading_out, _) => stage
   }
