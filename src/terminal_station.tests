@@ -1,4 +1,19 @@
+import exec { FakeExec, FakeStreams, Script, Scripts }
+import sim
+import system { FakeStdin }
+import unix { FakeProcess }
 import ./samples { dusk }
+
+with Process = FakeProcess.new(), Stdin = FakeStdin.new([])
+
+type NoSignals {}
+
+NoSignals is StopSignals {
+  fn next(self) -> StopSignals.next {
+    _ = tasks.sleep(forever)
+    :quiet
+  }
+}
 
 test "the sky's clock starts at its origin, and keeps its speed" {
   speed = each(1, 1000)
@@ -7,4 +22,28 @@ test "the sky's clock starts at its origin, and keeps its speed" {
   _ = tasks.sleep(90s)
   expect clock.now() == dusk + 90s * speed
   expect clock.real_time_until(dusk + 100s * speed) == 10s
+}
+
+test "the sky's clock goes on while the machine is asleep" {
+  clock = SkyClock.starting_at(dusk, 1)
+  Process.time_asleep += 3h
+  expect clock.now() == dusk + 3h
+}
+
+test "a wait ends on time, or within a second of waking if the machine slept past it"
+    with Exec, Scripts = FakeExec.new(), Net = FakeStreams.new(), StopSignals = NoSignals {} {
+  sim.set_max_delay(0ms)
+  (nap, awake_for) = each((0m, 5m), (2m, 3m), (3h, 1m))
+  Exec.register("tcs", Script { steps: [:sleep(10h)] })
+  began = Clock.monotonic()
+  var station = TerminalStation.start("tcs", SkyClock.starting_at(dusk, 1))
+  _ = tasks.all(
+    () => while station.now() < dusk + 5m { _ = station.next_events(dusk + 5m) },
+    () => {
+      _ = tasks.sleep(1m)
+      Process.time_asleep += nap
+    },
+  )
+
+  expect awake_for <= Clock.monotonic() - began <= awake_for + 1s
 }
