@@ -55,5 +55,6 @@
 - A name is 1 to 200 bytes, with no control characters, because it's typed into a terminal.
 - The accounts run from dusk, or from the start of the run if that's later, to the end of the run.
   They leave out starting the console and waiting for it to exit.
-- The system's clock is read once, at the start, and time is counted from there. So setting the
-  clock later changes nothing, and time that the machine spends asleep is missed.
+- The system's clock is read once, at the start, and time is counted from there, including any that
+  the machine spends asleep. So setting the clock later changes nothing, and a sleep during a
+  command makes the console late.

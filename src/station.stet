@@ -37,7 +37,7 @@ pub port Station {
   press_interrupt()
 
   // Returns all that has happened since the last call. If nothing has, it first waits for
-  // something, or for the sky's time to reach `until`.
+  // something, or for the sky's time to reach `until`. It may return sooner, with nothing.
   next_events(until: Moment) within forever -> List<Event>
 
   // Adds a line to the night's log.

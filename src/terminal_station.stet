@@ -11,15 +11,17 @@ import ./protocol { Listener, Reply, is_readout_open, shows_readout, shows_saved
 import ./station { Event, Station, replies_among }
 import ./stop_signals { StopSignals }
 
-// The sky's time. It follows the monotonic clock, so that setting the system's clock can't make an
-// exposure look younger than it is.
-pub type SkyClock { origin: Moment, started: MonotonicTime, speed: Positive }
+// The sky's time. It follows the time since boot, which goes on while the machine is asleep, and
+// which setting the system's clock can't change to make an exposure look younger than it is.
+pub type SkyClock { origin: Moment, started: Duration, speed: Positive }
+
+fn since_boot() -> Duration { 1us * (unix.Process.read_clock(:since_boot) / 1000) }
 
 pub fn SkyClock.starting_at(origin: Moment, speed: Positive) -> SkyClock {
-  SkyClock { origin, started: Clock.monotonic(), speed }
+  SkyClock { origin, started: since_boot(), speed }
 }
 
-fn SkyClock.now(self) -> Moment { @origin + (Clock.monotonic() - @started) * @speed }
+fn SkyClock.now(self) -> Moment { @origin + (since_boot() - @started) * @speed }
 
 fn SkyClock.real_time_until(self, moment: Moment) -> Duration { (moment - @now()) / @speed }
 
@@ -44,6 +46,9 @@ const chunk_bytes = 1 << 16
 
 // How long the console gets to exit once it has been hung up on.
 const exit_grace = 5s
+
+// A timer stands still while the machine is asleep, so the clock is read at least this often.
+const longest_wait = 1s
 
 pub fn TerminalStation.start(command: Command, clock: SkyClock) -> TerminalStation {
   // With no echo, all that's read is the console's own. Without noflsh, the kernel would answer the
@@ -187,7 +192,7 @@ pub TerminalStation is Station {
       @delivered.has(:saved(frame)) == shows_saved(@listener.printed, frame)
     }
 
-    @wait(if @pending.is_empty() { @clock.real_time_until(until) } else { 0s })
+    @wait(if @pending.is_empty() { min(@clock.real_time_until(until), longest_wait) } else { 0s })
     @delivered = proof_only(@delivered + replies_among(@pending))
     :ok(replace(edit @pending, []))
   }
