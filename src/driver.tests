@@ -225,6 +225,12 @@ test "clouds that come while the log is held up start nothing" {
   expect summary.counts() == [1] and Station.type_command.calls.size == 2
 }
 
+test "a plan that went stale while the log was held up isn't followed" {
+  Station.stalls = List.filled(7, 0s) + [5m]  // The eighth line is the plan, once the sky is clear.
+  targets = [target("low", until: 30m), target("high", priority: 2, from: 10m, until: 28m)]
+  expect observe(targets, [(100s, :clouds), (200s, :clear)]).counts() == [0, 1]
+}
+
 test "the file's old weather doesn't undo live clouds, when the run starts late" {
   Station.time = dusk + 2h
   summary = observe_with_both([target("a")], [(30m, :clouds), (1h, :clear)], [(2h, :clouds)])
