@@ -345,6 +345,26 @@ test "nothing starts under clouds, though news from both places piles up behind 
   expect summary.counts()[0] == Station.saved.count(name => name == "a")
 }
 
+test "wherever the log holds the driver up, a lesser target never takes a better one's last chance" (
+  minutes: Stall,
+  closes: Few,
+  has_clouds: Bool,
+) {
+  Station.stalls = List.filled(each(0..12), 0s) + [1m * minutes]
+  high = target("high", priority: 2, from: 20m, until: 28m + 3m * closes)
+  news: List<(Duration, News)> = if has_clouds { [(100s, :clouds), (200s, :clear)] } else { [] }
+  _ = observe([target("low", exposures: 2, shutter: 8m, until: 35m), high], news)
+
+  // While `high` can still be had, `low` is only exposed if that leaves time for it.
+  move = 10s
+  for started in Station.starts_of("low") {
+    if not Station.starts_of("high").any(moment => moment < started) {
+      is_hopeless = started + move + 630s + 2s > high.until
+      expect is_hopeless or started + 510s + move + 630s <= high.until
+    }
+  }
+}
+
 test "the accounts begin at dusk, or when the run does if that's later" {
   (start, began, total) = each((-2h, 0h, 10h), (3h, 3h, 7h))
   Station.time = dusk + start

@@ -32,7 +32,8 @@ pub shared type MockStation {
   has_ended_news: Bool = false,
   pub stop_at: Moment? = none,
   pub lines: List<Text> = [],
-  pub saved: List<Text> = [],  // the target of each image whose confirmation was delivered
+  pub saved: List<Text> = [],          // the target of each image whose confirmation was delivered
+  started: List<(Text, Moment)> = [],  // each exposure's target, and when it was typed
   pub keys: Int = 0,
   pub time: Moment = dusk,
   pub dawn: Moment = dusk + 10h,
@@ -55,6 +56,10 @@ fn MockStation.say(edit self, after: Duration, reply: Reply) {
 
 // Whether the console has closed the shutter on an image, and has yet to finish with it.
 pub fn MockStation.is_reading_out(self) -> Bool { @shutter_closes <= @time < @readout_ends }
+
+pub fn MockStation.starts_of(self, name: Str) -> List<Moment> {
+  @started.filter(((exposed, _)) => exposed == name).map(((_, moment)) => moment)
+}
 
 fn MockStation.is_cloudy(self) -> Bool {
   so_far = @weather.filter(each => each.at <= @time and each.news.value is :clouds | :clear)
@@ -95,6 +100,7 @@ fn MockStation.expose(edit self, frame: Int, target: Target, extra: Duration) {
   }
 
   @frames[frame] = (target.name, shutter)
+  @started.push((target.name, @time))
   done = shutter + 30s + extra
   @shutter_closes = @time + shutter
   @readout_ends = @time + done
