@@ -37,6 +37,8 @@
   and when it runs out.
 - A plan allows one second for each command. In a rehearsal that allowance is at least 20 ms of real
   time, and the key's margin at least 100 ms, so a very fast rehearsal fits fewer exposures.
+- At the start and after a failure, the telescope's position is unknown, so a plan allows for the
+  longest move. A target that would only fit after a shorter one is left out.
 - A slew is never interrupted. It starts just in time for its target, and never before dusk.
 - A log that nobody reads holds the driver up. After any delay of more than a command's allowance,
   it catches up on the news before it types, and on the console before it calls that stuck.

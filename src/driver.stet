@@ -265,7 +265,7 @@ fn Driver.activity(self) -> Activity {
 
 fn log(line: Str) { _ = Station.log("{report.clock(Station.now())}  {line}") }
 
-fn Driver.outset(self) -> Outset { Outset { at: Station.now(), pointing: @session.pointing } }
+fn Driver.outset(self, at: Moment) -> Outset { Outset { at, pointing: @session.pointing } }
 
 fn Driver.take_next_step(edit self) -> Next {
   claim if old @is_cloudy or old @is_stopping { Station.type_command never called }
@@ -293,6 +293,13 @@ fn Driver.take_next_step(edit self) -> Next {
 
   // A log that nobody is reading can hold the driver up, and clouds may have come meanwhile.
   if now - @looked_at > @timing.allowance() { return :wait(now) }
+
+  // Any delay may have spoiled the plan, but for one that this command's own allowance covers.
+  if not planner.still_fits(@timing, plan, @outset(now - @timing.allowance())) {
+    @plan = none
+    return :wait(now)
+  }
+
   if @session.pointing?.name == target.name { @expose(target.name) } else { @slew(target, move) }
   :wait(now)
 }
@@ -310,9 +317,9 @@ fn Driver.await_news(self) -> Next {
 // ready, and so would each plan that replaced it.
 fn Driver.replan(edit self) {
   began = Station.now()
-  outset = Outset { at: began + @planning_time * 2, pointing: @session.pointing }
+  outset = @outset(began + @planning_time * 2)
   visits = planner.plan(@timing, @roster.requests(@session), outset)
-  ready = @outset()
+  ready = @outset(Station.now())
 
   // One slow plan, as when the driver was suspended, mustn't cost the next plan hours of the night.
   was_too_careful = @planning_time > (ready.at - began) * 4 + @timing.allowance()
@@ -485,10 +492,7 @@ fn Driver.hear(edit self, reply: Reply) {
   match reply {
     :complaint(line) => log("the console says: {line}")
     :readout => @answer_due = max(@answer_due, Station.now() + @timing.telescope.readout)
-    :prompt => if @plan is some(visits) and not planner.still_fits(@timing, visits, @outset()) {
-      @plan = none
-    }
-    :slewing | :tracking | :exposing(_) | :saved(_) => {}
+    :prompt | :slewing | :tracking | :exposing(_) | :saved(_) => {}
   }
 }
 

@@ -350,7 +350,8 @@ test "wherever the log holds the driver up, a lesser target never takes a better
   closes: Few,
   has_clouds: Bool,
 ) {
-  Station.stalls = List.filled(each(0..12), 0s) + [1m * minutes]
+  line = each(0..12)
+  Station.stalls = List.filled(line, 0s) + [1m * minutes]
   high = target("high", priority: 2, from: 20m, until: 28m + 3m * closes)
   news: List<(Duration, News)> = if has_clouds { [(100s, :clouds), (200s, :clear)] } else { [] }
   _ = observe([target("low", exposures: 2, shutter: 8m, until: 35m), high], news)
@@ -359,7 +360,9 @@ test "wherever the log holds the driver up, a lesser target never takes a better
   move = 10s
   for started in Station.starts_of("low") {
     if not Station.starts_of("high").any(moment => moment < started) {
-      is_hopeless = started + move + 630s + 2s > high.until
+      // A plan that's made before the first slew, of 40 s, has to allow for the longest move.
+      soonest = if line == 0 { started - 40s + 100s } else { started + move }
+      is_hopeless = soonest + 630s + 2s > high.until
       expect is_hopeless or started + 510s + move + 630s <= high.until
     }
   }
