@@ -38,6 +38,13 @@ test "two requests that could each wait alone are weighed together" {
   expect weigh(target("a"), 9m, pair) == :saves_request
 }
 
+test "a better request's wait still counts when a lesser one has to go first" {
+  best = target("best", exposures: 5, priority: 9)
+  current = target("a", priority: 5)
+  expect weigh(current, 2m, [best]) == :speeds_request
+  expect weigh(current, 2m, [best, target("lesser", until: 40m)]) == :speeds_request
+}
+
 test "an urgent exposure gives way to a lesser request only if it can be taken again" {
   lesser = target("b", until: 15m)
   roomy = target("a", priority: 9)
