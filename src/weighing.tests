@@ -1,4 +1,4 @@
-import ./samples { dusk, target, ten_hours }
+import ./samples { Few, Minutes, dusk, target, ten_hours }
 
 test for_clouds {
   10m, 0s   => :spoiled
@@ -43,6 +43,20 @@ test "a better request's wait still counts when a lesser one has to go first" {
   current = target("a", priority: 5)
   expect weigh(current, 2m, [best]) == :speeds_request
   expect weigh(current, 2m, [best, target("lesser", until: 40m)]) == :speeds_request
+}
+
+test "one more request that's waiting is never a reason to finish" (
+  priorities: (Few, Few, Few),
+  exposures: Few,
+  closes: Minutes,
+) {
+  current = target("a", priority: priorities.0)
+  elapsed = 1m * each(0..10)
+  first = target("first", exposures: exposures, priority: priorities.1)
+  second = target("second", priority: priorities.2, until: 25m + 1m * closes)
+  if weigh(current, elapsed, [first]).interrupts or weigh(current, elapsed, [second]).interrupts {
+    expect weigh(current, elapsed, [first, second]).interrupts
+  }
 }
 
 test "an urgent exposure gives way to a lesser request only if it can be taken again" {
