@@ -18,8 +18,8 @@ pub fn for_clouds(shutter: Duration, elapsed: Duration) -> Verdict {
 }
 
 // Plans the urgent requests both ways, and compares. Exposures matter first, by rank. If those come
-// out the same, it sets the wait that's saved against the time that's thrown away, each multiplied
-// by its target's priority.
+// out the same, it sets the waits that are saved against the time that's thrown away, each
+// multiplied by its target's priority.
 pub fn for_urgent(
   timing: Timing,
   requests: [Request],
@@ -43,10 +43,16 @@ pub fn for_urgent(
   if if_stopped > if_finished { return :saves_request }
   if if_stopped < if_finished { return :worth_more }
 
-  delayed = finishing.first_where(visit => visit.target.name == first.target.name)
-    else panic("both plans have the same exposures")
+  var cost_of_waiting = 0s
+  for request in urgent {
+    if request.target.name == current.name { continue }
+    sooner = first_start(stopping, request) else continue
+    later = first_start(finishing, request) else panic("both plans have the same exposures")
 
-  cost_of_waiting = (delayed.start - first.start) * first.target.priority
+    // Stopping only adds room. If a request then starts later, it has given way to a better one.
+    cost_of_waiting += max(later - sooner, 0s) * request.target.priority
+  }
+
   if cost_of_waiting > elapsed * current.priority { :speeds_request } else { :worth_more }
 }
 
@@ -57,4 +63,8 @@ fn share(request: Request, current: Target) -> Int {
 
 fn planned(visits: [Visit], request: Request) -> Int {
   visits.sum(visit => if visit.target.name == request.target.name { visit.count } else { 0 })
+}
+
+fn first_start(visits: [Visit], request: Request) -> Moment? {
+  visits.first_where(visit => visit.target.name == request.target.name)?.start
 }

@@ -45,6 +45,11 @@ test "a better request's wait still counts when a lesser one has to go first" {
   expect weigh(current, 2m, [best, target("lesser", until: 40m)]) == :speeds_request
 }
 
+test "it doesn't count against stopping that the better request can then go first" {
+  pair = [target("best", exposures: 3, priority: 5), target("lesser", priority: 4, until: 46m)]
+  expect weigh(target("a"), 3m, pair) == :speeds_request
+}
+
 test "one more request that's waiting is never a reason to finish" (
   priorities: (Few, Few, Few),
   exposures: Few,
