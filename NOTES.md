@@ -15,6 +15,21 @@
 - **What language does the console speak?** The spec gives none, so README.md defines one.
 - **Is part of a target worth having?** Here it is: a target gets as many exposures as fit, even if
   that's fewer than it asks for.
+- **May an urgent request name a target that's already listed?** Here it's logged and ignored, so a
+  repeated alert is served once, but a supernova in M31 needs a name of its own.
+- **Should a log that nobody reads hold the night up?** Here it does, and no line is lost. Meanwhile
+  nothing is interrupted, a stop has to wait, and the whole delay is accounted to whatever was going
+  on when it began. The other way is to queue or drop lines.
+- **What if the console answers with just a prompt, or with words that mean nothing?** Here that
+  prompt is ignored, so the rest of the night is spent waiting for an answer. Typing again could
+  save the night, but a slow console would then get two commands, and start one of them unchecked.
+- **Should a progress meter keep the key back?** Here any unfinished line does, since it may turn
+  out to announce readout. So a console that always leaves one is never interrupted.
+- **Can `LOST` take back a `SAVED` for the same frame?** Here it's logged, and the exposure counts.
+- **Should a correction to the system's clock be followed?** Here it isn't, so a run that starts on
+  a wrong clock judges every window by it. Following it would let one bad setting end the night.
+- **Should a restart remember the night?** Here it takes every exposure again, and numbers its
+  frames from 1, so a console that names its files by frame alone would overwrite them.
 
 ## Rules that must always hold
 
@@ -24,7 +39,8 @@
    no exposure starts for a target that has all that it asked for.
 3. No exposure starts unless its expected length fits the night, and the target's window as the
    scripter gave it.
-4. No exposure starts under clouds, or before the console says that it's on the target.
+4. No exposure starts under clouds, or before the console says that it's on the target, with no
+   error about the move.
 5. Every moment of the run is accounted for, exactly once.
 6. Stopping the driver doesn't cut a readout short, unless the console is stuck in it.
 
@@ -41,7 +57,8 @@
   longest move. A target that would only fit after a shorter one is left out.
 - A slew is never interrupted. It starts just in time for its target, and never before dusk.
 - A log that nobody reads holds the driver up. After any delay of more than a command's allowance,
-  it catches up on the news before it types, and on the console before it calls that stuck.
+  it catches up on the news and checks its plan before it types, and catches up on the console
+  before it calls that stuck.
 - A weather report that repeats the last one is ignored.
 - The newest weather holds, whether it's the file's or live. A run that starts late first takes in
   the file's earlier news. If a delay hides which of two reports is newer, clouds win.
