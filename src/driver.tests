@@ -112,6 +112,12 @@ test "a console that refuses everything isn't flooded with commands" {
   expect Station.type_command.calls.size == 11
 }
 
+test "a command that only gets a prompt costs a minute, and not the night" {
+  Station.quirks = List.filled(each(0, 1), Quirk.normal) + [Quirk.ignored]
+  summary = observe([target("a", exposures: 3, shutter: 5m, until: 1h)])
+  expect summary.ending == :finished and summary.counts() == [3]
+}
+
 test "what was confirmed is kept when the console crashes" {
   Station.quirks = [:normal, :normal, :crashed]
   summary = observe([target("a", exposures: 3)])

@@ -13,7 +13,8 @@ pub type Quirk =
   | early  // The shutter closes halfway through.
   | late   // The shutter closes 320 s late, just before the console would count as stuck.
   | refused
-  | lost  // The readout ends with no image.
+  | ignored  // It shows its prompt, and never answers.
+  | lost     // The readout ends with no image.
   | wrong_frame
   | deaf  // It ignores the interrupt key.
   | hung
@@ -46,6 +47,7 @@ pub shared type MockStation {
   frames: Map<Int, (Text, Duration)> = Map(),
   shutter_closes: Moment = dusk,
   readout_ends: Moment = dusk,
+  in_doubt_until: Moment = dusk,  // a minute after the prompt that followed an ignored command
 }
 
 pub fn MockStation.new() -> MockStation { MockStation {} }
@@ -68,7 +70,7 @@ fn MockStation.is_cloudy(self) -> Bool {
 
 fn MockStation.activity(self) -> Activity {
   if @is_reading_out() { return :reading_out }
-  if not @output.is_empty() { return @work }
+  if not @output.is_empty() or @time < @in_doubt_until { return @work }
   if @is_cloudy() { :clouded } else { :waiting }
 }
 
@@ -130,6 +132,10 @@ pub MockStation is Station {
       (:refused, _) => {
         @say(1s, :complaint("ERROR no"))
         @say(1s, :prompt)
+      }
+      (:ignored, _) => {
+        @say(1s, :prompt)
+        @in_doubt_until = @time + 1s + 1m
       }
       (_, :slew(target)) => @slew(target, extra)
       (_, :expose(frame, target)) => @expose(frame, target, extra)

@@ -5,8 +5,11 @@ import os
 import signal
 import subprocess
 import termios
+import time
 
 from support.harness import PROGRAM, Night, target, write_night
+
+FAST = ("--rehearse", "100")
 
 
 def only_confirmed_exposures_count():
@@ -35,6 +38,25 @@ def the_last_words_of_a_console_that_exits_count():
         output = night.finish(1)
         assert "a 1 of 2 moving" in output and "the console failed" in output, output
         assert output.endswith("after saying: SAVED 1"), output
+
+
+def a_refused_command_is_tried_again(is_slew, refusal, logged):
+    with Night([target("a", 300, exposures=3)], takes_news=False, clock=FAST) as night:
+        night.expect_command("slew 10 20")
+        if not is_slew:
+            night.say("SLEWING\ndome is open\nTRACKING\ntcs> ")
+            night.expect_command("expose 1 300 a")
+        refused_at = time.monotonic()
+        night.say(refusal)
+        night.arrive()
+        assert time.monotonic() - refused_at >= 1  # That's the least wait in a rehearsal.
+        for frame in [1, 2, 3] if is_slew else [2, 3, 4]:
+            night.expect_command(f"expose {frame} 300 a")
+            night.say(f"EXPOSING {frame}\nREADOUT {frame}\nSAVED {frame}\ntcs> ")
+        output = night.finish(0)
+        what = "the move to" if is_slew else "an exposure of"
+        assert f"the console didn't confirm {what} a: {logged} 19:" in output, output
+        assert "a 3 of 3 moving" in output, output
 
 
 def an_urgent_request_presses_the_key():
@@ -200,6 +222,10 @@ def the_stand_in_is_driven_through_a_night():
 
 only_confirmed_exposures_count()
 the_last_words_of_a_console_that_exits_count()
+for is_slew in [False, True]:
+    a_refused_command_is_tried_again(
+        is_slew, "busy, try again\ntcs> ", "it gave no answer, after saying: busy, try again")
+    a_refused_command_is_tried_again(is_slew, "tcs> ", "it gave no answer")
 an_urgent_request_presses_the_key()
 news_that_comes_with_a_readout_presses_nothing("READOUT 1\n", "")
 news_that_comes_with_a_readout_presses_nothing("READ", "OUT 1\n")
