@@ -317,6 +317,46 @@ test "each moment is counted under what the console was doing" (
   expect summary.discarded == summary.ledger.spent(:exposing) - Station.kept_exposing
 }
 
+type Pause = Int where 0 <= it < 60  // seconds
+
+// What a console may say at its prompt, without having taken up the command.
+type IdleTalk = prompt | old_frame | mount_status
+
+test "a refused command is tried again a minute after its first prompt, whatever idle talk follows" (
+  talk: [(Pause, IdleTalk)],
+  is_slew: Bool,
+) {
+  var after = 0s
+  for (pause, what) in talk {
+    after += 1s * pause
+    reply: Reply = match what {
+      :prompt => :prompt
+      :old_frame => :saved(0)
+      :mount_status if is_slew => continue  // That would be an answer.
+      :mount_status => if pause % 2 == 0 { :tracking } else { :slewing }
+    }
+
+    Station.idle_talk.push((after, reply))
+  }
+
+  refused = if is_slew { 0 } else { 1 }
+  Station.quirks = List.filled(refused, Quirk.normal) + [Quirk.ignored]
+  summary = observe([target("a", exposures: 3)])
+  expect summary.ending == :finished and summary.counts() == [3]
+  expect Station.typed_at[refused + 1] - Station.typed_at[refused] == 1s + 1m
+}
+
+test "nothing is typed twice if its answer begins within the minute, even if the driver is held up" (
+  hesitation: Pause,
+  stalls: [Stall],
+) {
+  Station.quirks = List.filled(3, :hesitant)
+  Station.hesitation = 1s * hesitation
+  Station.stalls = stalls.first_items(8).map(minutes => 1m * minutes)
+  expect observe([target("a", exposures: 2)]).counts() == [2]
+  expect Station.typed_at.size == 3
+}
+
 // The run starts just as story number `first` comes. From there on, each may be live or filed.
 fn observe_from(first: Few, stories: [(Gap, Story, Bool)]) -> Summary {
   var filed = List<(Duration, News)>(), live = List<(Duration, News)>()

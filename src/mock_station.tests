@@ -13,8 +13,9 @@ pub type Quirk =
   | early  // The shutter closes halfway through.
   | late   // The shutter closes 320 s late, just before the console would count as stuck.
   | refused
-  | ignored  // It shows its prompt, and never answers.
-  | lost     // The readout ends with no image.
+  | ignored   // It shows its prompt, and never answers.
+  | hesitant  // It shows a stray prompt, and answers after its hesitation.
+  | lost      // The readout ends with no image.
   | wrong_frame
   | deaf  // It ignores the interrupt key.
   | hung
@@ -26,6 +27,10 @@ data Happening { at: Moment, event: Event }
 pub shared type MockStation {
   pub quirks: List<Quirk> = [],  // one for each command, after which the console is normal
   pub lag: Duration = 0s,
+  pub hesitation: Duration = 59s,
+  // what follows an ignored command's prompt, in order
+  pub idle_talk: List<(Duration, Reply)> = [],
+  pub typed_at: List<Moment> = [],
   pub weather: List<Bulletin> = [],
   pub live_news: List<Bulletin> = [],  // what has yet to come on standard input, in order
   pub stalls: List<Duration> = [],     // how long each of the next lines takes to log
@@ -81,11 +86,19 @@ fn MockStation.pass_time(edit self, until: Moment) {
   @time = until
 }
 
+// Returns how long it takes to begin its answer.
+fn MockStation.hesitate(edit self) -> Duration {
+  if @quirk is not :hesitant { return 0s }
+  @say(0s, :prompt)
+  @hesitation
+}
+
 fn MockStation.slew(edit self, target: Target, extra: Duration) {
-  @say(0s, :slewing)
+  start = @hesitate()
+  @say(start, :slewing)
   @position = target.position()
-  @say(40s + extra, :tracking)
-  @say(40s + extra, :prompt)
+  @say(start + 40s + extra, :tracking)
+  @say(start + 40s + extra, :prompt)
 }
 
 fn MockStation.expose(edit self, frame: Int, target: Target, extra: Duration) {
@@ -95,7 +108,8 @@ fn MockStation.expose(edit self, frame: Int, target: Target, extra: Duration) {
   expect not @frames.has(frame)
   expect not @is_cloudy()
 
-  shutter = match @quirk {
+  start = @hesitate()
+  shutter = start + match @quirk {
     :early => target.shutter / 2
     :late => target.shutter + 320s
     else => target.shutter
@@ -106,7 +120,7 @@ fn MockStation.expose(edit self, frame: Int, target: Target, extra: Duration) {
   done = shutter + 30s + extra
   @shutter_closes = @time + shutter
   @readout_ends = @time + done
-  @say(0s, :exposing(frame))
+  @say(start, :exposing(frame))
   @say(shutter, :readout)
   @say(done, match @quirk {
     :lost => :complaint("LOST {frame}")
@@ -121,7 +135,13 @@ pub MockStation is Station {
   fn now(self) -> Moment { @time }
 
   fn type_command(edit self, command: Command) {
+    if @quirk is :ignored {
+      expect @time >= @in_doubt_until
+      @output.clear()  // That was only idle talk.
+    }
+
     expect @output.is_empty()  // The console is at its prompt.
+    @typed_at.push(@time)
     @quirk = if @quirks.is_empty() { :normal } else { @quirks.remove(0) }
     @work = if command is :slew(_) { :moving } else { :exposing }
     extra = if @quirk is :slow { 3m } else { 0s }
@@ -135,6 +155,7 @@ pub MockStation is Station {
       }
       (:ignored, _) => {
         @say(1s, :prompt)
+        for (after, reply) in copy @idle_talk { @say(1s + after, reply) }
         @in_doubt_until = @time + 1s + 1m
       }
       (_, :slew(target)) => @slew(target, extra)
