@@ -20,9 +20,6 @@
 - **Should a log that nobody reads hold the night up?** Here it does, and no line is lost. Meanwhile
   nothing is interrupted, a stop has to wait, and the whole delay is accounted to whatever was going
   on when it began. The other way is to queue or drop lines.
-- **What if the console answers with just a prompt, or with words that mean nothing?** Here that
-  prompt is ignored, so the rest of the night is spent waiting for an answer. Typing again could
-  save the night, but a slow console would then get two commands, and start one of them unchecked.
 - **Should a progress meter keep the key back?** Here any unfinished line does, since it may turn
   out to announce readout. So a console that always leaves one is never interrupted.
 - **Can `LOST` take back a `SAVED` for the same frame?** Here it's logged, and the exposure counts.
@@ -43,6 +40,7 @@
    error about the move.
 5. Every moment of the run is accounted for, exactly once.
 6. Stopping the driver doesn't cut a readout short, unless the console is stuck in it.
+7. A console that has refused a command and shown its prompt is never waited for all night.
 
 ## Other rules that a user would notice
 
@@ -65,7 +63,11 @@
 - An exposure that's finished under clouds counts, if the console confirms it.
 - After a failure the telescope slews again, and the target is tried again at once. If it keeps
   failing, it rests for a minute or for as long as the failure took, and twice as long each time.
-- A prompt is ignored if the console hasn't yet answered the command that was typed.
+- In the minute after a prompt that came with no answer, an answer begins with its first whole line.
+  A `SAVED` for another frame isn't one, and nor is `SLEWING` or `TRACKING` after an `expose`. If the
+  console is printing when the minute ends, it gets a command's allowance more.
+- That minute is accounted to the command, as moving or as discarded exposing, and a stop waits for
+  it.
 - A console that's five minutes late is stuck (in a rehearsal, at least five real seconds). That's
   logged, and it's waited for until dawn or a stop. It then gets SIGHUP, and SIGKILL 5 s later.
 - A console that exits ends the night. Nothing is saved between runs, so a new run counts from zero.

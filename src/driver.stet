@@ -34,7 +34,8 @@ type Driver {
   answer_due: Moment,            // when the console should be back at its prompt
   looked_at: Moment,             // when it last asked the station what had happened
   has_reported_delay: Bool = false,
-  bulletins: List<Bulletin>,  // those still to come, the next one last
+  reads_until: Moment? = none,  // for an answer whose time was up while the console was printing
+  bulletins: List<Bulletin>,    // those still to come, the next one last
   is_listening_for_news: Bool = true,
   is_stopping: Bool = false,
   is_cloudy: Bool = false,
@@ -178,7 +179,7 @@ fn Driver.drive(edit self) -> Ending {
       if is_announced(@bulletins, target) { is_announced(old @bulletins, target) }
     }
 
-    until = match if @session.stage is :at_prompt { @take_next_step() } else { @watch_console() } {
+    until = match @act() {
       :wait(moment) => moment
       :end(ending) => return ending
     }
@@ -193,6 +194,14 @@ fn Driver.drive(edit self) -> Ending {
     if @handle_all(events) is some(ending) { return ending }
     @take_due_bulletins()
     @book()
+  }
+}
+
+fn Driver.act(edit self) -> Next {
+  match @session.stage {
+    :at_prompt => @take_next_step()
+    :in_doubt(since) => :wait(@await_answer(since))
+    :unanswered | :busy | :exposing | :aborting | :reading_out => @watch_console()
   }
 }
 
@@ -363,6 +372,7 @@ fn Driver.note_command(edit self, expected: Duration) {
   @book()
   @answer_due = Station.now() + expected
   @has_reported_delay = false
+  @reads_until = none
   @exposing_before_job = @ledger.spent(:exposing)
 }
 
@@ -390,6 +400,35 @@ fn Driver.verdict_on(self, job: Job) -> Verdict {
   elapsed = now - job.typed_at
   if @is_cloudy { return weighing.for_clouds(job.target.shutter, elapsed) }
   weighing.for_urgent(@timing, @roster.requests(@session), job.target, elapsed, now)
+}
+
+// A refusal can't be told from a stray prompt, so the command has only failed if no answer begins
+// in time. Returns when to look again.
+fn Driver.await_answer(edit self, prompted_at: Moment) -> Moment {
+  proved require @session.stage == :in_doubt(prompted_at)
+
+  // The console gets its whole minute, and is given up on once that's over and it's quiet. If it
+  // goes on printing, it only gets one allowance more.
+  claim if @session.job is none { @looked_at >= prompted_at + 1m }
+  claim @session.job is none
+    or (@looked_at < result
+      and (result == prompted_at + @timing.answer_wait()
+        or (Station.is_quiet returned false and @reads_until == result)))
+
+  claim old @reads_until is none or @reads_until == old @reads_until
+
+  deadline = prompted_at + @timing.answer_wait()
+  if @looked_at < deadline { return deadline }
+
+  // If the driver has been held up, the answer may be unread behind other output.
+  if not Station.is_quiet() {
+    until = @reads_until else (Station.now() + @timing.allowance())
+    @reads_until = until
+    if @looked_at < until { return until }
+  }
+
+  @settle(@session.give_up())
+  Station.now()
 }
 
 // A late console may still be saving an image, and nothing can be observed without it anyway. So
@@ -504,13 +543,19 @@ fn Driver.settle(edit self, outcome: Outcome) {
       @plan = none
       log("aborted an exposure of {job.target.name}")
     }
-    :failed(job) => {
-      @plan = none
-      @roster.note_failure(job.target.name, Station.now(), wasted: Station.now() - job.typed_at)
-      what = if job.frame is none { "the move to" } else { "an exposure of" }
-      log("the console didn't confirm {what} {job.target.name}")
+    :failed(job) => @note_failed(job)
+    :ignored(job) => {
+      said = if Station.last_remark() is some(line) { ", after saying: {line}" } else { "" }
+      @note_failed(job, ": it gave no answer{said}")
     }
   }
+}
+
+fn Driver.note_failed(edit self, job: Job, detail: Str = "") {
+  @plan = none
+  @roster.note_failure(job.target.name, Station.now(), wasted: Station.now() - job.typed_at)
+  what = if job.frame is none { "the move to" } else { "an exposure of" }
+  log("the console didn't confirm {what} {job.target.name}{detail}")
 }
 
 fn Driver.note_confirmed(edit self, job: Job) {

@@ -118,6 +118,29 @@ test "a command that only gets a prompt costs a minute, and not the night" {
   expect summary.ending == :finished and summary.counts() == [3]
 }
 
+test "a target whose commands only get a prompt rests as after an error" {
+  Station.quirks = List.filled(100, :ignored)
+  expect observe([target("a")]).ending == :finished
+
+  // Each try takes 61 s. The rests are 0, 61, 122 and 244 s, and the move of 101 s overlaps them.
+  expect Station.typed_at[..5].map(moment => moment - dusk) == [0s, 61s, 122s, 204s, 408s]
+}
+
+test "a console that refuses a command, and then never ends its line, gets one second more" {
+  Station.quirks = [:ignored]
+  for _ in 0..2 { Station.is_quiet.answer_next(false) }
+  expect observe([target("a")]).counts() == [1]
+  expect Station.typed_at[1] == dusk + 62s
+}
+
+test "a stop waits out the minute, or interrupts the exposure that begins in it" {
+  (quirk, ends, keys) = each((Quirk.ignored, 101s, 0), (Quirk.hesitant, 99s, 1))
+  Station.quirks = [:normal, quirk]
+  Station.stop_at = dusk + 50s
+  expect observe([target("a")]).ending == :stopped
+  expect Station.time == dusk + ends and Station.keys == keys
+}
+
 test "what was confirmed is kept when the console crashes" {
   Station.quirks = [:normal, :normal, :crashed]
   summary = observe([target("a", exposures: 3)])

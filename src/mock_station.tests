@@ -175,6 +175,8 @@ pub MockStation is Station {
     @say(0s, :prompt)
   }
 
+  fn last_remark(self) -> Text? { none }
+
   fn next_events(edit self, until: Moment) -> Station.next_events {
     has_more_news = @hears_news_all_night or not @live_news.is_empty()
     if not has_more_news and not replace(edit @has_ended_news, true) { return :ok([:end_of_news]) }

@@ -114,6 +114,7 @@ fn parse_line(line: [u8]) -> Reply? {
 // Turns the console's output into replies, however the terminal has cut it into pieces.
 pub type Listener {
   pub readonly last_line: Text = "",
+  pub readonly last_remark: Text? = none,  // the last line that meant nothing
   unfinished: List<u8> = [],
   pub readonly printed: ProofOnly<List<u8>> = proof_only([]),
   pub readonly replies: ProofOnly<List<Reply>> = proof_only([]),
@@ -152,6 +153,7 @@ fn Listener.feed_byte(edit self, byte: u8) -> Reply? {
   if byte is '\r' | '\n' {
     if not @unfinished.is_empty() { @last_line = @unfinished.utf8_lossy() }
     reply = parse_line(@unfinished)
+    if reply is none and not @unfinished.trim().is_empty() { @last_remark = @last_line }
     @unfinished.clear()
   } else {
     @unfinished.push(byte)
@@ -164,6 +166,8 @@ fn Listener.feed_byte(edit self, byte: u8) -> Reply? {
   if reply is some(heard) { @replies = proof_only(@replies + [heard]) }
   reply
 }
+
+pub fn Listener.forget_remark(edit self) { @last_remark = none }
 
 // Whether the console is partway through a line, which may turn out to announce readout.
 pub fn Listener.is_mid_line(self) -> Bool {

@@ -8,6 +8,7 @@ import ./timing { Timing }
 pub type Stage =
   | at_prompt
   | unanswered  // A command has been typed, and the console has yet to say anything about it.
+  | in_doubt(since: Moment)  // A prompt came first. It may be a refusal, or a stray one.
   | busy
   | exposing
   | aborting
@@ -19,7 +20,7 @@ pub data Job { target: Target, typed_at: Moment, frame: Int? }
 pub data Frame { number: Int, target: Text }
 
 // How a job ended.
-pub type Outcome = arrived | confirmed(Job) | aborted(Job) | failed(Job)
+pub type Outcome = arrived | confirmed(Job) | aborted(Job) | failed(Job) | ignored(Job)
 
 pub type Session {
   pub readonly stage: Stage = :busy,
@@ -33,6 +34,7 @@ pub type Session {
 }
   claim (@stage is :reading_out) == is_readout_open(@heard)
   claim @stage is not :at_prompt or @job is none
+  claim @stage is not :unanswered | :in_doubt(_) or @job is not none
 
   // A target's count is that of its frames that the console said it had saved, each taken once.
   claim every name: Text {
@@ -72,6 +74,15 @@ pub fn Session.hear(edit self, reply: Reply) -> Outcome? {
 
   claim @job is none or identical(@job, old @job)
 
+  // A prompt with no answer before it starts the wait for one, and nothing starts that wait again.
+  claim if old @stage is :unanswered and reply is :prompt {
+    last Station.now returned now and @stage == :in_doubt(now)
+  }
+
+  claim if old @stage is :in_doubt(_) and (reply is :prompt or @stage is :in_doubt(_)) {
+    @stage == old @stage
+  }
+
   // The telescope is only taken to be on a target once the console has confirmed the slew to it.
   claim @pointing is none
     or identical(@pointing, old @pointing)
@@ -98,9 +109,10 @@ pub fn Session.hear(edit self, reply: Reply) -> Outcome? {
       @credited = proof_only(@credited + [Frame { number, target: job.target.name }])
       :confirmed(job)
     }
+    :prompt if @stage is :in_doubt(_) => return none
     :prompt if job.frame is none and @pointing is not none and not @has_complained => :arrived
     :prompt if before is :aborting => :aborted(job)
-    :prompt if before is not :unanswered => {
+    :prompt => {
       @pointing = none  // The fault may have moved the telescope.
       :failed(job)
     }
@@ -115,14 +127,39 @@ fn next_stage(stage: Stage, reply: Reply, frame: Int?) -> Stage {
   match (stage, reply) {
     // A key that lands on the prompt brings a second one. Taking that for the end of the next
     // command would leave the driver a step ahead of the console.
-    (:unanswered, :prompt) => :unanswered
+    (:unanswered, :prompt) => :in_doubt(Station.now())
+    (:in_doubt(_), _) if is_idle_talk(reply, frame) => stage
     (_, :prompt) => :at_prompt
     (_, :readout) => :reading_out
-    (:unanswered | :busy | :exposing, :exposing(number)) if frame == number => :exposing
+    (:unanswered | :in_doubt(_) | :busy | :exposing, :exposing(number)) if frame == number =>
+      :exposing
     (:exposing, :slewing | :tracking) => :exposing  // The mount's status doesn't end an exposure.
-    (:unanswered | :exposing, _) => :busy
+    (:unanswered | :in_doubt(_) | :exposing, _) => :busy
     (:at_prompt | :busy | :aborting | :reading_out, _) => stage
   }
+}
+
+// What a console may say at its prompt without having taken up the command. No prompt need follow,
+// so taking this for an answer could leave the driver waiting all night.
+fn is_idle_talk(reply: Reply, frame: Int?) -> Bool {
+  match reply {
+    :prompt => true
+    :slewing | :tracking => frame is not none
+    :saved(number) => frame != number
+    :exposing(_) | :readout | :complaint(_) => false
+  }
+}
+
+// Takes the console to have refused the command, and to be at its prompt.
+pub fn Session.give_up(edit self) -> Outcome {
+  proved require @stage is :in_doubt(_)
+
+  // With no job left, a later SAVED counts for nothing.
+  claim @stage is :at_prompt and @job is none and @pointing is none
+
+  @stage = :at_prompt
+  @pointing = none
+  :ignored(@job.take() else panic("only a job is in doubt"))
 }
 
 pub fn Session.slew(edit self, target: Target) {

@@ -8,6 +8,7 @@ Bench is Station {
   fn type_command(self, _command: Command) {}
   fn is_quiet(self) -> Bool { not @has_unread_output }
   fn press_interrupt(self) {}
+  fn last_remark(self) -> Text? { none }
   fn next_events(self, _until: Moment) -> Station.next_events { :ok([]) }
   fn log(self, _line: Str) -> Station.log { :ok }
 }
@@ -49,9 +50,22 @@ test "a readout that ends with no confirmation has failed" {
 
 test "a stray prompt doesn't end a command that the console hasn't begun" {
   var session = after_expose([:prompt])
-  expect session.stage == :unanswered
+  expect session.stage == :in_doubt(dusk)
   session.hear_all([:exposing(1), :readout, :saved(1), :prompt])
   expect session.confirmed("a") == 1 and session.stage == :at_prompt
+}
+
+test "a frame that was given up on doesn't count when it's saved after all" {
+  var session = after_expose([:prompt])
+  expect session.give_up() is :ignored(_)
+  if each(false, true) { session.slew(target("a")) }
+  session.hear_all([:exposing(1), :readout, :saved(1), :prompt])
+  expect session.confirmed("a") == 0 and session.pointing is none
+}
+
+test "an error after a stray prompt is an answer, and fails the command at the next prompt" {
+  var session = after_expose([:prompt, :complaint("ERROR busy")])
+  expect session.stage == :busy and session.hear(:prompt) is some(:failed(_))
 }
 
 test "an exposure and its readout have to fit the window and the night, to the microsecond" {

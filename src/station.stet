@@ -36,6 +36,9 @@ pub port Station {
   is_quiet() -> Bool
   press_interrupt()
 
+  // The last line that meant nothing, of those that the console has printed since the last command.
+  last_remark() -> Text?
+
   // Returns all that has happened since the last call. If nothing has, it first waits for
   // something, or for the sky's time to reach `until`. It may return sooner, with nothing.
   next_events(until: Moment) within forever -> List<Event>

@@ -166,7 +166,10 @@ fn TerminalStation.wait(edit self, limit: Duration) {
 pub TerminalStation is Station {
   fn now(self) -> Moment { @clock.now() }
 
-  fn type_command(edit self, command: protocol.Command) { @send("{command.line()}\r") }
+  fn type_command(edit self, command: protocol.Command) {
+    @listener.forget_remark()
+    @send("{command.line()}\r")
+  }
 
   fn is_quiet(edit self) -> Bool {
     // It's only quiet if a read has just found nothing, no line is unfinished, and the driver has
@@ -184,6 +187,8 @@ pub TerminalStation is Station {
   }
 
   fn press_interrupt(edit self) { @send([exec.TerminalModes {}.character(:intr)]) }
+
+  fn last_remark(self) -> Text? { @listener.last_remark }
 
   fn next_events(edit self, until: Moment) -> Station.next_events {
     // It holds no reply back, and makes none up.

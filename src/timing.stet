@@ -15,6 +15,9 @@ pub fn Timing.allowance(self) -> Duration { max(1s, 20ms * @speed) }
 // How long before the end of an exposure the interrupt key becomes too risky.
 pub fn Timing.key_margin(self) -> Duration { max(2s, 100ms * @speed) }
 
+// How long an answer has to begin, once a prompt has come in its place.
+pub fn Timing.answer_wait(self) -> Duration { max(1m, 1s * @speed) }
+
 // How late the console may be before it's thought to be stuck.
 pub fn Timing.patience(self) -> Duration { max(5m, 5s * @speed) }
 

@@ -5,3 +5,8 @@ test "a fast rehearsal still leaves the computer some real time" {
   timing = Timing { ..ten_hours, speed }
   expect (timing.allowance(), timing.key_margin(), timing.patience()) == margins
 }
+
+test "an answer gets a minute to begin, and at least one real second" {
+  (speed, wait) = each((1, 1m), (60, 1m), (61, 61s), (1000, 1000s))
+  expect Timing { ..ten_hours, speed }.answer_wait() == wait
+}

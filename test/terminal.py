@@ -59,6 +59,20 @@ def a_refused_command_is_tried_again(is_slew, refusal, logged):
         assert "a 3 of 3 moving" in output, output
 
 
+def an_answer_that_came_while_the_driver_was_suspended_is_in_time():
+    with Night([target("a", 3000)], takes_news=False, clock=("--rehearse", "20")) as night:
+        night.arrive()
+        night.expect_command("expose 1 3000 a")
+        night.say("tcs> ")
+        night.expect_silence(0.1)
+        with night.frozen():
+            night.say("guiding\n" * 1000 + "EXPOSING 1\n")  # That's more than one read takes.
+            night.expect_silence(3.5)  # The minute takes 3 s.
+        night.expect_silence()
+        night.say("READOUT 1\nSAVED 1\ntcs> ")
+        assert "a 1 of 1 moving" in night.finish(0)
+
+
 def an_urgent_request_presses_the_key():
     with Night([target("a", 600)]) as night:
         night.arrive()
@@ -226,6 +240,7 @@ for is_slew in [False, True]:
     a_refused_command_is_tried_again(
         is_slew, "busy, try again\ntcs> ", "it gave no answer, after saying: busy, try again")
     a_refused_command_is_tried_again(is_slew, "tcs> ", "it gave no answer")
+an_answer_that_came_while_the_driver_was_suspended_is_in_time()
 an_urgent_request_presses_the_key()
 news_that_comes_with_a_readout_presses_nothing("READOUT 1\n", "")
 news_that_comes_with_a_readout_presses_nothing("READ", "OUT 1\n")
