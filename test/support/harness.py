@@ -31,7 +31,8 @@ def write_night(targets, **rest):
 
 
 class Night:
-    def __init__(self, targets, takes_news=True, clock=("--rehearse", "1"), **bounds):
+    def __init__(self, targets, takes_news=True, clock=("--rehearse", "1"), log=subprocess.PIPE,
+                 **bounds):
         write_night(targets, **bounds)
         with open("console", "w") as file:
             file.write(f"#!/bin/sh\nexec {shlex.join([sys.executable, RELAY])}\n")
@@ -44,7 +45,7 @@ class Night:
             listener.settimeout(PATIENCE)
             self.driver = subprocess.Popen(
                 [PROGRAM, "run", "night.json", *clock, "--console", "./console"],
-                stdin=subprocess.PIPE, stdout=subprocess.PIPE, stderr=subprocess.PIPE,
+                stdin=subprocess.PIPE, stdout=log, stderr=subprocess.PIPE,
                 bufsize=0, start_new_session=True)
             self.relay, _ = listener.accept()
         self.relay.settimeout(PATIENCE)
