@@ -102,6 +102,9 @@ pub fn run(tonight: Night, timing: Timing) -> Summary {
   claim never uses Exec except [Exec.wait_without_reaping, Exec.has_ended]
   claim never uses programs except [Exec.wait_without_reaping, Exec.has_ended]
 
+  // It writes no output itself, even through the station, so no reader can hold it up.
+  claim never uses Stdout
+
   // The session hears just what was delivered, up to where the console was lost.
   claim last Driver.drive(ended) returned _
     and ended.session.heard.is_prefix_of(replies_delivered())

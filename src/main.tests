@@ -1,7 +1,13 @@
 // These tests run the real main on a simulated machine.
-import exec
+import exec { FakeExec, FakeStreams, Script, ScriptStep, Scripts }
+import format
+import sim
+import system { FakeStdin }
 import tasks
+import unix { FakeProcess }
 import server/scenarios { CommandResult, HostProcess, run_command, start_command }
+import ./night { Bulletin }
+import ./samples { dusk, target }
 
 const small_night: [u8] = embed "../test/nights/small.json"
 
@@ -99,4 +105,90 @@ test "a console that's missing is reported" with scenarios {
       stderr: "observe: the console didn't start: no such file or folder\n",
     }
   })
+}
+
+// Whoever reads standard output. Each pause is from one time until another.
+type LogReader { pauses: List<(MonotonicTime, MonotonicTime)> = [], text: List<u8> = [] }
+
+LogReader is Stdout {
+  fn write(self, _data: [u8]) { panic("this would block every task") }
+
+  fn flush(self) -> Stdout.flush { :done }
+
+  fn write_unbuffered(edit self, data: [u8], _more_ms: Int) -> Stdout.write_unbuffered {
+    for (from, until) in @pauses {
+      if from <= Clock.monotonic() < until { _ = tasks.sleep(until - Clock.monotonic()) }
+    }
+
+    @text.extend(data)
+    :done
+  }
+}
+
+fn slew_steps() -> List<ScriptStep> {
+  [:read_until("slew"), :stdout("SLEWING\n"), :sleep(10s), :stdout("TRACKING\ntcs> ")]
+}
+
+fn exposure_steps(frame: Int, shutter: Duration) -> List<ScriptStep> {
+  [
+    :read_until("expose {frame}"),
+    :stdout("EXPOSING {frame}\n"),
+    :sleep(shutter),
+    :stdout("READOUT {frame}\n"),
+    :sleep(30s),
+    :stdout("SAVED {frame}\ntcs> "),
+  ]
+}
+
+// A console for a night whose first exposure is interrupted.
+fn interrupted_console() -> Script {
+  start: List<ScriptStep> = [:stdout("tcs> ")]
+  aborted: List<ScriptStep> = [
+    :read_until("expose 1"),
+    :stdout("EXPOSING 1\n"),
+    :read_until("\u{3}"),
+    :stdout("tcs> "),
+  ]
+  burst = slew_steps() + exposure_steps(2, 1m)
+  again = slew_steps() + exposure_steps(3, 20m)
+  Script { steps: start + slew_steps() + aborted + burst + again + [ScriptStep.read_to_end] }
+}
+
+type Minute = Int where 0 <= it <= 30
+
+test "what's typed, logged and accounted is the same whenever the log's reader pauses" (
+  pauses: [(Minute, Minute)],
+  stop_at: Minute?,
+)
+    with Exec, Scripts = FakeExec.new(),
+      Net = FakeStreams.new(),
+      Process = FakeProcess.new(),
+      Stdin = FakeStdin.new([]),
+      Signals = sockets.FakeSignals.new() {
+  sim.set_max_delay(0ms)
+  Exec.register("/proc/self/exe", interrupted_console())
+  burst = target("burst", shutter: 1m, priority: 9, until: 11m + 40s, ra: 1.0)
+  news = [Bulletin { at: dusk + 5m, news: format.Flat(:urgent(burst)) }]
+  tonight = Night { dusk, dawn: dusk + 1h, targets: [target("a", shutter: 20m)], news }
+
+  var runs = List<(u8, Text, Text)>()
+  for run, is_paused in [false, true] {
+    began = Clock.monotonic()
+    var reader = LogReader {}
+    if is_paused {
+      reader.pauses =
+        pauses.sorted().map(((from, lasts)) => (began + 1m * from, began + 1m * (from + lasts)))
+    }
+
+    Signals.timed.clear()
+    if stop_at is some(minute) { Signals.after(1m * minute + 500ms, :term) }
+    exit_code = with Stdout = edit reader {
+      observe(tonight, RunOptions { rehearse: 1, console: none })
+    }
+
+    runs.push((exit_code, Exec.stdin_of(run), reader.text.utf8_lossy()))
+  }
+
+  expect runs[0] == runs[1]
+  expect stop_at is not none or runs[0].2.contains("a       1 of 1\nburst   1 of 1")
 }
