@@ -17,9 +17,6 @@
   that's fewer than it asks for.
 - **May an urgent request name a target that's already listed?** Here it's logged and ignored, so a
   repeated alert is served once, but a supernova in M31 needs a name of its own.
-- **Should a log that nobody reads hold the night up?** Here it does, and no line is lost. Meanwhile
-  nothing is interrupted, a stop has to wait, and the whole delay is accounted to whatever was going
-  on when it began. The other way is to queue or drop lines.
 - **Should a progress meter keep the key back?** Here any unfinished line does, since it may turn
   out to announce readout. So a console that always leaves one is never interrupted.
 - **Can `LOST` take back a `SAVED` for the same frame?** Here it's logged, and the exposure counts.
@@ -41,6 +38,7 @@
 5. Every moment of the run is accounted for, exactly once.
 6. Stopping the driver doesn't cut a readout short, unless the console is stuck in it.
 7. A console that has refused a command and shown its prompt is never waited for all night.
+8. What's typed and what's accounted never depend on whether anyone is reading the log.
 
 ## Other rules that a user would notice
 
@@ -54,9 +52,11 @@
 - At the start and after a failure, the telescope's position is unknown, so a plan allows for the
   longest move. A target that would only fit after a shorter one is left out.
 - A slew is never interrupted. It starts just in time for its target, and never before dusk.
-- A log that nobody reads holds the driver up. After any delay of more than a command's allowance,
-  it catches up on the news and checks its plan before it types, and catches up on the console
-  before it calls that stuck.
+- The driver can be suspended. After any delay of more than a command's allowance, it catches up on
+  the news and checks its plan before it types, and catches up on the console before it calls that
+  stuck or gives up on a command.
+- Unread lines of the log are kept in memory, with no limit. Once the night is over the driver waits
+  for their reader however long that takes, and a further stop signal doesn't end the wait.
 - A weather report that repeats the last one is ignored.
 - The newest weather holds, whether it's the file's or live. A run that starts late first takes in
   the file's earlier news. If a delay hides which of two reports is newer, clouds win.
@@ -71,7 +71,7 @@
 - A console that's five minutes late is stuck (in a rehearsal, at least five real seconds). That's
   logged, and it's waited for until dawn or a stop. It then gets SIGHUP, and SIGKILL 5 s later.
 - A console that exits ends the night. Nothing is saved between runs, so a new run counts from zero.
-- If the driver is killed, the console gets SIGHUP. If the log can't be written, the night stops.
+- If the driver is killed, the console gets SIGHUP, and any unread lines of the log are lost.
 - A line of news that's malformed, or an urgent request whose name is taken, is logged and ignored.
 - A name is 1 to 200 bytes, with no control characters, because it's typed into a terminal.
 - The accounts run from dusk, or from the start of the run if that's later, to the end of the run.

@@ -275,7 +275,7 @@ fn Driver.activity(self) -> Activity {
   if job.frame is none { :moving } else { :exposing }
 }
 
-fn log(line: Str) { _ = Station.log("{report.clock(Station.now())}  {line}") }
+fn log(line: Str) { Station.log("{report.clock(Station.now())}  {line}") }
 
 fn Driver.outset(self, at: Moment) -> Outset { Outset { at, pointing: @session.pointing } }
 
@@ -303,7 +303,7 @@ fn Driver.take_next_step(edit self) -> Next {
   leave_at = max(@timing.opens(target) - move, @timing.dusk)
   if now < leave_at { return :wait(leave_at) }
 
-  // A log that nobody is reading can hold the driver up, and clouds may have come meanwhile.
+  // The driver may have been suspended, and clouds may have come meanwhile.
   if now - @looked_at > @timing.allowance() { return :wait(now) }
 
   // Any delay may have spoiled the plan, but for one that this command's own allowance covers.

@@ -248,13 +248,13 @@ test "a stop doesn't wait until dawn for a stuck console" {
   expect Station.time == dusk + 1h
 }
 
-test "clouds that come while the log is held up start nothing" {
+test "clouds that come while the driver is held up start nothing" {
   Station.stalls = [0s, 0s, 0s, 1m]  // The fourth line confirms the first exposure, at 670 s.
   summary = observe([target("a", exposures: 2)], [(700s, :clouds)], is_live: true)
   expect summary.counts() == [1] and Station.type_command.calls.size == 2
 }
 
-test "a plan that went stale while the log was held up isn't followed" {
+test "a plan that went stale while the driver was held up isn't followed" {
   Station.stalls = List.filled(7, 0s) + [5m]  // The eighth line is the plan, once the sky is clear.
   targets = [target("low", until: 30m), target("high", priority: 2, from: 10m, until: 28m)]
   expect observe(targets, [(100s, :clouds), (200s, :clear)]).counts() == [0, 1]
@@ -266,7 +266,7 @@ test "the file's old weather doesn't undo live clouds, when the run starts late"
   expect summary.counts() == [0] and Station.type_command never called
 }
 
-test "a console that answered while the log was held up isn't taken to be stuck" {
+test "a console that answered while the driver was held up isn't taken to be stuck" {
   Station.stalls = List.filled(each(3, 4), 0s) + [1h]  // The stop, or the decision to finish.
   Station.stop_at = dusk + 650s
   summary = observe([target("a", exposures: 2)])
@@ -404,7 +404,7 @@ test "the newest weather holds, wherever it came from and whenever the run began
   expect summary.ledger.spent(:clouded) == (Station.spent.get(:clouded) else 0s)
 }
 
-test "nothing starts under clouds, though news from both places piles up behind the log" (
+test "nothing starts under clouds, though news from both places piles up during a delay" (
   first: Few,
   stories: [(Gap, Story, Bool)],
   stalls: [Stall],
@@ -414,7 +414,7 @@ test "nothing starts under clouds, though news from both places piles up behind 
   expect summary.counts()[0] == Station.saved.count(name => name == "a")
 }
 
-test "wherever the log holds the driver up, a lesser target never takes a better one's last chance" (
+test "wherever the driver is held up, a lesser target never takes a better one's last chance" (
   minutes: Stall,
   closes: Few,
   has_clouds: Bool,

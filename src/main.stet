@@ -4,6 +4,7 @@ import io
 import sockets
 import system
 import ./driver
+import ./logbook { Logbook }
 import ./night { Night, Overhead, Positive, SlewRate, Telescope }
 import ./planner { Outset, Request }
 import ./protocol
@@ -112,15 +113,21 @@ fn observe(tonight: Night, options: RunOptions) -> u8 {
       fail Failure { exit_code: 1, message: "the console didn't start: {e.reason}" }
     }
 
-    with StopSignals = stop_signals.Queued { queue } { drive(station, tonight, timing) }
+    with StopSignals = stop_signals.Queued { queue }, Logbook = logbook.Backlog.new() {
+      drive(station, tonight, timing)
+    }
   })
 }
 
 fn drive(take station: TerminalStation, tonight: Night, timing: Timing) -> u8 {
-  summary = with Station = edit station { driver.run(tonight, timing) }
-  station.hang_up()
+  summary = logbook.write_during(() => {
+    summary = with Station = edit station { driver.run(tonight, timing) }
+    station.hang_up()
+    summary
+  })
+
   io.write_stdout(summary.text()) catch e { fail lost_output(e) }
-  if station.log_failure is some(cause) { fail lost_output(cause) }
+  if Logbook.failure() is some(cause) { fail lost_output(cause) }
   match summary.ending {
     :finished => 0
     :stopped => (station.stop_signal else panic("the log is whole, so a signal came")).exit_code()

@@ -107,20 +107,29 @@ test "a console that's missing is reported" with scenarios {
   })
 }
 
+shared port Screen = Scrollback { show, clear }
+
+type Scrollback { text: Text = "" }
+
+fn Scrollback.show(edit self, text: Str) { @text.add(text) }
+
+// Returns what was there.
+fn Scrollback.clear(edit self) -> Text { replace(edit @text, "") }
+
 // Whoever reads standard output. Each pause is from one time until another.
-type LogReader { pauses: List<(MonotonicTime, MonotonicTime)> = [], text: List<u8> = [] }
+data LogReader { pauses: List<(MonotonicTime, MonotonicTime)> = [] }
 
 LogReader is Stdout {
   fn write(self, _data: [u8]) { panic("this would block every task") }
 
   fn flush(self) -> Stdout.flush { :done }
 
-  fn write_unbuffered(edit self, data: [u8], _more_ms: Int) -> Stdout.write_unbuffered {
+  fn write_unbuffered(self, data: [u8], _more_ms: Int) -> Stdout.write_unbuffered {
     for (from, until) in @pauses {
       if from <= Clock.monotonic() < until { _ = tasks.sleep(until - Clock.monotonic()) }
     }
 
-    @text.extend(data)
+    Screen.show(data.utf8_lossy())
     :done
   }
 }
@@ -164,7 +173,8 @@ test "what's typed, logged and accounted is the same whenever the log's reader p
       Net = FakeStreams.new(),
       Process = FakeProcess.new(),
       Stdin = FakeStdin.new([]),
-      Signals = sockets.FakeSignals.new() {
+      Signals = sockets.FakeSignals.new(),
+      Screen = Scrollback {} {
   sim.set_max_delay(0ms)
   Exec.register("/proc/self/exe", interrupted_console())
   burst = target("burst", shutter: 1m, priority: 9, until: 11m + 40s, ra: 1.0)
@@ -182,11 +192,9 @@ test "what's typed, logged and accounted is the same whenever the log's reader p
 
     Signals.timed.clear()
     if stop_at is some(minute) { Signals.after(1m * minute + 500ms, :term) }
-    exit_code = with Stdout = edit reader {
-      observe(tonight, RunOptions { rehearse: 1, console: none })
-    }
+    exit_code = with Stdout = reader { observe(tonight, RunOptions { rehearse: 1, console: none }) }
 
-    runs.push((exit_code, Exec.stdin_of(run), reader.text.utf8_lossy()))
+    runs.push((exit_code, Exec.stdin_of(run), Screen.clear()))
   }
 
   expect runs[0] == runs[1]

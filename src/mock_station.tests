@@ -33,7 +33,7 @@ pub shared type MockStation {
   pub typed_at: List<Moment> = [],
   pub weather: List<Bulletin> = [],
   pub live_news: List<Bulletin> = [],  // what has yet to come on standard input, in order
-  pub stalls: List<Duration> = [],     // how long each of the next lines takes to log
+  pub stalls: List<Duration> = [],     // how long the driver is suspended at each line of its log
   pub hears_news_all_night: Bool = false,
   has_ended_news: Bool = false,
   pub stop_at: Moment? = none,
@@ -209,9 +209,8 @@ pub MockStation is Station {
     :ok(events)
   }
 
-  fn log(edit self, line: Str) -> Station.log {
+  fn log(edit self, line: Str) {
     @lines.push(line)
     if not @stalls.is_empty() { @time += @stalls.remove(0) }
-    :ok
   }
 }

@@ -10,7 +10,7 @@ Bench is Station {
   fn press_interrupt(self) {}
   fn last_remark(self) -> Text? { none }
   fn next_events(self, _until: Moment) -> Station.next_events { :ok([]) }
-  fn log(self, _line: Str) -> Station.log { :ok }
+  fn log(self, _line: Str) {}
 }
 
 with Station = Bench {}

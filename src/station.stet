@@ -43,6 +43,6 @@ pub port Station {
   // something, or for the sky's time to reach `until`. It may return sooner, with nothing.
   next_events(until: Moment) within forever -> List<Event>
 
-  // Adds a line to the night's log.
-  log(line: Str) within forever
+  // Adds a line to the night's log, without waiting for anyone to read it.
+  log(line: Str)
 }

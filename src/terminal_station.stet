@@ -1,10 +1,10 @@
 // The real station: a console that runs as a child process on a pseudo-terminal.
 import exec
-import io
 import net
 import printf
 import tasks
 import unix
+import ./logbook { Logbook }
 import ./news_feed { NewsFeed }
 import ./night { Positive }
 import ./protocol { Listener, Reply, is_readout_open, shows_readout, shows_saved, unfinished_line }
@@ -34,7 +34,7 @@ pub type TerminalStation {
   pending: List<Event> = [],
   delivered: ProofOnly<List<Reply>> = proof_only([]),
   pub readonly stop_signal: unix.SignalKind? = none,
-  pub readonly log_failure: io.Error? = none,
+  has_lost_log: Bool = false,
 }
   // Each reply has been delivered or is waiting to be, once and in order.
   claim @listener.replies == @delivered + replies_among(@pending)
@@ -136,16 +136,24 @@ fn TerminalStation.wait(edit self, limit: Duration) {
   console = @console.id()
   var output = List<u8>()
   is_news_open = @news.is_open
-  (reading, input, signal, _, _) = tasks.race(
+  had_lost_log = @has_lost_log
+  (reading, input, signal, _, _, _) = tasks.race(
     () => Net.read(terminal, edit output, chunk_bytes),
     () => news_feed.wait_for_input(is_news_open),
     () => StopSignals.next(),
+    () => if had_lost_log { _ = tasks.sleep(forever) } else { logbook.wait_for_failure() },
     () => Exec.wait_without_reaping(console),
     () => tasks.sleep(limit),
   )
 
   if signal is :received(kind) {
     @stop_signal = kind
+    @pending.push(:stop)
+  }
+
+  // A night that nobody can account for is stopped, but as gently as a signal would stop it.
+  if not had_lost_log and Logbook.failure() is not none {
+    @has_lost_log = true
     @pending.push(:stop)
   }
 
@@ -202,14 +210,5 @@ pub TerminalStation is Station {
     :ok(replace(edit @pending, []))
   }
 
-  // A night that nobody can account for is stopped, but as gently as a signal would stop it.
-  fn log(edit self, line: Str) -> Station.log {
-    if @log_failure is not none { return :ok }
-    io.write_stdout("{printf.replace_control_chars(line)}\n") catch e {
-      @log_failure = e
-      @pending.push(:stop)
-    }
-
-    :ok
-  }
+  fn log(self, line: Str) { Logbook.add(printf.replace_control_chars(line)) }
 }

@@ -4,7 +4,7 @@ import system { FakeStdin }
 import unix { FakeProcess }
 import ./samples { dusk }
 
-with Process = FakeProcess.new(), Stdin = FakeStdin.new([])
+with Process = FakeProcess.new(), Stdin = FakeStdin.new([]), Logbook = logbook.Backlog.new()
 
 type NoSignals {}
 

@@ -81,6 +81,20 @@ def a_stop_hangs_up_and_then_waits_for_the_reader(log):
         assert night.driver.wait(PATIENCE) == 128 + signal.SIGTERM
 
 
+def a_reader_that_leaves_during_a_pause_stops_the_night(log):
+    log.pause()
+    with Night([target("a", 1200, exposures=2)], log=log.writer) as night:
+        night.arrive()
+        night.expect_command("expose 1 1200 a")
+        night.say("EXPOSING 1\nREADOUT 1\n")
+        os.close(log.reader)
+        night.expect_silence()
+        night.say("SAVED 1\ntcs> ")
+        night.expect_signal("HUP")
+        assert night.driver.wait(PATIENCE) == 3
+
+
 for is_terminal in [True, False]:
     an_urgent_request_is_served(Log(is_terminal))
     a_stop_hangs_up_and_then_waits_for_the_reader(Log(is_terminal))
+    a_reader_that_leaves_during_a_pause_stops_the_night(Log(is_terminal))

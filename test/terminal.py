@@ -138,12 +138,12 @@ def clouds_that_come_with_the_prompt_start_nothing():
         night.expect_command("expose 1 600 a")
 
 
-def clouds_that_come_while_the_log_is_held_up_start_nothing():
+def clouds_that_come_after_a_prompt_during_a_delay_start_nothing():
     with Night([target("a", 600, exposures=2)]) as night:
         night.arrive()
         night.expect_command("expose 1 600 a")
         night.await_log("exposing a")
-        with night.log_held_up():
+        with night.frozen():
             night.say("EXPOSING 1\nREADOUT 1\nSAVED 1\ntcs> ")
             night.expect_silence()
             night.tell("clouds")
@@ -248,7 +248,7 @@ news_that_comes_with_a_readout_presses_nothing("guiding\n" * 800 + "READOUT 1\n"
 the_key_follows_once_a_line_turns_out_harmless()
 a_status_line_does_not_hold_the_key_back()
 clouds_that_come_with_the_prompt_start_nothing()
-clouds_that_come_while_the_log_is_held_up_start_nothing()
+clouds_that_come_after_a_prompt_during_a_delay_start_nothing()
 clouds_that_come_while_the_driver_is_suspended_start_nothing()
 for stop in [signal.SIGINT, signal.SIGTERM, signal.SIGHUP, signal.SIGQUIT]:
     a_signal_to_the_drivers_group_waits_for_readout(stop)

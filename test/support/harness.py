@@ -82,17 +82,6 @@ class Night:
         while text.encode() not in (line := self.driver.stdout.readline()):
             assert line, f"no {text}"
 
-    @contextlib.contextmanager
-    def log_held_up(self):
-        """The driver's output is full, as when the operator has paused it."""
-        pipe = os.open(f"/proc/{self.driver.pid}/fd/1", os.O_WRONLY | os.O_NONBLOCK)
-        with contextlib.suppress(BlockingIOError):
-            while True:
-                os.write(pipe, b"\n")
-        os.close(pipe)
-        yield
-        self.driver.stdout.read(1 << 20)
-
     def expect_command(self, expected):
         assert select.select([self.terminal], [], [], PATIENCE)[0], f"no {expected}"
         typed = os.read(self.terminal, 4096).decode()
