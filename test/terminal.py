@@ -2,6 +2,7 @@
 """Tries the built driver on a real pseudo-terminal."""
 import datetime
 import os
+import select
 import signal
 import subprocess
 import termios
@@ -116,6 +117,22 @@ def the_key_follows_once_a_line_turns_out_harmless():
         night.expect_silence()
         night.say("Y for guiding\n")
         night.expect_signal("INT")
+
+
+def the_log_says_once_that_a_progress_meter_holds_the_key_back():
+    with Night([target("a", 1200)]) as night:
+        night.arrive()
+        night.expect_command("expose 1 1200 a")
+        night.say("EXPOSING 1\n\r900 s left")
+        night.tell("urgent", **target("burst", 60, priority=9, until="19:11:40"))
+        night.await_log("urgent request for burst")
+        assert select.select([night.driver.stdout], [], [], 5)[0], "the log gives no reason"
+        night.await_log("can't interrupt a yet: the console is printing")
+        for left in [899, 898, 897]:
+            night.say(f"\r{left} s left")
+            night.expect_silence()
+        night.relay.send(b".")
+        assert "can't interrupt" not in night.finish(1)
 
 
 def a_status_line_does_not_hold_the_key_back():
@@ -246,6 +263,7 @@ news_that_comes_with_a_readout_presses_nothing("READOUT 1\n", "")
 news_that_comes_with_a_readout_presses_nothing("READ", "OUT 1\n")
 news_that_comes_with_a_readout_presses_nothing("guiding\n" * 800 + "READOUT 1\n", "")
 the_key_follows_once_a_line_turns_out_harmless()
+the_log_says_once_that_a_progress_meter_holds_the_key_back()
 a_status_line_does_not_hold_the_key_back()
 clouds_that_come_with_the_prompt_start_nothing()
 clouds_that_come_after_a_prompt_during_a_delay_start_nothing()
