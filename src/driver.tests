@@ -380,6 +380,33 @@ test "nothing is typed twice if its answer begins within the minute, even if the
   expect Station.typed_at.size == 3
 }
 
+test "a key that's wanted and held back is explained at once, and once for each exposure" (
+  gaps: [Gap],
+  shows_meter: Bool,
+) {
+  Station.shows_meter = shows_meter
+  var news = List<(Duration, News)>(), clouds = List<Moment>(), after = 0s
+  for gap in gaps {
+    after += 1s * (gap / 4 + 1)
+    news += [(after, :clouds), (after + 500ms, :clear)]
+    clouds.push(dusk + after)
+  }
+
+  _ = observe([target("a", exposures: 6)], news)
+
+  // Clouds call for the key in the first eight minutes of the ten.
+  wanted_at = Station.starts_of("a").filter_map(start => {
+    copy clouds.first_where(moment => start < moment < start + 8m)
+  })
+
+  reasons = wanted_at.map(moment => {
+    "{report.clock(moment)}  can't interrupt a yet: the console is printing"
+  })
+
+  explained = Station.lines.filter(line => line.contains("can't interrupt"))
+  expect if shows_meter { explained == reasons } else { explained.is_empty() }
+}
+
 // The run starts just as story number `first` comes. From there on, each may be live or filed.
 fn observe_from(first: Few, stories: [(Gap, Story, Bool)]) -> Summary {
   var filed = List<(Duration, News)>(), live = List<(Duration, News)>()

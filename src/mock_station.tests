@@ -27,6 +27,7 @@ data Happening { at: Moment, event: Event }
 pub shared type MockStation {
   pub quirks: List<Quirk> = [],  // one for each command, after which the console is normal
   pub lag: Duration = 0s,
+  pub shows_meter: Bool = false,  // It has an unfinished line on show while it exposes.
   pub hesitation: Duration = 59s,
   // what follows an ignored command's prompt, in order
   pub idle_talk: List<(Duration, Reply)> = [],
@@ -72,6 +73,10 @@ fn MockStation.is_cloudy(self) -> Bool {
   so_far = @weather.filter(each => each.at <= @time and each.news.value is :clouds | :clear)
   so_far.sorted_by(each => each.at).last()?.news.value == :clouds
 }
+
+fn MockStation.has_unread_output(self) -> Bool { @output.any(happening => happening.at <= @time) }
+
+fn MockStation.is_mid_line(self) -> Bool { @shows_meter and @time < @shutter_closes }
 
 fn MockStation.activity(self) -> Activity {
   if @is_reading_out() { return :reading_out }
@@ -163,10 +168,10 @@ pub MockStation is Station {
     }
   }
 
-  fn is_quiet(self) -> Bool { @output.all(happening => happening.at > @time) }
+  fn is_quiet(self) -> Bool { not @has_unread_output() and not @is_mid_line() }
 
   fn press_interrupt(edit self) {
-    expect @time < @shutter_closes
+    expect @time < @shutter_closes and not @is_mid_line()
     @keys += 1
     if @quirk is :deaf { return }
     @output.clear()
@@ -205,7 +210,7 @@ pub MockStation is Station {
     }
 
     // Waiting for output that's there doesn't take long, but it takes some time.
-    if events.is_empty() and not @is_quiet() { @time += 1ms }
+    if events.is_empty() and @has_unread_output() { @time += 1ms }
     :ok(events)
   }
 
