@@ -34,6 +34,7 @@ type Driver {
   answer_due: Moment,            // when the console should be back at its prompt
   looked_at: Moment,             // when it last asked the station what had happened
   has_reported_delay: Bool = false,
+  has_reported_held_key: Bool = false,
   reads_until: Moment? = none,  // for an answer whose time was up while the console was printing
   bulletins: List<Bulletin>,    // those still to come, the next one last
   is_listening_for_news: Bool = true,
@@ -375,6 +376,7 @@ fn Driver.note_command(edit self, expected: Duration) {
   @book()
   @answer_due = Station.now() + expected
   @has_reported_delay = false
+  @has_reported_held_key = false
   @reads_until = none
   @exposing_before_job = @ledger.spent(:exposing)
 }
@@ -388,13 +390,24 @@ fn Driver.weigh_news(edit self) -> Bool {
     log("finishing {job.target.name}: readout is too close, or has begun")
   } else {
     verdict = @verdict_on(job)
-    if verdict.interrupts and not @session.try_interrupt(@timing) { return false }
+    if verdict.interrupts and not @session.try_interrupt(@timing) {
+      @report_held_key(job)
+      return false
+    }
+
     decision = if verdict.interrupts { "interrupting" } else { "finishing" }
     log("{decision} {job.target.name}: {verdict.reason}")
   }
 
   @has_unweighed_news = false
   true
+}
+
+// If readout came too close while the news was being weighed, the next look says that instead.
+fn Driver.report_held_key(edit self, job: Job) {
+  if @has_reported_held_key or not @session.can_interrupt(@timing, Station.now()) { return }
+  @has_reported_held_key = true
+  log("can't interrupt {job.target.name} yet: the console is printing")
 }
 
 fn Driver.verdict_on(self, job: Job) -> Verdict {

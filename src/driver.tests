@@ -199,6 +199,7 @@ test "an early readout that the driver has yet to read isn't interrupted" {
 test "a key that's held back by harmless output is pressed a moment later" {
   Station.is_quiet.answer_next(false)
   _ = observe([target("a")], [(100s, :clouds)])
+  expect has_logged("19:01:40  can't interrupt a yet: the console is printing")
   expect has_logged("19:01:41  interrupting a") and Station.keys == 1
 }
 
