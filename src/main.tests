@@ -107,6 +107,95 @@ test "a console that's missing is reported" with scenarios {
   })
 }
 
+// A target of 300 s exposures, in a night from 19:00 to 20:00.
+fn listed(name: Str, exposures: Int, from: Str, until: Str) -> Text {
+  `{"name": "`
+    + name
+    + `", "ra": 10, "dec": 20, "priority": 1, "seconds": 300, `
+    + `"exposures": `
+    + "{exposures}, "
+    + `"from": "2027-01-07T`
+    + from
+    + `Z", "until": "2027-01-07T`
+    + until
+    + `Z"}`
+}
+
+fn with_hour(targets: [Text], weather: [(Str, Str)], scene: fn()) {
+  news = weather.map(((at, event)) => `{"at": "2027-01-07T` + at + `Z", "event": "` + event + `"}`)
+  source = `{"dusk": "2027-01-07T19:00:00Z", "dawn": "2027-01-07T20:00:00Z", "targets": [`
+    + targets.join(", ")
+    + `], "news": [`
+    + news.join(", ")
+    + `]}`
+  files: List<(Str, [u8])> = [("night.json", source.bytes)]
+  scenarios.run(main, autostart: false, files: files, scene)
+}
+
+test "a plan fits the readout inside the window too" with scenarios {
+  expected = """
+    start     end       target  exposures
+    19:10:00  19:15:31  a       1 x 300s
+    no room for 1 of 1: b
+
+    """
+
+  targets = [listed("a", 1, "19:10:00", "19:15:31"), listed("b", 1, "19:20:00", "19:25:20")]
+  with_hour(targets, [], () => {
+    expect run_command("plan night.json") == CommandResult { stdout: expected }
+  })
+}
+
+test "a plan has as much of a target as fits" with scenarios {
+  expected = """
+    start     end       target  exposures
+    19:10:00  19:21:02  a       2 x 300s
+    no room for 3 of 5: a
+
+    """
+
+  with_hour([listed("a", 5, "19:10:00", "19:22:00")], [], () => {
+    expect run_command("plan night.json") == CommandResult { stdout: expected }
+  })
+}
+
+const empty_summary = """
+
+  target  confirmed
+  a       0 of 3
+
+  moving              0:00:00
+  exposing            0:00:00
+  reading out         0:00:00
+  waiting             0:00:00
+  waiting for clouds  0:00:00
+  total               0:00:00
+
+  """
+
+test "a night that ends at once still has its whole log before the summary" with scenarios {
+  log = "19:00:00  clouds have come\n19:00:00  the sky is clear\n19:00:00  clouds have come\n"
+  weather: List<(Str, Str)> = [
+    ("18:00:00", "clouds"),
+    ("18:20:00", "clear"),
+    ("18:40:00", "clouds"),
+  ]
+  with_hour([listed("a", 3, "19:00:00", "20:00:00")], weather, () => {
+    Exec.register("/proc/self/exe", Script { steps: [:stdout("tcs> "), :read_to_end] })
+    expect run_command("run night.json --rehearse 1")
+      == CommandResult { stdout: log + empty_summary }
+  })
+}
+
+test "so does one whose console exits at once" with scenarios {
+  with_hour([listed("a", 3, "19:00:00", "20:00:00")], [("18:00:00", "clouds")], () => {
+    Exec.register("true", Script {})
+    result = run_command("run night.json --rehearse 1 --console true")
+    expect result.stdout == "19:00:00  clouds have come\n" + empty_summary
+    expect result.exit_code == 1 and result.stderr.starts_with("observe: the console failed")
+  })
+}
+
 shared port Screen = Scrollback { show, clear }
 
 type Scrollback { text: Text = "" }
