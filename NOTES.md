@@ -2,28 +2,9 @@
 
 ## Open questions about the spec
 
-- **Does an exposure's expected length include its readout?** Here it does, which is the stricter
-  reading: the shutter time and the readout both have to end inside the window.
-- **How late may the interrupt key be pressed?** An announcement of readout and the key can cross
-  on the terminal. So the key is also withheld near the end of an exposure, and while anything that
-  the console printed is unread. A console that reads out early, at the very instant of the key,
-  could still get it, as could one whose driver is frozen between its last look and the key. Only
-  the console itself could close that gap.
-- **How fresh does the weather have to be?** Here a command is only typed within one second of a
-  look at the news (in a rehearsal, within a command's allowance). Clouds that come in that second
-  are weighed like any that come during the exposure.
-- **What language does the console speak?** The spec gives none, so README.md defines one.
-- **Is part of a target worth having?** Here it is: a target gets as many exposures as fit, even if
-  that's fewer than it asks for.
-- **May an urgent request name a target that's already listed?** Here it's logged and ignored, so a
-  repeated alert is served once, but a supernova in M31 needs a name of its own.
-- **Should a progress meter keep the key back?** Here any unfinished line does, since it may turn
-  out to announce readout. So a console that always leaves one is never interrupted.
-- **Can `LOST` take back a `SAVED` for the same frame?** Here it's logged, and the exposure counts.
-- **Should a correction to the system's clock be followed?** Here it isn't, so a run that starts on
-  a wrong clock judges every window by it. Following it would let one bad setting end the night.
-- **Should a restart remember the night?** Here it takes every exposure again, and numbers its
-  frames from 1, so a console that names its files by frame alone would overwrite them.
+- **What if a refusal is followed by a line that passes for an answer, and then by no prompt?** That
+  could be an unrelated `ERROR`, or the mount's `TRACKING` after a refused slew. Here an answer has
+  then begun, so the console is waited for until dawn or a stop, like any that shows no prompt.
 
 ## Rules that must always hold
 
@@ -38,10 +19,22 @@
 5. Every moment of the run is accounted for, exactly once.
 6. Stopping the driver doesn't cut a readout short, unless the console is stuck in it.
 7. A console that has refused a command and shown its prompt is never waited for all night.
+   README.md has the rule that tells a refusal, and its limit.
 8. What's typed and what's accounted never depend on whether anyone is reading the log.
 
 ## Other rules that a user would notice
 
+- An exposure's expected length includes its readout. Both have to end inside the window.
+- A target gets as many exposures as fit, even if that's fewer than it asks for.
+- An announcement of readout and the key can cross on the terminal, which is why the key is withheld
+  near the end of an exposure and while output is unread. A console that reads out early, at the
+  very instant of the key, could still get it, as could one whose driver is frozen between its last
+  look and the key. Only the console itself could close that gap.
+- Any unfinished line keeps the key back, since it may turn out to announce readout. So a console
+  that always leaves one, such as a progress meter, is never interrupted.
+- A command is only typed within one second of a look at the news (in a rehearsal, within a
+  command's allowance). Clouds that come in that second are weighed like any during the exposure.
+- A `LOST` after a `SAVED` for the same frame is logged, and the exposure still counts.
 - Urgent requests rank above all other targets. Then a higher priority wins, and then the window
   that closes first. In a plan, a lesser target may delay a better one but never costs it an
   exposure, and only an urgent request may delay another.
@@ -70,12 +63,16 @@
   it.
 - A console that's five minutes late is stuck (in a rehearsal, at least five real seconds). That's
   logged, and it's waited for until dawn or a stop. It then gets SIGHUP, and SIGKILL 5 s later.
-- A console that exits ends the night. Nothing is saved between runs, so a new run counts from zero.
+- A console that exits ends the night.
+- Nothing is saved between runs. A restart takes every exposure again and numbers its frames from 1,
+  so a console that names its files by frame alone would overwrite them.
 - If the driver is killed, the console gets SIGHUP, and any unread lines of the log are lost.
-- A line of news that's malformed, or an urgent request whose name is taken, is logged and ignored.
+- A line of news that's malformed is logged and ignored.
+- So is an urgent request for a name that's already listed. A repeated alert is served once, and a
+  supernova in M31 needs a name of its own.
 - A name is 1 to 200 bytes, with no control characters, because it's typed into a terminal.
 - The accounts run from dusk, or from the start of the run if that's later, to the end of the run.
   They leave out starting the console and waiting for it to exit.
 - The system's clock is read once, at the start, and time is counted from there, including any that
-  the machine spends asleep. So setting the clock later changes nothing, and a sleep during a
-  command makes the console late.
+  the machine spends asleep. So a correction to the clock isn't followed, a run that starts on a
+  wrong clock judges every window by it, and a sleep during a command makes the console late.
