@@ -1,6 +1,7 @@
 // These tests run the real main on a simulated machine.
 import exec { FakeExec, FakeStreams, Script, ScriptStep, Scripts }
 import format
+import json
 import sim
 import system { FakeStdin }
 import tasks
@@ -107,27 +108,14 @@ test "a console that's missing is reported" with scenarios {
   })
 }
 
-// A target of 300 s exposures, in a night from 19:00 to 20:00.
-fn listed(name: Str, exposures: Int, from: Str, until: Str) -> Text {
-  `{"name": "`
-    + name
-    + `", "ra": 10, "dec": 20, "priority": 1, "seconds": 300, `
-    + `"exposures": `
-    + "{exposures}, "
-    + `"from": "2027-01-07T`
-    + from
-    + `Z", "until": "2027-01-07T`
-    + until
-    + `Z"}`
-}
+// The night runs from 19:00 to 20:00. Each weather report has its time of day.
+fn with_hour(targets: [night.Target], weather: [(Str, Str)], scene: fn()) {
+  news = weather.map(((at, event)) => "\{\"at\": \"2027-01-07T{at}Z\", \"event\": \"{event}\"}")
+  source = """
+    \{"dusk": "2027-01-07T19:00:00Z", "dawn": "2027-01-07T20:00:00Z",
+     "targets": {json.encode(targets)}, "news": [{news.join(", ")}]}
+    """
 
-fn with_hour(targets: [Text], weather: [(Str, Str)], scene: fn()) {
-  news = weather.map(((at, event)) => `{"at": "2027-01-07T` + at + `Z", "event": "` + event + `"}`)
-  source = `{"dusk": "2027-01-07T19:00:00Z", "dawn": "2027-01-07T20:00:00Z", "targets": [`
-    + targets.join(", ")
-    + `], "news": [`
-    + news.join(", ")
-    + `]}`
   files: List<(Str, [u8])> = [("night.json", source.bytes)]
   scenarios.run(main, autostart: false, files: files, scene)
 }
@@ -140,7 +128,10 @@ test "a plan fits the readout inside the window too" with scenarios {
 
     """
 
-  targets = [listed("a", 1, "19:10:00", "19:15:31"), listed("b", 1, "19:20:00", "19:25:20")]
+  targets = [
+    target("a", 1, 5m, from: 10m, until: 15m + 31s),
+    target("b", 1, 5m, from: 20m, until: 25m + 20s),
+  ]
   with_hour(targets, [], () => {
     expect run_command("plan night.json") == CommandResult { stdout: expected }
   })
@@ -154,7 +145,7 @@ test "a plan has as much of a target as fits" with scenarios {
 
     """
 
-  with_hour([listed("a", 5, "19:10:00", "19:22:00")], [], () => {
+  with_hour([target("a", 5, 5m, from: 10m, until: 22m)], [], () => {
     expect run_command("plan night.json") == CommandResult { stdout: expected }
   })
 }
@@ -180,15 +171,15 @@ test "a night that ends at once still has its whole log before the summary" with
     ("18:20:00", "clear"),
     ("18:40:00", "clouds"),
   ]
-  with_hour([listed("a", 3, "19:00:00", "20:00:00")], weather, () => {
+  with_hour([target("a", 3, 5m, until: 1h)], weather, () => {
     Exec.register("/proc/self/exe", Script { steps: [:stdout("tcs> "), :read_to_end] })
     expect run_command("run night.json --rehearse 1")
       == CommandResult { stdout: log + empty_summary }
   })
 }
 
-test "so does one whose console exits at once" with scenarios {
-  with_hour([listed("a", 3, "19:00:00", "20:00:00")], [("18:00:00", "clouds")], () => {
+test "a night whose console exits at once still has its log and its summary" with scenarios {
+  with_hour([target("a", 3, 5m, until: 1h)], [("18:00:00", "clouds")], () => {
     Exec.register("true", Script {})
     result = run_command("run night.json --rehearse 1 --console true")
     expect result.stdout == "19:00:00  clouds have come\n" + empty_summary
