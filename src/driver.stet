@@ -87,6 +87,9 @@ pub fn run(tonight: Night, timing: Timing) -> Summary {
   // Only the step that minds the clouds and the stop can type.
   claim never uses Station.type_command except [Driver.take_next_step]
 
+  // Only the step that minds the minute can give up on a command.
+  claim never uses Session.give_up except [Driver.await_answer]
+
   // The key is never pressed during a readout that the station has told of.
   claim before Station.press_interrupt() {
     not is_readout_open(replies_delivered()) and last Station.is_quiet returned true
@@ -105,6 +108,7 @@ pub fn run(tonight: Night, timing: Timing) -> Summary {
 
   // It writes no output itself, even through the station, so no reader can hold it up.
   claim never uses Stdout
+  claim never uses Console
 
   // The session hears just what was delivered, up to where the console was lost.
   claim last Driver.drive(ended) returned _
@@ -424,7 +428,7 @@ fn Driver.await_answer(edit self, prompted_at: Moment) -> Moment {
   proved require @session.stage == :in_doubt(prompted_at)
 
   // The console gets its whole minute, and is given up on once that's over and it's quiet. If it
-  // goes on printing, it only gets one allowance more.
+  // goes on printing, the wait is lengthened, but only once.
   claim if @session.job is none { @looked_at >= prompted_at + 1m }
   claim @session.job is none
     or (@looked_at < result
