@@ -255,6 +255,7 @@ test "what's typed, logged and accounted is the same whenever the log's reader p
       Stdin = FakeStdin.new([]),
       Signals = sockets.FakeSignals.new(),
       Screen = Scrollback {} {
+  set_time_limit(120s)
   sim.set_max_delay(0ms)
   Exec.register("/proc/self/exe", interrupted_console())
   burst = target("burst", shutter: 1m, priority: 9, until: 11m + 40s, ra: 1.0)
