@@ -2,9 +2,10 @@
 
 ## Open questions about the spec
 
-- **What if a refusal is followed by a line that passes for an answer, and then by no prompt?** That
-  could be an unrelated `ERROR`, or the mount's `TRACKING` after a refused slew. Here an answer has
-  then begun, so the console is waited for until dawn or a stop, like any that shows no prompt.
+- **What if FILE can't be written from the very start,** as when its folder is missing? The ticket
+  doesn't list that as a refusal. So it gives the summary and exit code 3, and starts no console.
+- **What if a rehearsal's record has reached dawn?** A run then refuses it with exit code 2, like any
+  night that's over.
 
 ## Rules that must always hold
 
@@ -18,9 +19,18 @@
    error about the move.
 5. Every moment of the run is accounted for, exactly once.
 6. Stopping the driver doesn't cut a readout short, unless the console is stuck in it.
-7. A console that has refused a command and shown its prompt is never waited for all night.
-   README.md has the rule that tells a refusal, and its limit.
+7. A console that has refused a command and shown its prompt is never waited for all night, unless
+   an answer seems to have begun. Once one does, the console is waited for until dawn or a stop, even
+   if that line was an unrelated `ERROR`, or the mount's `TRACKING` after a refused slew. README.md
+   has the rule that tells a refusal, and its limit.
 8. What's typed and what's accounted never depend on whether anyone is reading the log.
+9. However runs end, no frame number is typed twice on one record.
+10. A kill or a power cut loses no exposure that was logged as confirmed, while the record could be
+    written.
+11. Across restarts, a target is credited only with its own confirmed frames, each once, and a real
+    night never with a rehearsal's.
+12. Each line of the record is safe from a power cut before it's logged and before another command is
+    typed. Rules 3 and 4 hold however slow the disk is.
 
 ## Other rules that a user would notice
 
@@ -64,8 +74,8 @@
 - A console that's five minutes late is stuck (in a rehearsal, at least five real seconds). That's
   logged, and it's waited for until dawn or a stop. It then gets SIGHUP, and SIGKILL 5 s later.
 - A console that exits ends the night.
-- Nothing is saved between runs. A restart takes every exposure again and numbers its frames from 1,
-  so a console that names its files by frame alone would overwrite them.
+- Without `--record`, nothing is saved between runs. A restart takes every exposure again and numbers
+  its frames from 1, so a console that names its files by frame alone would overwrite them.
 - If the driver is killed, the console gets SIGHUP, and any unread lines of the log are lost.
 - A line of news that's malformed is logged and ignored.
 - So is an urgent request for a name that's already listed. A repeated alert is served once, and a
@@ -76,3 +86,24 @@
 - The system's clock is read once, at the start, and time is counted from there, including any that
   the machine spends asleep. So a correction to the clock isn't followed, a run that starts on a
   wrong clock judges every window by it, and a sleep during a command makes the console late.
+
+### The record
+
+- The driver waits for the disk as if it were suspended, so a slow disk delays the key and a stop. A
+  plan allows no extra time for it.
+- After writing an `expose` line, the driver looks at the news and the clock again. If the exposure
+  is then called off, or hasn't begun a minute later (in a rehearsal, at least one real second), its
+  number is never typed, and `frames` shows it as unconfirmed.
+- A frame's start is when its line began to be written, which is a little before it was typed.
+- Within a run, each line's `at` is later than the one before, if only by a microsecond. So two
+  weather reports that came together keep their order.
+- NIGHT's own news isn't recorded, but for weather that overrules a live report after a delay has
+  hidden which is newer. A restart would otherwise take the live report for the newer one.
+- When carrying on, clouds also win a tie between two of NIGHT's earlier reports.
+- Recorded news is all taken in at the start, even if the clock has been set back to before it.
+- A recorded urgent request whose name NIGHT now lists is ignored, like any second one.
+- A record that can't be written stops the night as a signal would, and isn't tried again. Moving,
+  removing or editing FILE during a run counts as that. An exposure that's confirmed afterward is in
+  the log and the summary, but the next run takes it again.
+- `frames` and `plan` take an empty FILE for a record with nothing in it.
+- A blank line or an unknown field is damage, and so is a frame number below 1 or above 2^62.
