@@ -8,6 +8,7 @@ import ./logbook { Logbook }
 import ./night { Night, Overhead, Positive, SlewRate, Telescope }
 import ./planner { Outset, Request }
 import ./protocol
+import ./record { Record }
 import ./report
 import ./session
 import ./stand_in
@@ -45,6 +46,7 @@ claim never uses protocol.Listener.feed except [TerminalStation.wait, TerminalSt
 type Action =
   | plan(night: cli.File)             // print the plan for a clear night
   | run(night: cli.File, RunOptions)  // observe the night
+  | frames(file: cli.File)            // list the exposures in a record
   | console(ConsoleOptions)           // be the stand-in console, on this terminal
 
 data RunOptions {
@@ -71,6 +73,21 @@ data Failure { exit_code: u8, message: Text }
 fn read_night(file: Path) -> Night {
   source = io.read(file) catch e { fail Failure { exit_code: 2, message: "{e}" } }
   night.parse(source) catch e { fail Failure { exit_code: 2, message: "{e}" } }
+}
+
+fn refusal(file: Path, reason: Str) -> Failure {
+  Failure { exit_code: 2, message: "\"{file.display()}\": {reason}" }
+}
+
+// It takes no lock, so it works during a run.
+fn read_record(file: Path) -> Record {
+  source = io.read(file) catch e { fail Failure { exit_code: 2, message: "{e}" } }
+  record.parse(source) catch damage { fail refusal(file, "{damage}") }
+}
+
+fn print_frames(past: Record) -> u8 {
+  io.write_stdout(report.frames(past.frames)) catch e { fail lost_output(e) }
+  0
 }
 
 fn print_plan(tonight: Night) -> u8 {
@@ -155,6 +172,7 @@ fn perform(action: Action) -> u8 {
   match action {
     :plan(file) => print_plan(read_night(file.path()))
     :run(file, options) => observe(read_night(file.path()), options)
+    :frames(file) => print_frames(read_record(file.path()))
     :console(options) => be_console(options)
   }
 }

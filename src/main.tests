@@ -6,7 +6,9 @@ import sim
 import system { FakeStdin }
 import tasks
 import unix { FakeProcess }
-import server/scenarios { CommandResult, HostProcess, run_command, start_command }
+import server/scenarios {
+  CommandResult, HostProcess, read_file, run_command, start_command, write_file,
+}
 import ./night { Bulletin }
 import ./samples { dusk, target }
 
@@ -184,6 +186,50 @@ test "a night whose console exits at once still has its log and its summary" wit
     result = run_command("run night.json --rehearse 1 --console true")
     expect result.stdout == "19:00:00  clouds have come\n" + empty_summary
     expect result.exit_code == 1 and result.stderr.starts_with("observe: the console failed")
+  })
+}
+
+// The last line was cut short.
+const broken_off = """
+  \{"event": "night", "dusk": "2027-01-07T19:00:00Z", "rehearsal": true}
+  \{"at": "2027-01-07T19:00:46Z", "event": "expose", "frame": 1, "name": "a", "ra": 10, "dec": 20, "seconds": 300}
+  \{"at": "2027-01-07T19:06:16Z", "event": "saved", "frame": 1}
+  \{"at": "2027-01-07T19:06:16Z", "event": "expose", "frame": 2, "name": "a", "ra": 10, "dec": 20, "seconds": 300}
+  \{"at": "2027-01-07T19:08:00Z", "event": "urgent", "name": "grb", "ra": 30, "dec": 20, "priority": 9, "exposures": 2, "seconds": 60, "from": "2027-01-07T19:08:00Z", "until": "2027-01-07T19:30:00Z"}
+  \{"at": "2027-01-07T19:08:20Z", "event": "expose", "frame": 3, "name": "grb", "ra": 30, "dec": 20, "seconds": 60}
+  \{"at": "2027-01-07T19:09:50Z", "event": "saved", "frame": 3}
+  \{"at": "2027-01-07T19:09:50Z", "event": "expose", "frame": 4, "name": "grb", "ra": 30, "dec": 20, "seconds": 60}
+  \{"at": "2027-01-07T19:10:45Z", "event": "clouds"}
+  \{"at": "2027-01-07T19:11:20Z", "event": "saved", "frame": 4}
+  """
+
+test "frames lists each exposure, and leaves the record as it is" with scenarios {
+  expected = """
+    frame  start     target  shutter  result
+    1      19:00:46  a       300s     saved
+    2      19:06:16  a       300s     unconfirmed
+    3      19:08:20  grb     60s      saved
+    4      19:09:50  grb     60s      unconfirmed
+
+    """
+
+  with_tool(() => {
+    write_file("record.jsonl", broken_off)
+    expect run_command("frames record.jsonl") == CommandResult { stdout: expected }
+    expect read_file("record.jsonl") == broken_off
+  })
+}
+
+fn refused(reason: Str) -> CommandResult {
+  CommandResult { exit_code: 2, stderr: "observe: \"record.jsonl\": {reason}\n" }
+}
+
+test "a record that's missing or damaged can't be read" with scenarios {
+  command = "frames record.jsonl"
+  with_tool(() => {
+    expect run_command(command) == refused("no such file or folder")
+    write_file("record.jsonl", broken_off.replace(`"saved", "frame": 3`, `"saved", "frame": 2`))
+    expect run_command(command) == refused("line 7: frame 2 is saved, but isn't the latest")
   })
 }
 

@@ -4,6 +4,7 @@ import unicode
 import ./ledger { Activity, Ledger }
 import ./night { Target }
 import ./planner { Visit }
+import ./record { Frame }
 import ./timing { Timing }
 
 // The time of day in UTC, as in 19:04:30.
@@ -55,4 +56,21 @@ pub fn plan(timing: Timing, targets: [Target], visits: [Visit]) -> Text {
   }
 
   text
+}
+
+pub fn frames(recorded: [Frame]) -> Text {
+  var rows: List<List<Text>> = [["frame", "start", "target", "shutter", "result"]]
+  for frame in recorded {
+    exposure = frame.exposure
+    outcome = if frame.is_saved { "saved" } else { "unconfirmed" }
+    rows.push([
+      "{exposure.frame}",
+      clock(frame.start),
+      exposure.name,
+      "{exposure.shutter}",
+      outcome,
+    ])
+  }
+
+  unicode.format_table(rows, [])
 }

@@ -1,0 +1,119 @@
+// The record of a night: its lines of JSON, and what they say has happened.
+import format
+import json { Json }
+import ./night { Bulletin, Declination, Name, News, Positive, RightAscension, ShutterTime, Target }
+
+pub data Opening { dusk: Moment, is_rehearsal: Bool }
+
+Opening is Json { is_rehearsal as "rehearsal" }
+
+type FirstLine = night(Opening)
+
+FirstLine is Json { tag = :member("event") }
+
+pub data Exposure {
+  frame: Positive,
+  name: Name,
+  ra: RightAscension,
+  dec: Declination,
+  shutter: ShutterTime,
+}
+
+Exposure is Json { shutter as "seconds" }
+
+pub data Saved { frame: Int }
+
+pub type Entry = expose(Exposure) | saved(Saved) | clouds | clear | urgent(Target)
+
+Entry is Json { tag = :member("event") }
+
+// Any line but the first.
+data Line { at: Moment, entry: format.Flat<Entry> }
+
+Line is Json
+
+pub data Frame { exposure: Exposure, start: Moment, is_saved: Bool }
+
+pub type Record {
+  pub readonly opening: Opening? = none,  // It's none until the record has been begun.
+  pub readonly frames: List<Frame> = [],
+  pub readonly news: List<Bulletin> = [],
+}
+
+pub data Damage { line: Int, reason: Text }
+
+Damage is Shown {
+  fn text(self) -> Text { "line {@line}: {@reason}" }
+}
+
+// A run has to be able to count on from any frame that was read.
+const highest_frame = 1 << 62
+
+pub fn Record.new() -> Record { Record {} }
+
+// How many of a file's bytes are whole lines. The rest were cut short.
+pub fn whole_size(source: [u8]) -> Size { source.find_last('\n').map(at => at + 1) else 0 }
+
+pub fn parse(source: [u8]) -> Record {
+  var record = Record.new(), number = 0
+  if source.is_empty() { return record }
+  size = whole_size(source)
+  if size == 0 {
+    fail Damage { line: 1, reason: "it isn't a whole night line" }
+  }
+
+  for line in source[..size - 1].split('\n') {
+    number += 1
+    if number == 1 {
+      :night(opening) = decode<FirstLine>(line, number)
+      record.opening = opening
+    } else {
+      record.add(decode<Line>(line, number), number)
+    }
+  }
+
+  record
+}
+
+fn decode<T: Json + Owned>(line: [u8], number: Int) -> T {
+  json.decode_strict<T>(line, accepts_non_finite: false) catch e {
+    fail Damage { line: number, reason: "{e}" }
+  }
+}
+
+fn Record.add(edit self, line: Line, number: Int) {
+  match line.entry.value {
+    :expose(exposure) => @add_frame(exposure, line.at, number)
+    :saved(saved) => @mark_saved(saved.frame, number)
+    :clouds => @add_news(:clouds, line.at)
+    :clear => @add_news(:clear, line.at)
+    :urgent(target) => @add_news(:urgent(target), line.at)
+  }
+}
+
+fn Record.add_frame(edit self, exposure: Exposure, start: Moment, line: Int) {
+  frame = exposure.frame
+  if frame > highest_frame { fail Damage { line, reason: "frame {frame} is too high" } }
+  if frame <= @last_frame() {
+    fail Damage { line, reason: "frame {frame} isn't above frame {@last_frame()}" }
+  }
+
+  @frames.push(Frame { exposure, start, is_saved: false })
+}
+
+fn Record.mark_saved(edit self, frame: Int, line: Int) {
+  if @frames.is_empty() or frame != @last_frame() {
+    fail Damage { line, reason: "frame {frame} is saved, but isn't the latest" }
+  }
+
+  edit latest = @frames[@frames.size - 1]
+  if latest.is_saved { fail Damage { line, reason: "frame {frame} is saved twice" } }
+  latest.is_saved = true
+}
+
+fn Record.add_news(edit self, news: News, at: Moment) {
+  @news.push(Bulletin { at, news: format.Flat(news) })
+}
+
+// It's 0 if there's none.
+pub fn Record.last_frame(self) -> Int { @frames.last()?.exposure.frame else 0 }
