@@ -5,12 +5,13 @@ import sockets
 import system
 import ./driver
 import ./logbook { Logbook }
-import ./night { Night, Overhead, Positive, SlewRate, Telescope }
-import ./planner { Outset, Request }
+import ./night { Night, Overhead, Positive, SlewRate, Target, Telescope }
+import ./planner { Outset }
 import ./protocol
 import ./record { Record }
 import ./report
-import ./session
+import ./roster { Roster }
+import ./session { Session }
 import ./stand_in
 import ./station { Station }
 import ./stop_signals { StopSignals }
@@ -44,10 +45,14 @@ claim never uses protocol.Listener.feed except [TerminalStation.wait, TerminalSt
 
 // Drives a telescope's console through a night's targets.
 type Action =
-  | plan(night: cli.File)             // print the plan for a clear night
-  | run(night: cli.File, RunOptions)  // observe the night
-  | frames(file: cli.File)            // list the exposures in a record
-  | console(ConsoleOptions)           // be the stand-in console, on this terminal
+  | plan(night: cli.File, PlanOptions)  // print the plan for a clear night
+  | run(night: cli.File, RunOptions)    // observe the night
+  | frames(file: cli.File)              // list the exposures in a record
+  | console(ConsoleOptions)             // be the stand-in console, on this terminal
+
+data PlanOptions {
+  record: cli.File?,  // plan what this record still lacks
+}
 
 data RunOptions {
   rehearse: Positive?,    // start the clock at dusk, and run it SPEED times faster than the sky
@@ -62,6 +67,7 @@ data ConsoleOptions {
 }
 
 Action is cli.Cli
+PlanOptions is cli.Cli { record as "--record FILE" }
 
 RunOptions is cli.Cli {
   rehearse as "--rehearse SPEED", console as "--console PROGRAM"
@@ -90,14 +96,41 @@ fn print_frames(past: Record) -> u8 {
   0
 }
 
-fn print_plan(tonight: Night) -> u8 {
-  timing = Timing.of(tonight)
-  requests = tonight.targets.map(target => {
-    Request { target, is_urgent: false, wanted: target.exposures }
-  })
+fn check_dusk(file: Path, past: Record, dusk: Moment) {
+  if past.opening is some(opening) and opening.dusk != dusk {
+    fail refusal(file, "it's the record of another night, whose dusk is {opening.dusk}")
+  }
+}
 
-  visits = planner.plan(timing, requests, Outset { at: tonight.dusk })
-  io.write_stdout(report.plan(timing, tonight.targets, visits)) catch e { fail lost_output(e) }
+// The night's targets, and the urgent requests that had come by the end of the record.
+fn roster_after(past: Record, tonight: Night) -> Roster {
+  var roster = Roster.new(tonight.targets)
+  for bulletin in past.news_so_far(tonight.news, past.resumes_at(tonight.dusk)) {
+    if bulletin.news.value is :urgent(target) { _ = roster.add_urgent(target) }
+  }
+
+  roster
+}
+
+fn credits(past: Record, roster: Roster) -> List<(Target, Int)> {
+  roster.targets().map(target => (target, past.credit(target)))
+}
+
+fn print_plan(tonight: Night, options: PlanOptions) -> u8 {
+  var past = Record.new(), roster = Roster.new(tonight.targets)
+  if options.record is some(file) {
+    past = read_record(file.path())
+    check_dusk(file.path(), past, tonight.dusk)
+    roster = roster_after(past, tonight)
+  }
+
+  timing = Timing.of(tonight)
+  outset = Outset { at: past.resumes_at(tonight.dusk) }
+  visits = planner.plan(timing, roster.requests(Session.new(past)), outset)
+  io.write_stdout(report.plan(timing, credits(past, roster), visits)) catch e {
+    fail lost_output(e)
+  }
+
   0
 }
 
@@ -170,7 +203,7 @@ fn be_console(options: ConsoleOptions) -> u8 {
 
 fn perform(action: Action) -> u8 {
   match action {
-    :plan(file) => print_plan(read_night(file.path()))
+    :plan(file, options) => print_plan(read_night(file.path()), options)
     :run(file, options) => observe(read_night(file.path()), options)
     :frames(file) => print_frames(read_record(file.path()))
     :console(options) => be_console(options)

@@ -225,12 +225,85 @@ fn refused(reason: Str) -> CommandResult {
 }
 
 test "a record that's missing or damaged can't be read" with scenarios {
-  command = "frames record.jsonl"
+  command = each("frames record.jsonl", "plan night.json --record record.jsonl")
   with_tool(() => {
     expect run_command(command) == refused("no such file or folder")
     write_file("record.jsonl", broken_off.replace(`"saved", "frame": 3`, `"saved", "frame": 2`))
     expect run_command(command) == refused("line 7: frame 2 is saved, but isn't the latest")
   })
+}
+
+test "a record of another night can't be planned from" with scenarios {
+  with_tool(() => {
+    write_file("record.jsonl", broken_off.replace("T19:00:00Z", "T18:00:00Z"))
+    expect run_command("plan night.json --record record.jsonl")
+      == refused("it's the record of another night, whose dusk is 2027-01-07T18:00:00.000Z")
+  })
+}
+
+fn target_at(ra: F64, dec: night.Declination, rest: Target) -> Target { Target { ..rest, ra, dec } }
+
+fn three_of_a() -> Target { target_at(10.0, 20.0, target("a", 3, 5m, until: 1h)) }
+
+test "a plan from a record has what's lacking, with its urgent requests and no clouds"
+    with scenarios {
+  expected = """
+    start     end       target  exposures
+    19:12:26  19:13:57  grb     1 x 60s
+    19:14:18  19:25:20  a       2 x 300s
+
+    """
+
+  source = broken_off.replace("true", each("true", "false"))
+  with_hour([three_of_a()], [], () => {
+    write_file("record.jsonl", source)
+    expect run_command("plan night.json --record record.jsonl")
+      == CommandResult { stdout: expected }
+    expect read_file("record.jsonl") == source
+  })
+}
+
+const two_of_a_and_one_of_b = """
+  \{"event": "night", "dusk": "2027-01-07T19:00:00Z", "rehearsal": true}
+  \{"at": "2027-01-07T19:00:46Z", "event": "expose", "frame": 1, "name": "a", "ra": 10, "dec": 20, "seconds": 300}
+  \{"at": "2027-01-07T19:06:16Z", "event": "saved", "frame": 1}
+  \{"at": "2027-01-07T19:06:16Z", "event": "expose", "frame": 2, "name": "a", "ra": 10, "dec": 20, "seconds": 300}
+  \{"at": "2027-01-07T19:11:46Z", "event": "saved", "frame": 2}
+  \{"at": "2027-01-07T19:12:16Z", "event": "expose", "frame": 7, "name": "b", "ra": 50, "dec": 20, "seconds": 120}
+  \{"at": "2027-01-07T19:14:46Z", "event": "saved", "frame": 7}
+
+  """
+
+test "a plan starts a corrected target afresh, and counts what would still be missing"
+    with scenarios {
+  expected = """
+    start     end       target  exposures
+    19:16:27  19:21:58  a       1 x 300s
+    19:22:29  19:25:00  b       1 x 120s
+    no room for 2 of 5: a
+
+    """
+
+  targets = [
+    target_at(10.0, 20.0, target("a", 5, 5m, priority: 2, until: 23m)),
+    target_at(50.0, 25.0, target("b", 1, 2m, until: 1h)),
+  ]
+
+  with_hour(targets, [], () => {
+    write_file("record.jsonl", two_of_a_and_one_of_b)
+    expect run_command("plan night.json --record record.jsonl")
+      == CommandResult { stdout: expected }
+  })
+}
+
+test "a plan has the file's urgent requests that had come by the end of the record" {
+  news = [("early", 14m + 46s), ("late", 14m + 47s)].map(((name, after)) => {
+    Bulletin { at: dusk + after, news: format.Flat(night.News.urgent(target(name))) }
+  })
+
+  tonight = Night { dusk, dawn: dusk + 1h, targets: [target("a")], news }
+  roster = roster_after(record.parse(two_of_a_and_one_of_b), tonight)
+  expect roster.targets().map(listed => listed.name) == ["a", "early"]
 }
 
 shared port Screen = Scrollback { show, clear }

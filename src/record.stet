@@ -38,6 +38,8 @@ pub type Record {
   pub readonly opening: Opening? = none,  // It's none until the record has been begun.
   pub readonly frames: List<Frame> = [],
   pub readonly news: List<Bulletin> = [],
+  latest: Moment? = none,
+  saved: Map<Text, List<Exposure>> = Map(),  // by the target's name
 }
 
 pub data Damage { line: Int, reason: Text }
@@ -89,6 +91,8 @@ fn Record.add(edit self, line: Line, number: Int) {
     :clear => @add_news(:clear, line.at)
     :urgent(target) => @add_news(:urgent(target), line.at)
   }
+
+  @latest = max(line.at, @latest else line.at)
 }
 
 fn Record.add_frame(edit self, exposure: Exposure, start: Moment, line: Int) {
@@ -109,6 +113,7 @@ fn Record.mark_saved(edit self, frame: Int, line: Int) {
   edit latest = @frames[@frames.size - 1]
   if latest.is_saved { fail Damage { line, reason: "frame {frame} is saved twice" } }
   latest.is_saved = true
+  @saved.get_or_insert(latest.exposure.name, []).push(latest.exposure)
 }
 
 fn Record.add_news(edit self, news: News, at: Moment) {
@@ -117,3 +122,23 @@ fn Record.add_news(edit self, news: News, at: Moment) {
 
 // It's 0 if there's none.
 pub fn Record.last_frame(self) -> Int { @frames.last()?.exposure.frame else 0 }
+
+// Where a rehearsal's clock starts.
+pub fn Record.resumes_at(self, dusk: Moment) -> Moment { max(dusk, @latest else dusk) }
+
+// How many of the target's exposures the record already has.
+pub fn Record.credit(self, target: Target) -> Int {
+  named = @saved.get(target.name) else return 0
+  matching = named.count(exposure => {
+    exposure.ra == target.ra and exposure.dec == target.dec and exposure.shutter == target.shutter
+  })
+
+  min(matching, target.exposures)
+}
+
+// All of the record's news, and what the night's file has up to `now`, in order of time. Clouds
+// come last in a tie, so that they win it.
+pub fn Record.news_so_far(self, filed: [Bulletin], now: Moment) -> List<Bulletin> {
+  so_far = filed.filter(bulletin => bulletin.at <= now) + @news
+  so_far.sorted_by(bulletin => (bulletin.at, bulletin.news.value is :clouds))
+}

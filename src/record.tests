@@ -1,4 +1,4 @@
-import ./samples { dusk }
+import ./samples { dusk, target }
 
 const first = `{"event": "night", "dusk": "2027-01-07T19:00:00Z", "rehearsal": true}`
 const clouds = `{"at": "2027-01-07T19:30:00Z", "event": "clouds"}`
@@ -69,4 +69,36 @@ test "damage is refused, with its place" {
   lines = damaged[each(0..damaged.size)]
   source = file_of(lines) + each("", "cut", "{clouds}\n")
   expect damaged_line(source) == lines.size
+}
+
+test "a saved frame counts for the target that it was taken of, up to what that asks for" {
+  record = parse(file_of([first, expose(1), saved(1), expose(2), expose(3), saved(3)]))
+  a = target("a", exposures: 5)
+  expect record.credit(a) == 2 and record.credit(Target { ..a, exposures: 1 }) == 1
+  expect record.credit(Target { ..a, ra: -0.0, priority: 9, from: dusk + 1h }) == 2
+  corrected = [
+    Target { ..a, name: "b" },
+    Target { ..a, ra: 0.000001 },
+    Target { ..a, dec: 0.000001 },
+    Target { ..a, shutter: 10m + 1us },
+  ]
+
+  expect corrected.all(other => record.credit(other) == 0)
+}
+
+test "a rehearsal resumes at the latest time in any line, and never before dusk" {
+  record = parse(file_of([first, clouds, expose(1)]))
+  expect record.resumes_at(dusk) == dusk + 30m and record.resumes_at(dusk + 1h) == dusk + 1h
+  expect parse(file_of([first])).resumes_at(dusk) == dusk
+}
+
+test "the news so far is in order of time, with clouds last in a tie" {
+  clear = clouds.replace("clouds", "clear")
+  record = parse(file_of([first, clouds.replace("19:30", "23:00"), clouds, clear]))
+  filed = [(2h, News.clear), (30m, News.clear), (1h, News.clear)].map(((after, news)) => {
+    Bulletin { at: dusk + after, news: format.Flat(news) }
+  })
+
+  expect record.news_so_far(filed, dusk + 1h).map(each => (each.at - dusk, each.news.value))
+    == [(30m, :clear), (30m, :clear), (30m, :clouds), (1h, :clear), (4h, :clouds)]
 }

@@ -37,7 +37,8 @@ pub fn summary(results: [(Target, Int)], ledger: Ledger, discarded: Duration) ->
   "\n{unicode.format_table(counts, [])}\n{unicode.format_table(times, [:left, :right])}"
 }
 
-pub fn plan(timing: Timing, targets: [Target], visits: [Visit]) -> Text {
+// `results` has each target with the exposures that it already has.
+pub fn plan(timing: Timing, results: [(Target, Int)], visits: [Visit]) -> Text {
   var rows: List<List<Text>> = [["start", "end", "target", "exposures"]]
   var planned = Map<Text, Int>()
   for visit in visits {
@@ -48,8 +49,8 @@ pub fn plan(timing: Timing, targets: [Target], visits: [Visit]) -> Text {
   }
 
   var text = unicode.format_table(rows, [])
-  for target in targets {
-    missing = target.exposures - (planned.get(target.name) else 0)
+  for (target, confirmed) in results {
+    missing = target.exposures - confirmed - (planned.get(target.name) else 0)
     if missing > 0 {
       text.add("no room for {missing} of {target.exposures}: {target.name}\n")
     }

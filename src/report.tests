@@ -44,6 +44,6 @@ test "a plan lists what it leaves out, in part or in whole" {
     Visit { target: planned, is_urgent: false, count: 1, start: dusk + after }
   })
 
-  expect plan(samples.ten_hours, [a, b, c], visits).lines()[4..]
+  expect plan(samples.ten_hours, [(a, 0), (b, 0), (c, 0)], visits).lines()[4..]
     == ["no room for 1 of 3: a", "no room for 2 of 2: b"]
 }

@@ -63,18 +63,18 @@ pub fn Roster.requests(self, session: Session) -> List<Request> {
     @given(request.target.name) is some(given)
       and given.from <= request.target.from
       and identical(request.target, Target { ..given, from: request.target.from })
-      and 0 < request.wanted == given.exposures - session.confirmed(given.name)
+      and 0 < request.wanted == given.exposures - session.total(given)
   }
 
   // A target that lacks exposures is only left out if it's resting until its window has closed.
   claim every name, entry in @entries {
-    session.confirmed(name) >= entry.target.exposures
+    session.total(entry.target) >= entry.target.exposures
       or (entry.rests_until is some(rested) and rested >= entry.target.until)
       or result.any(request => request.target.name == name)
   }
 
-  @entries.filter_map((name, entry) => {
-    wanted = entry.target.exposures - session.confirmed(name)
+  @entries.filter_map((_, entry) => {
+    wanted = entry.target.exposures - session.total(entry.target)
     from = max(entry.target.from, entry.rests_until else entry.target.from)
     if wanted <= 0 or from >= entry.target.until { return none }
     Request { target: Target { ..entry.target, from }, is_urgent: entry.is_urgent, wanted }

@@ -2,6 +2,7 @@
 // exposure that's counted, so the safety rules hold whatever the planner asks for.
 import ./night { Target }
 import ./protocol { Reply, is_readout_open }
+import ./record { Record }
 import ./station { Station }
 import ./timing { Timing }
 
@@ -23,6 +24,7 @@ pub data Frame { number: Int, target: Text }
 pub type Outcome = arrived | confirmed(Job) | aborted(Job) | failed(Job) | ignored(Job)
 
 pub type Session {
+  pub readonly past: Record,  // what earlier runs did
   pub readonly stage: Stage = :busy,
   pub readonly job: Job? = none,
   pub readonly pointing: Target? = none,  // where the console last said that it was tracking
@@ -52,8 +54,12 @@ pub type Session {
     (@counts.get(job.target.name) else 0) < job.target.exposures
   }
 
-pub fn Session.new() -> Session { Session {} }
+pub fn Session.new(take past: Record = Record.new()) -> Session { Session { past } }
 
+// The target's confirmed exposures over the whole night.
+pub fn Session.total(self, target: Target) -> Int { @past.credit(target) + @confirmed(target.name) }
+
+// Those that were confirmed in this run.
 pub fn Session.confirmed(self, name: Str) -> Int {
   claim result == @credited.count(frame => frame.target == name)
 
