@@ -5,6 +5,7 @@ import ./ledger { Activity, Ledger }
 import ./night { Bulletin, News, Night, Target }
 import ./planner { Outset, Visit }
 import ./protocol { Reply, is_readout_open }
+import ./record { Record }
 import ./report
 import ./roster { Roster }
 import ./session { Job, Outcome, Session }
@@ -46,7 +47,11 @@ type Driver {
 }
   // No target gets more exposures than it asked for, and nothing else gets any.
   claim every name: Text {
-    @session.confirmed(name) <= (@roster.given(name)?.exposures else 0)
+    if @roster.given(name) is some(target) {
+      @session.total(target) <= target.exposures
+    } else {
+      @session.confirmed(name) == 0
+    }
   }
   claim if @session.job is some(job) and job.frame is not none {
     identical(@roster.given(job.target.name), job.target)
@@ -61,24 +66,33 @@ type Driver {
 // What the driver does once it has acted.
 type Next = wait(until: Moment) | end(Ending)
 
-fn Driver.new(tonight: Night, timing: Timing) -> Driver {
+fn Driver.new(tonight: Night, timing: Timing, past: Record? = none) -> Driver {
   now = Station.now()
+  earlier = past else Record.new()
   Driver {
     timing,
     roster: Roster.new(tonight.targets),
-    session: Session.new(),
+    session: Session.new(earlier),
     ledger: Ledger.new(max(now, timing.dusk)),
     answer_due: now,
     looked_at: now,
-    bulletins: tonight.news.sorted_by(bulletin => bulletin.at).reversed(),
+    bulletins: bulletins_in_order(tonight.news, earlier, now).reversed(),
   }
 }
 
-pub fn run(tonight: Night, timing: Timing) -> Summary {
+// All of a record's news is due at once, even if the clock has been set back since.
+fn bulletins_in_order(filed: [Bulletin], past: Record, now: Moment) -> List<Bulletin> {
+  if past.opening is none { return filed.sorted_by(bulletin => bulletin.at) }
+  due = past.news_so_far(filed, now).map(bulletin => Bulletin { ..bulletin, at: now })
+  due + filed.filter(bulletin => bulletin.at > now).sorted_by(bulletin => bulletin.at)
+}
+
+// `past` is what the night's record held when the run began, if one is kept.
+pub fn run(tonight: Night, timing: Timing, past: Record? = none) -> Summary {
   // Whatever the plan says, an exposure fits the night and the window that the scripter gave.
   claim before Station.type_command(command) {
     if command is :expose(_, target) {
-      is_asked_for(tonight, target)
+      is_asked_for(tonight, past, target)
         and last Station.now returned now
         and session.lies_within_window(timing, target, now)
     }
@@ -118,7 +132,7 @@ pub fn run(tonight: Night, timing: Timing) -> Summary {
   // The summary has the session's counts, and none that's above what the scripter asked for.
   claim last Driver.drive(ended) returned _ and reports_counts(result.results, ended.session)
   claim every (target, count) in result.results {
-    is_asked_for(tonight, target) and count <= target.exposures
+    is_asked_for(tonight, past, target) and count <= target.exposures
   }
 
   // It has each of the file's targets and each urgent one that was taken in, and none twice.
@@ -135,12 +149,16 @@ pub fn run(tonight: Night, timing: Timing) -> Summary {
   claim last Station.now returned end
     and (result.ledger.through == max(end, result.ledger.began) or has_clock_passed(end))
 
-  var driver = Driver.new(tonight, timing)
+  var driver = Driver.new(tonight, timing, past)
+  if past?.opening is not none {
+    log("carrying on from frame {driver.session.last_frame + 1}")
+  }
+
   ending = driver.drive()
   driver.book()
   Summary {
     ending,
-    results: driver.roster.targets().map(target => (target, driver.session.confirmed(target.name))),
+    results: driver.roster.targets().map(target => (target, driver.session.total(target))),
     ledger: driver.ledger,
     discarded: driver.ledger.spent(:exposing) - driver.confirmed_exposing,
   }
@@ -372,7 +390,7 @@ fn Driver.expose(edit self, name: Str) {
   }
 
   @note_command(@timing.expected_length(target))
-  number = @session.confirmed(name) + 1
+  number = @session.total(target) + 1
   log("exposing {name} for {target.shutter}, {number} of {target.exposures}")
 }
 
@@ -582,7 +600,7 @@ fn Driver.note_confirmed(edit self, job: Job) {
   name = job.target.name
   @confirmed_exposing += @ledger.spent(:exposing) - @exposing_before_job
   @roster.note_success(name)
-  log("confirmed {name}, {@session.confirmed(name)} of {job.target.exposures}")
+  log("confirmed {name}, {@session.total(job.target)} of {job.target.exposures}")
 
   // Plans are only made at the prompt, so the first visit is the one that this exposure was for.
   if edit @plan is some(visits) {

@@ -14,11 +14,12 @@ fn observe_with_both(
   targets: [Target],
   filed: [(Duration, News)],
   live: [(Duration, News)],
+  past: Record? = none,
 ) -> Summary {
   Station.live_news = bulletins_of(live)
-  Station.weather = bulletins_of(filed) + bulletins_of(live)
+  Station.weather = bulletins_of(filed) + bulletins_of(live) + (past?.news else [])
   tonight = Night { dusk, dawn: ten_hours.dawn, targets: copy targets, news: bulletins_of(filed) }
-  run(tonight, ten_hours)
+  run(tonight, ten_hours, past)
 }
 
 fn bulletins_of(news: [(Duration, News)]) -> List<Bulletin> {
@@ -483,4 +484,69 @@ test "a night with no surprises gets all that was planned" (sketches: [Sketch]) 
   for (wanted, confirmed) in run(Night { dusk, dawn: timing.dawn, targets }, timing).results {
     expect confirmed >= visits.filter(visit => visit.target == wanted).sum(visit => visit.count)
   }
+}
+
+// A record in which each of these was taken and saved, and that then has this news.
+fn record_of(saved: [Target], news: [(Duration, News)] = []) -> Record {
+  var source = record.Opening { dusk, is_rehearsal: true }.line()
+  for at, taken in saved {
+    source.add(record.exposure_of(taken, at + 1).line(dusk))
+    source.add(record.Entry.saved(record.Saved { frame: at + 1 }).line(dusk))
+  }
+
+  for (after, what) in news { source.add(record.entry_for(what).line(dusk + after)) }
+  record.parse(source) catch damage { panic("{damage}") }
+}
+
+test "a run carries on with the record's counts and frames, and accounts for its own time" {
+  a = target("a", exposures: 3)
+  Station.time = dusk + 1h
+  summary = observe_with_both([a], [], [], record_of([a, target("dropped"), a]))
+  expect Station.lines.join("\n") == """
+    20:00:00  carrying on from frame 4
+    20:00:00  plan: 1 exposure, starting with a at 20:01:41
+    20:00:00  moving to a
+    20:00:40  exposing a for 600s, 3 of 3
+    20:11:10  confirmed a, 3 of 3
+    20:11:10  plan: nothing more to observe
+    """
+  expect Station.type_command.calls[1].args.command == :expose(4, a)
+  expect summary.counts() == [3] and summary.ledger.through - summary.ledger.began == 670s
+}
+
+test "an urgent request is credited with its frames, whenever and however it comes again" {
+  burst = target("burst", exposures: 2)
+  news = [(1h, News.urgent(burst))]
+  summary = match each(0..3) {
+    0 => observe_with_both([], [], [], record_of([burst], news))
+    1 => observe_with_both([], news, [], record_of([burst]))
+    else => observe_with_both([], [], news, record_of([burst]))
+  }
+
+  expect summary.counts() == [2] and Station.saved == ["burst"]
+}
+
+test "a target that the file now lists takes the place of a recorded request with its name" {
+  burst = target("burst")
+  past = record_of([burst], [(0s, :urgent(burst))])
+  expect observe_with_both([target("burst", ra: 9.0)], [], [], past).counts() == [1]
+  expect has_logged("ignored a second target named burst") and Station.saved == ["burst"]
+}
+
+test "the newest weather holds after a restart, wherever it came from, and clouds win a tie" {
+  (clear_at, taken) = each((29m, 0), (30m, 0), (30m + 1us, 1))
+  (clouds, clear) = ([(30m, News.clouds)], [(clear_at, News.clear)])
+  Station.time = dusk + 1h
+  summary = match each(0..3) {
+    0 => observe_with_both([target("a")], clouds, [], record_of([], clear))
+    1 => observe_with_both([target("a")], clear, [], record_of([], clouds))
+    else => observe_with_both([target("a")], [], [], record_of([], clouds[..] + clear))
+  }
+
+  expect summary.counts() == [taken]
+}
+
+test "recorded clouds hold at once though the clock was set back, and the file's news still comes" {
+  _ = observe_with_both([target("a")], [(3h, :clear)], [], record_of([], [(2h, :clouds)]))
+  expect Station.lines[1] == "19:00:00  clouds have come" and Station.typed_at[0] == dusk + 3h
 }

@@ -15,10 +15,12 @@ spec fn has_come_as_news(target: Target) -> Bool {
   any Station.next_events(_) returned answer { answer is :ok(events) and is_among(events, target) }
 }
 
-// Whether the scripter gave this very target, in the night's file or during the night.
-spec fn is_asked_for(tonight: Night, target: Target) -> Bool {
+// Whether the scripter gave this very target, in the night's file or during this run or an earlier
+// one.
+spec fn is_asked_for(tonight: Night, past: Record?, target: Target) -> Bool {
   (any listed in tonight.targets { identical(listed, target) })
     or is_announced(tonight.news, target)
+    or (past is some(earlier) and is_announced(earlier.news, target))
     or has_come_as_news(target)
 }
 
@@ -34,7 +36,7 @@ spec fn has_row(results: [(Target, Int)], name: Text) -> Bool {
 }
 
 spec fn reports_counts(results: [(Target, Int)], session: Session) -> Bool {
-  (every (target, count) in results { count == session.confirmed(target.name) })
+  (every (target, count) in results { count == session.total(target) })
     and every name: Text { session.confirmed(name) == 0 or has_row(results, name) }
 }
 

@@ -51,6 +51,25 @@ Damage is Shown {
 // A run has to be able to count on from any frame that was read.
 const highest_frame = 1 << 62
 
+pub fn Opening.line(self) -> Text { "{json.encode(FirstLine.night(self))}\n" }
+
+pub fn Entry.line(self, at: Moment) -> Text {
+  "{json.encode(Line { at, entry: format.Flat(self) })}\n"
+}
+
+pub fn exposure_of(target: Target, frame: Positive) -> Entry {
+  Target { name, ra, dec, shutter, .. } = target
+  :expose(Exposure { frame, name, ra, dec, shutter })
+}
+
+pub fn entry_for(news: News) -> Entry {
+  match news {
+    :clouds => :clouds
+    :clear => :clear
+    :urgent(target) => :urgent(target)
+  }
+}
+
 pub fn Record.new() -> Record { Record {} }
 
 // How many of a file's bytes are whole lines. The rest were cut short.

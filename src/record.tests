@@ -102,3 +102,21 @@ test "the news so far is in order of time, with clouds last in a tie" {
   expect record.news_so_far(filed, dusk + 1h).map(each => (each.at - dusk, each.news.value))
     == [(30m, :clear), (30m, :clear), (30m, :clouds), (1h, :clear), (4h, :clouds)]
 }
+
+test "each line is written with the fields that README.md gives it" {
+  entries = [exposure_of(target("a", ra: 10.5), 1), Entry.saved(Saved { frame: 1 }), Entry.clear]
+  lines = entries.map(entry => entry.line(dusk + 1us))
+  expect Opening { dusk, is_rehearsal: false }.line() + lines.join("") == file_of([
+    `{"event":"night","dusk":"2027-01-07T19:00:00.000Z","rehearsal":false}`,
+    `{"event":"expose","at":"2027-01-07T19:00:00.000001Z","frame":1,"name":"a","ra":10.5,"dec":0,"seconds":600}`,
+    `{"event":"saved","at":"2027-01-07T19:00:00.000001Z","frame":1}`,
+    `{"event":"clear","at":"2027-01-07T19:00:00.000001Z"}`,
+  ])
+}
+
+test "whatever is written reads back the same" (opening: Opening, wanted: Target, at: Moment) {
+  entries = [entry_for(:urgent(wanted)), exposure_of(wanted, 1), Entry.saved(Saved { frame: 1 })]
+  record = parse(opening.line() + entries.map(entry => entry.line(at)).join(""))
+  expect record.opening == opening and record.credit(wanted) == 1 and record.frames[0].start == at
+  expect record.news == [Bulletin { at, news: format.Flat(News.urgent(wanted)) }]
+}

@@ -29,7 +29,7 @@ pub type Session {
   pub readonly job: Job? = none,
   pub readonly pointing: Target? = none,  // where the console last said that it was tracking
   has_complained: Bool = false,           // since the last slew was typed
-  last_frame: Int = 0,
+  pub readonly last_frame: Int,
   counts: Map<Text, Int> = Map(),
   credited: ProofOnly<List<Frame>> = proof_only([]),
   pub readonly heard: ProofOnly<List<Reply>> = proof_only([]),
@@ -51,10 +51,12 @@ pub type Session {
 
   // An exposure is only under way for a target that still lacks one.
   claim if @job is some(job) and job.frame is not none {
-    (@counts.get(job.target.name) else 0) < job.target.exposures
+    @past.credit(job.target) + (@counts.get(job.target.name) else 0) < job.target.exposures
   }
 
-pub fn Session.new(take past: Record = Record.new()) -> Session { Session { past } }
+pub fn Session.new(take past: Record = Record.new()) -> Session {
+  Session { last_frame: past.last_frame(), past }
+}
 
 // The target's confirmed exposures over the whole night.
 pub fn Session.total(self, target: Target) -> Int { @past.credit(target) + @confirmed(target.name) }
@@ -190,7 +192,7 @@ pub fn Session.try_expose(edit self, timing: Timing, target: Target) -> Bool {
   claim before Station.type_command(command) {
     command is :expose(_, exposed)
       and identical(exposed, target)
-      and (old self).confirmed(target.name) < target.exposures
+      and (old self).total(target) < target.exposures
       and (old @pointing)?.name == target.name
       and last Station.now returned now
       and lies_within_window(timing, target, now)
@@ -203,7 +205,7 @@ pub fn Session.try_expose(edit self, timing: Timing, target: Target) -> Bool {
   claim result
     or (identical(self, old self)
       and last Station.now returned now
-      and not (@confirmed(target.name) < target.exposures
+      and not (@total(target) < target.exposures
         and @pointing?.name == target.name
         and lies_within_window(timing, target, now)))
 
@@ -219,7 +221,7 @@ pub fn Session.try_expose(edit self, timing: Timing, target: Target) -> Bool {
   }
 
   now = Station.now()
-  if @confirmed(target.name) >= target.exposures { return false }
+  if @total(target) >= target.exposures { return false }
   if @pointing?.name != target.name or not timing.fits(target, now) { return false }
   @last_frame += 1
   @job = Job { target, typed_at: now, frame: @last_frame }
