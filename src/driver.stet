@@ -1,11 +1,11 @@
 // Runs the night: follows the plan, listens to the console, and plans again when things change.
-part driver_terms
+part driver_record, driver_terms
 
 import ./ledger { Activity, Ledger }
 import ./night { Bulletin, News, Night, Target }
 import ./planner { Outset, Visit }
 import ./protocol { Reply, is_readout_open }
-import ./record { Record }
+import ./record { Entry, Record, Saved }
 import ./report
 import ./roster { Roster }
 import ./session { Job, Outcome, Session }
@@ -21,6 +21,7 @@ pub data Summary {
   results: List<(Target, Int)>,
   ledger: Ledger,
   discarded: Duration,
+  record_failure: Text?,
 }
 
 pub fn Summary.text(self) -> Text { report.summary(@results, @ledger, @discarded) }
@@ -44,6 +45,11 @@ type Driver {
   has_unweighed_news: Bool = false,
   exposing_before_job: Duration = 0s,
   confirmed_exposing: Duration = 0s,
+  is_recording: Bool,
+  record_failure: Text? = none,
+  recorded_at: Moment? = none,  // the time in the last line that this run added
+  weather_recorded_at: Moment? = none,
+  announcement: Announcement? = none,
 }
   // No target gets more exposures than it asked for, and nothing else gets any.
   claim every name: Text {
@@ -77,6 +83,7 @@ fn Driver.new(tonight: Night, timing: Timing, past: Record? = none) -> Driver {
     answer_due: now,
     looked_at: now,
     bulletins: bulletins_in_order(tonight.news, earlier, now).reversed(),
+    is_recording: past is not none,
   }
 }
 
@@ -161,6 +168,7 @@ pub fn run(tonight: Night, timing: Timing, past: Record? = none) -> Summary {
     results: driver.roster.targets().map(target => (target, driver.session.total(target))),
     ledger: driver.ledger,
     discarded: driver.ledger.spent(:exposing) - driver.confirmed_exposing,
+    record_failure: driver.record_failure,
   }
 }
 
@@ -285,7 +293,7 @@ fn Driver.take_due_bulletins(edit self) {
       }
     }
 
-    @take_news(bulletin.news.value)
+    @take_news(bulletin.news.value, is_for_record: @overrules_record(bulletin))
     _ = @bulletins.pop()
   }
 }
@@ -313,7 +321,11 @@ fn Driver.take_next_step(edit self) -> Next {
   if @is_stopping { return :end(:stopped) }
   now = Station.now()
   if now >= @timing.dawn { return :end(:finished) }
-  if @is_cloudy { return @await_news() }
+  if @is_cloudy {
+    @withdraw_announcement()
+    return @await_news()
+  }
+
   plan = @plan else {
     @replan()
     return :wait(now)  // Something may have happened while the plan was being made.
@@ -383,12 +395,14 @@ fn Driver.slew(edit self, target: Target, expected: Duration) {
 // The session checks the target as the scripter gave it, and not the plan's copy.
 fn Driver.expose(edit self, name: Str) {
   target = @roster.given(name) else panic("only the roster's targets are planned")
+  if @is_recording and not @has_announced(target) { return @announce(target) }
   @book()
   if not @session.try_expose(@timing, target) {
     @plan = none
     return
   }
 
+  @announcement = none
   @note_command(@timing.expected_length(target))
   number = @session.total(target) + 1
   log("exposing {name} for {target.shutter}, {number} of {target.exposures}")
@@ -514,20 +528,22 @@ fn Driver.handle(edit self, event: Event) -> Ending? {
   match event {
     :reply(reply) => @hear(reply)
     :console_lost(reason) => return :console_failed(reason)
-    :news(news) => @take_news(news)
+    :news(news) => @take_news(news, is_for_record: true)
     :bad_news(reason) => log("ignored news: {reason}")
     :end_of_news => @is_listening_for_news = false
-    :stop => {
-      @is_stopping = true
-      @has_unweighed_news = true
-      log("stopping as soon as the console is free")
-    }
+    :stop => @stop()
   }
 
   none
 }
 
-fn Driver.take_news(edit self, news: News) {
+fn Driver.stop(edit self) {
+  @is_stopping = true
+  @has_unweighed_news = true
+  log("stopping as soon as the console is free")
+}
+
+fn Driver.take_news(edit self, news: News, is_for_record: Bool) {
   claim @is_cloudy == (news is :clouds or (news is not :clear and old @is_cloudy))
   claim every name: Text {
     if @roster.given(name) is some(target) {
@@ -540,21 +556,18 @@ fn Driver.take_news(edit self, news: News) {
   if news == if @is_cloudy { :clouds } else { :clear } { return }
   @book()
   match news {
-    :clouds => {
-      @is_cloudy = true
-      log("clouds have come")
+    :clouds => @is_cloudy = true
+    :clear => @is_cloudy = false
+    :urgent(target) => if not @roster.add_urgent(target) {
+      return log("ignored a second target named {target.name}")
     }
-    :clear => {
-      @is_cloudy = false
-      log("the sky is clear")
-    }
-    :urgent(target) => {
-      if not @roster.add_urgent(target) {
-        return log("ignored a second target named {target.name}")
-      }
+  }
 
-      log("urgent request for {target.name}")
-    }
+  if is_for_record { _ = @keep(record.entry_for(news), @looked_at) }
+  match news {
+    :clouds => log("clouds have come")
+    :clear => log("the sky is clear")
+    :urgent(target) => log("urgent request for {target.name}")
   }
 
   @plan = none
@@ -598,6 +611,8 @@ fn Driver.note_failed(edit self, job: Job, detail: Str = "") {
 
 fn Driver.note_confirmed(edit self, job: Job) {
   name = job.target.name
+  frame = job.frame else panic("only an exposure is confirmed")
+  _ = @keep(:saved(Saved { frame }), @looked_at)
   @confirmed_exposing += @ledger.spent(:exposing) - @exposing_before_job
   @roster.note_success(name)
   log("confirmed {name}, {@session.total(job.target)} of {job.target.exposures}")

@@ -22,6 +22,14 @@ fn observe_with_both(
   run(tonight, ten_hours, past)
 }
 
+fn observe_on_record(
+  targets: [Target],
+  filed: [(Duration, News)] = [],
+  live: [(Duration, News)] = [],
+) -> Summary {
+  observe_with_both(targets, filed, live, Station.open_record())
+}
+
 fn bulletins_of(news: [(Duration, News)]) -> List<Bulletin> {
   news.map(((after, what)) => Bulletin { at: dusk + after, news: format.Flat(what) })
 }
@@ -486,7 +494,8 @@ test "a night with no surprises gets all that was planned" (sketches: [Sketch]) 
   }
 }
 
-// A record in which each of these was taken and saved, and that then has this news.
+// Gives the station a record in which each of these was taken and saved, and that then has this
+// news.
 fn record_of(saved: [Target], news: [(Duration, News)] = []) -> Record {
   var source = record.Opening { dusk, is_rehearsal: true }.line()
   for at, taken in saved {
@@ -495,7 +504,8 @@ fn record_of(saved: [Target], news: [(Duration, News)] = []) -> Record {
   }
 
   for (after, what) in news { source.add(record.entry_for(what).line(dusk + after)) }
-  record.parse(source) catch damage { panic("{damage}") }
+  Station.record_file = source
+  Station.recorded()
 }
 
 test "a run carries on with the record's counts and frames, and accounts for its own time" {
@@ -549,4 +559,90 @@ test "the newest weather holds after a restart, wherever it came from, and cloud
 test "recorded clouds hold at once though the clock was set back, and the file's news still comes" {
   _ = observe_with_both([target("a")], [(3h, :clear)], [], record_of([], [(2h, :clouds)]))
   expect Station.lines[1] == "19:00:00  clouds have come" and Station.typed_at[0] == dusk + 3h
+}
+
+// Each line after the first, as its time of day and its event.
+fn recorded_events() -> List<Text> {
+  Station.record_file.lines()[1..].map(line => {
+    parts = line.split('"').list()
+    "{parts[7][11..19]} {parts[3]}"
+  })
+}
+
+fn typed_frames() -> List<Int> {
+  Station.type_command.calls.filter_map(call => {
+    if call.args.command is :expose(frame, _) { frame } else { none }
+  })
+}
+
+test "the record has each exposure, each that's confirmed, and the live news that isn't ignored" {
+  burst = News.urgent(target("burst", shutter: 1m))
+  live = [(10s, News.clear), (100s, News.clouds), (150s, News.clouds), (1h, burst), (2h, burst)]
+  _ = observe_on_record([target("a")], [(200s, :clear)], live)
+  expect recorded_events() == [
+    "19:00:40 expose", "19:01:40 clouds", "19:03:20 expose", "19:13:50 saved",
+    "20:00:00 urgent", "20:00:40 expose", "20:02:10 saved",
+  ]
+}
+
+test "without a record, nothing is added to one" {
+  _ = observe([target("a")], [(100s, :clouds), (200s, :clear)], is_live: true)
+  expect Station.add_to_record never called and typed_frames() == [1, 2]
+}
+
+// In these tests the first exposure's line is begun 40 s after dusk.
+
+test "clouds that come while an exposure's line is written call it off, and use up its number" {
+  delay = each(2ms, 500ms, 20s)
+  Station.disk_delays = [delay]
+  (clouds, clear) = ([(40s + 1ms, News.clouds)], [(70s, News.clear)])
+  _ = if each(true, false) {
+    observe_on_record([target("a")], clouds, clear)
+  } else {
+    observe_on_record([target("a")], clear, clouds)
+  }
+
+  expect typed_frames() == [2] and recorded_events().has("19:01:10 expose")
+}
+
+test "an exposure doesn't start if its window has run out while its line was written" {
+  (delay, taken) = each((110s, 1), (110s + 1us, 0))
+  Station.disk_delays = [delay]
+  expect observe_on_record([target("a", until: 13m)]).counts() == [taken]
+}
+
+test "an urgent request that comes while an exposure's line is written goes first" {
+  Station.disk_delays = [5s]
+  _ = observe_on_record([target("a")], [], [(42s, :urgent(target("burst")))])
+  expect Station.saved == ["burst", "a"] and typed_frames() == [2, 3]
+}
+
+test "an exposure that's put off for long gets a new line" {
+  Station.disk_delays = [5s]
+  Station.stalls = [0s, 0s, 2m]  // The third line of the log is the news.
+  _ = observe_on_record([target("a")], [], [(42s, :urgent(target("later", from: 5h)))])
+  expect typed_frames() == [2, 3]
+}
+
+test "a disk that's always slow delays the night, and wastes no frame" {
+  delay = each(900ms, 3s, 5m)
+  Station.disk_delays = List.filled(6, delay)
+  summary = observe_on_record([target("a", exposures: 3)])
+  expect summary.counts() == [3] and typed_frames() == [1, 2, 3] and summary.discarded == 0s
+}
+
+test "a record that can't be written stops the night, and what was confirmed still counts" {
+  (room, typed, confirmed) = each((0, 0, 0), (1, 1, 1), (2, 1, 1), (3, 2, 2))
+  Station.disk_room = room
+  summary = observe_on_record([target("a", exposures: 3)])
+  expect summary.ending == :stopped and summary.record_failure == "the disk is full"
+  expect typed_frames().size == typed and summary.counts() == [confirmed]
+  expect has_logged("the record can't be written: the disk is full")
+}
+
+test "news that can't be recorded interrupts an exposure as a stop does, but never a readout" {
+  (after, keys, confirmed) = each((100s, 1, 0), (650s, 0, 1))
+  Station.disk_room = 1
+  summary = observe_on_record([target("a", 2)], [], [(after, :urgent(target("b", from: 5h)))])
+  expect summary.ending == :stopped and Station.keys == keys and summary.counts() == [confirmed, 0]
 }

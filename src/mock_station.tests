@@ -3,6 +3,7 @@
 import ./ledger { Activity }
 import ./night { Bulletin, Position, Target }
 import ./protocol { Command, Reply }
+import ./record { Entry, Opening, Record }
 import ./samples { dusk }
 import ./station { Event, Station }
 
@@ -33,9 +34,14 @@ pub shared type MockStation {
   pub idle_talk: List<(Duration, Reply)> = [],
   pub typed_at: List<Moment> = [],
   pub weather: List<Bulletin> = [],
-  pub live_news: List<Bulletin> = [],  // what has yet to come on standard input, in order
-  pub stalls: List<Duration> = [],     // how long the driver is suspended at each line of its log
+  pub live_news: List<Bulletin> = [],    // what has yet to come on standard input, in order
+  pub stalls: List<Duration> = [],       // how long the driver is suspended at each line of its log
+  pub record_file: Text = "",            // It's empty if no record is kept.
+  pub disk_delays: List<Duration> = [],  // how long each line of the record takes
+  pub disk_room: Int? = none,            // how many more lines can be written
+  pub has_disk_failed: Bool = false,
   pub hears_news_all_night: Bool = false,
+  live_requests: List<Text> = [],  // the names of the urgent requests that came on standard input
   has_ended_news: Bool = false,
   pub stop_at: Moment? = none,
   pub lines: List<Text> = [],
@@ -57,6 +63,26 @@ pub shared type MockStation {
 }
 
 pub fn MockStation.new() -> MockStation { MockStation {} }
+
+pub fn MockStation.recorded(self) -> Record {
+  record.parse(@record_file) catch damage { panic("{damage}") }
+}
+
+// Begins the record if it's empty, and returns what it held before.
+pub fn MockStation.open_record(edit self) -> Record {
+  past = @recorded()
+  if @record_file.is_empty() { @record_file = Opening { dusk, is_rehearsal: true }.line() }
+  past
+}
+
+// Whether the record already has what this line of the log tells of, if that has to be there.
+fn MockStation.is_on_record(self, line: Str) -> Bool {
+  if @record_file.is_empty() or @has_disk_failed { return true }
+  if line.contains("  confirmed ") { return @recorded().frames.last()?.is_saved == true }
+  (_, some(name)) = line.cut_text("  urgent request for ") else return true
+  not @live_requests.has(name)
+    or @recorded().news.any(each => each.news.value is :urgent(asked) and asked.name == name)
+}
 
 fn MockStation.say(edit self, after: Duration, reply: Reply) {
   @output.push(Happening { at: @time + after, event: :reply(reply) })
@@ -112,6 +138,10 @@ fn MockStation.expose(edit self, frame: Int, target: Target, extra: Duration) {
   expect @time + target.shutter + 30s <= min(target.until, @dawn)
   expect not @frames.has(frame)
   expect not @is_cloudy()
+  if not @record_file.is_empty() {
+    latest = copy (@recorded().frames.last() else panic("the record has no frame"))
+    expect Entry.expose(latest.exposure) == record.exposure_of(target, frame)
+  }
 
   start = @hesitate()
   shutter = start + match @quirk {
@@ -145,6 +175,7 @@ pub MockStation is Station {
       @output.clear()  // That was only idle talk.
     }
 
+    expect not @has_disk_failed
     expect @output.is_empty()  // The console is at its prompt.
     @typed_at.push(@time)
     @quirk = if @quirks.is_empty() { :normal } else { @quirks.remove(0) }
@@ -196,6 +227,7 @@ pub MockStation is Station {
     }
 
     while @live_news.first() is some(next) and next.at <= @time {
+      if next.news.value is :urgent(target) { @live_requests.push(target.name) }
       events.push(:news(@live_news.remove(0).news.value))
     }
 
@@ -214,7 +246,18 @@ pub MockStation is Station {
     :ok(events)
   }
 
+  fn add_to_record(edit self, at: Moment, entry: Entry) -> Station.add_to_record {
+    expect not @record_file.is_empty() and not @has_disk_failed
+    if not @disk_delays.is_empty() { @time += @disk_delays.remove(0) }
+    @has_disk_failed = @disk_room == 0
+    if @has_disk_failed { return :failed("the disk is full") }
+    @disk_room = @disk_room.map(lines => lines - 1)
+    @record_file.add(entry.line(at))
+    :kept
+  }
+
   fn log(edit self, line: Str) {
+    expect @is_on_record(line)
     @lines.push(line)
     if not @stalls.is_empty() { @time += @stalls.remove(0) }
   }

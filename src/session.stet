@@ -185,6 +185,13 @@ pub fn Session.slew(edit self, target: Target) {
   Station.type_command(:slew(target))
 }
 
+// Passes over the next frame's number.
+pub fn Session.skip_frame(edit self) {
+  require @stage is :at_prompt
+
+  @last_frame += 1
+}
+
 // Starts an exposure, unless it isn't wanted, doesn't fit or the telescope isn't on the target. It
 // reads the clock itself, since time passes while a plan is made.
 pub fn Session.try_expose(edit self, timing: Timing, target: Target) -> Bool {

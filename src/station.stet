@@ -1,6 +1,7 @@
 // All that the driver can see and do.
 import ./night { News }
 import ./protocol { Command, Reply }
+import ./record { Entry }
 
 pub type Event =
   | reply(Reply)
@@ -42,6 +43,9 @@ pub port Station {
   // Returns all that has happened since the last call. If nothing has, it first waits for
   // something, or for the sky's time to reach `until`. It may return sooner, with nothing.
   next_events(until: Moment) within forever -> List<Event>
+
+  // Adds a line to the night's record. Once it's kept, it's safe from a power cut.
+  add_to_record(at: Moment, entry: Entry) keeps within forever -> kept | failed(reason: Text)
 
   // Adds a line to the night's log, without waiting for anyone to read it.
   log(line: Str)

@@ -1,5 +1,6 @@
 // The real station: a console that runs as a child process on a pseudo-terminal.
 import exec
+import io
 import net
 import printf
 import tasks
@@ -8,6 +9,7 @@ import ./logbook { Logbook }
 import ./news_feed { NewsFeed }
 import ./night { Positive }
 import ./protocol { Listener, Reply, is_readout_open, shows_readout, shows_saved, unfinished_line }
+import ./record { Entry }
 import ./station { Event, Station, replies_among }
 import ./stop_signals { StopSignals }
 
@@ -29,6 +31,7 @@ pub type TerminalStation {
   clock: SkyClock,
   console: exec.Child,
   terminal: net.ConnId,
+  record: io.Appender?,
   listener: Listener = Listener.new(),
   news: NewsFeed = NewsFeed.new(),
   pending: List<Event> = [],
@@ -50,7 +53,11 @@ const exit_grace = 5s
 // A timer stands still while the machine is asleep, so the clock is read at least this often.
 const longest_wait = 1s
 
-pub fn TerminalStation.start(command: Command, clock: SkyClock) -> TerminalStation {
+pub fn TerminalStation.start(
+  command: Command,
+  clock: SkyClock,
+  take record: io.Appender? = none,
+) -> TerminalStation {
   // With no echo, all that's read is the console's own. Without noflsh, the kernel would answer the
   // interrupt key by throwing away what the console has just printed.
   var modes = exec.TerminalModes {}
@@ -74,7 +81,7 @@ pub fn TerminalStation.start(command: Command, clock: SkyClock) -> TerminalStati
   }
 
   terminal = Exec.stream(console, :input) else panic("the console's input is a terminal")
-  TerminalStation { clock, console, terminal }
+  TerminalStation { clock, console, terminal, record }
 }
 
 pub fn TerminalStation.hang_up(self) { _ = exec.stop(@console, :hup, exit_grace) }
@@ -208,6 +215,13 @@ pub TerminalStation is Station {
     @wait(if @pending.is_empty() { min(@clock.real_time_until(until), longest_wait) } else { 0s })
     @delivered = proof_only(@delivered + replies_among(@pending))
     :ok(replace(edit @pending, []))
+  }
+
+  fn add_to_record(edit self, at: Moment, entry: Entry) -> Station.add_to_record {
+    edit file = @record else panic("a record is only kept if there's a file for it")
+    file.add(entry.line(at)) catch e { return :failed("{e}") }
+    file.sync() catch e { return :failed("{e}") }
+    :kept
   }
 
   fn log(self, line: Str) { Logbook.add(printf.replace_control_chars(line)) }

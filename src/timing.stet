@@ -18,6 +18,9 @@ pub fn Timing.key_margin(self) -> Duration { max(2s, 100ms * @speed) }
 // How long an answer has to begin, once a prompt has come in its place.
 pub fn Timing.answer_wait(self) -> Duration { max(1m, 1s * @speed) }
 
+// How long an exposure has to start, once its line is in the record.
+pub fn Timing.start_wait(self) -> Duration { max(1m, 1s * @speed) }
+
 // How late the console may be before it's thought to be stuck.
 pub fn Timing.patience(self) -> Duration { max(5m, 5s * @speed) }
 

@@ -1,0 +1,54 @@
+// How the driver keeps the night's record. It waits for each line, as if it were suspended.
+part of driver
+
+// The record has a line for the session's next frame, which has yet to be typed.
+data Announcement { target: Target, good_until: Moment }
+
+// Returns true once the line is safe from a power cut. If it can't be written, the night stops.
+fn Driver.keep(edit self, entry: Entry, moment: Moment) -> Bool {
+  if not @is_recording or @record_failure is not none { return false }
+  @book()
+
+  // No two lines share a time, or the next run would take them for a tie.
+  at = if @recorded_at is some(previous) { max(moment, previous + 1us) } else { moment }
+  @recorded_at = at
+  if entry is :clouds | :clear { @weather_recorded_at = at }
+  match Station.add_to_record(at, entry) {
+    :kept => return true
+    :failed(reason) => {
+      @record_failure = reason
+      log("the record can't be written: {reason}")
+    }
+    :timed_out | :canceled | :malformed => panic("nothing cancels the driver")
+  }
+
+  @stop()
+  false
+}
+
+fn Driver.has_announced(self, target: Target) -> Bool {
+  @announcement is some(made)
+    and made.target.name == target.name
+    and Station.now() <= made.good_until
+}
+
+// The disk may be slow, so the exposure itself has to wait for another look at the news.
+fn Driver.announce(edit self, target: Target) {
+  @withdraw_announcement()
+  if @keep(record.exposure_of(target, @session.last_frame + 1), Station.now()) {
+    @announcement = Announcement { target, good_until: Station.now() + @timing.start_wait() }
+  }
+}
+
+// Its line has a target and a time, so its number can't go to another exposure.
+fn Driver.withdraw_announcement(edit self) {
+  if @announcement.take() is not none { @session.skip_frame() }
+}
+
+// After a delay, the file's weather may be taken in after a live report that has a later time. The
+// record then needs it too, or the next run would go by the live one.
+fn Driver.overrules_record(self, bulletin: Bulletin) -> Bool {
+  bulletin.news.value is :clouds | :clear
+    and @weather_recorded_at is some(recorded_at)
+    and bulletin.at <= recorded_at
+}
