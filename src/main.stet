@@ -4,11 +4,13 @@ import io
 import sockets
 import system
 import ./driver
+import ./ledger { Ledger }
 import ./logbook { Logbook }
 import ./night { Night, Overhead, Positive, SlewRate, Target, Telescope }
 import ./planner { Outset }
 import ./protocol
-import ./record { Record }
+import ./record { Opening, Record }
+import ./record_file { Refusal, Unwritable }
 import ./report
 import ./roster { Roster }
 import ./session { Session }
@@ -25,7 +27,7 @@ claim never uses Station.type_command except [session.Session.slew, session.Sess
 // Nor does one get around the driver, which is given the night just as it was read.
 claim never uses Station except [driver.run]
 
-claim before driver.run(tonight, timing) {
+claim before driver.run(tonight, timing, _) {
   last night.parse returned parsed
     and identical(tonight, parsed)
     and (timing.dusk, timing.dawn) == (parsed.dusk, parsed.dawn)
@@ -57,6 +59,7 @@ data PlanOptions {
 data RunOptions {
   rehearse: Positive?,    // start the clock at dusk, and run it SPEED times faster than the sky
   console: cli.Setting?,  // the console to drive, in place of the stand-in
+  record: cli.File?,      // keep a record of the night, and carry on from what it has
 }
 
 data ConsoleOptions {
@@ -70,7 +73,7 @@ Action is cli.Cli
 PlanOptions is cli.Cli { record as "--record FILE" }
 
 RunOptions is cli.Cli {
-  rehearse as "--rehearse SPEED", console as "--console PROGRAM"
+  rehearse as "--rehearse SPEED", console as "--console PROGRAM", record as "--record FILE"
 }
 
 // Why a command ended badly.
@@ -81,25 +84,9 @@ fn read_night(file: Path) -> Night {
   night.parse(source) catch e { fail Failure { exit_code: 2, message: "{e}" } }
 }
 
-fn refusal(file: Path, reason: Str) -> Failure {
-  Failure { exit_code: 2, message: "\"{file.display()}\": {reason}" }
-}
-
-// It takes no lock, so it works during a run.
-fn read_record(file: Path) -> Record {
-  source = io.read(file) catch e { fail Failure { exit_code: 2, message: "{e}" } }
-  record.parse(source) catch damage { fail refusal(file, "{damage}") }
-}
-
 fn print_frames(past: Record) -> u8 {
   io.write_stdout(report.frames(past.frames)) catch e { fail lost_output(e) }
   0
-}
-
-fn check_dusk(file: Path, past: Record, dusk: Moment) {
-  if past.opening is some(opening) and opening.dusk != dusk {
-    fail refusal(file, "it's the record of another night, whose dusk is {opening.dusk}")
-  }
 }
 
 // The night's targets, and the urgent requests that had come by the end of the record.
@@ -119,8 +106,7 @@ fn credits(past: Record, roster: Roster) -> List<(Target, Int)> {
 fn print_plan(tonight: Night, options: PlanOptions) -> u8 {
   var past = Record.new(), roster = Roster.new(tonight.targets)
   if options.record is some(file) {
-    past = read_record(file.path())
-    check_dusk(file.path(), past, tonight.dusk)
+    past = record_file.read_for_night(file.path(), tonight.dusk)
     roster = roster_after(past, tonight)
   }
 
@@ -145,11 +131,35 @@ fn stand_in_command(timing: Timing) -> Command {
   "/proc/self/exe console --speed {timing.speed} --degrees-per-second={rate} --settle={settle} --readout={readout}"
 }
 
+fn lost_record(reason: Str) -> Failure {
+  Failure { exit_code: 3, message: "the record can't be written: {reason}" }
+}
+
+// If it can't be written, the night stops before it has begun.
+fn take_up_record(path: Path, tonight: Night, is_rehearsal: Bool) -> (Record, io.Appender) {
+  run = Opening { dusk: tonight.dusk, is_rehearsal }
+  record_file.take_up(path, run, tonight.dawn) catch Unwritable { past, cause } {
+    results = credits(past, roster_after(past, tonight))
+    io.write_stdout(report.summary(results, Ledger.new(tonight.dusk), 0s)) catch e {
+      fail lost_output(e)
+    }
+
+    fail lost_record("{cause}")
+  }
+}
+
 fn observe(tonight: Night, options: RunOptions) -> u8 {
   timing = Timing.of(tonight, options.rehearse else 1)
-  origin = if options.rehearse is none { Clock.now() } else { tonight.dusk }
-  if origin >= tonight.dawn {
+  is_rehearsal = options.rehearse is not none
+  if not is_rehearsal and Clock.now() >= tonight.dawn {
     fail Failure { exit_code: 2, message: "that night is over, but --rehearse can play it" }
+  }
+
+  var past: Record? = none, appender: io.Appender? = none
+  if options.record is some(file) {
+    (found, opened) = take_up_record(file.path(), tonight, is_rehearsal)
+    past = found
+    appender = opened
   }
 
   command: Command = match options.console {
@@ -157,30 +167,36 @@ fn observe(tonight: Night, options: RunOptions) -> u8 {
     none => stand_in_command(timing)
   }
 
+  // The clock starts only now, since the disk may have been slow.
+  rehearsal_start = past?.resumes_at(tonight.dusk) else tonight.dusk
+  origin = if is_rehearsal { rehearsal_start } else { Clock.now() }
   clock = SkyClock.starting_at(origin, timing.speed)
   sockets.receive_signals(stop_signals.kinds, queue => {
-    station = TerminalStation.start(command, clock) catch e {
+    station = TerminalStation.start(command, clock, appender.take()) catch e {
       fail Failure { exit_code: 1, message: "the console didn't start: {e.reason}" }
     }
 
     with StopSignals = stop_signals.Queued { queue }, Logbook = logbook.Backlog.new() {
-      drive(station, tonight, timing)
+      drive(station, tonight, timing, past)
     }
   })
 }
 
-fn drive(take station: TerminalStation, tonight: Night, timing: Timing) -> u8 {
+fn drive(take station: TerminalStation, tonight: Night, timing: Timing, past: Record?) -> u8 {
   summary = logbook.write_during(() => {
-    summary = with Station = edit station { driver.run(tonight, timing) }
+    summary = with Station = edit station { driver.run(tonight, timing, past) }
     station.hang_up()
+    station.close_record()
     summary
   })
 
   io.write_stdout(summary.text()) catch e { fail lost_output(e) }
   if Logbook.failure() is some(cause) { fail lost_output(cause) }
+  if summary.record_failure is some(reason) { fail lost_record(reason) }
   match summary.ending {
     :finished => 0
-    :stopped => (station.stop_signal else panic("the log is whole, so a signal came")).exit_code()
+    :stopped => (station.stop_signal
+      else panic("the log and the record are whole, so a signal came")).exit_code()
     :console_failed(reason) => fail Failure {
       exit_code: 1,
       message: "the console failed: {reason}",
@@ -205,14 +221,19 @@ fn perform(action: Action) -> u8 {
   match action {
     :plan(file, options) => print_plan(read_night(file.path()), options)
     :run(file, options) => observe(read_night(file.path()), options)
-    :frames(file) => print_frames(read_record(file.path()))
+    :frames(file) => print_frames(record_file.read(file.path()))
     :console(options) => be_console(options)
   }
 }
 
 fn main() -> u8 {
   action = cli.read<Action>("observe") catch e { return cli.report(e) }
-  perform(action) catch failure {
+  perform(action) catch e {
+    failure = match e {
+      Failure(as_given) => as_given
+      Refusal(refusal) => Failure { exit_code: 2, message: refusal.message }
+    }
+
     io.report(failure.exit_code, "observe: {system.unquoted_line(failure.message)}")
   }
 }

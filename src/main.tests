@@ -306,6 +306,118 @@ test "a plan has the file's urgent requests that had come by the end of the reco
   expect roster.targets().map(listed => listed.name) == ["a", "early"]
 }
 
+const rehearsal = "run night.json --rehearse 1 --record record.jsonl"
+
+fn idle_console() -> Script { Script { steps: [:stdout("tcs> "), :read_to_end] } }
+
+fn summary_of(counts: Str) -> Text { empty_summary.replace("a       0 of 3", counts) }
+
+test "a run carries on with the recorded news, and removes a line that was cut short"
+    with scenarios {
+  log = """
+    19:10:45  carrying on from frame 5
+    19:10:45  urgent request for grb
+    19:10:45  clouds have come
+
+    """
+
+  with_hour([three_of_a()], [], () => {
+    Exec.register("/proc/self/exe", idle_console())
+    write_file("record.jsonl", broken_off)
+    expect run_command(rehearsal)
+      == CommandResult { stdout: log + summary_of("a       1 of 3\ngrb     1 of 2") }
+    expect read_file("record.jsonl") == broken_off.cut_last('\n').0 + "\n"
+  })
+}
+
+test "a run counts no more recorded frames than a target asks for" with scenarios {
+  log = "19:14:46  carrying on from frame 8\n19:14:46  plan: nothing more to observe\n"
+  targets = [
+    target_at(10.0, 20.0, target("a", 1, 5m, until: 1h)),
+    target_at(50.0, 20.0, target("b", 1, 2m, until: 1h)),
+  ]
+
+  with_hour(targets, [], () => {
+    Exec.register("/proc/self/exe", idle_console())
+    write_file("record.jsonl", two_of_a_and_one_of_b)
+    expect run_command(rehearsal)
+      == CommandResult { stdout: log + summary_of("a       1 of 1\nb       1 of 1") }
+  })
+}
+
+test "a run that's refused starts no console, and leaves the record as it is" with scenarios {
+  saved = `{"at": "2027-01-07T19:06:16Z", "event": "saved", "frame": 1}` + "\n"
+  changes: List<(Str, Text, Str)> = [
+    (saved, saved + saved, "line 4: frame 1 is saved twice"),
+    (broken_off, broken_off[..30], "line 1: it isn't a whole night line"),
+    ("true", "false", "it's the record of a real night, and this run isn't one"),
+    ("19:00:00", "18:00:00", "it's the record of another night, whose dusk is {dusk - 1h}"),
+    ("19:10:45", "20:00:00", "it has reached dawn, so that night is over"),
+  ]
+
+  (good, bad, reason) = changes[each(0..changes.size)]
+  source = broken_off.replace(good, bad)
+  with_hour([three_of_a()], [], () => {
+    write_file("record.jsonl", source)
+    expect run_command(rehearsal) == refused(reason)
+    expect read_file("record.jsonl") == source
+  })
+}
+
+test "a missing or empty record is begun, and a rehearsal's is refused in a real run"
+    with scenarios {
+  is_empty = each(false, true)
+  with_hour([three_of_a()], [("18:00:00", "clouds")], () => {
+    Exec.register("/proc/self/exe", idle_console())
+    write_file("night.json", (read_file("night.json") else "").replace("2027", "2099"))
+    if is_empty { write_file("record.jsonl", "") }
+    log = "19:00:00  clouds have come\n" + empty_summary
+    expect run_command(rehearsal) == CommandResult { stdout: log }
+    expect run_command("run night.json --record record.jsonl")
+      == refused("it's the record of a rehearsal, and this run isn't one")
+    expect run_command(rehearsal).stdout == "19:00:00  carrying on from frame 1\n" + log
+    expect read_file("record.jsonl")
+      == `{"event":"night","dusk":"2099-01-07T19:00:00.000Z","rehearsal":true}` + "\n"
+  })
+}
+
+test "a real night that's over begins no record" with scenarios {
+  with_tool(() => {
+    expect run_command("run night.json --record record.jsonl").exit_code == 2
+    expect read_file("record.jsonl") is none
+  })
+}
+
+test "a record that's in use can be read, and is free for another run after a kill" with scenarios {
+  with_hour([three_of_a()], [], () => {
+    Exec.register("/proc/self/exe", idle_console())
+    write_file("record.jsonl", broken_off)
+    runs = [start_command(rehearsal), start_command(rehearsal)]
+    _ = tasks.sleep(1s)
+    [first] = runs.filter(run => run.exit_code() is none) else panic("just one may run")
+    expect run_command(rehearsal) == refused("another run is using it")
+    expect run_command("frames record.jsonl").stdout.lines().size == 5
+    expect run_command("plan night.json --record record.jsonl").stdout.lines().size == 3
+    first.signal(:kill)
+    expect run_command(rehearsal).exit_code == 0
+  })
+}
+
+test "a record that can't be begun gives the summary, and starts no console" with scenarios {
+  is_full = each(false, true)
+  path = if is_full { "record.jsonl" } else { "missing/record.jsonl" }
+  with_hour([three_of_a()], [], () => {
+    if is_full {
+      write_file(path, "")
+      scenarios.set_disk_fault(:full)
+    }
+
+    result = run_command("run night.json --rehearse 1 --record {path}")
+    expect result.exit_code == 3 and result.stdout == empty_summary
+    expect result.stderr.contains("observe: the record can't be written: \"{path}\"")
+  })
+}
+
 shared port Screen = Scrollback { show, clear }
 
 type Scrollback { text: Text = "" }
@@ -392,7 +504,9 @@ test "what's typed, logged and accounted is the same whenever the log's reader p
 
     Signals.timed.clear()
     if stop_at is some(minute) { Signals.after(1m * minute + 500ms, :term) }
-    exit_code = with Stdout = reader { observe(tonight, RunOptions { rehearse: 1, console: none }) }
+    exit_code = with Stdout = reader {
+      observe(tonight, RunOptions { rehearse: 1, console: none, record: none })
+    }
 
     runs.push((exit_code, Exec.stdin_of(run), Screen.clear()))
   }

@@ -86,6 +86,9 @@ pub fn TerminalStation.start(
 
 pub fn TerminalStation.hang_up(self) { _ = exec.stop(@console, :hup, exit_grace) }
 
+// Lets another run take the record up, while this one may still be waiting for its log's reader.
+pub fn TerminalStation.close_record(edit self) { @record = none }
+
 fn TerminalStation.lose_console(edit self, reason: Str) {
   said = @listener.last_line
   @pending.push(
