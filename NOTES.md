@@ -97,8 +97,8 @@
 - A frame's start is when its line began to be written, which is a little before it was typed.
 - Within a run, each line's `at` is later than the one before, if only by a microsecond. So two
   weather reports that came together keep their order.
-- NIGHT's own news isn't recorded, but for weather that overrules a live report after a delay has
-  hidden which is newer. A restart would otherwise take the live report for the newer one.
+- If a delay hides whether a live `clear` is newer than NIGHT's clouds, the clouds win, and that
+  `clear` is logged but not recorded. A restart would otherwise go by it, and break rule 4.
 - When carrying on, clouds also win a tie between two of NIGHT's earlier reports.
 - Recorded news is all taken in at the start, even if the clock has been set back to before it.
 - A recorded urgent request whose name NIGHT now lists is ignored, like any second one.

@@ -48,7 +48,6 @@ type Driver {
   is_recording: Bool,
   record_failure: Text? = none,
   recorded_at: Moment? = none,  // the time in the last line that this run added
-  weather_recorded_at: Moment? = none,
   announcement: Announcement? = none,
 }
   // No target gets more exposures than it asked for, and nothing else gets any.
@@ -293,7 +292,7 @@ fn Driver.take_due_bulletins(edit self) {
       }
     }
 
-    @take_news(bulletin.news.value, is_for_record: @overrules_record(bulletin))
+    @take_news(bulletin.news.value, is_for_record: false)
     _ = @bulletins.pop()
   }
 }
@@ -528,7 +527,7 @@ fn Driver.handle(edit self, event: Event) -> Ending? {
   match event {
     :reply(reply) => @hear(reply)
     :console_lost(reason) => return :console_failed(reason)
-    :news(news) => @take_news(news, is_for_record: true)
+    :news(news) => @take_news(news, is_for_record: not @is_overruled(news))
     :bad_news(reason) => log("ignored news: {reason}")
     :end_of_news => @is_listening_for_news = false
     :stop => @stop()

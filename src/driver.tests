@@ -646,3 +646,61 @@ test "news that can't be recorded interrupts an exposure as a stop does, but nev
   summary = observe_on_record([target("a", 2)], [], [(after, :urgent(target("b", from: 5h)))])
   expect summary.ending == :stopped and Station.keys == keys and summary.counts() == [confirmed, 0]
 }
+
+// One run on a record. It starts `pause` seconds after the last, and may crash or be stopped.
+data Sitting {
+  pause: Gap,
+  crashes_after: (Few, Gap)?,
+  stops_after: (Few, Gap)?,
+  quirks: List<Quirk>,
+  disk_delays: List<Gap>,
+}
+
+fn Sitting.run_night(self, tonight: Night) -> Summary {
+  Station.restart(1s * @pause + 1ms)
+  Station.crash_at = @crashes_after.map(((times, gap)) => Station.time + 1s * times * gap)
+  Station.stop_at = @stops_after.map(((times, gap)) => Station.time + 1s * times * gap)
+  Station.quirks = @quirks
+  Station.disk_delays = @disk_delays.map(gap => 250ms * gap)
+  run(tonight, ten_hours, Station.open_record())
+}
+
+// The mock checks that no frame is typed twice, and the sky and the window at each exposure.
+test "however runs end and however slow the disk is, the rules hold and the counts are the console's" (
+  sketches: [Sketch],
+  stories: [(Gap, Story, Bool)],
+  sittings: [Sitting],
+) {
+  set_time_limit(120s)
+  var filed = List<Bulletin>()
+  for at, (after, news) in news_of(stories.map(((gap, story, _)) => (gap, story))) {
+    bulletin = Bulletin { at: dusk + after + 1ms * at, news: format.Flat(news) }
+    Station.weather.push(bulletin)
+    if stories[at].2 { Station.live_news.push(bulletin) } else { filed.push(bulletin) }
+  }
+
+  targets = targets_of(sketches.first_items(4)) + [target("a", exposures: 12, shutter: 5m)]
+  for sitting in sittings.first_items(5) {
+    summary = sitting.run_night(Night { dusk, dawn: ten_hours.dawn, targets, news: filed })
+    expect summary.counts().sum() == Station.saved.size
+    for (wanted, confirmed) in summary.results {
+      expect confirmed == Station.saved.count(name => name == wanted.name)
+    }
+  }
+}
+
+test "the file's clouds still overrule a live clear sky after a crash, if a delay hid which is newer" {
+  Station.disk_delays = [10m]  // That's for the live clouds.
+  Station.crash_at = dusk + each(5m, 1h)
+  filed = [(3m, News.clouds)]
+  _ = observe_on_record([target("a")], filed, [(10s, :clouds), (2m, :clear)])
+  Station.restart(1m)
+  expect observe_on_record([target("a")], filed).counts() == [0]
+}
+
+test "weather reports that came together keep their order after a restart" {
+  Station.crash_at = dusk + 20s
+  _ = observe_on_record([target("a")], [], [(10s, :clouds), (10s, :clear)])
+  Station.restart(1m)
+  expect observe_on_record([target("a")]).counts() == [1]
+}

@@ -12,7 +12,6 @@ fn Driver.keep(edit self, entry: Entry, moment: Moment) -> Bool {
   // No two lines share a time, or the next run would take them for a tie.
   at = if @recorded_at is some(previous) { max(moment, previous + 1us) } else { moment }
   @recorded_at = at
-  if entry is :clouds | :clear { @weather_recorded_at = at }
   match Station.add_to_record(at, entry) {
     :kept => return true
     :failed(reason) => {
@@ -45,10 +44,11 @@ fn Driver.withdraw_announcement(edit self) {
   if @announcement.take() is not none { @session.skip_frame() }
 }
 
-// After a delay, the file's weather may be taken in after a live report that has a later time. The
-// record then needs it too, or the next run would go by the live one.
-fn Driver.overrules_record(self, bulletin: Bulletin) -> Bool {
-  bulletin.news.value is :clouds | :clear
-    and @weather_recorded_at is some(recorded_at)
-    and bulletin.at <= recorded_at
+// After a delay, a live clear sky gives way to the file's clouds that are due at the same look. In
+// the record it would have the later time, and the next run would go by it.
+fn Driver.is_overruled(self, live: News) -> Bool {
+  live is :clear
+    and @bulletins.first_where(bulletin => {
+      bulletin.at <= @looked_at and bulletin.news.value is :clouds | :clear
+    })?.news.value == :clouds
 }

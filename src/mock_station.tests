@@ -44,6 +44,7 @@ pub shared type MockStation {
   live_requests: List<Text> = [],  // the names of the urgent requests that came on standard input
   has_ended_news: Bool = false,
   pub stop_at: Moment? = none,
+  pub crash_at: Moment? = none,
   pub lines: List<Text> = [],
   pub saved: List<Text> = [],          // the target of each image whose confirmation was delivered
   started: List<(Text, Moment)> = [],  // each exposure's target, and when it was typed
@@ -73,6 +74,21 @@ pub fn MockStation.open_record(edit self) -> Record {
   past = @recorded()
   if @record_file.is_empty() { @record_file = Opening { dusk, is_rehearsal: true }.line() }
   past
+}
+
+// Starts a new console after this long. The sky, the record and the images stay as they are.
+// Live news that no run has read by then was never given, since a run has its own standard input.
+pub fn MockStation.restart(edit self, after: Duration) {
+  time = @time + after
+  unread = @live_news.filter(bulletin => bulletin.at <= time)
+  self = MockStation {
+    time,
+    weather: @weather.filter(bulletin => not unread.has(bulletin)),
+    live_news: copy @live_news[unread.size..],
+    record_file: @record_file,
+    frames: @frames,
+    saved: @saved,
+  }
 }
 
 // Whether the record already has what this line of the log tells of, if that has to be there.
@@ -219,7 +235,9 @@ pub MockStation is Station {
 
     soonest = @output.first().map(happening => happening.at + @lag) else until
     next_news = @live_news.first()?.at else until
-    @pass_time(min(min(soonest, until), min(next_news, @stop_at else until)))
+    @pass_time(
+      min(min(soonest, until), min(next_news, min(@stop_at else until, @crash_at else until)))
+    )
     var events = List<Event>()
     if @stop_at is some(moment) and moment <= @time {
       @stop_at = none
@@ -240,6 +258,8 @@ pub MockStation is Station {
 
       events.push(event)
     }
+
+    if @crash_at is some(moment) and moment <= @time { events.push(:console_lost("it crashed")) }
 
     // Waiting for output that's there doesn't take long, but it takes some time.
     if events.is_empty() and @has_unread_output() { @time += 1ms }
