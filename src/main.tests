@@ -3,7 +3,7 @@ import exec { FakeExec, FakeStreams, Script, ScriptStep, Scripts }
 import format
 import json
 import sim
-import system { FakeStdin }
+import system { FakeDisk, FakeEnv, FakeStdin }
 import tasks
 import unix { FakeProcess }
 import server/scenarios {
@@ -513,4 +513,45 @@ test "what's typed, logged and accounted is the same whenever the log's reader p
 
   expect runs[0] == runs[1]
   expect stop_at is not none or runs[0].2.contains("a       1 of 1\nburst   1 of 1")
+}
+
+test "a power cut or a failing disk loses no frame that was typed, and none logged as confirmed"
+    with Exec, Scripts = FakeExec.new(),
+      Net = FakeStreams.new(),
+      Process = FakeProcess.new(),
+      Stdin = FakeStdin.new([]),
+      Signals = sockets.FakeSignals.new(),
+      Fs, Disk, FileInfo, FileControl = FakeDisk.new(),
+      Env = FakeEnv {
+        arguments: ["--rehearse=1", "--record=record.jsonl"],
+        trusts_arguments: true,
+      },
+      Screen = Scrollback {},
+      Stdout = LogReader {} {
+  exposures = exposure_steps(1, 1m) + exposure_steps(2, 1m)
+  steps = [ScriptStep.stdout("tcs> ")][..] + slew_steps() + exposures + [ScriptStep.read_to_end]
+  Exec.register("/proc/self/exe", Script { steps })
+  tonight = Night { dusk, dawn: dusk + 1h, targets: [target("a", 2, 1m)] }
+
+  // Beginning the record makes four changes, and each of the four lines is a write and a sync.
+  changes = each(0..=13)
+  if each(true, false) {
+    Disk.power_loss_after = changes
+  } else if changes > 0 {
+    Fs.failing_changes = [changes - 1]
+  } else {
+    Fs.free_bytes = 0
+  }
+
+  options = cli.given<RunOptions>()
+  exit_code = observe(tonight, options) catch Failure { exit_code: 3, .. } { 3 }
+  output = Screen.clear()
+  expect output.contains("total") and exit_code == if changes <= 12 { 3 } else { 0 }
+
+  Disk.restart(each(0..6))
+  if not output.contains("exposing a") { return }
+  frames = record_file.read("record.jsonl").frames
+  expect frames.size >= Exec.stdin_of(0).count("expose")
+  while_writable = output.cut_text("can't be written").0
+  expect frames.count(frame => frame.is_saved) >= while_writable.count("confirmed a")
 }

@@ -1,0 +1,123 @@
+#!/usr/bin/env python3
+"""Keeps a record with the built driver, on a real disk, and kills it."""
+import json
+import os
+import random
+import re
+import resource
+import signal
+import subprocess
+import time
+
+from support.harness import PATIENCE, PROGRAM, Night, target, write_night
+
+RECORD = ("--record", "record.jsonl")
+KEEPING = ("--rehearse", "1", *RECORD)
+
+
+def run(*arguments):
+    options = {"input": "", "capture_output": True, "text": True, "timeout": 2 * PATIENCE}
+    return subprocess.run([PROGRAM, *arguments], **options)
+
+
+def recorded():
+    with open("record.jsonl") as file:
+        return [json.loads(line) for line in file]
+
+
+def frames():
+    return [line.split() for line in run("frames", "record.jsonl").stdout.splitlines()[1:]]
+
+
+def a_killed_run_is_carried_on():
+    targets = [target("a", 600, exposures=2)]
+    with Night(targets, clock=KEEPING) as night:
+        night.arrive()
+        night.expect_command("expose 1 600 a")
+        assert recorded()[-1]["frame"] == 1
+        night.say("EXPOSING 1\nREADOUT 1\nSAVED 1\ntcs> ")
+        night.expect_command("expose 2 600 a")
+        night.tell("urgent", **target("burst", 5, ra=11))
+        night.await_log("urgent request for burst")
+        second = run("run", "night.json", *KEEPING)
+        assert second.returncode == 2 and "record.jsonl" in second.stderr, second
+        assert [row[-1] for row in frames()] == ["saved", "unconfirmed"]
+        assert "burst" in run("plan", "night.json", *RECORD).stdout
+
+    with Night(targets, takes_news=False, clock=KEEPING) as night:
+        night.arrive("slew 11 20")
+        night.expect_command("expose 3 5 burst")
+        night.say("EXPOSING 3\nREADOUT 3\nSAVED 3\ntcs> ")
+        night.arrive()
+        night.expect_command("expose 4 600 a")
+        night.say("EXPOSING 4\nREADOUT 4\nSAVED 4\ntcs> ")
+        output = night.finish(0)
+        assert output[9:].startswith("carrying on from frame 3"), output
+        assert "a 2 of 2 burst 1 of 1" in output, output
+
+
+def a_console_that_outlives_its_driver_holds_no_lock():
+    write_night([])
+    with open("console", "w") as file:
+        file.write("#!/bin/sh\ntrap '' HUP\necho 'ERROR' $$\nexec sleep 20\n")
+    os.chmod("console", 0o755)
+    command = [PROGRAM, "run", "night.json", *KEEPING, "--console", "./console"]
+    with subprocess.Popen(command, stdin=subprocess.PIPE, stdout=subprocess.PIPE) as driver:
+        console = int(driver.stdout.readline().split()[-1])
+        driver.kill()
+    done = run("run", "night.json", *KEEPING)
+    os.kill(console, signal.SIGKILL)
+    assert done.returncode == 0, done
+
+
+def a_record_that_cannot_be_written_waits_for_readout(spoil):
+    with Night([target("a", 600, exposures=2)], clock=KEEPING) as night:
+        night.arrive()
+        night.expect_command("expose 1 600 a")
+        night.say("EXPOSING 1\nREADOUT 1\n")
+        spoil(night.driver)
+        night.tell("urgent", **target("burst", 5))
+        night.expect_silence()
+        night.say("SAVED 1\ntcs> ")
+        night.expect_signal("HUP")
+        output = night.finish(3)
+        assert "a 1 of 2 burst 0 of 1" in output and "record.jsonl" in output, output
+
+
+def leave_room_for_half_a_line(driver):
+    size = os.path.getsize("record.jsonl") + 20
+    resource.prlimit(driver.pid, resource.RLIMIT_FSIZE, (size, size))
+
+
+def kills_at_any_moment_lose_nothing_that_was_logged():
+    write_night([target("a", 20, exposures=30), target("b", 20, exposures=30, ra=12)],
+                telescope={"readout_seconds": 5, "degrees_per_second": 20})
+    command = ["run", "night.json", "--rehearse", "1000", *RECORD]
+    rng, log = random.Random(1), ""
+    for _ in range(12):
+        with subprocess.Popen([PROGRAM, *command], stdin=subprocess.PIPE, stdout=subprocess.PIPE,
+                              text=True) as driver:
+            log += driver.stdout.readline()
+            time.sleep(rng.uniform(0, 0.15))
+            driver.kill()
+            log += driver.stdout.read()
+    last = run(*command)
+    assert last.returncode == 0 and "a 30 of 30 b 30 of 30" in " ".join(last.stdout.split()), last
+
+    # An exposure that was lost would be confirmed a second time.
+    confirmed = re.findall(r"confirmed \w, \d+ of", log + last.stdout)
+    assert len(confirmed) == len(set(confirmed)), log
+    assert sum(row[-1] == "saved" for row in frames()) == 60
+
+
+for check in [
+    a_killed_run_is_carried_on,
+    a_console_that_outlives_its_driver_holds_no_lock,
+    lambda: a_record_that_cannot_be_written_waits_for_readout(leave_room_for_half_a_line),
+    lambda: a_record_that_cannot_be_written_waits_for_readout(
+        lambda _: os.rename("record.jsonl", "moved.jsonl")),
+    kills_at_any_moment_lose_nothing_that_was_logged,
+]:
+    if os.path.exists("record.jsonl"):
+        os.remove("record.jsonl")
+    check()
