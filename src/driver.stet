@@ -53,7 +53,7 @@ type Driver {
   // No target gets more exposures than it asked for, and nothing else gets any.
   claim every name: Text {
     if @roster.given(name) is some(target) {
-      @session.total(target) <= target.exposures
+      @session.past.credit(target) + @session.confirmed(name) <= target.exposures
     } else {
       @session.confirmed(name) == 0
     }
@@ -61,8 +61,26 @@ type Driver {
   claim if @session.job is some(job) and job.frame is not none {
     identical(@roster.given(job.target.name), job.target)
   }
+  claim if @announcement is some(made) { identical(@roster.given(made.target.name), made.target) }
+  claim every method { identical(@session.past, old @session.past) }
+  claim every method { @is_recording == old @is_recording }
+
+  // Frame numbers only rise, and an announcement is for a line that has been kept.
+  claim every method {
+    @session.last_frame >= old @session.last_frame and is_above_all_typed(@session.last_frame + 1)
+  }
+  claim every method {
+    if @announcement is some(made) {
+      is_on_record(@session.last_frame + 1, made.target)
+        or (identical((old @announcement)?.target, made.target)
+          and @session.last_frame == old @session.last_frame)
+    }
+  }
+
   claim every method { @roster.keeps_all_of(old @roster) }
   claim every method { follows_clock(old @ledger, @ledger) }
+
+  claim @record_failure is none or @is_stopping
 
   // Only news changes the sky, and nothing takes back a stop.
   claim every method except [take_news] { follows_news(old @is_cloudy, @is_cloudy) }
@@ -88,6 +106,12 @@ fn Driver.new(tonight: Night, timing: Timing, past: Record? = none) -> Driver {
 
 // All of a record's news is due at once, even if the clock has been set back since.
 fn bulletins_in_order(filed: [Bulletin], past: Record, now: Moment) -> List<Bulletin> {
+  claim every target: Target {
+    if is_announced(result, target) {
+      is_announced(filed, target) or is_announced(past.news, target)
+    }
+  }
+
   if past.opening is none { return filed.sorted_by(bulletin => bulletin.at) }
   due = past.news_so_far(filed, now).map(bulletin => Bulletin { ..bulletin, at: now })
   due + filed.filter(bulletin => bulletin.at > now).sorted_by(bulletin => bulletin.at)
@@ -104,8 +128,26 @@ pub fn run(tonight: Night, timing: Timing, past: Record? = none) -> Summary {
     }
   }
 
+  // No frame number is typed twice, or typed at all if an earlier run recorded it.
+  claim before Station.type_command(command) {
+    if command is :expose(frame, _) {
+      is_above_all_typed(frame)
+        and if past is some(earlier) {
+          every old_one in earlier.frames { old_one.exposure.frame < frame }
+        }
+    }
+  }
+
+  // An exposure is in the record before it's typed, so a later run knows of its number.
+  claim before Station.type_command(command) {
+    if command is :expose(frame, target) and past is not none { is_on_record(frame, target) }
+  }
+
   // Only the step that minds the clouds and the stop can type.
   claim never uses Station.type_command except [Driver.take_next_step]
+
+  // Only the step that stops the night at a failure can add to the record.
+  claim never uses Station.add_to_record except [Driver.keep]
 
   // Only the step that minds the minute can give up on a command.
   claim never uses Session.give_up except [Driver.await_answer]
@@ -137,6 +179,13 @@ pub fn run(tonight: Night, timing: Timing, past: Record? = none) -> Summary {
 
   // The summary has the session's counts, and none that's above what the scripter asked for.
   claim last Driver.drive(ended) returned _ and reports_counts(result.results, ended.session)
+  claim last Driver.drive(ended) returned _
+    and if past is some(earlier) {
+      identical(ended.session.past, earlier)
+    } else {
+      ended.session.past.frames.is_empty()
+    }
+
   claim every (target, count) in result.results {
     is_asked_for(tonight, past, target) and count <= target.exposures
   }
@@ -172,6 +221,8 @@ pub fn run(tonight: Night, timing: Timing, past: Record? = none) -> Summary {
 }
 
 fn Driver.drive(edit self) -> Ending {
+  proved require @announcement is none
+
   // The console has only failed if it was lost, or is five minutes late.
   claim result is not :console_failed(_)
     or @looked_at >= @answer_due + 5m
@@ -183,6 +234,14 @@ fn Driver.drive(edit self) -> Ending {
       is_known(old self, target)
         and last Station.now returned now
         and session.lies_within_window(old @timing, target, now)
+    }
+  }
+
+  claim before Station.type_command(command) {
+    if command is :expose(frame, target) {
+      frame > old @session.last_frame
+        and is_above_all_typed(frame)
+        and (is_on_record(frame, target) or not old @is_recording)
     }
   }
 
@@ -203,6 +262,9 @@ fn Driver.drive(edit self) -> Ending {
     invariant follows_news(old @is_cloudy, @is_cloudy)
     invariant @session.heard == old @session.heard + replies_delivered()
     invariant @roster.keeps_all_of(old @roster)
+    invariant @session.last_frame >= old @session.last_frame
+    invariant is_above_all_typed(@session.last_frame + 1)
+    invariant if @announcement is some(made) { is_on_record(@session.last_frame + 1, made.target) }
 
     invariant every name: Text {
       if @roster.given(name) is some(target) { is_known(old self, target) }
@@ -311,7 +373,11 @@ fn Driver.outset(self, at: Moment) -> Outset { Outset { at, pointing: @session.p
 
 fn Driver.take_next_step(edit self) -> Next {
   claim if old @is_cloudy or old @is_stopping { Station.type_command never called }
-  claim @is_cloudy == old @is_cloudy and @is_stopping == old @is_stopping
+  claim @is_cloudy == old @is_cloudy
+  claim @is_stopping == (old @is_stopping or Station.add_to_record returned :failed(_))
+
+  // A step that has waited for the disk types nothing, so the news is looked at first.
+  claim not (Station.add_to_record called and Station.type_command called)
   claim if result is :end(_) { identical(@session, old @session) }
   claim result is not :end(:console_failed(_))
   claim identical(@roster, old @roster) and @session.heard == old @session.heard
@@ -320,11 +386,7 @@ fn Driver.take_next_step(edit self) -> Next {
   if @is_stopping { return :end(:stopped) }
   now = Station.now()
   if now >= @timing.dawn { return :end(:finished) }
-  if @is_cloudy {
-    @withdraw_announcement()
-    return @await_news()
-  }
-
+  if @is_cloudy { return @await_news() }
   plan = @plan else {
     @replan()
     return :wait(now)  // Something may have happened while the plan was being made.
@@ -393,6 +455,9 @@ fn Driver.slew(edit self, target: Target, expected: Duration) {
 
 // The session checks the target as the scripter gave it, and not the plan's copy.
 fn Driver.expose(edit self, name: Str) {
+  claim @is_stopping == (old @is_stopping or Station.add_to_record returned :failed(_))
+  claim not (Station.add_to_record called and Station.type_command called)
+
   target = @roster.given(name) else panic("only the roster's targets are planned")
   if @is_recording and not @has_announced(target) { return @announce(target) }
   @book()
@@ -555,7 +620,10 @@ fn Driver.take_news(edit self, news: News, is_for_record: Bool) {
   if news == if @is_cloudy { :clouds } else { :clear } { return }
   @book()
   match news {
-    :clouds => @is_cloudy = true
+    :clouds => {
+      @is_cloudy = true
+      if edit @announcement is some(made) { made.is_called_off = true }
+    }
     :clear => @is_cloudy = false
     :urgent(target) => if not @roster.add_urgent(target) {
       return log("ignored a second target named {target.name}")
@@ -574,6 +642,21 @@ fn Driver.take_news(edit self, news: News, is_for_record: Bool) {
 }
 
 fn Driver.hear(edit self, reply: Reply) {
+  // The record only says that a frame is saved if the console has, and it's the latest.
+  claim before Station.add_to_record(_, entry) {
+    entry is :saved(saved)
+      and reply == :saved(saved.frame)
+      and saved.frame == old @session.last_frame
+  }
+
+  // An exposure that's counted is in the record, unless that has failed.
+  claim every name: Text {
+    @session.confirmed(name) == (old @session).confirmed(name)
+      or Station.add_to_record returned :kept
+      or @record_failure is not none
+      or not @is_recording
+  }
+
   claim @session.heard == old @session.heard + [reply]
   claim every name: Text { identical(@roster.given(name), (old @roster).given(name)) }
 
@@ -586,6 +669,10 @@ fn Driver.hear(edit self, reply: Reply) {
 }
 
 fn Driver.settle(edit self, outcome: Outcome) {
+  claim if outcome is :confirmed(_) and @is_recording {
+    Station.add_to_record returned :kept or @record_failure is not none
+  }
+
   match outcome {
     :arrived => {}
     :confirmed(job) => @note_confirmed(job)
@@ -609,6 +696,11 @@ fn Driver.note_failed(edit self, job: Job, detail: Str = "") {
 }
 
 fn Driver.note_confirmed(edit self, job: Job) {
+  // Nothing is logged until the disk has answered.
+  claim before Station.log(_) {
+    Station.add_to_record returned _ or old @record_failure is not none or not old @is_recording
+  }
+
   name = job.target.name
   frame = job.frame else panic("only an exposure is confirmed")
   _ = @keep(:saved(Saved { frame }), @looked_at)

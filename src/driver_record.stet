@@ -2,10 +2,14 @@
 part of driver
 
 // The record has a line for the session's next frame, which has yet to be typed.
-data Announcement { target: Target, good_until: Moment }
+data Announcement { target: Target, good_until: Moment, is_called_off: Bool = false }
 
 // Returns true once the line is safe from a power cut. If it can't be written, the night stops.
 fn Driver.keep(edit self, entry: Entry, moment: Moment) -> Bool {
+  claim result == Station.add_to_record returned :kept
+  claim result or @record_failure is not none or not @is_recording
+  claim @is_stopping == (old @is_stopping or Station.add_to_record returned :failed(_))
+
   if not @is_recording or @record_failure is not none { return false }
   @book()
 
@@ -13,35 +17,33 @@ fn Driver.keep(edit self, entry: Entry, moment: Moment) -> Bool {
   at = if @recorded_at is some(previous) { max(moment, previous + 1us) } else { moment }
   @recorded_at = at
   match Station.add_to_record(at, entry) {
-    :kept => return true
+    :kept => true
     :failed(reason) => {
-      @record_failure = reason
       log("the record can't be written: {reason}")
+      @stop()
+      @record_failure = reason
+      false
     }
     :timed_out | :canceled | :malformed => panic("nothing cancels the driver")
   }
-
-  @stop()
-  false
 }
 
 fn Driver.has_announced(self, target: Target) -> Bool {
   @announcement is some(made)
     and made.target.name == target.name
+    and not made.is_called_off
     and Station.now() <= made.good_until
 }
 
 // The disk may be slow, so the exposure itself has to wait for another look at the news.
 fn Driver.announce(edit self, target: Target) {
-  @withdraw_announcement()
+  proved require identical(@roster.given(target.name), target)
+
+  // An earlier line has its own target and time, so its number can't go to this exposure.
+  if @announcement.take() is not none { @session.skip_frame() }
   if @keep(record.exposure_of(target, @session.last_frame + 1), Station.now()) {
     @announcement = Announcement { target, good_until: Station.now() + @timing.start_wait() }
   }
-}
-
-// Its line has a target and a time, so its number can't go to another exposure.
-fn Driver.withdraw_announcement(edit self) {
-  if @announcement.take() is not none { @session.skip_frame() }
 }
 
 // After a delay, a live clear sky gives way to the file's clouds that are due at the same look. In

@@ -72,3 +72,19 @@ spec fn follows_clock(earlier: Ledger, later: Ledger) -> Bool {
   later.began == earlier.began
     and (later.through == earlier.through or any Station.now returned now { now == later.through })
 }
+
+spec fn is_above_all_typed(frame: Int) -> Bool {
+  every Station.type_command(command) returned _ {
+    if command is :expose(typed, _) { typed < frame }
+  }
+}
+
+// Whether the station has kept a line for this frame, with this target's name and settings.
+spec fn is_on_record(frame: Int, target: Target) -> Bool {
+  any Station.add_to_record(_, entry) returned answer {
+    answer is :kept
+      and entry is :expose(kept)
+      and (kept.frame, kept.name, kept.shutter) == (frame, target.name, target.shutter)
+      and identical((kept.ra, kept.dec), (target.ra, target.dec))
+  }
+}

@@ -34,6 +34,19 @@ claim before driver.run(tonight, timing, _) {
     and identical(timing.telescope, parsed.telescope)
 }
 
+// It keeps a record just when it's asked to, and only one of this night and this kind of run.
+claim before driver.run(tonight, _, past) {
+  last cli.read<Action>(_, _, _, _, _) returned action
+    and action is :run(_, options)
+    and (past is none) == (options.record is none)
+    and if past?.opening is some(opening) {
+      opening.dusk == tonight.dusk and opening.is_rehearsal == (options.rehearse is not none)
+    }
+}
+
+// Nothing but a run changes a file.
+claim never uses files except [files.read, observe]
+
 // Nothing else writes to the console's terminal, and it's only hung up once the driver is done.
 claim never uses Net.write except [TerminalStation.type_command, TerminalStation.press_interrupt]
 claim never uses TerminalStation.type_command except [Station.type_command]

@@ -41,6 +41,24 @@ pub type Record {
   latest: Moment? = none,
   saved: Map<Text, List<Exposure>> = Map(),  // by the target's name
 }
+  // No number is there twice.
+  claim every i in 0..@frames.size, j in 0..i {
+    @frames[j].exposure.frame < @frames[i].exposure.frame
+  }
+
+  // The index has each saved frame once, and nothing else.
+  claim every target: Target {
+    (@saved.get(target.name) else []).count(exposure => has_settings_of(exposure, target))
+      == @frames.count(frame => is_saved_for(frame, target))
+  }
+
+spec fn has_settings_of(exposure: Exposure, target: Target) -> Bool {
+  exposure.ra == target.ra and exposure.dec == target.dec and exposure.shutter == target.shutter
+}
+
+spec fn is_saved_for(frame: Frame, target: Target) -> Bool {
+  frame.is_saved and frame.exposure.name == target.name and has_settings_of(frame.exposure, target)
+}
 
 pub data Damage { line: Int, reason: Text }
 
@@ -140,13 +158,19 @@ fn Record.add_news(edit self, news: News, at: Moment) {
 }
 
 // It's 0 if there's none.
-pub fn Record.last_frame(self) -> Int { @frames.last()?.exposure.frame else 0 }
+pub fn Record.last_frame(self) -> Int {
+  claim every frame in @frames { frame.exposure.frame <= result }
+
+  @frames.last()?.exposure.frame else 0
+}
 
 // Where a rehearsal's clock starts.
 pub fn Record.resumes_at(self, dusk: Moment) -> Moment { max(dusk, @latest else dusk) }
 
 // How many of the target's exposures the record already has.
 pub fn Record.credit(self, target: Target) -> Int {
+  claim result == min(@frames.count(frame => is_saved_for(frame, target)), target.exposures)
+
   named = @saved.get(target.name) else return 0
   matching = named.count(exposure => {
     exposure.ra == target.ra and exposure.dec == target.dec and exposure.shutter == target.shutter

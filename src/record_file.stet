@@ -22,6 +22,14 @@ pub fn read_for_night(path: Path, dusk: Moment) -> Record {
 // Returns what the record held, and the file, which is ready for its next line. Other runs are kept
 // out until that's dropped, or this process dies.
 pub fn take_up(path: Path, run: Opening, dawn: Moment) -> (Record, io.Appender) {
+  // A run only gets a record of its own night, and of its own kind.
+  claim if succeeds { result.0.opening is none or result.0.opening == run }
+
+  // A record that's refused is left as it was.
+  claim if fails Refusal(_) {
+    io.Appender.cut_to never called and io.Appender.add never called
+  }
+
   var file = io.open_appender(path, wait: 0s) catch cause {
     if cause.reason is :busy { fail refusal(path, "another run is using it") }
     past = if is_there_to_read(path) { read(path) } else { Record.new() }

@@ -54,6 +54,12 @@ pub type Session {
     @past.credit(job.target) + (@counts.get(job.target.name) else 0) < job.target.exposures
   }
 
+  // An earlier run's frames stay as they were, and this run's are above them.
+  claim @last_frame >= @past.last_frame()
+  claim every method {
+    identical(@past, old @past) and @last_frame >= old @last_frame
+  }
+
 pub fn Session.new(take past: Record = Record.new()) -> Session {
   Session { last_frame: past.last_frame(), past }
 }
@@ -80,6 +86,8 @@ pub fn Session.hear(edit self, reply: Reply) -> Outcome? {
     @confirmed(name) == (old self).confirmed(name) + if is_its_frame { 1 } else { 0 }
   }
 
+  claim result is some(:confirmed(_))
+    or every name: Text { @confirmed(name) == (old self).confirmed(name) }
   claim @job is none or identical(@job, old @job)
 
   // A prompt with no answer before it starts the wait for one, and nothing starts that wait again.
@@ -205,7 +213,12 @@ pub fn Session.try_expose(edit self, timing: Timing, target: Target) -> Bool {
       and lies_within_window(timing, target, now)
   }
 
+  claim before Station.type_command(command) {
+    command is :expose(frame, _) and frame == old @last_frame + 1
+  }
+
   claim result == Station.type_command called
+  claim @last_frame == old @last_frame + if result { 1 } else { 0 }
   claim Station.type_command.calls.size <= 1
 
   // It's refused for no other reason, and then nothing changes.
