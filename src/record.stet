@@ -9,7 +9,10 @@ Opening is Json { is_rehearsal as "rehearsal" }
 
 type FirstLine = night(Opening)
 
-FirstLine is Json { tag = :member("event") }
+FirstLine is Json {
+  is_saved = true
+  tag = :member("event")
+}
 
 pub data Exposure {
   frame: Positive,
@@ -30,7 +33,7 @@ Entry is Json { tag = :member("event") }
 // Any line but the first.
 data Line { at: Moment, entry: format.Flat<Entry> }
 
-Line is Json
+Line is Json { is_saved = true }
 
 pub data Frame { exposure: Exposure, start: Moment, is_saved: Bool }
 
