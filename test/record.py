@@ -1,5 +1,6 @@
 #!/usr/bin/env python3
 """Keeps a record with the built driver, on a real disk, and kills it."""
+import datetime
 import json
 import os
 import random
@@ -110,8 +111,42 @@ def kills_at_any_moment_lose_nothing_that_was_logged():
     assert sum(row[-1] == "saved" for row in frames()) == 60
 
 
+def a_real_night_is_carried_on_by_the_real_clock():
+    now = datetime.datetime.now(datetime.timezone.utc)
+    dusk, dawn = [(now + datetime.timedelta(hours=hours)).isoformat() for hours in [-2, 2]]
+    targets = [{**target("a", 600, exposures=2), "from": dusk, "until": dawn}]
+    for frame in [1, 2]:
+        with Night(targets, clock=RECORD, dusk=dusk, dawn=dawn) as night:
+            night.arrive()
+            night.expect_command(f"expose {frame} 600 a")
+            night.say(f"EXPOSING {frame}\nREADOUT {frame}\nSAVED {frame}\n")
+            night.await_log(f"confirmed a, {frame} of 2")
+    first, *rest = recorded()
+    assert first["rehearsal"] is False, first
+    assert all(line["at"][:19] >= now.isoformat()[:19] for line in rest), rest
+    assert run("run", "night.json", *KEEPING).returncode == 2
+
+
+def a_large_record_is_read_and_carried_on():
+    write_night([target(f"t{number}", 1, exposures=10) for number in range(10_000)])
+    at = {"at": "2027-01-07T20:00:00Z"}
+    with open("record.jsonl", "w") as file:
+        print(json.dumps({"event": "night", "dusk": "2027-01-07T19:00:00Z", "rehearsal": True}),
+              file=file)
+        for frame in range(1, 100_000):
+            taken = {"name": f"t{frame % 10_000}", "ra": 10, "dec": 20, "seconds": 1}
+            print(json.dumps({**at, "event": "expose", "frame": frame, **taken}), file=file)
+            print(json.dumps({**at, "event": "saved", "frame": frame}), file=file)
+    assert len(frames()) == 99_999
+    assert run("plan", "night.json", *RECORD).stdout.split()[6:] == ["t0", "1", "x", "1s"]
+    done = run("run", "night.json", "--rehearse", "200", *RECORD)
+    assert done.returncode == 0 and done.stdout.count(" 10 of 10\n") == 10_002, done.stdout[:1000]
+
+
 for check in [
     a_killed_run_is_carried_on,
+    a_real_night_is_carried_on_by_the_real_clock,
+    a_large_record_is_read_and_carried_on,
     a_console_that_outlives_its_driver_holds_no_lock,
     lambda: a_record_that_cannot_be_written_waits_for_readout(leave_room_for_half_a_line),
     lambda: a_record_that_cannot_be_written_waits_for_readout(
