@@ -222,6 +222,10 @@ pub TerminalStation is Station {
 
   fn add_to_record(edit self, at: Moment, entry: Entry) -> Station.add_to_record {
     claim if result is :kept { io.Appender.add returned _ and io.Appender.sync returned _ }
+    claim before io.Appender.add(_, data) {
+      last Entry.line(entry, at) returned line and data == line.bytes
+    }
+
     claim before io.Appender.sync(_) { io.Appender.add returned _ }
 
     edit file = @record else panic("a record is only kept if there's a file for it")
