@@ -4,8 +4,8 @@
 
 - **What if FILE can't be written from the very start,** as when its folder is missing? The ticket
   doesn't list that as a refusal. So it gives the summary and exit code 3, and starts no console.
-- **What if a rehearsal's record has reached dawn?** A run then refuses it with exit code 2, like any
-  night that's over.
+- **What if a rehearsal's record has reached dawn?** A run then refuses it with exit code 2, like
+  any night that's over.
 
 ## Rules that must always hold
 
@@ -20,17 +20,17 @@
 5. Every moment of the run is accounted for, exactly once.
 6. Stopping the driver doesn't cut a readout short, unless the console is stuck in it.
 7. A console that has refused a command and shown its prompt is never waited for all night, unless
-   an answer seems to have begun. Once one does, the console is waited for until dawn or a stop, even
-   if that line was an unrelated `ERROR`, or the mount's `TRACKING` after a refused slew. README.md
-   has the rule that tells a refusal, and its limit.
+   an answer seems to have begun. Once one does, the console is waited for until dawn or a stop,
+   even if that line was an unrelated `ERROR`, or the mount's `TRACKING` after a refused slew.
+   README.md has the rule that tells a refusal, and its limit.
 8. What's typed and what's accounted never depend on whether anyone is reading the log.
 9. However runs end, no frame number is typed twice on one record.
 10. A kill or a power cut loses no exposure that was logged as confirmed, while the record could be
     written.
 11. Across restarts, a target is credited only with its own confirmed frames, each once, and a real
     night never with a rehearsal's.
-12. Each line of the record is safe from a power cut before it's logged and before another command is
-    typed. Rules 3 and 4 hold however slow the disk is.
+12. Each line of the record is safe from a power cut before it's logged and before another command
+    is typed. Rules 3 and 4 hold however slow the disk is.
 
 ## Other rules that a user would notice
 
@@ -67,15 +67,15 @@
 - After a failure the telescope slews again, and the target is tried again at once. If it keeps
   failing, it rests for a minute or for as long as the failure took, and twice as long each time.
 - In the minute after a prompt that came with no answer, an answer begins with its first whole line.
-  A `SAVED` for another frame isn't one, and nor is `SLEWING` or `TRACKING` after an `expose`. If the
-  console is printing when the minute ends, it gets a command's allowance more.
+  A `SAVED` for another frame isn't one, and nor is `SLEWING` or `TRACKING` after an `expose`. If
+  the console is printing when the minute ends, it gets a command's allowance more.
 - That minute is accounted to the command, as moving or as discarded exposing, and a stop waits for
   it.
 - A console that's five minutes late is stuck (in a rehearsal, at least five real seconds). That's
   logged, and it's waited for until dawn or a stop. It then gets SIGHUP, and SIGKILL 5 s later.
 - A console that exits ends the night.
-- Without `--record`, nothing is saved between runs. A restart takes every exposure again and numbers
-  its frames from 1, so a console that names its files by frame alone would overwrite them.
+- Without `--record`, nothing is saved between runs. A restart takes every exposure again and
+  numbers its frames from 1, so a console that names its files by frame alone would overwrite them.
 - If the driver is killed, the console gets SIGHUP, and any unread lines of the log are lost.
 - A line of news that's malformed is logged and ignored.
 - So is an urgent request for a name that's already listed. A repeated alert is served once, and a
