@@ -205,12 +205,13 @@ pub fn run(tonight: Night, timing: Timing, past: Record? = none) -> Summary {
     and (result.ledger.through == max(end, result.ledger.began) or has_clock_passed(end))
 
   var driver = Driver.new(tonight, timing, past)
-  if past?.opening is not none {
-    log("carrying on from frame {driver.session.last_frame + 1}")
-  }
-
   ending = driver.drive()
   driver.book()
+
+  // This step spares the proof of the accounts a long search.
+  prove driver.ledger.through == driver.ledger.began
+    or any Station.now returned now { now == driver.ledger.through }
+
   Summary {
     ending,
     results: driver.roster.targets().map(target => (target, driver.session.total(target))),
@@ -257,6 +258,7 @@ fn Driver.drive(edit self) -> Ending {
   claim @session.heard.is_prefix_of(old @session.heard + replies_delivered())
   claim result is :console_failed(_) or @session.heard == old @session.heard + replies_delivered()
 
+  if @session.past.opening is not none { log("carrying on from frame {@session.last_frame + 1}") }
   @take_due_bulletins()  // What was due before the run began is older than any live news.
   loop {
     invariant follows_news(old @is_cloudy, @is_cloudy)
@@ -359,7 +361,11 @@ fn Driver.take_due_bulletins(edit self) {
   }
 }
 
-fn Driver.book(edit self) { @ledger.enter(Station.now(), @activity()) }
+fn Driver.book(edit self) {
+  claim last Station.now returned now and @ledger.through == max(old @ledger.through, now)
+
+  @ledger.enter(Station.now(), @activity())
+}
 
 fn Driver.activity(self) -> Activity {
   if @session.stage is :reading_out { return :reading_out }
