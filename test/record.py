@@ -91,7 +91,9 @@ def leave_room_for_half_a_line(driver):
 
 
 def kills_at_any_moment_lose_nothing_that_was_logged():
-    write_night([target("a", 20, exposures=30), target("b", 20, exposures=30, ra=12)],
+    late = "2027-01-10T19:00:00Z"  # At this speed, a slow disk takes hours of the night.
+    targets = [target("a", 20, exposures=30), target("b", 20, exposures=30, ra=12)]
+    write_night([{**each, "until": late} for each in targets], dawn=late,
                 telescope={"readout_seconds": 5, "degrees_per_second": 20})
     command = ["run", "night.json", "--rehearse", "1000", *RECORD]
     rng, log = random.Random(1), ""
