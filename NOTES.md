@@ -2,10 +2,12 @@
 
 ## Open questions about the spec
 
-- **What if FILE can't be written from the very start,** as when its folder is missing? The ticket
-  doesn't list that as a refusal. So it gives the summary and exit code 3, and starts no console.
-- **What if a rehearsal's record has reached dawn?** A run then refuses it with exit code 2, like
-  any night that's over.
+- **May NIGHT's cancels go into the record too?** The ticket only puts live ones there. But a
+  rehearsal carries on from the record's last line, which may be before a cancel that it had taken
+  in, and it would then break rule 13. So they're recorded, and deleting a recorded one from NIGHT
+  doesn't bring its target back.
+- **Does a name stay taken if its canceled target is deleted from NIGHT?** For now it doesn't. The
+  recorded cancel is then for a name that isn't known, so a later request may use that name.
 
 ## Rules that must always hold
 
@@ -31,6 +33,9 @@
     night never with a rehearsal's.
 12. Each line of the record is safe from a power cut before it's logged and before another command
     is typed. Rules 3 and 4 hold however slow the disk is.
+13. Once a target's cancel is taken in, no move to it and no exposure of it starts, in this run or
+    when carrying on.
+14. A cancel is never the reason for interrupting another target's exposure.
 
 ## Other rules that a user would notice
 
@@ -87,8 +92,28 @@
   the machine spends asleep. So a correction to the clock isn't followed, a run that starts on a
   wrong clock judges every window by it, and a sleep during a command makes the console late.
 
+### Cancels
+
+- Rule 1 outranks a cancel. In its last two seconds or its readout, a canceled target's exposure is
+  finished, and counts if it's confirmed. The console's printing holds the key back as ever.
+- An exposure that has been typed, and has yet to begin, is interrupted once it does.
+- Another target's cancel doesn't have an exposure weighed again. But if the key is being held back
+  for an urgent request that's then canceled, it's no longer pressed for that request.
+- If a delay hides whether a live cancel came after NIGHT's urgent request for that name, it's taken
+  to have. Two items of NIGHT's news with the same `at` come in the file's order.
+- A cancel whose name couldn't be a target's is malformed. One that's ignored isn't recorded.
+- A cancel in NIGHT is recorded with its own `at`, unless the run began after it and it's no later
+  than dusk or the record's latest line. If the line's time had to be put later, the next run finds
+  that cancel twice, and logs one as ignored.
+- If the record cancels one of NIGHT's urgent requests, a run takes both in at the start, even if
+  that request's `at` has been moved later or the clock has been set back.
+
 ### The record
 
+- A FILE that can't be written from the very start, as when its folder is missing, gives the summary
+  and exit code 3, and starts no console.
+- A run refuses a rehearsal's record that has reached dawn with exit code 2, like any night that's
+  over.
 - The driver waits for the disk as if it were suspended, so a slow disk delays the key and a stop. A
   plan allows no extra time for it.
 - After writing an `expose` line, the driver looks at the news and the clock again. If the exposure
