@@ -19,12 +19,13 @@ pub type Ending = finished | stopped | console_failed(reason: Text)
 pub data Summary {
   ending: Ending,
   results: List<(Target, Int)>,
+  canceled: Set<Text>,
   ledger: Ledger,
   discarded: Duration,
   record_failure: Text?,
 }
 
-pub fn Summary.text(self) -> Text { report.summary(@results, @ledger, @discarded) }
+pub fn Summary.text(self) -> Text { report.summary(@results, @canceled, @ledger, @discarded) }
 
 type Driver {
   timing: Timing,
@@ -215,6 +216,7 @@ pub fn run(tonight: Night, timing: Timing, past: Record? = none) -> Summary {
   Summary {
     ending,
     results: driver.roster.targets().map(target => (target, driver.session.total(target))),
+    canceled: driver.roster.canceled,
     ledger: driver.ledger,
     discarded: driver.ledger.spent(:exposing) - driver.confirmed_exposing,
     record_failure: driver.record_failure,
@@ -634,6 +636,9 @@ fn Driver.take_news(edit self, news: News, is_for_record: Bool) {
     :urgent(target) => if not @roster.add_urgent(target) {
       return log("ignored a second target named {target.name}")
     }
+    :cancel(cancel) => if not @roster.cancel(cancel.name) {
+      return log("ignored a cancel for {cancel.name}")
+    }
   }
 
   if is_for_record { _ = @keep(record.entry_for(news), @looked_at) }
@@ -641,10 +646,11 @@ fn Driver.take_news(edit self, news: News, is_for_record: Bool) {
     :clouds => log("clouds have come")
     :clear => log("the sky is clear")
     :urgent(target) => log("urgent request for {target.name}")
+    :cancel(cancel) => log("canceled {cancel.name}")
   }
 
   @plan = none
-  @has_unweighed_news = true
+  if news is not :cancel(_) { @has_unweighed_news = true }
 }
 
 fn Driver.hear(edit self, reply: Reply) {

@@ -1,7 +1,7 @@
 import format
 import ./mock_station { MockStation, Quirk }
 import ./planner { Request }
-import ./samples { Few, Sketch, dusk, target, ten_hours }
+import ./samples { Few, Sketch, cancel, dusk, target, ten_hours }
 
 with Station = MockStation.new()
 
@@ -703,4 +703,49 @@ test "weather reports that came together keep their order after a restart" {
   _ = observe_on_record([target("a")], [], [(10s, :clouds), (10s, :clear)])
   Station.restart(1m)
   expect observe_on_record([target("a")]).counts() == [1]
+}
+
+// In these tests the first exposure begins 40 s after dusk, its readout at 640 s, and the next
+// exposure at 670 s.
+
+test "a canceled target is left out of the plan, whether it's listed or urgent" {
+  later = target("b", from: 1h)
+  is_live = each(false, true)
+  summary = if each(false, true) {
+    observe([target("a"), later], [(30m, cancel("b"))], is_live)
+  } else {
+    observe([target("a")], [(20m, :urgent(later)), (30m, cancel("b"))], is_live)
+  }
+
+  expect Station.lines.last_items(2)
+    == ["19:30:00  canceled b", "19:30:00  plan: nothing more to observe"]
+  expect summary.text().contains("a       1 of 1\nb       0 of 1 (canceled)\n")
+}
+
+test "a move toward a canceled target is finished, and nothing is exposed there" {
+  summary = observe([target("a")], [(10s, cancel("a"))])
+  expect summary.ledger.spent(:moving) == 40s and Station.typed_at.size == 1 and Station.keys == 0
+}
+
+test "a complete target can be canceled, and keeps its exposures and its name" {
+  summary = observe([target("a")], [(1h, cancel("a")), (2h, :urgent(target("a", ra: 9.0)))])
+  expect has_logged("20:00:00  canceled a") and has_logged("ignored a second target named a")
+  expect summary.text().contains("a       1 of 1 (canceled)\n") and Station.saved == ["a"]
+}
+
+test "a cancel that's too early or is repeated changes nothing, and isn't recorded" {
+  burst = News.urgent(target("burst"))
+  live = [(10s, cancel("burst")), (100s, cancel("b")), (200s, cancel("b")), (1h, burst)]
+  summary = observe_on_record([target("a"), target("b", from: 2h)], [], live)
+  expect has_logged("19:00:10  ignored a cancel for burst")
+  expect has_logged("19:03:20  ignored a cancel for b")
+  expect recorded_events().filter(event => event.ends_with("cancel")) == ["19:01:40 cancel"]
+  expect summary.counts() == [1, 0, 1] and summary.canceled.keys() == ["b"]
+}
+
+test "a cancel that comes while an exposure's line is written calls it off" {
+  Station.disk_delays = [5s]
+  targets = [target("a", priority: 2, until: 15m), target("b", from: 1h)]
+  _ = observe_on_record(targets, [], [(42s, cancel("a"))])
+  expect Station.saved == ["b"] and typed_frames() == [2]
 }

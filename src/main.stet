@@ -102,11 +102,16 @@ fn print_frames(past: Record) -> u8 {
   0
 }
 
-// The night's targets, and the urgent requests that had come by the end of the record.
+// The night's targets, with the urgent requests and the cancels that had come by the end of the
+// record.
 fn roster_after(past: Record, tonight: Night) -> Roster {
   var roster = Roster.new(tonight.targets)
   for bulletin in past.news_so_far(tonight.news, past.resumes_at(tonight.dusk)) {
-    if bulletin.news.value is :urgent(target) { _ = roster.add_urgent(target) }
+    match bulletin.news.value {
+      :urgent(target) => _ = roster.add_urgent(target)
+      :cancel(cancel) => _ = roster.cancel(cancel.name)
+      :clouds | :clear => {}
+    }
   }
 
   roster
@@ -126,10 +131,8 @@ fn print_plan(tonight: Night, options: PlanOptions) -> u8 {
   timing = Timing.of(tonight)
   outset = Outset { at: past.resumes_at(tonight.dusk) }
   visits = planner.plan(timing, roster.requests(Session.new(past)), outset)
-  io.write_stdout(report.plan(timing, credits(past, roster), visits)) catch e {
-    fail lost_output(e)
-  }
-
+  wanted = credits(past, roster).filter(((target, _)) => not roster.canceled.has(target.name))
+  io.write_stdout(report.plan(timing, wanted, visits)) catch e { fail lost_output(e) }
   0
 }
 
@@ -152,11 +155,9 @@ fn lost_record(reason: Str) -> Failure {
 fn take_up_record(path: Path, tonight: Night, is_rehearsal: Bool) -> (Record, io.Appender) {
   run = Opening { dusk: tonight.dusk, is_rehearsal }
   record_file.take_up(path, run, tonight.dawn) catch Unwritable { past, cause } {
-    results = credits(past, roster_after(past, tonight))
-    io.write_stdout(report.summary(results, Ledger.new(tonight.dusk), 0s)) catch e {
-      fail lost_output(e)
-    }
-
+    roster = roster_after(past, tonight)
+    summary = report.summary(credits(past, roster), roster.canceled, Ledger.new(tonight.dusk), 0s)
+    io.write_stdout(summary) catch e { fail lost_output(e) }
     fail lost_record("{cause}")
   }
 }

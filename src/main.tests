@@ -113,6 +113,10 @@ test "a console that's missing is reported" with scenarios {
 // The night runs from 19:00 to 20:00. Each weather report has its time of day.
 fn with_hour(targets: [night.Target], weather: [(Str, Str)], scene: fn()) {
   news = weather.map(((at, event)) => "\{\"at\": \"2027-01-07T{at}Z\", \"event\": \"{event}\"}")
+  with_news(targets, news, scene)
+}
+
+fn with_news(targets: [night.Target], news: [Text], scene: fn()) {
   source = """
     \{"dusk": "2027-01-07T19:00:00Z", "dawn": "2027-01-07T20:00:00Z",
      "targets": {json.encode(targets)}, "news": [{news.join(", ")}]}
@@ -415,6 +419,137 @@ test "a record that can't be begun gives the summary, and starts no console" wit
     result = run_command("run night.json --rehearse 1 --record {path}")
     expect result.exit_code == 3 and result.stdout == empty_summary
     expect result.stderr.contains("observe: the record can't be written: \"{path}\"")
+  })
+}
+
+fn cancel_at(time: Str, name: Str) -> Text {
+  "\{\"at\": \"2027-01-07T{time}Z\", \"event\": \"cancel\", \"name\": \"{name}\"}"
+}
+
+const retracted_alert = """
+  \{"event": "night", "dusk": "2027-01-07T19:00:00Z", "rehearsal": true}
+  \{"at": "2027-01-07T19:00:46Z", "event": "expose", "frame": 1, "name": "a", "ra": 10, "dec": 20, "seconds": 300}
+  \{"at": "2027-01-07T19:06:16Z", "event": "saved", "frame": 1}
+  \{"at": "2027-01-07T19:06:16.500000Z", "event": "urgent", "name": "GRB 1", "ra": 90, "dec": 20, "priority": 1, "exposures": 3, "seconds": 300, "from": "2027-01-07T19:00:00Z", "until": "2027-01-07T20:00:00Z"}
+  \{"at": "2027-01-07T19:06:40Z", "event": "cancel", "name": "GRB 1"}
+
+  """
+
+test "a plan from a record leaves out what had been canceled by then, there or in the file"
+    with scenarios {
+  expected = """
+    start     end       target  exposures
+    19:08:21  19:19:23  a       2 x 300s
+    19:30:00  19:32:31  b       1 x 120s
+
+    """
+
+  targets = [
+    Target { ..three_of_a(), priority: 2 },
+    target_at(50.0, 20.0, target("b", 1, 2m, from: 30m, until: 1h)),
+    target_at(10.0, 20.0, target("c", 99, 5m, until: 1h)),
+  ]
+
+  with_news(targets, [cancel_at("19:01:40", "c"), cancel_at("19:15:00", "b")], () => {
+    write_file("record.jsonl", retracted_alert)
+    expect run_command("plan night.json --record record.jsonl")
+      == CommandResult { stdout: expected }
+  })
+}
+
+test "a plain plan ignores a cancel" with scenarios {
+  expected = "start     end       target  exposures\n19:01:41  19:18:14  a       3 x 300s\n"
+  with_news([three_of_a()], [cancel_at("18:59:00", "a")], () => {
+    expect run_command("plan night.json") == CommandResult { stdout: expected }
+  })
+}
+
+test "a file whose cancel has no name is refused" with scenarios {
+  with_hour([three_of_a()], [("19:01:00", "cancel")], () => {
+    result = run_command("plan night.json")
+    expect result.exit_code == 2 and result.stdout == "" and result.stderr.contains("name")
+  })
+}
+
+test "the summary of a run whose record can't be written has the cancels so far" with scenarios {
+  with_news([three_of_a()], [cancel_at("18:59:00", "a")], () => {
+    result = run_command("run night.json --rehearse 1 --record missing/record.jsonl")
+    expect result.exit_code == 3 and result.stdout == summary_of("a       0 of 3 (canceled)")
+  })
+}
+
+test "live cancels are logged, and those that weren't ignored are taken in again" with scenarios {
+  burst = target_at(50.0, 20.0, target("GRB", 2, 2m, until: 1h))
+  urgent = json.encode(night.News.urgent(burst)) + "\n"
+  cancel = `{"event": "cancel", "name": "GRB"}` + "\n"
+  input = (urgent + cancel + cancel + urgent).replace("GRB", "GRB 1")
+    + (cancel + urgent).replace("GRB", "GRB 2")
+
+  first_log = """
+    19:00:00  clouds have come
+    19:00:00  urgent request for GRB 1
+    19:00:00  canceled GRB 1
+    19:00:00  ignored a cancel for GRB 1
+    19:00:00  ignored a second target named GRB 1
+    19:00:00  ignored a cancel for GRB 2
+    19:00:00  urgent request for GRB 2
+
+    """
+
+  second_log = """
+    19:00:00  carrying on from frame 1
+    19:00:00  clouds have come
+    19:00:00  urgent request for GRB 1
+    19:00:00  canceled GRB 1
+    19:00:00  urgent request for GRB 2
+
+    """
+
+  summary = summary_of("a       0 of 3\nGRB 1   0 of 2 (canceled)\nGRB 2   0 of 2")
+  with_hour([three_of_a()], [("18:00:00", "clouds")], () => {
+    Exec.register("/proc/self/exe", idle_console())
+    expect run_command(rehearsal, input: input) == CommandResult { stdout: first_log + summary }
+    expect run_command(rehearsal) == CommandResult { stdout: second_log + summary }
+  })
+}
+
+// The file has since been given another declination for c.
+const two_canceled = """
+  \{"event": "night", "dusk": "2027-01-07T19:00:00Z", "rehearsal": true}
+  \{"at": "2027-01-07T19:00:46Z", "event": "expose", "frame": 1, "name": "b", "ra": 50, "dec": 20, "seconds": 120}
+  \{"at": "2027-01-07T19:03:16Z", "event": "saved", "frame": 1}
+  \{"at": "2027-01-07T19:03:46Z", "event": "expose", "frame": 2, "name": "c", "ra": 60, "dec": 20, "seconds": 60}
+  \{"at": "2027-01-07T19:05:16Z", "event": "saved", "frame": 2}
+  \{"at": "2027-01-07T19:05:16.500000Z", "event": "cancel", "name": "c"}
+  \{"at": "2027-01-07T19:05:52Z", "event": "expose", "frame": 3, "name": "a", "ra": 10, "dec": 20, "seconds": 300}
+  \{"at": "2027-01-07T19:11:22Z", "event": "saved", "frame": 3}
+  \{"at": "2027-01-07T19:11:22Z", "event": "expose", "frame": 4, "name": "a", "ra": 10, "dec": 20, "seconds": 300}
+  \{"at": "2027-01-07T19:12:00Z", "event": "cancel", "name": "a"}
+
+  """
+
+test "a recorded cancel goes by name alone, and confirmed exposures stay" with scenarios {
+  log = """
+    19:12:00  carrying on from frame 5
+    19:12:00  canceled b
+    19:12:00  canceled c
+    19:12:00  canceled a
+    19:12:00  plan: nothing more to observe
+
+    """
+
+  counts = "a       1 of 3 (canceled)\nb       1 of 1 (canceled)\nc       0 of 2 (canceled)"
+  targets = [
+    three_of_a(),
+    target_at(50.0, 20.0, target("b", 1, 2m, until: 1h)),
+    target_at(60.0, 25.0, target("c", 2, 1m, until: 1h)),
+  ]
+
+  with_news(targets, [cancel_at("19:05:00", "b")], () => {
+    Exec.register("/proc/self/exe", idle_console())
+    write_file("record.jsonl", two_canceled)
+    expect run_command(rehearsal) == CommandResult { stdout: log + summary_of(counts) }
+    expect read_file("record.jsonl") == two_canceled
   })
 }
 

@@ -21,3 +21,12 @@ test "input that can't be read ends the news" {
   var feed = NewsFeed.new()
   expect feed.events_from(:failed(:other)).last() == :end_of_news and not feed.is_open
 }
+
+test "a cancel needs a name that a target could have" {
+  bad = each(`{"event": "cancel"}`, `{"event": "cancel", "name": ""}`)
+  var feed = NewsFeed.new()
+  events = feed.events_from(:ok(concat([bad, "\n", `{"event": "cancel", "name": "GRB 1"}`, "\n"])))
+  expect events[..] is [:bad_news(reason), :news(:cancel(cancel))]
+    and reason.contains("name")
+    and cancel.name == "GRB 1"
+}

@@ -58,7 +58,9 @@ pub fn Telescope.slew_time(self, from: Position?, to: Position) -> Duration {
   @settle + (Duration.from_float_seconds(degrees / @slew_rate) else forever)
 }
 
-pub type News = clouds | clear | urgent(Target)
+pub data Cancel { name: Name }
+
+pub type News = clouds | clear | urgent(Target) | cancel(Cancel)
 
 pub News is Json { tag = :member("event") }
 

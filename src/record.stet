@@ -1,7 +1,9 @@
 // The record of a night: its lines of JSON, and what they say has happened.
 import format
 import json { Json }
-import ./night { Bulletin, Declination, Name, News, Positive, RightAscension, ShutterTime, Target }
+import ./night {
+  Bulletin, Cancel, Declination, Name, News, Positive, RightAscension, ShutterTime, Target,
+}
 
 pub data Opening { dusk: Moment, is_rehearsal: Bool }
 
@@ -26,7 +28,7 @@ Exposure is Json { shutter as "seconds" }
 
 pub data Saved { frame: Int }
 
-pub type Entry = expose(Exposure) | saved(Saved) | clouds | clear | urgent(Target)
+pub type Entry = expose(Exposure) | saved(Saved) | clouds | clear | urgent(Target) | cancel(Cancel)
 
 Entry is Json { tag = :member("event") }
 
@@ -88,6 +90,7 @@ pub fn entry_for(news: News) -> Entry {
     :clouds => :clouds
     :clear => :clear
     :urgent(target) => :urgent(target)
+    :cancel(cancel) => :cancel(cancel)
   }
 }
 
@@ -130,6 +133,7 @@ fn Record.add(edit self, line: Line, number: Int) {
     :clouds => @add_news(:clouds, line.at)
     :clear => @add_news(:clear, line.at)
     :urgent(target) => @add_news(:urgent(target), line.at)
+    :cancel(cancel) => @add_news(:cancel(cancel), line.at)
   }
 
   @latest = max(line.at, @latest else line.at)

@@ -1,4 +1,4 @@
-import ./samples { dusk, target }
+import ./samples { cancel, dusk, target }
 
 const first = `{"event": "night", "dusk": "2027-01-07T19:00:00Z", "rehearsal": true}`
 const clouds = `{"at": "2027-01-07T19:30:00Z", "event": "clouds"}`
@@ -54,6 +54,7 @@ test "damage is refused, with its place" {
     [first, clouds[..20]],
     [first, `{"event": "clouds"}`],
     [first, clouds.replace("clouds", "rain")],
+    [first, clouds.replace("clouds", "cancel")],
     [first, clouds.replace("}", `, "frame": 1}`)],
     [first, expose(1).replace(`"ra": 0`, `"ra": 360`)],
     [first, expose(0)],
@@ -105,12 +106,13 @@ test "the news so far is in order of time, with clouds last in a tie" {
 
 test "each line is written with the fields that README.md gives it" {
   entries = [exposure_of(target("a", ra: 10.5), 1), Entry.saved(Saved { frame: 1 }), Entry.clear]
-  lines = entries.map(entry => entry.line(dusk + 1us))
+  lines = (entries[..] + [entry_for(cancel("a"))]).map(entry => entry.line(dusk + 1us))
   expect Opening { dusk, is_rehearsal: false }.line() + lines.join("") == file_of([
     `{"event":"night","dusk":"2027-01-07T19:00:00.000Z","rehearsal":false}`,
     `{"event":"expose","at":"2027-01-07T19:00:00.000001Z","frame":1,"name":"a","ra":10.5,"dec":0,"seconds":600}`,
     `{"event":"saved","at":"2027-01-07T19:00:00.000001Z","frame":1}`,
     `{"event":"clear","at":"2027-01-07T19:00:00.000001Z"}`,
+    `{"event":"cancel","at":"2027-01-07T19:00:00.000001Z","name":"a"}`,
   ])
 }
 

@@ -20,10 +20,16 @@ pub fn span(time: Duration) -> Text {
 }
 
 // `discarded` is the part of the time spent exposing that gave no confirmed image.
-pub fn summary(results: [(Target, Int)], ledger: Ledger, discarded: Duration) -> Text {
+pub fn summary(
+  results: [(Target, Int)],
+  canceled: Set<Text>,
+  ledger: Ledger,
+  discarded: Duration,
+) -> Text {
   var counts: List<List<Text>> = [["target", "confirmed"]]
   for (target, confirmed) in results {
-    counts.push([target.name, "{confirmed} of {target.exposures}"])
+    remark = if canceled.has(target.name) { " (canceled)" } else { "" }
+    counts.push([target.name, "{confirmed} of {target.exposures}{remark}"])
   }
 
   var times = List<List<Text>>()

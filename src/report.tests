@@ -13,7 +13,8 @@ test "each target is printed with its own count" (counts: [(Few, Few)]) {
     (target("t{at}", exposures: counts[at].0 + counts[at].1), counts[at].0 - 1)
   })
 
-  lines = summary(results, Ledger.new(dusk), 0s).lines().map(line => line.words().list().join(" "))
+  lines =
+    summary(results, Set(), Ledger.new(dusk), 0s).lines().map(line => line.words().list().join(" "))
   expect lines.size == results.size + 9
   for at, (wanted, confirmed) in results {
     expect lines[at + 2] == "t{at} {confirmed} of {wanted.exposures}"
@@ -24,7 +25,7 @@ test "each time is printed under its own heading" {
   var ledger = Ledger.new(dusk)
   for at, activity in Activity.all { ledger.enter(dusk + 1m * (1 << at), activity) }
   ledger.enter(dusk + 1h, :waiting)
-  expect summary([], ledger, 30s) == """
+  expect summary([], Set(), ledger, 30s) == """
 
     target  confirmed
 

@@ -1,4 +1,4 @@
-// The night's targets, and which of them are resting after a failure.
+// The night's targets, and which of them are canceled or are resting after a failure.
 import ./night { Target }
 import ./planner { Request }
 import ./session { Session }
@@ -6,7 +6,7 @@ import ./session { Session }
 // `pause` is how long the target will rest if it fails again.
 type Entry { target: Target, is_urgent: Bool, rests_until: Moment? = none, pause: Duration = 0s }
 
-pub type Roster { entries: Map<Text, Entry> }
+pub type Roster { entries: Map<Text, Entry>, pub readonly canceled: Set<Text> = Set() }
   claim every name, entry in @entries { entry.target.name == name }
 
   // A target stays as the scripter gave it.
@@ -45,6 +45,9 @@ pub fn Roster.add_urgent(edit self, target: Target) -> Bool {
   true
 }
 
+// Returns false if the name isn't known, or is already canceled.
+pub fn Roster.cancel(edit self, name: Str) -> Bool { @entries.has(name) and @canceled.add(name) }
+
 pub fn Roster.targets(self) -> List<Target> {
   claim every target in result { identical(@given(target.name), target) }
   claim every name: Text {
@@ -66,14 +69,17 @@ pub fn Roster.requests(self, session: Session) -> List<Request> {
       and 0 < request.wanted == given.exposures - session.total(given)
   }
 
-  // A target that lacks exposures is only left out if it's resting until its window has closed.
+  // A target that lacks exposures is only left out if it's canceled, or is resting until its window
+  // has closed.
   claim every name, entry in @entries {
     session.total(entry.target) >= entry.target.exposures
+      or @canceled.has(name)
       or (entry.rests_until is some(rested) and rested >= entry.target.until)
       or result.any(request => request.target.name == name)
   }
 
-  @entries.filter_map((_, entry) => {
+  @entries.filter_map((name, entry) => {
+    if @canceled.has(name) { return none }
     wanted = entry.target.exposures - session.total(entry.target)
     from = max(entry.target.from, entry.rests_until else entry.target.from)
     if wanted <= 0 or from >= entry.target.until { return none }

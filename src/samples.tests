@@ -1,5 +1,5 @@
 // Nights and targets for the other tests.
-import ./night { Name, Positive, ShutterTime, Target, Telescope }
+import ./night { Cancel, Name, News, Positive, ShutterTime, Target, Telescope }
 import ./timing { Timing }
 
 // 2027-01-07 at 19:00 UTC.
@@ -29,6 +29,8 @@ pub fn target(
     shutter,
   }
 }
+
+pub fn cancel(name: Name) -> News { :cancel(Cancel { name }) }
 
 pub type Minutes = Int where 0 <= it <= 240
 pub type Few = Int where 1 <= it <= 6
