@@ -519,6 +519,7 @@ fn Driver.report_held_key(edit self, job: Job) {
 }
 
 fn Driver.verdict_on(self, job: Job) -> Verdict {
+  if @roster.canceled.has(job.target.name) { return :canceled }
   if @is_stopping { return :stopping }
   now = Station.now()
   elapsed = now - job.typed_at
@@ -650,7 +651,10 @@ fn Driver.take_news(edit self, news: News, is_for_record: Bool) {
   }
 
   @plan = none
-  if news is not :cancel(_) { @has_unweighed_news = true }
+
+  // Weighing an exposure again without another target could tip it toward an urgent request.
+  if news is :cancel(cancel) and @session.job?.target.name != cancel.name { return }
+  @has_unweighed_news = true
 }
 
 fn Driver.hear(edit self, reply: Reply) {

@@ -749,3 +749,46 @@ test "a cancel that comes while an exposure's line is written calls it off" {
   _ = observe_on_record(targets, [], [(42s, cancel("a"))])
   expect Station.saved == ["b"] and typed_frames() == [2]
 }
+
+test "a cancel interrupts its target's exposure, however far along it is, and even under clouds" {
+  after = each(601s, 638s)
+  clouds = if each(false, true) { [(600s, News.clouds)][..] } else { [] }
+  summary = observe([target("a", 3)], clouds + [(after, cancel("a"))], is_live: each(false, true))
+  expect has_logged("{report.clock(dusk + after)}  interrupting a: it was canceled")
+  expect summary.counts() == [0] and Station.keys == 1 and Station.typed_at.size == 2
+}
+
+test "a cancel doesn't interrupt a readout, or race one, and that exposure counts" {
+  summary = observe([target("a", 3)], [(each(639s, 640s, 641s, 669s), cancel("a"))])
+  expect has_logged("finishing a: readout is too close, or has begun")
+  expect summary.text().contains("a       1 of 3 (canceled)\n") and Station.keys == 0
+}
+
+test "an exposure that's canceled before it has begun is interrupted once it does" {
+  Station.quirks = [:normal, :hesitant]
+  _ = observe([target("a")], [(50s, cancel("a"))])
+  expect has_logged("19:01:39  interrupting a: it was canceled") and Station.saved.is_empty()
+}
+
+test "a cancel's key waits while the console is printing" {
+  Station.is_quiet.answer_next(false)
+  _ = observe([target("a")], [(100s, cancel("a"))])
+  expect has_logged("19:01:40  can't interrupt a yet: the console is printing")
+  expect has_logged("19:01:41  interrupting a: it was canceled")
+}
+
+test "a cancel doesn't interrupt another target, even if an urgent request would now gain by it" {
+  better = (100s, News.urgent(target("better", priority: 9, from: 12m, until: 23m)))
+  lesser = (101s, News.urgent(target("lesser", until: 16m)))
+  has_better = each(false, true)
+  news = if has_better { [better, lesser, (200s, cancel("better"))][..] } else { [lesser] }
+  _ = observe([target("a", priority: 100)], news)
+  expect Station.saved == if has_better { ["a"] } else { ["lesser", "a"] }
+  expect Station.keys == if has_better { 0 } else { 1 }
+}
+
+test "a key that's held back for an urgent request isn't pressed once that's canceled" {
+  Station.is_quiet.answer_next(false)
+  _ = observe([target("a")], [(100s, :urgent(target("burst"))), (100.5s, cancel("burst"))])
+  expect has_logged("can't interrupt a yet") and Station.keys == 0 and Station.saved == ["a"]
+}

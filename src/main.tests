@@ -553,6 +553,47 @@ test "a recorded cancel goes by name alone, and confirmed exposures stay" with s
   })
 }
 
+test "a cancel interrupts its target, and the night is planned again without it" with scenarios {
+  expected = """
+    19:00:00  plan: 3 exposures, starting with a at 19:00:01
+    19:00:00  moving to a
+    19:00:00  exposing a for 300s, 1 of 3
+    19:00:02  canceled a
+    19:00:02  interrupting a: it was canceled
+    19:00:02  aborted an exposure of a
+    19:00:02  plan: nothing more to observe
+
+    target  confirmed
+    a       0 of 3 (canceled)
+
+    moving              0:00:00
+    exposing            0:00:02  (0:00:02 discarded)
+    reading out         0:00:00
+    waiting             0:00:00
+    waiting for clouds  0:00:00
+    total               0:00:02
+
+    """
+
+  steps: List<ScriptStep> = [
+    :stdout("tcs> "),
+    :read_until("slew"),
+    :stdout("SLEWING\nTRACKING\ntcs> "),
+    :read_until("expose 1"),
+    :stdout("EXPOSING 1\n"),
+    :read_until("\u{3}"),
+    :stdout("ABORTED 1\ntcs> "),
+    :read_to_end,
+  ]
+
+  quick = `"telescope": {"degrees_per_second": 100000, "settle_seconds": 0}, "news"`
+  with_news([three_of_a()], [cancel_at("19:00:02.100000", "a")], () => {
+    Exec.register("/proc/self/exe", Script { steps })
+    write_file("night.json", (read_file("night.json") else "").replace(`"news"`, quick))
+    expect run_command("run night.json --rehearse 1") == CommandResult { stdout: expected }
+  })
+}
+
 shared port Screen = Scrollback { show, clear }
 
 type Scrollback { text: Text = "" }

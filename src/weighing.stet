@@ -7,6 +7,7 @@ pub table Verdict | interrupts: Bool | reason: Str {
   nearly_done     | false            | "it's nearly done"
   spoiled         | true             | "clouds would spoil it"
   stopping        | true             | "the driver is stopping"
+  canceled        | true             | "it was canceled"
   saves_request   | true             | "an urgent request would lose exposures"
   speeds_request  | true             | "an urgent request's wait would cost more"
   worth_more      | false            | "stopping it would cost more than it gains"
