@@ -115,7 +115,8 @@ fn bulletins_in_order(filed: [Bulletin], past: Record, now: Moment) -> List<Bull
 
   if past.opening is none { return filed.sorted_by(bulletin => bulletin.at) }
   due = past.news_so_far(filed, now).map(bulletin => Bulletin { ..bulletin, at: now })
-  due + filed.filter(bulletin => bulletin.at > now).sorted_by(bulletin => bulletin.at)
+  due
+    + filed.filter(bulletin => not past.has_come(bulletin, now)).sorted_by(bulletin => bulletin.at)
 }
 
 // `past` is what the night's record held when the run began, if one is kept.

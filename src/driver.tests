@@ -792,3 +792,16 @@ test "a key that's held back for an urgent request isn't pressed once that's can
   _ = observe([target("a")], [(100s, :urgent(target("burst"))), (100.5s, cancel("burst"))])
   expect has_logged("can't interrupt a yet") and Station.keys == 0 and Station.saved == ["a"]
 }
+
+test "a recorded cancel holds, though the file's request is now later or the clock was set back" {
+  Station.time = dusk + each(0s, 90m, 3h)
+  filed = [(each(30m, 1h, 2h), News.urgent(target("burst")))]
+  summary = observe_with_both([], filed, [], record_of([], [(1h, cancel("burst"))]))
+  expect summary.canceled.keys() == ["burst"] and Station.type_command never called
+  expect not has_logged("ignored")
+}
+
+test "a recorded cancel for a target that the file no longer has is ignored" {
+  summary = observe_with_both([target("a")], [], [], record_of([], [(0s, cancel("dropped"))]))
+  expect has_logged("ignored a cancel for dropped") and summary.counts() == [1]
+}

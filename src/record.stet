@@ -45,6 +45,7 @@ pub type Record {
   pub readonly news: List<Bulletin> = [],
   latest: Moment? = none,
   saved: Map<Text, List<Exposure>> = Map(),  // by the target's name
+  canceled_at: Map<Text, Moment> = Map(),    // the first cancel of each name
 }
   // No number is there twice.
   claim every i in 0..@frames.size, j in 0..i {
@@ -162,6 +163,7 @@ fn Record.mark_saved(edit self, frame: Int, line: Int) {
 
 fn Record.add_news(edit self, news: News, at: Moment) {
   @news.push(Bulletin { at, news: format.Flat(news) })
+  if news is :cancel(cancel) { _ = @canceled_at.get_or_insert(cancel.name, at) }
 }
 
 // It's 0 if there's none.
@@ -189,6 +191,21 @@ pub fn Record.credit(self, target: Target) -> Int {
 // All of the record's news, and what the night's file has up to `now`, in order of time. Clouds
 // come last in a tie, so that they win it.
 pub fn Record.news_so_far(self, filed: [Bulletin], now: Moment) -> List<Bulletin> {
-  so_far = filed.filter(bulletin => bulletin.at <= now) + @news
-  so_far.sorted_by(bulletin => (bulletin.at, bulletin.news.value is :clouds))
+  due = filed.filter(bulletin => @has_come(bulletin, now)).map(bulletin => {
+    Bulletin { ..bulletin, at: min(bulletin.at, @retracted_at(bulletin) else bulletin.at) }
+  })
+
+  (due + @news).sorted_by(bulletin => (bulletin.at, bulletin.news.value is :clouds))
+}
+
+// Whether this news of the night's file had come by `now`.
+pub fn Record.has_come(self, filed: Bulletin, now: Moment) -> Bool {
+  filed.at <= now or @retracted_at(filed) is not none
+}
+
+// When the record cancels this news, if it's an urgent request. The request must have come by then,
+// whatever the file or the clock now says, since a cancel that's ignored isn't recorded.
+fn Record.retracted_at(self, filed: Bulletin) -> Moment? {
+  :urgent(target) = filed.news.value else return none
+  @canceled_at.get(target.name)
 }
