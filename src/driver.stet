@@ -47,6 +47,7 @@ type Driver {
   exposing_before_job: Duration = 0s,
   confirmed_exposing: Duration = 0s,
   is_recording: Bool,
+  old_news_until: Moment,  // Any later run starts by taking in the file's news up to then.
   record_failure: Text? = none,
   recorded_at: Moment? = none,  // the time in the last line that this run added
   announcement: Announcement? = none,
@@ -102,6 +103,7 @@ fn Driver.new(tonight: Night, timing: Timing, past: Record? = none) -> Driver {
     looked_at: now,
     bulletins: bulletins_in_order(tonight.news, earlier, now).reversed(),
     is_recording: past is not none,
+    old_news_until: min(now, earlier.resumes_at(timing.dusk)),
   }
 }
 
@@ -114,7 +116,8 @@ fn bulletins_in_order(filed: [Bulletin], past: Record, now: Moment) -> List<Bull
   }
 
   if past.opening is none { return filed.sorted_by(bulletin => bulletin.at) }
-  due = past.news_so_far(filed, now).map(bulletin => Bulletin { ..bulletin, at: now })
+  due = past.news_so_far(filed, now)
+    .map(bulletin => Bulletin { ..bulletin, at: min(bulletin.at, now) })
   due
     + filed.filter(bulletin => not past.has_come(bulletin, now)).sorted_by(bulletin => bulletin.at)
 }
@@ -359,7 +362,7 @@ fn Driver.take_due_bulletins(edit self) {
       }
     }
 
-    @take_news(bulletin.news.value, is_for_record: false)
+    @take_news(bulletin.news.value, record_at: @time_to_record(bulletin))
     _ = @bulletins.pop()
   }
 }
@@ -602,7 +605,7 @@ fn Driver.handle(edit self, event: Event) -> Ending? {
   match event {
     :reply(reply) => @hear(reply)
     :console_lost(reason) => return :console_failed(reason)
-    :news(news) => @take_news(news, is_for_record: not @is_overruled(news))
+    :news(news) => @take_news(news, record_at: if @is_overruled(news) { none } else { @looked_at })
     :bad_news(reason) => log("ignored news: {reason}")
     :end_of_news => @is_listening_for_news = false
     :stop => @stop()
@@ -617,7 +620,8 @@ fn Driver.stop(edit self) {
   log("stopping as soon as the console is free")
 }
 
-fn Driver.take_news(edit self, news: News, is_for_record: Bool) {
+// `record_at` is the time for its line in the record, or none if it gets no line.
+fn Driver.take_news(edit self, news: News, record_at: Moment?) {
   claim @is_cloudy == (news is :clouds or (news is not :clear and old @is_cloudy))
   claim every name: Text {
     if @roster.given(name) is some(target) {
@@ -643,7 +647,7 @@ fn Driver.take_news(edit self, news: News, is_for_record: Bool) {
     }
   }
 
-  if is_for_record { _ = @keep(record.entry_for(news), @looked_at) }
+  if record_at is some(at) { _ = @keep(record.entry_for(news), at) }
   match news {
     :clouds => log("clouds have come")
     :clear => log("the sky is clear")

@@ -805,3 +805,33 @@ test "a recorded cancel for a target that the file no longer has is ignored" {
   summary = observe_with_both([target("a")], [], [], record_of([], [(0s, cancel("dropped"))]))
   expect has_logged("ignored a cancel for dropped") and summary.counts() == [1]
 }
+
+test "the file's cancel holds in a rehearsal that carries on from the record's last line" {
+  (targets, filed) = ([target("a", 3)], [(100s, cancel("a"))])
+  _ = observe_on_record(targets, filed)
+  Station.restart(0s)
+  Station.time = Station.recorded().resumes_at(dusk)
+  _ = observe_on_record(targets, filed)
+  expect Station.lines == [
+    "19:01:40  carrying on from frame 2",
+    "19:01:40  canceled a",
+    "19:01:40  plan: nothing more to observe",
+  ]
+
+  expect recorded_events() == ["19:00:40 expose", "19:01:40 cancel"]
+}
+
+test "the file's cancel of a live request holds after a crash, though a delay hid their order" {
+  Station.disk_delays = [10m]  // That's for the live clouds.
+  Station.crash_at = dusk + 20m
+  filed = [(3m, cancel("burst"))]
+  live = [(10s, News.clouds), (1m, News.clear), (2m, News.urgent(target("burst")))]
+  expect observe_on_record([], filed, live[..] + [(1h, News.clear)]).canceled.has("burst")
+  Station.restart(1m)
+  expect observe_on_record([], filed).canceled.has("burst") and Station.typed_at.is_empty()
+}
+
+test "the file's cancel isn't recorded if it's old news" {
+  _ = observe_on_record([target("a")], [(each(-1h, 0s), cancel("a"))])
+  expect has_logged("canceled a") and Station.add_to_record never called
+}

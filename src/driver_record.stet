@@ -54,3 +54,9 @@ fn Driver.is_overruled(self, live: News) -> Bool {
       bulletin.at <= @looked_at and bulletin.news.value is :clouds | :clear
     })?.news.value == :clouds
 }
+
+// Of the file's news, only a cancel is recorded. The next run might otherwise start before it, or
+// take it in ahead of the live request that it canceled.
+fn Driver.time_to_record(self, filed: Bulletin) -> Moment? {
+  if filed.news.value is :cancel(_) and filed.at > @old_news_until { filed.at } else { none }
+}

@@ -191,16 +191,21 @@ pub fn Record.credit(self, target: Target) -> Int {
 // All of the record's news, and what the night's file has up to `now`, in order of time. Clouds
 // come last in a tie, so that they win it.
 pub fn Record.news_so_far(self, filed: [Bulletin], now: Moment) -> List<Bulletin> {
-  due = filed.filter(bulletin => @has_come(bulletin, now)).map(bulletin => {
+  due = filed.filter(bulletin => @has_come(bulletin, now) and not @has_copy_of(bulletin))
+  timed = due.map(bulletin => {
     Bulletin { ..bulletin, at: min(bulletin.at, @retracted_at(bulletin) else bulletin.at) }
   })
 
-  (due + @news).sorted_by(bulletin => (bulletin.at, bulletin.news.value is :clouds))
+  (timed + @news).sorted_by(bulletin => (bulletin.at, bulletin.news.value is :clouds))
 }
 
 // Whether this news of the night's file had come by `now`.
 pub fn Record.has_come(self, filed: Bulletin, now: Moment) -> Bool {
   filed.at <= now or @retracted_at(filed) is not none
+}
+
+fn Record.has_copy_of(self, filed: Bulletin) -> Bool {
+  filed.news.value is :cancel(cancel) and @canceled_at.get(cancel.name) == filed.at
 }
 
 // When the record cancels this news, if it's an urgent request. The request must have come by then,
