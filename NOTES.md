@@ -105,8 +105,8 @@
 - A cancel in NIGHT is recorded with its own `at`, unless the run began after it and it's no later
   than dusk or the record's latest line. If the line's time had to be put later, the next run finds
   that cancel twice, and logs one as ignored.
-- If the record cancels one of NIGHT's urgent requests, a run takes both in at the start, even if
-  that request's `at` has been moved later or the clock has been set back.
+- If the record cancels an urgent request, a run takes both in at the start, the request first, even
+  if its `at` in NIGHT has been moved later or the clock has been set back.
 
 ### The record
 

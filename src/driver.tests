@@ -835,3 +835,8 @@ test "the file's cancel isn't recorded if it's old news" {
   _ = observe_on_record([target("a")], [(each(-1h, 0s), cancel("a"))])
   expect has_logged("canceled a") and Station.add_to_record never called
 }
+
+test "a recorded cancel holds, though the clock was set back since the recorded request" {
+  past = record_of([], [(2h, :urgent(target("burst"))), (1h, cancel("burst"))])
+  expect observe_with_both([], [], [], past).canceled.has("burst") and Station.typed_at.is_empty()
+}

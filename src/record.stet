@@ -45,6 +45,7 @@ pub type Record {
   pub readonly news: List<Bulletin> = [],
   latest: Moment? = none,
   saved: Map<Text, List<Exposure>> = Map(),  // by the target's name
+  requested_at: Map<Text, Moment> = Map(),   // the latest urgent request for each name
   canceled_at: Map<Text, Moment> = Map(),    // the first cancel of each name
 }
   // No number is there twice.
@@ -134,7 +135,7 @@ fn Record.add(edit self, line: Line, number: Int) {
     :clouds => @add_news(:clouds, line.at)
     :clear => @add_news(:clear, line.at)
     :urgent(target) => @add_news(:urgent(target), line.at)
-    :cancel(cancel) => @add_news(:cancel(cancel), line.at)
+    :cancel(cancel) => @add_cancel(cancel, line.at)
   }
 
   @latest = max(line.at, @latest else line.at)
@@ -163,7 +164,14 @@ fn Record.mark_saved(edit self, frame: Int, line: Int) {
 
 fn Record.add_news(edit self, news: News, at: Moment) {
   @news.push(Bulletin { at, news: format.Flat(news) })
-  if news is :cancel(cancel) { _ = @canceled_at.get_or_insert(cancel.name, at) }
+  if news is :urgent(target) { @requested_at[target.name] = at }
+}
+
+// It comes after the request that it canceled, even if the clock was set back between the two.
+fn Record.add_cancel(edit self, cancel: Cancel, written_at: Moment) {
+  at = max(written_at, @requested_at.get(cancel.name) else written_at)
+  _ = @canceled_at.get_or_insert(cancel.name, at)
+  @add_news(:cancel(cancel), at)
 }
 
 // It's 0 if there's none.
