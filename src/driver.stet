@@ -294,6 +294,7 @@ fn Driver.drive(edit self) -> Ending {
 
     // Live news doesn't say when it came. If the file's is due too, clouds have the last word.
     if ends_in_clouds(events) { @take_due_bulletins() }
+    @take_retracted_requests(events)
     if @handle_all(events) is some(ending) { return ending }
     @take_due_bulletins()
     @book()
@@ -364,6 +365,21 @@ fn Driver.take_due_bulletins(edit self) {
 
     @take_news(bulletin.news.value, record_at: @time_to_record(bulletin))
     _ = @bulletins.pop()
+  }
+}
+
+// After a delay, the file's urgent request may be due at the same look as its live cancel. It goes
+// first, or the cancel would be ignored.
+fn Driver.take_retracted_requests(edit self, events: [Event]) {
+  for event in events {
+    :news(:cancel(cancel)) = event else continue
+    at = @bulletins.find_last_where(bulletin => {
+      bulletin.at <= @looked_at
+        and bulletin.news.value is :urgent(target)
+        and target.name == cancel.name
+    }) else continue
+
+    @take_news(@bulletins.remove(at).news.value, record_at: none)
   }
 }
 

@@ -840,3 +840,16 @@ test "a recorded cancel holds, though the clock was set back since the recorded 
   past = record_of([], [(2h, :urgent(target("burst"))), (1h, cancel("burst"))])
   expect observe_with_both([], [], [], past).canceled.has("burst") and Station.typed_at.is_empty()
 }
+
+test "a live cancel of the file's request holds, though both came during a delay" {
+  Station.stalls = [10m]
+  filed = [(1m, News.urgent(target("burst"))), (2m, News.clouds)]
+  summary = observe_with_both([target("a")], filed, [(90s, :clear), (3m, cancel("burst"))])
+  expect summary.canceled.keys() == ["burst"] and not has_logged("ignored")
+  expect Station.type_command never called  // The file's clouds still have the last word.
+}
+
+test "a live cancel that comes before the file's request is ignored" {
+  _ = observe_with_both([], [(1h, :urgent(target("burst")))], [(1h - 1us, cancel("burst"))])
+  expect has_logged("ignored a cancel for burst") and Station.saved == ["burst"]
+}
