@@ -290,7 +290,10 @@ fn targets_of(sketches: [Sketch]) -> List<Target> {
 type Lag = Int where 0 <= it <= 3000
 type Gap = Int where 0 <= it <= 1200
 type Stall = Int where 0 <= it <= 20  // minutes
-type Story = clouds | clear | urgent(Sketch)
+type Story = clouds | clear | urgent(Sketch) | cancel(Victim)
+
+// An urgent request is named after its place among the stories, so it may be yet to come.
+type Victim = a | listed(Few) | urgent(Few)
 
 // Each story comes that many seconds after the one before.
 fn news_of(stories: [(Gap, Story)]) -> List<(Duration, News)> {
@@ -304,6 +307,9 @@ fn news_of(stories: [(Gap, Story)]) -> List<(Duration, News)> {
           :clouds => :clouds
           :clear => :clear
           :urgent(sketch) => :urgent(sketch.named("urgent{at}"))
+          :cancel(:a) => cancel("a")
+          :cancel(:listed(number)) => cancel("t{number - 1}")
+          :cancel(:urgent(number)) => cancel("urgent{at + 2 - number}")
         },
       )
     )
@@ -683,6 +689,7 @@ test "however runs end and however slow the disk is, the rules hold and the coun
   for sitting in sittings.first_items(5) {
     summary = sitting.run_night(Night { dusk, dawn: ten_hours.dawn, targets, news: filed })
     expect summary.counts().sum() == Station.saved.size
+    expect summary.canceled == Set.of(Station.canceled)
     for (wanted, confirmed) in summary.results {
       expect confirmed == Station.saved.count(name => name == wanted.name)
     }
@@ -852,4 +859,42 @@ test "a live cancel of the file's request holds, though both came during a delay
 test "a live cancel that comes before the file's request is ignored" {
   _ = observe_with_both([], [(1h, :urgent(target("burst")))], [(1h - 1us, cancel("burst"))])
   expect has_logged("ignored a cancel for burst") and Station.saved == ["burst"]
+}
+
+test "a target is canceled just if its cancel came once it was known, and nothing starts after that" (
+  sketches: [Sketch],
+  stories: [(Gap, Story)],
+  is_live: Bool,
+) {
+  Station.hears_news_all_night = true
+  targets = targets_of(sketches) + [target("a", exposures: 12, shutter: 5m)]
+  news = news_of(stories).filter(((after, _)) => after < 10h)
+  summary = observe(targets, news, is_live)
+  var known = Set.of(targets.map(listed => Text(listed.name))), canceled = Set<Text>()
+  for (after, what) in news {
+    if what is :urgent(asked) { _ = known.add(asked.name) }
+    if what is :cancel(named) and known.has(named.name) {
+      _ = canceled.add(named.name)
+      expect Station.starts_of(named.name).all(start => start <= dusk + after)
+    }
+  }
+
+  expect summary.canceled == canceled
+}
+
+// A cancel is 1 ms off the second, so it never comes with other news.
+test "when a cancel brings the key, it's for that target's own exposure" (
+  sketches: [Sketch],
+  stories: [(Gap, Story)],
+  is_live: Bool,
+) {
+  news = news_of(stories)
+    .map(((after, what)) => (if what is :cancel(_) { after + 1ms } else { after }, what))
+    .sorted_by(((after, _)) => after)
+
+  _ = observe(targets_of(sketches) + [target("a", exposures: 12, shutter: 5m)], news, is_live)
+  for (name, moment) in Station.interrupted {
+    causes = news.filter(((after, _)) => dusk + after == moment).map(((_, what)) => what)
+    expect causes.any(what => what is not :cancel(_) or what == cancel(name))
+  }
 }

@@ -1,7 +1,7 @@
 // An observatory in simulated time. It checks the night's rules from the console's side, at every
 // keystroke, and calls nothing of the driver's to do so.
 import ./ledger { Activity }
-import ./night { Bulletin, Position, Target }
+import ./night { Bulletin, Name, Position, Target }
 import ./protocol { Command, Reply }
 import ./record { Entry, Opening, Record }
 import ./samples { dusk }
@@ -42,6 +42,8 @@ pub shared type MockStation {
   pub has_disk_failed: Bool = false,
   pub hears_news_all_night: Bool = false,
   live_requests: List<Text> = [],  // the names of the urgent requests that came on standard input
+  live_cancels: List<Text> = [],
+  pub canceled: List<Text> = [],  // the targets that the log of any run has called canceled
   has_ended_news: Bool = false,
   pub stop_at: Moment? = none,
   pub crash_at: Moment? = none,
@@ -49,6 +51,7 @@ pub shared type MockStation {
   pub saved: List<Text> = [],          // the target of each image whose confirmation was delivered
   started: List<(Text, Moment)> = [],  // each exposure's target, and when it was typed
   pub keys: Int = 0,
+  pub interrupted: List<(Name, Moment)> = [],  // each key's target, and when it was pressed
   pub time: Moment = dusk,
   pub dawn: Moment = dusk + 10h,
   pub spent: Map<Activity, Duration> = Map(),  // what the console did while the driver waited
@@ -88,6 +91,7 @@ pub fn MockStation.restart(edit self, after: Duration) {
     record_file: @record_file,
     frames: @frames,
     saved: @saved,
+    canceled: @canceled,
   }
 }
 
@@ -95,6 +99,10 @@ pub fn MockStation.restart(edit self, after: Duration) {
 fn MockStation.is_on_record(self, line: Str) -> Bool {
   if @record_file.is_empty() or @has_disk_failed { return true }
   if line.contains("  confirmed ") { return @recorded().frames.last()?.is_saved == true }
+  if line.cut_text("  canceled ").1 is some(name) and @live_cancels.has(name) {
+    return @recorded().news.any(each => each.news.value is :cancel(cancel) and cancel.name == name)
+  }
+
   (_, some(name)) = line.cut_text("  urgent request for ") else return true
   not @live_requests.has(name)
     or @recorded().news.any(each => each.news.value is :urgent(asked) and asked.name == name)
@@ -191,6 +199,11 @@ pub MockStation is Station {
       @output.clear()  // That was only idle talk.
     }
 
+    aim = match command {
+      :slew(target) | :expose(_, target) => target.name
+    }
+
+    expect not @canceled.has(aim)
     expect not @has_disk_failed
     expect @output.is_empty()  // The console is at its prompt.
     @typed_at.push(@time)
@@ -220,6 +233,7 @@ pub MockStation is Station {
   fn press_interrupt(edit self) {
     expect @time < @shutter_closes and not @is_mid_line()
     @keys += 1
+    @interrupted.push(((@started.last() else panic("nothing was exposed")).0, @time))
     if @quirk is :deaf { return }
     @output.clear()
     @shutter_closes = @time
@@ -246,6 +260,7 @@ pub MockStation is Station {
 
     while @live_news.first() is some(next) and next.at <= @time {
       if next.news.value is :urgent(target) { @live_requests.push(target.name) }
+      if next.news.value is :cancel(cancel) { @live_cancels.push(cancel.name) }
       events.push(:news(@live_news.remove(0).news.value))
     }
 
@@ -279,6 +294,7 @@ pub MockStation is Station {
   fn log(edit self, line: Str) {
     expect @is_on_record(line)
     @lines.push(line)
+    if line.cut_text("  canceled ").1 is some(name) { @canceled.push(name) }
     if not @stalls.is_empty() { @time += @stalls.remove(0) }
   }
 }
