@@ -4,7 +4,7 @@ part driver_record, driver_terms
 import ./ledger { Activity, Ledger }
 import ./night { Bulletin, News, Night, Target }
 import ./planner { Outset, Visit }
-import ./protocol { Reply, is_readout_open }
+import ./protocol { Command, Reply, is_readout_open }
 import ./record { Entry, Record, Saved }
 import ./report
 import ./roster { Roster }
@@ -84,6 +84,12 @@ type Driver {
 
   claim @record_failure is none or @is_stopping
 
+  // A canceled target stays so, and is in no plan.
+  claim every method { has_every_cancel(@roster) }
+  claim if @plan is some(visits) {
+    every visit in visits { not @roster.canceled.has(visit.target.name) }
+  }
+
   // Only news changes the sky, and nothing takes back a stop.
   claim every method except [take_news] { follows_news(old @is_cloudy, @is_cloudy) }
   claim every method { @is_stopping or not old @is_stopping }
@@ -147,6 +153,12 @@ pub fn run(tonight: Night, timing: Timing, past: Record? = none) -> Summary {
   claim before Station.type_command(command) {
     if command is :expose(frame, target) and past is not none { is_on_record(frame, target) }
   }
+
+  // Once a target has been canceled, no move to it and no exposure of it is typed.
+  claim before Station.type_command(command) { not has_been_canceled(aim_of(command)) }
+
+  // Only news that has yet to be weighed can bring the key.
+  claim never uses Station.press_interrupt except [Driver.weigh_news]
 
   // Only the step that minds the clouds and the stop can type.
   claim never uses Station.type_command except [Driver.take_next_step]
@@ -252,6 +264,7 @@ fn Driver.drive(edit self) -> Ending {
     }
   }
 
+  claim before Station.type_command(command) { not has_been_canceled(aim_of(command)) }
   claim every name: Text {
     if @roster.given(name) is some(target) { is_known(old self, target) }
   }
@@ -269,7 +282,7 @@ fn Driver.drive(edit self) -> Ending {
   loop {
     invariant follows_news(old @is_cloudy, @is_cloudy)
     invariant @session.heard == old @session.heard + replies_delivered()
-    invariant @roster.keeps_all_of(old @roster)
+    invariant @roster.keeps_all_of(old @roster) and has_every_cancel(@roster)
     invariant @session.last_frame >= old @session.last_frame
     invariant is_above_all_typed(@session.last_frame + 1)
     invariant if @announcement is some(made) { is_on_record(@session.last_frame + 1, made.target) }
@@ -371,7 +384,27 @@ fn Driver.take_due_bulletins(edit self) {
 // After a delay, the file's urgent request may be due at the same look as its live cancel. It goes
 // first, or the cancel would be ignored.
 fn Driver.take_retracted_requests(edit self, events: [Event]) {
+  claim every target: Target {
+    if is_announced(@bulletins, target) { is_announced(old @bulletins, target) }
+  }
+
+  claim every name: Text {
+    if @roster.given(name) is some(target) {
+      identical((old @roster).given(name), target) or is_announced(old @bulletins, target)
+    }
+  }
+
   for event in events {
+    invariant every target: Target {
+      if is_announced(@bulletins, target) { is_announced(old @bulletins, target) }
+    }
+
+    invariant every name: Text {
+      if @roster.given(name) is some(target) {
+        identical((old @roster).given(name), target) or is_announced(old @bulletins, target)
+      }
+    }
+
     :news(:cancel(cancel)) = event else continue
     at = @bulletins.find_last_where(bulletin => {
       bulletin.at <= @looked_at
@@ -401,6 +434,7 @@ fn Driver.outset(self, at: Moment) -> Outset { Outset { at, pointing: @session.p
 
 fn Driver.take_next_step(edit self) -> Next {
   claim if old @is_cloudy or old @is_stopping { Station.type_command never called }
+  claim before Station.type_command(command) { not (old @roster).canceled.has(aim_of(command)) }
   claim @is_cloudy == old @is_cloudy
   claim @is_stopping == (old @is_stopping or Station.add_to_record returned :failed(_))
 
@@ -512,6 +546,8 @@ fn Driver.note_command(edit self, expected: Duration) {
 // Decides the fate of the exposure that's under way, if any. Returns false if it has to look again
 // soon, because the key was wanted while the console was printing.
 fn Driver.weigh_news(edit self) -> Bool {
+  claim old @has_unweighed_news or Station.press_interrupt never called
+
   if not @has_unweighed_news or @session.stage is not :exposing | :reading_out { return true }
   job = copy (@session.job else return true)
   if not @session.can_interrupt(@timing, Station.now()) {
@@ -539,6 +575,8 @@ fn Driver.report_held_key(edit self, job: Job) {
 }
 
 fn Driver.verdict_on(self, job: Job) -> Verdict {
+  claim (result is :canceled) == @roster.canceled.has(job.target.name)
+
   if @roster.canceled.has(job.target.name) { return :canceled }
   if @is_stopping { return :stopping }
   now = Station.now()
@@ -610,6 +648,10 @@ fn Driver.handle(edit self, event: Event) -> Ending? {
   claim if event is :console_lost(_) { result is some(:console_failed(_)) } else { result is none }
   claim if event is :news(:clouds) { @is_cloudy }
   claim if event is :stop { @is_stopping }
+  claim if event is :news(:cancel(cancel)) and (old @roster).given(cancel.name) is not none {
+    @roster.canceled.has(cancel.name)
+  }
+
   claim @session.heard == old @session.heard + if event is :reply(reply) { [reply] } else { [] }
   claim every name: Text {
     if @roster.given(name) is some(target) {
@@ -646,6 +688,17 @@ fn Driver.take_news(edit self, news: News, record_at: Moment?) {
     }
   }
 
+  // A cancel is for the target of that name, if there is one, and for no other.
+  claim every name: Text {
+    is_named = news is :cancel(cancel) and cancel.name == name and @roster.given(name) is not none
+    @roster.canceled.has(name) == (is_named or (old @roster).canceled.has(name))
+  }
+
+  // It never puts another target's exposure in question, unless it can't be recorded.
+  claim if news is :cancel(cancel) and (old @session.job)?.target.name != cancel.name {
+    @has_unweighed_news == old @has_unweighed_news or Station.add_to_record returned :failed(_)
+  }
+
   // A weather station may say the same thing every minute.
   if news == if @is_cloudy { :clouds } else { :clear } { return }
   @book()
@@ -663,6 +716,7 @@ fn Driver.take_news(edit self, news: News, record_at: Moment?) {
     }
   }
 
+  @plan = none
   if record_at is some(at) { _ = @keep(record.entry_for(news), at) }
   match news {
     :clouds => log("clouds have come")
@@ -670,8 +724,6 @@ fn Driver.take_news(edit self, news: News, record_at: Moment?) {
     :urgent(target) => log("urgent request for {target.name}")
     :cancel(cancel) => log("canceled {cancel.name}")
   }
-
-  @plan = none
 
   // Weighing an exposure again without another target could tip it toward an urgent request.
   if news is :cancel(cancel) and @session.job?.target.name != cancel.name { return }

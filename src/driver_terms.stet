@@ -88,3 +88,17 @@ spec fn is_on_record(frame: Int, target: Target) -> Bool {
       and identical((kept.ra, kept.dec), (target.ra, target.dec))
   }
 }
+
+spec fn aim_of(command: Command) -> Text {
+  match command {
+    :slew(target) | :expose(_, target) => target.name
+  }
+}
+
+spec fn has_been_canceled(name: Text) -> Bool {
+  any Roster.cancel(_, named) returned is_taken { is_taken and named == name }
+}
+
+spec fn has_every_cancel(roster: Roster) -> Bool {
+  every name: Text { roster.canceled.has(name) or not has_been_canceled(name) }
+}

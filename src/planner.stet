@@ -14,6 +14,14 @@ pub data Visit { target: Target, is_urgent: Bool, count: Int, start: Moment }
 
 pub fn Visit.end(self, timing: Timing) -> Moment { @start + timing.slot(@target) * @count }
 
+spec fn is_requested(requests: [Request], name: Text) -> Bool {
+  any request in requests { request.target.name == name }
+}
+
+spec fn goes_to(visits: [Visit], name: Text) -> Bool {
+  any visit in visits { visit.target.name == name }
+}
+
 // When the telescope is next free, and what it then points at, if that's known.
 pub data Outset { at: Moment, pointing: Target? = none }
 
@@ -25,14 +33,26 @@ pub fn ranked(requests: [Request]) -> List<Request> {
 }
 
 pub fn plan(timing: Timing, requests: [Request], outset: Outset) -> List<Visit> {
+  claim every name: Text {
+    if goes_to(result, name) { is_requested(requests, name) }
+  }
+
   var route = Route { timing, outset: Outset { ..outset, at: max(outset.at, timing.dusk) } }
   in_order = ranked(requests)
   for request in in_order {
+    invariant every name: Text {
+      if goes_to(route.visits, name) { is_requested(requests, name) }
+    }
+
     if request.is_urgent { route.add(request) }
   }
 
   route.pin_urgent_visits()
   for request in in_order {
+    invariant every name: Text {
+      if goes_to(route.visits, name) { is_requested(requests, name) }
+    }
+
     if not request.is_urgent { route.add(request) }
   }
 
@@ -67,11 +87,19 @@ fn Offer.beats(self, other: Offer) -> Bool {
 }
 
 fn Route.pin_urgent_visits(edit self) {
+  claim every name: Text {
+    if goes_to(@visits, name) { goes_to(old @visits, name) }
+  }
+
   @are_urgent_visits_pinned = true
   @retime()
 }
 
 fn Route.add(edit self, request: Request) {
+  claim every name: Text {
+    if goes_to(@visits, name) { goes_to(old @visits, name) or name == request.target.name }
+  }
+
   var wanted = request.wanted
   while wanted > 0 {
     offer = @best_offer(request, wanted) else return
@@ -144,6 +172,10 @@ fn Route.state_at(self, place: Place) -> (Moment, read Target?) {
 }
 
 fn Route.accept(edit self, request: Request, offer: Offer) {
+  claim every name: Text {
+    if goes_to(@visits, name) { goes_to(old @visits, name) or name == request.target.name }
+  }
+
   var at = offer.place.at
   if offer.place.split > 0 {
     head = Visit { ..@visits[at], count: offer.place.split }
@@ -158,6 +190,9 @@ fn Route.accept(edit self, request: Request, offer: Offer) {
 }
 
 fn Route.retime(edit self) {
+  claim @visits.size == old @visits.size
+  claim every at in 0..@visits.size { @visits[at].target.name == (old @visits)[at].target.name }
+
   var idle = List<Duration>()
   for at in 0..@visits.size {
     (free_at, pointing) = @state_at(Place { at, split: 0 })

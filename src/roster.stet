@@ -9,12 +9,13 @@ type Entry { target: Target, is_urgent: Bool, rests_until: Moment? = none, pause
 pub type Roster { entries: Map<Text, Entry>, pub readonly canceled: Set<Text> = Set() }
   claim every name, entry in @entries { entry.target.name == name }
 
-  // A target stays as the scripter gave it.
+  // A target stays as the scripter gave it, and nothing takes back a cancel.
   claim every method { @keeps_all_of(old self) }
 
 pub spec fn Roster.keeps_all_of(self, earlier: Roster) -> Bool {
   every name: Text {
-    if earlier.given(name) is some(target) { identical(@given(name), target) }
+    (if earlier.given(name) is some(target) { identical(@given(name), target) })
+      and (@canceled.has(name) or not earlier.canceled.has(name))
   }
 }
 
@@ -46,7 +47,14 @@ pub fn Roster.add_urgent(edit self, target: Target) -> Bool {
 }
 
 // Returns false if the name isn't known, or is already canceled.
-pub fn Roster.cancel(edit self, name: Str) -> Bool { @entries.has(name) and @canceled.add(name) }
+pub fn Roster.cancel(edit self, name: Str) -> Bool {
+  claim result == (@given(name) is not none and not (old @canceled).has(name))
+  claim every other: Text {
+    @canceled.has(other) == ((old @canceled).has(other) or (result and other == name))
+  }
+
+  @entries.has(name) and @canceled.add(name)
+}
 
 pub fn Roster.targets(self) -> List<Target> {
   claim every target in result { identical(@given(target.name), target) }
@@ -68,6 +76,8 @@ pub fn Roster.requests(self, session: Session) -> List<Request> {
       and identical(request.target, Target { ..given, from: request.target.from })
       and 0 < request.wanted == given.exposures - session.total(given)
   }
+
+  claim every request in result { not @canceled.has(request.target.name) }
 
   // A target that lacks exposures is only left out if it's canceled, or is resting until its window
   // has closed.
