@@ -16,8 +16,8 @@ RECORD = ("--record", "record.jsonl")
 KEEPING = ("--rehearse", "1", *RECORD)
 
 
-def run(*arguments):
-    options = {"input": "", "capture_output": True, "text": True, "timeout": 2 * PATIENCE}
+def run(*arguments, news=""):
+    options = {"input": news, "capture_output": True, "text": True, "timeout": 2 * PATIENCE}
     return subprocess.run([PROGRAM, *arguments], **options)
 
 
@@ -55,6 +55,41 @@ def a_killed_run_is_carried_on():
         output = night.finish(0)
         assert output[9:].startswith("carrying on from frame 3"), output
         assert "a 2 of 2 burst 1 of 1" in output, output
+
+
+def a_cancel_presses_the_key_and_outlasts_a_kill():
+    later = {**target("b", 600), "from": "2027-01-07T21:00:00Z"}
+    with Night([target("a", 600, exposures=3), later], clock=KEEPING) as night:
+        night.arrive()
+        night.expect_command("expose 1 600 a")
+        night.say("EXPOSING 1\nREADOUT 1\nSAVED 1\ntcs> ")
+        night.expect_command("expose 2 600 a")
+        night.say("EXPOSING 2\n")
+        night.tell("cancel", name="b")
+        night.await_log("canceled b")
+        night.expect_silence()
+        night.tell("cancel", name="a")
+        night.expect_signal("INT")
+        night.await_log("interrupting a: it was canceled")
+
+    edited = [target("a", 600, exposures=3), target("b", 60, ra=12)]
+    with Night(edited, takes_news=False, clock=KEEPING) as night:
+        output = night.finish(0)
+        assert "a 1 of 3 (canceled) b 0 of 1 (canceled)" in output, output
+        assert "moving to" not in output, output
+
+
+def many_cancels_are_recorded_and_carried_on():
+    listed = [target(f"t{number}", 60) for number in range(10_000)]
+    cancels = [{"event": "cancel", "name": each["name"]} for each in listed]
+    filed = [{"at": "2027-01-07T19:00:00Z", **cancel} for cancel in cancels[200:]]
+    write_night(listed, news=[{"at": "2027-01-07T18:00:00Z", "event": "clouds"}, *filed])
+    live = "".join(json.dumps(cancel) + "\n" for cancel in cancels)
+    for news, ignored in [(live, 9_800), ("", 0)]:
+        done = run("run", "night.json", *KEEPING, news=news)
+        assert done.returncode == 0 and done.stdout.count(" (canceled)\n") == 10_000, done.stderr
+        assert done.stdout.count("ignored a cancel") == ignored and len(recorded()) == 201
+    assert run("plan", "night.json", *RECORD).stdout.split() == "start end target exposures".split()
 
 
 def a_console_that_outlives_its_driver_holds_no_lock():
@@ -149,6 +184,8 @@ for check in [
     a_killed_run_is_carried_on,
     a_real_night_is_carried_on_by_the_real_clock,
     a_large_record_is_read_and_carried_on,
+    a_cancel_presses_the_key_and_outlasts_a_kill,
+    many_cancels_are_recorded_and_carried_on,
     a_console_that_outlives_its_driver_holds_no_lock,
     lambda: a_record_that_cannot_be_written_waits_for_readout(leave_room_for_half_a_line),
     lambda: a_record_that_cannot_be_written_waits_for_readout(
