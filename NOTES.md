@@ -102,9 +102,13 @@
 - If a delay hides whether a live cancel came after NIGHT's urgent request for that name, it's taken
   to have. Two items of NIGHT's news with the same `at` come in the file's order.
 - A cancel whose name couldn't be a target's is malformed. One that's ignored isn't recorded.
-- A cancel in NIGHT is recorded with its own `at`, unless the run began after it and it's no later
-  than dusk or the record's latest line. If the line's time had to be put later, the next run finds
-  that cancel twice, and logs one as ignored.
+- A cancel in NIGHT is recorded with its own `at`, so a rehearsal carries on from no earlier than
+  that. If the line's time had to be put later, as when two share an `at`, the next run finds that
+  cancel twice, and logs one as ignored.
+- It isn't recorded if it was due when the run began, and is no later than dusk or the record's
+  latest line. Any later run takes it in from NIGHT, for as long as it's there.
+- A cancel that can't be recorded stops the night like any other line. That stop interrupts
+  whichever exposure is under way.
 - If the record cancels an urgent request, a run takes both in at the start, the request first, even
   if its `at` in NIGHT has been moved later or the clock has been set back.
 
