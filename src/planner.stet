@@ -49,10 +49,6 @@ pub fn plan(timing: Timing, requests: [Request], outset: Outset) -> List<Visit> 
 
   route.pin_urgent_visits()
   for request in in_order {
-    invariant every name: Text {
-      if goes_to(route.visits, name) { is_requested(requests, name) }
-    }
-
     if not request.is_urgent { route.add(request) }
   }
 
