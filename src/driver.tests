@@ -630,6 +630,12 @@ test "an exposure that's put off for long gets a new line" {
   expect typed_frames() == [2, 3]
 }
 
+test "clouds that clear while their line is written don't cost the exposure" {
+  Station.disk_delays = [0s, each(500ms, 3s)]
+  summary = observe_on_record([target("a")], [], [(100s, :clouds), (100.2s, :clear)])
+  expect summary.counts() == [1] and Station.keys == 0
+}
+
 test "a disk that's always slow delays the night, and wastes no frame" {
   delay = each(900ms, 3s, 5m)
   Station.disk_delays = List.filled(6, delay)

@@ -182,6 +182,32 @@ def clouds_that_come_while_the_driver_is_suspended_start_nothing():
         night.expect_command("slew 10 20")
 
 
+def news_that_waits_on_a_terminal_starts_nothing(event, **fields):
+    with Night([target("a", 600)], has_news_terminal=True) as night:
+        night.expect_command("slew 10 20")
+        with night.frozen():
+            night.say("SLEWING\nTRACKING\ntcs> ")
+            for _ in range(3):
+                night.tell("clear")  # A read of a terminal takes one line.
+            night.tell(event, **fields)
+            night.expect_silence(0.1)
+        night.expect_silence()
+
+
+def clouds_that_cleared_on_a_terminal_during_a_delay_press_nothing():
+    with Night([target("a", 600)], has_news_terminal=True) as night:
+        night.arrive()
+        night.expect_command("expose 1 600 a")
+        night.say("EXPOSING 1\n")
+        night.expect_silence(0.1)
+        with night.frozen():
+            night.tell("clouds")
+            night.tell("clear")
+            night.expect_silence(0.1)
+        night.await_log("the sky is clear")
+        night.expect_silence()
+
+
 def a_signal_to_the_drivers_group_waits_for_readout(number):
     with Night([target("a", 600, exposures=2)]) as night:
         night.arrive()
@@ -268,6 +294,9 @@ a_status_line_does_not_hold_the_key_back()
 clouds_that_come_with_the_prompt_start_nothing()
 clouds_that_come_after_a_prompt_during_a_delay_start_nothing()
 clouds_that_come_while_the_driver_is_suspended_start_nothing()
+news_that_waits_on_a_terminal_starts_nothing("clouds")
+news_that_waits_on_a_terminal_starts_nothing("cancel", name="a")
+clouds_that_cleared_on_a_terminal_during_a_delay_press_nothing()
 for stop in [signal.SIGINT, signal.SIGTERM, signal.SIGHUP, signal.SIGQUIT]:
     a_signal_to_the_drivers_group_waits_for_readout(stop)
 a_lost_log_waits_for_readout()

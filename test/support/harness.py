@@ -32,8 +32,10 @@ def write_night(targets, **rest):
 
 class Night:
     def __init__(self, targets, takes_news=True, clock=("--rehearse", "1"), log=subprocess.PIPE,
-                 **bounds):
+                 has_news_terminal=False, **bounds):
         write_night(targets, **bounds)
+        self.news_terminal = os.openpty() if has_news_terminal else ()
+        news = self.news_terminal[1] if has_news_terminal else subprocess.PIPE
         with open("console", "w") as file:
             file.write(f"#!/bin/sh\nexec {shlex.join([sys.executable, RELAY])}\n")
         os.chmod("console", 0o755)
@@ -45,7 +47,7 @@ class Night:
             listener.settimeout(PATIENCE)
             self.driver = subprocess.Popen(
                 [PROGRAM, "run", "night.json", *clock, "--console", "./console"],
-                stdin=subprocess.PIPE, stdout=log, stderr=subprocess.PIPE,
+                stdin=news, stdout=log, stderr=subprocess.PIPE,
                 bufsize=0, start_new_session=True)
             self.relay, _ = listener.accept()
         self.relay.settimeout(PATIENCE)
@@ -62,13 +64,15 @@ class Night:
         self.driver.kill()
         self.driver.wait()
         self.relay.close()
-        os.close(self.terminal)
+        for terminal in [self.terminal, *self.news_terminal]:
+            os.close(terminal)
 
     def say(self, text):
         os.write(self.terminal, text.encode())
 
     def tell(self, event, **fields):
-        self.driver.stdin.write(json.dumps({"event": event, **fields}).encode() + b"\n")
+        feed = self.news_terminal[0] if self.news_terminal else self.driver.stdin.fileno()
+        os.write(feed, json.dumps({"event": event, **fields}).encode() + b"\n")
 
     @contextlib.contextmanager
     def frozen(self):
