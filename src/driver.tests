@@ -702,6 +702,20 @@ test "however runs end and however slow the disk is, the rules hold and the coun
   }
 }
 
+// The mock checks that no news is waiting at each command, and at each key.
+test "however thick the news is and whatever holds the driver up, it acts on all of it" (
+  stories: [(Pause, Story)],
+  disk_delays: [Pause],
+  stalls: [Pause],
+) {
+  Station.disk_delays = disk_delays.map(pause => 250ms * pause)
+  Station.stalls = stalls.map(pause => 2s * pause)
+  news = news_of(stories.map(((pause, story)) => (Gap(pause), story)))
+  live = news.map(((after, what)) => (45s + after / 4, what))
+  summary = observe_on_record([target("a", exposures: 3)], [], live)
+  expect summary.counts().sum() == Station.saved.size
+}
+
 test "the file's clouds still overrule a live clear sky after a crash, if a delay hid which is newer" {
   Station.disk_delays = [10m]  // That's for the live clouds.
   Station.crash_at = dusk + each(5m, 1h)

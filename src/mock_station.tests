@@ -46,6 +46,7 @@ pub shared type MockStation {
   pub canceled: List<Text> = [],  // the targets that the log of any run has called canceled
   has_ended_news: Bool = false,
   pub stop_at: Moment? = none,
+  has_stopped: Bool = false,
   pub crash_at: Moment? = none,
   pub lines: List<Text> = [],
   pub saved: List<Text> = [],          // the target of each image whose confirmation was delivered
@@ -126,6 +127,9 @@ fn MockStation.is_cloudy(self) -> Bool {
 
 fn MockStation.has_unread_output(self) -> Bool { @output.any(happening => happening.at <= @time) }
 
+// A look takes up to a millisecond, and can't find what comes meanwhile.
+fn MockStation.has_unread_news(self) -> Bool { @live_news.any(each => each.at + 1ms < @time) }
+
 fn MockStation.is_mid_line(self) -> Bool { @shows_meter and @time < @shutter_closes }
 
 fn MockStation.activity(self) -> Activity {
@@ -204,7 +208,7 @@ pub MockStation is Station {
     }
 
     expect not @canceled.has(aim)
-    expect not @has_disk_failed
+    expect not @has_disk_failed and not @has_unread_news()
     expect @output.is_empty()  // The console is at its prompt.
     @typed_at.push(@time)
     @quirk = if @quirks.is_empty() { :normal } else { @quirks.remove(0) }
@@ -232,8 +236,12 @@ pub MockStation is Station {
 
   fn press_interrupt(edit self) {
     expect @time < @shutter_closes and not @is_mid_line()
+    name = copy (@started.last() else panic("nothing was exposed")).0
+
+    // No news can take back a stop or a cancel.
+    expect not @has_unread_news() or @has_stopped or @has_disk_failed or @canceled.has(name)
     @keys += 1
-    @interrupted.push(((@started.last() else panic("nothing was exposed")).0, @time))
+    @interrupted.push((name, @time))
     if @quirk is :deaf { return }
     @output.clear()
     @shutter_closes = @time
@@ -255,6 +263,7 @@ pub MockStation is Station {
     var events = List<Event>()
     if @stop_at is some(moment) and moment <= @time {
       @stop_at = none
+      @has_stopped = true
       events.push(:stop)
     }
 

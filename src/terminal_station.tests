@@ -1,7 +1,9 @@
 import exec { FakeExec, FakeStreams, Script, Scripts }
+import json
 import sim
 import system { FakeStdin }
 import unix { FakeProcess }
+import ./night { News }
 import ./samples { dusk }
 
 with Process = FakeProcess.new(), Stdin = FakeStdin.new([]), Logbook = logbook.Backlog.new()
@@ -46,4 +48,19 @@ test "a wait ends on time, or within a second of waking if the machine slept pas
   )
 
   expect awake_for <= Clock.monotonic() - began <= awake_for + 1s
+}
+
+type PieceSize = Int where 1 <= it <= 60
+
+test "one look finds all the news that's waiting, however little each read takes" (
+  reports: [Bool],
+  size: PieceSize,
+) with Exec, Scripts = FakeExec.new(), Net = FakeStreams.new(), StopSignals = NoSignals {} {
+  news = reports.map(is_cloudy => if is_cloudy { News.clouds } else { News.clear })
+  input = news.map(each => "{json.encode(each)}\n").join("")
+  Stdin.stays_open = true
+  for piece in input.bytes.chunks(size) { Stdin.read.answer_next(:ok(copy piece)) }
+  Exec.register("tcs", Script { steps: [:sleep(10h)] })
+  var station = TerminalStation.start("tcs", SkyClock.starting_at(dusk, 1))
+  expect station.next_events(dusk) == :ok(news.map(each => Event.news(each)))
 }
