@@ -36,6 +36,7 @@
 13. Once a target's cancel is taken in, no move to it and no exposure of it starts, in this run or
     when carrying on.
 14. A cancel is never the reason for interrupting another target's exposure.
+15. The driver acts on all the news that was waiting, wherever it comes from.
 
 ## Other rules that a user would notice
 
@@ -47,8 +48,13 @@
   look and the key. Only the console itself could close that gap.
 - Any unfinished line keeps the key back, since it may turn out to announce readout. So a console
   that always leaves one, such as a progress meter, is never interrupted.
-- A command is only typed within one second of a look at the news (in a rehearsal, within a
-  command's allowance). Clouds that come in that second are weighed like any during the exposure.
+- A command is only typed, and an exposure only weighed, within one second of a look at the news (in
+  a rehearsal, within a command's allowance), and with no wait for the disk since. Clouds that come
+  in that second are weighed like any during the exposure. The key for a stop or a cancel needs no
+  such look, since no news can take those back.
+- News that comes without a pause doesn't hold up the night. A look ends once it has read as much as
+  could have been waiting, which is the whole file after `< FILE`, and otherwise 1 MiB. Until the
+  feed does pause, later looks read 64 KiB, which is what an ordinary pipe holds.
 - A `LOST` after a `SAVED` for the same frame is logged, and the exposure still counts.
 - Urgent requests rank above all other targets. Then a higher priority wins, and then the window
   that closes first. In a plan, a lesser target may delay a better one but never costs it an

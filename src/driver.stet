@@ -32,10 +32,11 @@ type Driver {
   roster: Roster,
   session: Session,
   ledger: Ledger,
-  plan: List<Visit>? = none,     // It's none when a new one is needed.
-  planning_time: Duration = 0s,  // what the last plan took to make
-  answer_due: Moment,            // when the console should be back at its prompt
-  looked_at: Moment,             // when it last asked the station what had happened
+  plan: List<Visit>? = none,          // It's none when a new one is needed.
+  planning_time: Duration = 0s,       // what the last plan took to make
+  answer_due: Moment,                 // when the console should be back at its prompt
+  looked_at: Moment,                  // It has been told all that happened up to then.
+  has_waited_for_disk: Bool = false,  // since that look
   has_reported_delay: Bool = false,
   has_reported_held_key: Bool = false,
   reads_until: Moment? = none,  // for an answer whose time was up while the console was printing
@@ -303,7 +304,8 @@ fn Driver.drive(edit self) -> Ending {
     @book()
     wake_at = min(until, @bulletins.last()?.at else until)
     :ok(events) = Station.next_events(wake_at) else panic("nothing cancels the driver")
-    @looked_at = Station.now()
+    @looked_at = Station.looked_at()
+    @has_waited_for_disk = false
 
     // Live news doesn't say when it came. If the file's is due too, clouds have the last word.
     if ends_in_clouds(events) { @take_due_bulletins() }
@@ -432,6 +434,11 @@ fn log(line: Str) { Station.log("{report.clock(Station.now())}  {line}") }
 
 fn Driver.outset(self, at: Moment) -> Outset { Outset { at, pointing: @session.pointing } }
 
+// Whether news may be waiting, because the driver has been held up since its last look.
+fn Driver.is_behind(self, now: Moment) -> Bool {
+  @has_waited_for_disk or now - @looked_at > @timing.allowance()
+}
+
 fn Driver.take_next_step(edit self) -> Next {
   claim if old @is_cloudy or old @is_stopping { Station.type_command never called }
   claim before Station.type_command(command) { not (old @roster).canceled.has(aim_of(command)) }
@@ -461,8 +468,7 @@ fn Driver.take_next_step(edit self) -> Next {
   leave_at = max(@timing.opens(target) - move, @timing.dusk)
   if now < leave_at { return :wait(leave_at) }
 
-  // The driver may have been suspended, and clouds may have come meanwhile.
-  if now - @looked_at > @timing.allowance() { return :wait(now) }
+  if @is_behind(now) { return :wait(now) }
 
   // Any delay may have spoiled the plan, but for one that this command's own allowance covers.
   if not planner.still_fits(@timing, plan, @outset(now - @timing.allowance())) {
@@ -543,20 +549,24 @@ fn Driver.note_command(edit self, expected: Duration) {
   @exposing_before_job = @ledger.spent(:exposing)
 }
 
-// Decides the fate of the exposure that's under way, if any. Returns false if it has to look again
-// soon, because the key was wanted while the console was printing.
-fn Driver.weigh_news(edit self) -> Bool {
+// Decides the fate of the exposure that's under way, if any. If that has to wait for another look,
+// it returns when to take it.
+fn Driver.weigh_news(edit self) -> Moment? {
   claim old @has_unweighed_news or Station.press_interrupt never called
 
-  if not @has_unweighed_news or @session.stage is not :exposing | :reading_out { return true }
-  job = copy (@session.job else return true)
-  if not @session.can_interrupt(@timing, Station.now()) {
+  if not @has_unweighed_news or @session.stage is not :exposing | :reading_out { return none }
+  job = copy (@session.job else return none)
+  now = Station.now()
+  if not @session.can_interrupt(@timing, now) {
     log("finishing {job.target.name}: readout is too close, or has begun")
   } else {
+    // No news can take back a stop or a cancel, so those needn't wait for it.
+    is_settled = @is_stopping or @roster.canceled.has(job.target.name)
+    if @is_behind(now) and not is_settled { return now }
     verdict = @verdict_on(job)
     if verdict.interrupts and not @session.try_interrupt(@timing) {
       @report_held_key(job)
-      return false
+      return Station.now() + @timing.allowance()
     }
 
     decision = if verdict.interrupts { "interrupting" } else { "finishing" }
@@ -564,7 +574,7 @@ fn Driver.weigh_news(edit self) -> Bool {
   }
 
   @has_unweighed_news = false
-  true
+  none
 }
 
 // If readout came too close while the news was being weighed, the next look says that instead.
@@ -632,7 +642,7 @@ fn Driver.watch_console(edit self) -> Next {
 
   is_occupied = @session.job is not none or @session.stage is :reading_out
   if @is_stopping and not is_occupied { return :end(:stopped) }
-  if not @weigh_news() { return :wait(Station.now() + @timing.allowance()) }
+  if @weigh_news() is some(next_look) { return :wait(next_look) }
 
   // If the driver has been held up, the console's answer may just be unread.
   stuck_at = @answer_due + @timing.patience()

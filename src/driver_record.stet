@@ -16,6 +16,7 @@ fn Driver.keep(edit self, entry: Entry, moment: Moment) -> Bool {
   // No two lines share a time, or the next run would take them for a tie.
   at = if @recorded_at is some(previous) { max(moment, previous + 1us) } else { moment }
   @recorded_at = at
+  @has_waited_for_disk = true
   match Station.add_to_record(at, entry) {
     :kept => true
     :failed(reason) => {

@@ -290,6 +290,8 @@ pub MockStation is Station {
     :ok(events)
   }
 
+  fn looked_at(self) -> Moment { @time }
+
   fn add_to_record(edit self, at: Moment, entry: Entry) -> Station.add_to_record {
     expect not @record_file.is_empty() and not @has_disk_failed
     if not @disk_delays.is_empty() { @time += @disk_delays.remove(0) }

@@ -6,15 +6,33 @@ import tasks
 import ./night { News }
 import ./station { Event, replies_among }
 
-pub type NewsFeed { pub readonly is_open: Bool = true, lines: streams.LineReader }
+pub type NewsFeed {
+  pub readonly is_open: Bool = true,
+  pub readonly capacity: Int,  // the most bytes that can be waiting
+  lines: streams.LineReader,
+}
 
-pub fn NewsFeed.new() -> NewsFeed { NewsFeed { lines: streams.LineReader.new(system.no_limit) } }
+// The most that Linux lets a pipe hold, unless it's told otherwise. A terminal holds far less.
+const largest_pipe = 1 << 20
+
+pub fn NewsFeed.new() -> NewsFeed {
+  file_size = if Stdin.stat_file() is :ok(file) { file.size } else { 0 }
+  NewsFeed {
+    capacity: max(file_size, largest_pipe),
+    lines: streams.LineReader.new(system.no_limit),
+  }
+}
 
 // One side of a race. Once the input has ended, it never wins.
 pub fn wait_for_input(is_open: Bool) -> Stdin.read {
   if is_open { return Stdin.read(1 << 16) }
   _ = tasks.sleep(forever)
   :canceled
+}
+
+// Reads what's there, without waiting.
+pub fn poll_input(is_open: Bool) -> Stdin.read {
+  tasks.race(() => wait_for_input(is_open), () => tasks.sleep(0s)).0
 }
 
 pub fn NewsFeed.events_from(edit self, take input: Stdin.read) -> List<Event> {

@@ -1,3 +1,7 @@
+import system { FakeStdin }
+
+with Stdin = FakeStdin.new([])
+
 test "news is read however it's cut, with or without a last line ending" {
   input = (`{"event": "clouds"}` + "\r\n\n" + `{"event": "clear"}`).bytes
   cut = each(0..=input.size)

@@ -10,6 +10,7 @@ Bench is Station {
   fn press_interrupt(self) {}
   fn last_remark(self) -> Text? { none }
   fn next_events(self, _until: Moment) -> Station.next_events { :ok([]) }
+  fn looked_at(self) -> Moment { @time }
   fn add_to_record(self, _at: Moment, _entry: record.Entry) -> Station.add_to_record { :kept }
   fn log(self, _line: Str) {}
 }

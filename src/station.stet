@@ -44,6 +44,9 @@ pub port Station {
   // something, or for the sky's time to reach `until`. It may return sooner, with nothing.
   next_events(until: Moment) within forever -> List<Event>
 
+  // The time up to which next_events has returned everything. A delay may have come since.
+  looked_at() -> Moment
+
   // Adds a line to the night's record. Once it's kept, it's safe from a power cut.
   add_to_record(at: Moment, entry: Entry) keeps within forever -> kept | failed(reason: Text)
 

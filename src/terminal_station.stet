@@ -32,8 +32,10 @@ pub type TerminalStation {
   console: exec.Child,
   terminal: net.ConnId,
   record: io.Appender?,
+  caught_up_at: Moment,
   listener: Listener = Listener.new(),
-  news: NewsFeed = NewsFeed.new(),
+  news: NewsFeed,
+  is_flooded: Bool = false,  // The last look didn't come to the end of the news.
   pending: List<Event> = [],
   delivered: ProofOnly<List<Reply>> = proof_only([]),
   pub readonly stop_signal: unix.SignalKind? = none,
@@ -46,6 +48,9 @@ pub type TerminalStation {
 pub data CannotStart { reason: Text }
 
 const chunk_bytes = 1 << 16
+
+// A smaller read counts as this many bytes, so that a trickle doesn't take a million of them.
+const least_news_read = 32
 
 // How long the console gets to exit once it has been hung up on.
 const exit_grace = 5s
@@ -81,7 +86,14 @@ pub fn TerminalStation.start(
   }
 
   terminal = Exec.stream(console, :input) else panic("the console's input is a terminal")
-  TerminalStation { clock, console, terminal, record }
+  TerminalStation {
+    clock,
+    console,
+    terminal,
+    record,
+    caught_up_at: clock.origin,
+    news: NewsFeed.new(),
+  }
 }
 
 pub fn TerminalStation.hang_up(self) { _ = exec.stop(@console, :hup, exit_grace) }
@@ -130,6 +142,29 @@ fn TerminalStation.hear(edit self, output: [u8]) {
   }
 }
 
+fn TerminalStation.take_input(edit self, take input: Stdin.read) {
+  news = @news.events_from(input)
+  proof station.replies_join(@pending, news)
+  @pending.append(news)
+}
+
+// Reads all the news that's waiting, since a read of a terminal only takes one line. A feed that
+// never pauses is left once it has given as much as could have been there.
+fn TerminalStation.catch_up(edit self) {
+  // From then on it gets what an ordinary pipe holds, or no look would be fresh enough to act on.
+  var news_left = if @is_flooded { chunk_bytes } else { @news.capacity }
+  loop {
+    @caught_up_at = @clock.now()
+    input = news_feed.poll_input(@news.is_open and news_left > 0)
+    size = if input is :ok(bytes) { bytes.size } else { 0 }
+    @take_input(input)
+    if size == 0 { break }
+    news_left -= max(size, least_news_read)
+  }
+
+  @is_flooded = news_left <= 0
+}
+
 fn TerminalStation.wait(edit self, limit: Duration) {
   // All that's read is given to the listener, in order.
   claim Net.read.calls.size == 1 and Net.read_some.calls.size <= 1
@@ -167,9 +202,7 @@ fn TerminalStation.wait(edit self, limit: Duration) {
     @pending.push(:stop)
   }
 
-  news = @news.events_from(input)
-  proof station.replies_join(@pending, news)
-  @pending.append(news)
+  @take_input(input)
   @hear(output)
 
   // A process that the console left behind may keep its terminal open. Either way, its last words
@@ -216,9 +249,12 @@ pub TerminalStation is Station {
     }
 
     @wait(if @pending.is_empty() { min(@clock.real_time_until(until), longest_wait) } else { 0s })
+    @catch_up()
     @delivered = proof_only(@delivered + replies_among(@pending))
     :ok(replace(edit @pending, []))
   }
+
+  fn looked_at(self) -> Moment { @caught_up_at }
 
   fn add_to_record(edit self, at: Moment, entry: Entry) -> Station.add_to_record {
     claim if result is :kept { io.Appender.add returned _ and io.Appender.sync returned _ }

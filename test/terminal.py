@@ -264,6 +264,28 @@ def a_real_night_goes_by_the_real_clock():
         assert "setting 0 of 1 risen 1 of 1" in output and "total 0:00:" in output, output
 
 
+def rehearse_with_news(news):
+    write_night([target("a", 60, exposures=2, until="19:20:00")], dawn="2027-01-07T19:20:00Z")
+    command = [PROGRAM, "run", "night.json", "--rehearse", "200"]
+    done = subprocess.run(command, stdin=news, capture_output=True, text=True, timeout=60)
+    assert done.returncode == 0, done
+    return done.stdout
+
+
+def a_long_file_of_news_is_read_before_anything_starts():
+    with open("news", "w") as file:
+        file.write('{"event": "clear"}\n' * 500_000 + '{"event": "clouds"}\n')
+    with open("news") as file:
+        output = rehearse_with_news(file)
+    assert "clouds have come" in output and "moving to" not in output, output
+
+
+def endless_news_does_not_hold_up_the_night():
+    with subprocess.Popen(["yes", '{"event": "clear"}'], stdout=subprocess.PIPE) as feed:
+        output = rehearse_with_news(feed.stdout)
+    assert "confirmed a, 2 of 2" in output, output
+
+
 def the_stand_in_is_driven_through_a_night():
     write_night([target("a", 60, exposures=2), target("b", 30, ra=30)],
                 telescope={"settle_seconds": 50, "readout_seconds": 100})
@@ -304,3 +326,5 @@ a_killed_driver_only_hangs_up()
 the_terminal_neither_echoes_nor_drops_output_at_the_key()
 a_real_night_goes_by_the_real_clock()
 the_stand_in_is_driven_through_a_night()
+a_long_file_of_news_is_read_before_anything_starts()
+endless_news_does_not_hold_up_the_night()
