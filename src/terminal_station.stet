@@ -248,6 +248,13 @@ pub TerminalStation is Station {
       @delivered.has(:saved(frame)) == shows_saved(@listener.printed, frame)
     }
 
+    // It leaves no output unread, unless the console keeps printing. A terminal holds about 20 KB,
+    // and a read of a full one takes 4 KB.
+    claim last Net.read_some(from, _, most) returned reading
+      and from == @terminal
+      and most > 0
+      and (reading is not :ok(_) or reading == :ok(0) or Net.read_some.calls.size >= 256)
+
     @wait(if @pending.is_empty() { min(@clock.real_time_until(until), longest_wait) } else { 0s })
     @catch_up()
     @delivered = proof_only(@delivered + replies_among(@pending))
