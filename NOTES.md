@@ -36,7 +36,7 @@
 13. Once a target's cancel is taken in, no move to it and no exposure of it starts, in this run or
     when carrying on.
 14. A cancel is never the reason for interrupting another target's exposure.
-15. The driver acts on all the news that was waiting, wherever it comes from.
+15. The driver acts on all the news and console output that were waiting.
 
 ## Other rules that a user would notice
 
@@ -55,6 +55,8 @@
 - News that comes without a pause doesn't hold up the night. A look ends once it has read as much as
   could have been waiting, which is the whole file after `< FILE`, and otherwise 1 MiB. Until the
   feed does pause, later looks read 64 KiB, which is what an ordinary pipe holds.
+- A console that fills its terminal while the driver is held up for more than two real seconds gets
+  up to one real second to print the rest, before the driver acts.
 - A `LOST` after a `SAVED` for the same frame is logged, and the exposure still counts.
 - Urgent requests rank above all other targets. Then a higher priority wins, and then the window
   that closes first. In a plan, a lesser target may delay a better one but never costs it an

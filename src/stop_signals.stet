@@ -4,7 +4,7 @@ import sockets
 import unix
 
 pub port StopSignals {
-  next() within forever -> received(unix.SignalKind) | quiet
+  next(wait: Duration) within forever -> received(unix.SignalKind) | quiet
 }
 
 pub const kinds: [unix.SignalKind; 4] = [:int, :term, :hup, :quit]
@@ -12,7 +12,7 @@ pub const kinds: [unix.SignalKind; 4] = [:int, :term, :hup, :quit]
 pub data Queued { queue: read sockets.SignalQueue }
 
 pub Queued is StopSignals {
-  fn next(self) -> StopSignals.next {
-    if @queue.next() is some(kind) { :received(kind) } else { :quiet }
+  fn next(self, wait: Duration) -> StopSignals.next {
+    if @queue.next(wait) is some(kind) { :received(kind) } else { :quiet }
   }
 }

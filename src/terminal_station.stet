@@ -36,6 +36,7 @@ pub type TerminalStation {
   listener: Listener = Listener.new(),
   news: NewsFeed,
   is_flooded: Bool = false,  // The last look didn't come to the end of the news.
+  output_size: Int = 0,      // what the console has printed since the last look
   pending: List<Event> = [],
   delivered: ProofOnly<List<Reply>> = proof_only([]),
   pub readonly stop_signal: unix.SignalKind? = none,
@@ -49,7 +50,11 @@ pub data CannotStart { reason: Text }
 
 const chunk_bytes = 1 << 16
 
-// A smaller read counts as this many bytes, so that a trickle doesn't take a million of them.
+// What one read takes from a terminal that's full, and enough such reads to empty any terminal.
+const full_read_bytes = 4095
+const most_console_reads = 256
+
+// A smaller read of news counts as this many bytes, so that a trickle doesn't take a million.
 const least_news_read = 32
 
 // How long the console gets to exit once it has been hung up on.
@@ -134,6 +139,7 @@ fn TerminalStation.poll_console(edit self) -> Bool {
 fn TerminalStation.hear(edit self, output: [u8]) {
   claim @listener.printed == old @listener.printed + output
 
+  @output_size += output.size
   replies = @listener.feed(output)
   for at, reply in replies {
     invariant replies_among(@pending) == replies_among(old @pending) + replies[..at]
@@ -148,53 +154,67 @@ fn TerminalStation.take_input(edit self, take input: Stdin.read) {
   @pending.append(news)
 }
 
-// Reads all the news that's waiting, since a read of a terminal only takes one line. A feed that
-// never pauses is left once it has given as much as could have been there.
+fn TerminalStation.take_signal(edit self, signal: StopSignals.next) {
+  :received(kind) = signal else return
+  @stop_signal = kind
+  @pending.push(:stop)
+}
+
+// Reads all that's waiting, since a read of a terminal only takes one line of news, or 4 KB of
+// output. A source that never pauses is left once it has given as much as could have been there.
 fn TerminalStation.catch_up(edit self) {
-  // From then on it gets what an ordinary pipe holds, or no look would be fresh enough to act on.
+  // Such a feed then gets what an ordinary pipe holds, or no look would be fresh enough to act on.
   var news_left = if @is_flooded { chunk_bytes } else { @news.capacity }
+  var console_reads = 0
   loop {
     @caught_up_at = @clock.now()
     input = news_feed.poll_input(@news.is_open and news_left > 0)
     size = if input is :ok(bytes) { bytes.size } else { 0 }
     @take_input(input)
-    if size == 0 { break }
-    news_left -= max(size, least_news_read)
+    if size > 0 {
+      news_left -= max(size, least_news_read)
+    } else {
+      console_reads += 1
+      if not @poll_console() or console_reads >= most_console_reads { break }
+    }
   }
 
   @is_flooded = news_left <= 0
+  @take_signal(StopSignals.next(0s))
+}
+
+// A console that filled its terminal during a delay has been stuck in a write, through no fault of
+// its own. It gets up to a second to print the rest.
+fn TerminalStation.await_held_output(edit self) {
+  for _ in 0..20 {
+    if replace(edit @output_size, 0) < full_read_bytes { return }
+    _ = tasks.sleep(50ms)
+    @catch_up()
+  }
 }
 
 fn TerminalStation.wait(edit self, limit: Duration) {
   // All that's read is given to the listener, in order.
-  claim Net.read.calls.size == 1 and Net.read_some.calls.size <= 1
+  claim Net.read.calls.size == 1 and Net.read_some never called
   claim last Net.read(from, bytes, _) returned _
     and from == @terminal
-    and if Net.read_some called {
-      last Net.read_some(_, more, _) returned _
-        and @listener.printed == old @listener.printed + bytes + more
-    } else {
-      @listener.printed == old @listener.printed + bytes
-    }
+    and @listener.printed == old @listener.printed + bytes
 
   terminal = @terminal
   console = @console.id()
   var output = List<u8>()
   is_news_open = @news.is_open
   had_lost_log = @has_lost_log
-  (reading, input, signal, _, _, _) = tasks.race(
+  (_, input, signal, _, _, _) = tasks.race(
     () => Net.read(terminal, edit output, chunk_bytes),
     () => news_feed.wait_for_input(is_news_open),
-    () => StopSignals.next(),
+    () => StopSignals.next(forever),
     () => if had_lost_log { _ = tasks.sleep(forever) } else { logbook.wait_for_failure() },
     () => Exec.wait_without_reaping(console),
     () => tasks.sleep(limit),
   )
 
-  if signal is :received(kind) {
-    @stop_signal = kind
-    @pending.push(:stop)
-  }
+  @take_signal(signal)
 
   // A night that nobody can account for is stopped, but as gently as a signal would stop it.
   if not had_lost_log and Logbook.failure() is not none {
@@ -204,14 +224,6 @@ fn TerminalStation.wait(edit self, limit: Duration) {
 
   @take_input(input)
   @hear(output)
-
-  // A process that the console left behind may keep its terminal open. Either way, its last words
-  // come first.
-  if Exec.has_ended(@console) {
-    if not @poll_console() { @lose_console("it exited") }
-  } else if reading is :closed | :malformed {
-    @lose_console("it closed its terminal")
-  }
 }
 
 pub TerminalStation is Station {
@@ -255,8 +267,16 @@ pub TerminalStation is Station {
       and most > 0
       and (reading is not :ok(_) or reading == :ok(0) or Net.read_some.calls.size >= 256)
 
+    previous_look = @caught_up_at
     @wait(if @pending.is_empty() { min(@clock.real_time_until(until), longest_wait) } else { 0s })
+    has_exited = Exec.has_ended(@console)
     @catch_up()
+    if (@caught_up_at - previous_look) / @clock.speed > longest_wait * 2 { @await_held_output() }
+    @output_size = 0
+
+    // A process that the console left behind may keep its terminal open. Either way, its last words
+    // come first.
+    if has_exited { @lose_console("it exited") }
     @delivered = proof_only(@delivered + replies_among(@pending))
     :ok(replace(edit @pending, []))
   }

@@ -11,8 +11,8 @@ with Process = FakeProcess.new(), Stdin = FakeStdin.new([]), Logbook = logbook.B
 type NoSignals {}
 
 NoSignals is StopSignals {
-  fn next(self) -> StopSignals.next {
-    _ = tasks.sleep(forever)
+  fn next(self, wait: Duration) -> StopSignals.next {
+    _ = tasks.sleep(wait)
     :quiet
   }
 }
