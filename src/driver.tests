@@ -1,4 +1,5 @@
 import format
+import ./babbler { Babbler }
 import ./mock_station { MockStation, Quirk }
 import ./planner { Request }
 import ./samples { Few, Sketch, cancel, dusk, target, ten_hours }
@@ -163,6 +164,21 @@ test "a stuck console is reported once, and waited for until dawn" {
   expect summary.ending == :console_failed("it stopped answering")
   expect Station.lines.last() == "19:16:10  the console is 0:05:00 late"
   expect Station.time == ten_hours.dawn and Station.keys == 0
+}
+
+// An exposure of a minute begins at dusk, if there's a target, and dawn is half an hour later.
+fn half_hour(has_target: Bool) -> Night {
+  Night { dusk, dawn: dusk + 30m, targets: if has_target { [target("a", 9, 1m)] } else { [] } }
+}
+
+test "a console that repeats READOUT is late five minutes after the first one was due to end"
+    with Station = Babbler.new() {
+  tonight = half_hour(has_target: each(true, false))
+  end = each(tonight.dawn, dusk + 20m)
+  Station.babble = [(1m, :readout)]
+  Station.stop_at = if end < tonight.dawn { end } else { none }
+  expect run(tonight, Timing.of(tonight)).ending == :console_failed("it stopped answering")
+  expect Station.lines.has("19:06:30  the console is 0:05:00 late") and Station.time == end
 }
 
 // In these tests the first exposure begins 40 s after dusk, and its readout at 640 s.

@@ -2,6 +2,7 @@
 """Tries the built driver on a console that's late, or that only seems to be."""
 import contextlib
 import signal
+import subprocess
 import threading
 
 from support.harness import Night, target
@@ -40,6 +41,25 @@ def a_console_that_answered_during_a_suspension_is_not_late():
         assert "a 1 of 1 moving" in output and "late" not in output, output
 
 
+def a_console_that_prints_without_end_is_left(is_stopped):
+    dawn = "2027-01-08T19:00:00Z" if is_stopped else "2027-01-07T19:10:00Z"
+    with Night([target("a", 10)], clock=FAST, dawn=dawn) as night:
+        night.arrive()
+        night.expect_command("expose 1 10 a")
+        night.say("EXPOSING 1\nREADOUT 1\n")
+        with subprocess.Popen(["yes", "READOUT 1 timed out, retrying"], stdout=night.terminal,
+                              stderr=subprocess.DEVNULL) as console:
+            if is_stopped:
+                night.driver.terminate()
+            try:
+                output = night.finish(1)
+            finally:
+                console.kill()
+        assert "a 0 of 1 moving" in output and output.endswith("it stopped answering"), output
+
+
 a_stop_after_a_suspension_keeps_the_saved_exposure(300)
 a_stop_after_a_suspension_keeps_the_saved_exposure(10_000)
 a_console_that_answered_during_a_suspension_is_not_late()
+a_console_that_prints_without_end_is_left(is_stopped=False)
+a_console_that_prints_without_end_is_left(is_stopped=True)
