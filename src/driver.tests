@@ -377,6 +377,38 @@ type Pause = Int where 0 <= it < 60  // seconds
 // What a console may say at its prompt, without having taken up the command.
 type IdleTalk = prompt | old_frame | mount_status
 
+// What a console may keep printing, about its first frame.
+type Babble = prompt | tracking | exposing | readout | saved | error
+
+// The console has five minutes past its answer, one in doubt, and five more past a last readout.
+test "whatever the console prints without end, the run ends within 15 minutes of dawn or a stop" (
+  first: (Pause, Babble),
+  rest: [(Pause?, Babble)],
+  silence: Stall,
+  stop_after: Stall?,
+  has_target: Bool,
+) with Station = Babbler.new() {
+  tonight = half_hour(has_target)
+  for at, (pause, what) in [(some(first.0), first.1)][..] + rest.first_items(5) {
+    reply: Reply = match what {
+      :prompt => :prompt
+      :tracking => :tracking
+      :exposing => :exposing(1)
+      :readout => :readout
+      :saved => :saved(1)
+      :error => :complaint("ERROR no")
+    }
+
+    Station.babble.push((5s * (pause else 0) + if at == 0 { 1s } else { 0s }, reply))
+  }
+
+  Station.babbled_at = dusk + 1m * silence
+  Station.stop_at = stop_after.map(minutes => dusk + 1m * minutes)
+  Station.must_end_by = (Station.stop_at else tonight.dawn) + 15m
+  summary = run(tonight, Timing.of(tonight))
+  expect summary.ledger.through == Station.time
+}
+
 test "a refused command is tried again a minute after its first prompt, whatever idle talk follows" (
   talk: [(Pause, IdleTalk)],
   is_slew: Bool,
