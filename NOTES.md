@@ -37,6 +37,7 @@
     when carrying on.
 14. A cancel is never the reason for interrupting another target's exposure.
 15. The driver acts on all the news and console output that were waiting.
+16. Nothing that the console prints, even without end, keeps a run from ending after dawn or a stop.
 
 ## Other rules that a user would notice
 
@@ -86,6 +87,10 @@
   it.
 - A console that's five minutes late is stuck (in a rehearsal, at least five real seconds). That's
   logged, and it's waited for until dawn or a stop. It then gets SIGHUP, and SIGKILL 5 s later.
+- A readout is due to end `readout_seconds` after it's first announced, or when its command is due
+  if that's later. Announcing it again before the next prompt gains no time.
+- After dawn or a stop, only the first new readout gets time of its own, for the sake of rule 16. A
+  console that follows each prompt with another is stuck five minutes after that one was due to end.
 - A console that exits ends the night.
 - Without `--record`, nothing is saved between runs. A restart takes every exposure again and
   numbers its frames from 1, so a console that names its files by frame alone would overwrite them.

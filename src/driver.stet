@@ -39,6 +39,7 @@ type Driver {
   has_waited_for_disk: Bool = false,  // since that look
   has_reported_delay: Bool = false,
   has_reported_held_key: Bool = false,
+  has_allowed_last_readout: Bool = false,
   reads_until: Moment? = none,  // for an answer whose time was up while the console was printing
   bulletins: List<Bulletin>,    // those still to come, the next one last
   is_listening_for_news: Bool = true,
@@ -759,12 +760,22 @@ fn Driver.hear(edit self, reply: Reply) {
   claim @session.heard == old @session.heard + [reply]
   claim every name: Text { identical(@roster.given(name), (old @roster).given(name)) }
 
+  was_reading_out = @session.stage is :reading_out
   if @session.hear(reply) is some(outcome) { @settle(outcome) }
   match reply {
     :complaint(line) => log("the console says: {line}")
-    :readout => @answer_due = max(@answer_due, Station.now() + @timing.telescope.readout)
+    :readout => if not was_reading_out { @allow_for_readout() }
     :prompt | :slewing | :tracking | :exposing(_) | :saved(_) => {}
   }
+}
+
+// After dawn or a stop, only one more readout gets its time. Otherwise a console that follows each
+// prompt with another could keep the run going forever.
+fn Driver.allow_for_readout(edit self) {
+  if @has_allowed_last_readout { return }
+  now = Station.now()
+  @answer_due = max(@answer_due, now + @timing.telescope.readout)
+  @has_allowed_last_readout = @is_stopping or now >= @timing.dawn
 }
 
 fn Driver.settle(edit self, outcome: Outcome) {

@@ -181,6 +181,14 @@ test "a console that repeats READOUT is late five minutes after the first one wa
   expect Station.lines.has("19:06:30  the console is 0:05:00 late") and Station.time == end
 }
 
+test "a stop waits for a new readout, though the console has been late with an earlier one"
+    with Station = Babbler.new() {
+  Station.babble = [(10s, :readout), (20m, :prompt), (0s, :readout), (30s, :prompt)]
+  Station.stop_at = dusk + 20m + each(10s, 20s)
+  tonight = half_hour(has_target: false)
+  expect run(tonight, Timing.of(tonight)).ending == :stopped and Station.time == dusk + 20m + 40s
+}
+
 // In these tests the first exposure begins 40 s after dusk, and its readout at 640 s.
 
 test "clouds interrupt an exposure, which is taken again when they clear" {
