@@ -204,6 +204,13 @@ test "an exposure that's nearly done is finished under clouds" {
   expect summary.counts() == [1] and Station.keys == 0
 }
 
+test "clouds are weighed by the time since a late shutter opened" {
+  (shutter, after) = each((60s, 10s), (300s, 210s))
+  Station.shutter_delay = 40s
+  summary = observe([target("a", shutter: shutter)], [(80s + after, :clouds)])
+  expect has_logged("interrupting a: clouds would spoil it") and summary.counts() == [0]
+}
+
 test "an urgent request interrupts, and the night then goes on" {
   summary = observe([target("a", exposures: 2)], [(100s, :urgent(target("burst", ra: 9.0)))])
   expect Station.saved == ["burst", "a", "a"] and Station.keys == 1
@@ -851,6 +858,12 @@ test "an exposure that's canceled before it has begun is interrupted once it doe
   Station.quirks = [:normal, :hesitant]
   _ = observe([target("a")], [(50s, cancel("a"))])
   expect has_logged("19:01:39  interrupting a: it was canceled") and Station.saved.is_empty()
+}
+
+test "a canceled exposure is interrupted, though its shutter took longer to open than it lasts" {
+  Station.shutter_delay = 40s
+  _ = observe([target("a", shutter: 30s)], [(60s, cancel("a"))])
+  expect has_logged("19:01:20  interrupting a: it was canceled") and Station.saved.is_empty()
 }
 
 test "a cancel's key waits while the console is printing" {

@@ -30,6 +30,7 @@ pub shared type MockStation {
   pub lag: Duration = 0s,
   pub shows_meter: Bool = false,  // It has an unfinished line on show while it exposes.
   pub hesitation: Duration = 59s,
+  pub shutter_delay: Duration = 0s,  // It's silent for this long before each exposure.
   // what follows an ignored command's prompt, in order
   pub idle_talk: List<(Duration, Reply)> = [],
   pub typed_at: List<Moment> = [],
@@ -171,7 +172,7 @@ fn MockStation.expose(edit self, frame: Int, target: Target, extra: Duration) {
     expect Entry.expose(latest.exposure) == record.exposure_of(target, frame)
   }
 
-  start = @hesitate()
+  start = @hesitate() + @shutter_delay
   shutter = start + match @quirk {
     :early => target.shutter / 2
     :late => target.shutter + 320s
