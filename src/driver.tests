@@ -486,6 +486,40 @@ test "a key that's wanted and held back is explained at once, and once for each 
   expect if shows_meter { explained == reasons } else { explained.is_empty() }
 }
 
+type Percent = Int where 0 <= it < 100
+
+// The driver may take the shutter to have opened up to a quarter of a second before it did.
+test "however late the shutter opens, the key goes by how much of the exposure is really left" (
+  delay: Gap,
+  size: Pause,
+  done: Percent,
+  is_cancel: Bool,
+) {
+  Station.shutter_delay = 230ms * delay
+  shutter = 5s * (size + 1)
+  left = shutter - shutter * done / 100 - 1ms
+  comes = 40s + Station.shutter_delay + shutter - left
+  _ = observe(
+    [target("a", shutter: shutter)],
+    [(comes, if is_cancel { cancel("a") } else { :clouds })],
+  )
+  least_left = if is_cancel { 2s } else { max(2s, shutter / 5) }
+  if left < least_left { expect Station.keys == 0 }
+  if left > least_left + 250ms { expect Station.keys == 1 }
+}
+
+// The mock checks at the key that two seconds are left.
+test "a delay that hides when the shutter opened never brings the key near its readout" (
+  delay: Pause,
+  stall: Pause,
+  comes: Pause,
+) {
+  Station.shutter_delay = 1s * delay
+  Station.stalls = [0s, 0s, 1s * stall]  // The third line of the log is the exposure's.
+  summary = observe([target("a", shutter: 5s)], [(41s + 1s * comes, cancel("a"))])
+  expect summary.counts() == [1 - Station.keys]
+}
+
 // The run starts just as story number `first` comes. From there on, each may be live or filed.
 fn observe_from(first: Few, stories: [(Gap, Story, Bool)]) -> Summary {
   var filed = List<(Duration, News)>(), live = List<(Duration, News)>()

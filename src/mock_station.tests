@@ -237,6 +237,9 @@ pub MockStation is Station {
 
   fn press_interrupt(edit self) {
     expect @time < @shutter_closes and not @is_mid_line()
+
+    // The driver can't know of a shutter that closes early, or allow for its terminal's lag.
+    expect @quirk is :early or @time + 2s <= @shutter_closes + @lag
     name = copy (@started.last() else panic("nothing was exposed")).0
 
     // No news can take back a stop or a cancel.
