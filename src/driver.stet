@@ -36,6 +36,7 @@ type Driver {
   planning_time: Duration = 0s,       // what the last plan took to make
   answer_due: Moment,                 // when the console should be back at its prompt
   looked_at: Moment,                  // It has been told all that happened up to then.
+  previous_look: Moment,              // What the last look found came after this.
   has_waited_for_disk: Bool = false,  // since that look
   has_reported_delay: Bool = false,
   has_reported_held_key: Bool = false,
@@ -109,6 +110,7 @@ fn Driver.new(tonight: Night, timing: Timing, past: Record? = none) -> Driver {
     ledger: Ledger.new(max(now, timing.dusk)),
     answer_due: now,
     looked_at: now,
+    previous_look: now,
     bulletins: bulletins_in_order(tonight.news, earlier, now).reversed(),
     is_recording: past is not none,
     old_news_until: min(now, earlier.resumes_at(timing.dusk)),
@@ -303,9 +305,9 @@ fn Driver.drive(edit self) -> Ending {
     }
 
     @book()
-    wake_at = min(until, @bulletins.last()?.at else until)
+    wake_at = min(min(until, @next_shutter_look() else until), @bulletins.last()?.at else until)
     :ok(events) = Station.next_events(wake_at) else panic("nothing cancels the driver")
-    @looked_at = Station.looked_at()
+    @previous_look = replace(edit @looked_at, Station.looked_at())
     @has_waited_for_disk = false
 
     // Live news doesn't say when it came. If the file's is due too, clouds have the last word.
@@ -323,6 +325,13 @@ fn Driver.act(edit self) -> Next {
     :in_doubt(since) => :wait(@await_answer(since))
     :unanswered | :busy | :exposing | :aborting | :reading_out => @watch_console()
   }
+}
+
+// EXPOSING is dated by the look before the one that finds it, since a delay may have come between
+// the two. So the looks are close together until it comes, or the console is called late.
+fn Driver.next_shutter_look(self) -> Moment? {
+  is_awaited = @session.job?.frame is not none and @session.opened_at is none
+  if is_awaited and not @has_reported_delay { @looked_at + @timing.allowance() / 4 } else { none }
 }
 
 fn ends_in_clouds(events: [Event]) -> Bool {
@@ -591,7 +600,7 @@ fn Driver.verdict_on(self, job: Job) -> Verdict {
   if @roster.canceled.has(job.target.name) { return :canceled }
   if @is_stopping { return :stopping }
   now = Station.now()
-  elapsed = now - job.typed_at
+  elapsed = now - (@session.opened_at else panic("only an exposure that has begun is weighed"))
   if @is_cloudy { return weighing.for_clouds(job.target.shutter, elapsed) }
   weighing.for_urgent(@timing, @roster.requests(@session), job.target, elapsed, now)
 }
@@ -761,7 +770,7 @@ fn Driver.hear(edit self, reply: Reply) {
   claim every name: Text { identical(@roster.given(name), (old @roster).given(name)) }
 
   was_reading_out = @session.stage is :reading_out
-  if @session.hear(reply) is some(outcome) { @settle(outcome) }
+  if @session.hear(reply, @previous_look) is some(outcome) { @settle(outcome) }
   match reply {
     :complaint(line) => log("the console says: {line}")
     :readout => if not was_reading_out { @allow_for_readout() }

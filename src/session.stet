@@ -27,6 +27,8 @@ pub type Session {
   pub readonly past: Record,  // what earlier runs did
   pub readonly stage: Stage = :busy,
   pub readonly job: Job? = none,
+  // the earliest that the last frame's EXPOSING can have come
+  pub readonly opened_at: Moment? = none,
   pub readonly pointing: Target? = none,  // where the console last said that it was tracking
   has_complained: Bool = false,           // since the last slew was typed
   pub readonly last_frame: Int,
@@ -74,7 +76,8 @@ pub fn Session.confirmed(self, name: Str) -> Int {
   @counts.get(name) else 0
 }
 
-pub fn Session.hear(edit self, reply: Reply) -> Outcome? {
+// The console printed the reply at some time after `came_after`.
+pub fn Session.hear(edit self, reply: Reply, came_after: Moment) -> Outcome? {
   claim @heard == old @heard + [reply]
 
   // A count changes just when the console saves the frame that's being taken for that target.
@@ -99,6 +102,13 @@ pub fn Session.hear(edit self, reply: Reply) -> Outcome? {
     @stage == old @stage
   }
 
+  // The shutter's time starts at the frame's first EXPOSING, as early as that can have come.
+  claim if old @job is some(job) and reply is :exposing(number) and job.frame == number {
+    @opened_at == ((old @opened_at) else max(job.typed_at, came_after))
+  } else {
+    @opened_at == old @opened_at
+  }
+
   // The telescope is only taken to be on a target once the console has confirmed the slew to it.
   claim @pointing is none
     or identical(@pointing, old @pointing)
@@ -115,6 +125,10 @@ pub fn Session.hear(edit self, reply: Reply) -> Outcome? {
     :tracking if job.frame is none => {
       @pointing = job.target
       return none  // The slew may still end in an error.
+    }
+    :exposing(number) if job.frame == number and @opened_at is none => {
+      @opened_at = max(job.typed_at, came_after)
+      return none
     }
     :complaint(_) => {
       @has_complained = true
@@ -235,6 +249,7 @@ pub fn Session.try_expose(edit self, timing: Timing, target: Target) -> Bool {
       and identical(job.target, target)
       and last Station.now returned now
       and job.typed_at == now
+      and @opened_at is none
       and last Station.type_command(command) returned _
       and command is :expose(frame, _)
       and job.frame == frame
@@ -245,6 +260,7 @@ pub fn Session.try_expose(edit self, timing: Timing, target: Target) -> Bool {
   if @pointing?.name != target.name or not timing.fits(target, now) { return false }
   @last_frame += 1
   @job = Job { target, typed_at: now, frame: @last_frame }
+  @opened_at = none
   @stage = :unanswered
   Station.type_command(:expose(@last_frame, target))
   true
@@ -267,8 +283,9 @@ pub fn Session.try_interrupt(edit self, timing: Timing) -> Bool {
   // An announcement can't be on its way either, unless the console closes the shutter early.
   claim before Station.press_interrupt() {
     old @job is some(job)
+      and old @opened_at is some(opened_at)
       and last Station.now returned now
-      and now.micros() + (2s).micros() <= job.typed_at.micros() + job.target.shutter.micros()
+      and now.micros() + (2s).micros() <= opened_at.micros() + job.target.shutter.micros()
   }
 
   claim result == Station.press_interrupt called
@@ -284,10 +301,10 @@ pub fn Session.try_interrupt(edit self, timing: Timing) -> Bool {
   true
 }
 
-// The time counts from when the command was typed, which is before the shutter opened, so a slow
-// terminal only makes this more careful.
+// A delay only makes this more careful, since the shutter is then taken to have opened earlier.
 pub fn Session.can_interrupt(self, timing: Timing, now: Moment) -> Bool {
   @stage is :exposing
     and @job is some(job)
-    and now - job.typed_at <= job.target.shutter - timing.key_margin()
+    and @opened_at is some(opened_at)
+    and now - opened_at <= job.target.shutter - timing.key_margin()
 }

@@ -18,7 +18,7 @@ Bench is Station {
 with Station = Bench {}
 
 fn Session.hear_all(edit self, replies: [Reply]) {
-  for reply in replies { _ = @hear(reply) }
+  for reply in replies { _ = @hear(reply, dusk) }
 }
 
 fn tracking(target: Target) -> Session {
@@ -46,7 +46,7 @@ test "an exposure counts once, when its own frame is saved" {
 
 test "a readout that ends with no confirmation has failed" {
   var session = after_expose([:exposing(1), :readout])
-  expect session.hear(:prompt) is some(:failed(_))
+  expect session.hear(:prompt, dusk) is some(:failed(_))
   expect session.confirmed("a") == 0 and session.pointing is none
 }
 
@@ -67,7 +67,7 @@ test "a frame that was given up on doesn't count when it's saved after all" {
 
 test "an error after a stray prompt is an answer, and fails the command at the next prompt" {
   var session = after_expose([:prompt, :complaint("ERROR busy")])
-  expect session.stage == :busy and session.hear(:prompt) is some(:failed(_))
+  expect session.stage == :busy and session.hear(:prompt, dusk) is some(:failed(_))
 }
 
 test "an exposure and its readout have to fit the window and the night, to the microsecond" {
@@ -107,7 +107,8 @@ test "a slew has arrived if the console says TRACKING and has no complaint, and 
   answer = replies.filter(reply => reply is not :prompt)
   var session = tracking(target("a"))
   session.slew(target("b"))
-  outcomes = ([Reply.slewing] + answer + [Reply.prompt]).filter_map(reply => session.hear(reply))
+  outcomes =
+    ([Reply.slewing] + answer + [Reply.prompt]).filter_map(reply => session.hear(reply, dusk))
   has_arrived = answer.has(:tracking) and not answer.any(reply => reply is :complaint(_))
   expect if has_arrived { outcomes[..] is [:arrived] } else { outcomes[..] is [:failed(_)] }
   expect session.try_expose(ten_hours, target("b")) == has_arrived
@@ -124,7 +125,7 @@ test "the key is pressed once, and the exposure is then aborted" {
   Station.time = dusk + 598s
   expect session.try_interrupt(ten_hours)
   expect not session.try_interrupt(ten_hours)
-  expect session.hear(:prompt) is some(:aborted(_))
+  expect session.hear(:prompt, dusk) is some(:aborted(_))
   expect session.confirmed("a") == 0 and session.pointing?.name == "a"
 }
 
@@ -167,4 +168,13 @@ test "the key is withheld while output is unread, and just before readout is due
   }
 
   expect not session.try_interrupt(ten_hours)
+}
+
+test "the shutter's time counts from its first EXPOSING, and from no earlier than its command" {
+  (came_after, opened) = each((-1m, 0s), (40s, 40s))
+  var session = after_expose([])
+  _ = session.hear(:exposing(1), dusk + came_after)
+  _ = session.hear(:exposing(1), dusk + 5m)
+  expect session.can_interrupt(ten_hours, dusk + opened + 598s)
+  expect not session.can_interrupt(ten_hours, dusk + opened + 598s + 1us)
 }
