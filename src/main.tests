@@ -422,6 +422,65 @@ test "a record that can't be begun gives the summary, and starts no console" wit
   })
 }
 
+// A rehearsal's record with this news, each piece at its time since dusk.
+fn record_with(news: [(Duration, night.News)]) -> Text {
+  Opening { dusk, is_rehearsal: true }.line()
+    + news.map(((after, what)) => record.entry_for(what).line(dusk + after)).join("")
+}
+
+test "recorded clouds hold, though a run with a fast clock gave a clear sky a later time"
+    with scenarios {
+  log = """
+    19:55:00  carrying on from frame 1
+    19:55:00  clouds have come
+    19:55:00  the sky is clear
+    19:55:00  clouds have come
+
+    """
+
+  with_hour([three_of_a()], [], () => {
+    Exec.register("/proc/self/exe", idle_console())
+    write_file("record.jsonl", record_with([(50m, :clouds), (55m, :clear), (10m, :clouds)]))
+    expect run_command(rehearsal) == CommandResult { stdout: log + empty_summary }
+  })
+}
+
+test "a recorded clear sky holds, though a run with a fast clock gave clouds a later time"
+    with scenarios {
+  log = """
+    19:50:00  carrying on from frame 2
+    19:50:00  clouds have come
+    19:50:00  the sky is clear
+    19:50:00  plan: nothing more to observe
+
+    """
+
+  a = Target { ..three_of_a(), exposures: 1 }
+  taken =
+    record.exposure_of(a, 1).line(dusk) + record.Entry.saved(record.Saved { frame: 1 }).line(dusk)
+  with_hour([a], [], () => {
+    Exec.register("/proc/self/exe", idle_console())
+    write_file("record.jsonl", record_with([(50m, :clouds), (10m, :clear)]) + taken)
+    expect run_command(rehearsal) == CommandResult { stdout: log + summary_of("a       1 of 1") }
+  })
+}
+
+test "the last recorded weather is compared with the file's by its own time" with scenarios {
+  log = """
+    19:50:00  carrying on from frame 1
+    19:50:00  clouds have come
+    19:50:00  the sky is clear
+    19:50:00  clouds have come
+
+    """
+
+  with_hour([three_of_a()], [("19:20:00", "clouds")], () => {
+    Exec.register("/proc/self/exe", idle_console())
+    write_file("record.jsonl", record_with([(50m, :clouds), (10m, :clear)]))
+    expect run_command(rehearsal) == CommandResult { stdout: log + empty_summary }
+  })
+}
+
 fn cancel_at(time: Str, name: Str) -> Text {
   "\{\"at\": \"2027-01-07T{time}Z\", \"event\": \"cancel\", \"name\": \"{name}\"}"
 }
