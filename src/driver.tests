@@ -664,6 +664,26 @@ test "recorded clouds hold at once though the clock was set back, and the file's
   expect Station.lines[1] == "19:00:00  clouds have come" and Station.typed_at[0] == dusk + 3h
 }
 
+fn weather_of(reports: [(Few, Bool)]) -> List<(Duration, News)> {
+  reports.map(((at, is_cloudy)) => (10m * at, if is_cloudy { News.clouds } else { News.clear }))
+}
+
+test "whatever the recorded times are, the sky is the last line's, unless the file's is newer" (
+  recorded: [(Few, Bool)],
+  filed: [(Few, Bool)],
+  start: Few,
+) {
+  due = filed.filter(((at, _)) => at <= start)
+  Station.time = dusk + 10m * start
+  tonight = Night { dusk, dawn: ten_hours.dawn, targets: [], news: bulletins_of(weather_of(due)) }
+  var driver = Driver.new(tonight, ten_hours, record_of([], weather_of(recorded)))
+  expect driver.drive() == :finished
+
+  contenders = due[..] + recorded.last_items(1)
+  newest = contenders.map(((at, _)) => at).max()
+  expect driver.is_cloudy == contenders.any(((at, is_cloudy)) => is_cloudy and at == newest)
+}
+
 // Each line after the first, as its time of day and its event.
 fn recorded_events() -> List<Text> {
   Station.record_file.lines()[1..].map(line => {
