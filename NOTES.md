@@ -137,8 +137,7 @@
   is then called off, or hasn't begun a minute later (in a rehearsal, at least one real second), its
   number is never typed, and `frames` shows it as unconfirmed.
 - A frame's start is when its line began to be written, which is a little before it was typed.
-- Within a run, each line's `at` is later than the one before, if only by a microsecond. So two
-  weather reports that came together keep their order.
+- Within a run, each line's `at` is later than the one before, if only by a microsecond.
 - If a delay hides whether a live `clear` is newer than NIGHT's clouds, the clouds win, and that
   `clear` is logged but not recorded. A restart would otherwise go by it, and break rule 4.
 - When carrying on, clouds also win a tie between two of NIGHT's earlier reports.

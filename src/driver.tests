@@ -650,10 +650,11 @@ test "the newest weather holds after a restart, wherever it came from, and cloud
   (clear_at, taken) = each((29m, 0), (30m, 0), (30m + 1us, 1))
   (clouds, clear) = ([(30m, News.clouds)], [(clear_at, News.clear)])
   Station.time = dusk + 1h
+  in_order = if clear_at > 30m { clouds[..] + clear } else { clear[..] + clouds }
   summary = match each(0..3) {
     0 => observe_with_both([target("a")], clouds, [], record_of([], clear))
     1 => observe_with_both([target("a")], clear, [], record_of([], clouds))
-    else => observe_with_both([target("a")], [], [], record_of([], clouds[..] + clear))
+    else => observe_with_both([target("a")], [], [], record_of([], in_order))
   }
 
   expect summary.counts() == [taken]

@@ -13,7 +13,7 @@ fn Driver.keep(edit self, entry: Entry, moment: Moment) -> Bool {
   if not @is_recording or @record_failure is not none { return false }
   @book()
 
-  // No two lines share a time, or the next run would take them for a tie.
+  // No two of a run's lines share a time.
   at = if @recorded_at is some(previous) { max(moment, previous + 1us) } else { moment }
   @recorded_at = at
   @has_waited_for_disk = true

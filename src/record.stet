@@ -204,7 +204,20 @@ pub fn Record.news_so_far(self, filed: [Bulletin], now: Moment) -> List<Bulletin
     Bulletin { ..bulletin, at: min(bulletin.at, @retracted_at(bulletin) else bulletin.at) }
   })
 
-  (timed + @news).sorted_by(bulletin => (bulletin.at, bulletin.news.value is :clouds))
+  (timed + @retimed_news()).sorted_by(bulletin => (bulletin.at, bulletin.news.value is :clouds))
+}
+
+// Each weather report comes before the one on a later line, even if the clock was set back between
+// the two. The last keeps its own time.
+fn Record.retimed_news(self) -> List<Bulletin> {
+  var news = @news, next_report: Moment? = none
+  for edit bulletin in reverse news {
+    if bulletin.news.value is not :clouds | :clear { continue }
+    if next_report is some(later) { bulletin.at = min(bulletin.at, later - 1us) }
+    next_report = bulletin.at
+  }
+
+  news
 }
 
 // Whether this news of the night's file had come by `now`.

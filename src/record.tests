@@ -95,13 +95,24 @@ test "a rehearsal resumes at the latest time in any line, and never before dusk"
 
 test "the news so far is in order of time, with clouds last in a tie" {
   clear = clouds.replace("clouds", "clear")
-  record = parse(file_of([first, clouds.replace("19:30", "23:00"), clouds, clear]))
+  record = parse(file_of([
+    first,
+    clear.replace("19:30", "19:10"),
+    clouds,
+    clouds.replace("19:30", "23:00"),
+  ]))
   filed = [(2h, News.clear), (30m, News.clear), (1h, News.clear)].map(((after, news)) => {
     Bulletin { at: dusk + after, news: format.Flat(news) }
   })
 
   expect record.news_so_far(filed, dusk + 1h).map(each => (each.at - dusk, each.news.value))
-    == [(30m, :clear), (30m, :clear), (30m, :clouds), (1h, :clear), (4h, :clouds)]
+    == [(10m, :clear), (30m, :clear), (30m, :clouds), (1h, :clear), (4h, :clouds)]
+}
+
+test "recorded weather keeps the order of its lines, whatever their times" {
+  clear = clouds.replace("clouds", "clear")
+  record = parse(file_of([first, clear.replace("19:30", "23:00"), clouds, clear]))
+  expect record.news_so_far([], dusk).map(each => each.news.value) == [:clear, :clouds, :clear]
 }
 
 test "each line is written with the fields that README.md gives it" {
