@@ -952,9 +952,12 @@ test "a recorded cancel holds, though the file's request is now later or the clo
   expect not has_logged("ignored")
 }
 
-test "a recorded cancel for a target that the file no longer has is ignored" {
-  summary = observe_with_both([target("a")], [], [], record_of([], [(0s, cancel("dropped"))]))
-  expect has_logged("ignored a cancel for dropped") and summary.counts() == [1]
+test "a recorded cancel for a target that the file no longer has is logged, and gives no row" {
+  filed = [(-1m, cancel("dropped"))]  // That one came too early.
+  summary = observe_with_both([target("a")], filed, [], record_of([], [(0s, cancel("dropped"))]))
+  expect Station.lines[1..3]
+    == ["19:00:00  ignored a cancel for dropped", "19:00:00  canceled dropped"]
+  expect summary.counts() == [1]
 }
 
 test "the file's cancel holds in a rehearsal that carries on from the record's last line" {

@@ -612,6 +612,53 @@ test "a recorded cancel goes by name alone, and confirmed exposures stay" with s
   })
 }
 
+fn one_of_b() -> Target { target_at(10.0, 20.0, target("b", 1, 2m, until: 1h)) }
+
+test "a canceled name stays taken once its target is deleted from the file" with scenarios {
+  log = """
+    19:00:30  carrying on from frame 1
+    19:00:30  clouds have come
+    19:00:30  canceled a
+    19:00:30  ignored a second target named a
+
+    """
+
+  with_hour([one_of_b()], [("18:59:00", "clouds")], () => {
+    Exec.register("/proc/self/exe", idle_console())
+    write_file("record.jsonl", record_with([(30s, samples.cancel("a"))]))
+    expect run_command(rehearsal, input: json.encode(night.News.urgent(three_of_a())) + "\n")
+      == CommandResult { stdout: log + summary_of("b       0 of 1") }
+  })
+}
+
+test "a plan leaves out a recorded request for a name that had been canceled" with scenarios {
+  (is_requested, times) = each((false, "19:02:11  19:04:42"), (true, "19:02:41  19:05:12"))
+  news = [(30s, samples.cancel("a")), (1m, night.News.urgent(three_of_a()))]
+  with_hour([one_of_b()], [], () => {
+    write_file("record.jsonl", record_with(news.first_items(if is_requested { 2 } else { 1 })))
+    expect run_command("plan night.json --record record.jsonl").stdout
+      == "start     end       target  exposures\n{times}  b       1 x 120s\n"
+  })
+}
+
+test "the file's cancel that came before a recorded request still changes nothing" with scenarios {
+  log = """
+    19:01:00  carrying on from frame 1
+    19:01:00  clouds have come
+    19:01:00  ignored a cancel for a
+    19:01:00  urgent request for a
+
+    """
+
+  clouds = `{"at": "2027-01-07T18:59:00Z", "event": "clouds"}`
+  with_news([one_of_b()], [clouds, cancel_at("19:00:30", "a")], () => {
+    Exec.register("/proc/self/exe", idle_console())
+    write_file("record.jsonl", record_with([(1m, :urgent(three_of_a()))]))
+    expect run_command(rehearsal)
+      == CommandResult { stdout: log + summary_of("b       0 of 1\na       0 of 3") }
+  })
+}
+
 test "a cancel interrupts its target, and the night is planned again without it" with scenarios {
   expected = """
     19:00:00  plan: 3 exposures, starting with a at 19:00:01
