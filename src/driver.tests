@@ -1029,6 +1029,43 @@ test "a target is canceled just if its cancel came once it was known, and nothin
   expect summary.canceled == canceled
 }
 
+// One of three names is listed, requested or canceled, in the file or live.
+type Mention = listed | requested(is_live: Bool) | canceled(is_live: Bool)
+type Third = Int where 0 <= it < 3
+
+// The mock checks that nothing is typed for a name that any run has logged as canceled.
+test "however the file is rewritten between runs, a name that was canceled stays so" (
+  first: [(Third, Mention)],
+  later: [[(Third, Mention)]],
+) {
+  for mentions in [first][..] + later.first_items(3) {
+    Station.restart(1m)
+    var targets = List<Target>(), news = List<Bulletin>(), filed_names = Set<Text>()
+    for at, (number, mention) in mentions.first_items(8) {
+      wanted = target("t{number}", shutter: 1m, ra: F64(Station.time.seconds() % 360))
+      (what, is_live) = match mention {
+        :listed => {
+          if filed_names.add(wanted.name) { targets.push(wanted) }
+          continue
+        }
+        :requested(is_live) => (News.urgent(wanted), is_live)
+        :canceled(is_live) => (cancel(wanted.name), is_live)
+      }
+
+      bulletin = Bulletin { at: Station.time + 1m * (at + 1), news: format.Flat(what) }
+      if is_live {
+        Station.live_news.push(bulletin)
+      } else if what is :cancel(_) or filed_names.add(wanted.name) {
+        news.push(bulletin)
+      }
+    }
+
+    tonight = Night { dusk, dawn: ten_hours.dawn, targets, news }
+    summary = run(tonight, ten_hours, Station.open_record())
+    expect summary.canceled == Set.of(Station.canceled)
+  }
+}
+
 // A cancel is 1 ms off the second, so it never comes with other news.
 test "when a cancel brings the key, it's for that target's own exposure" (
   sketches: [Sketch],
