@@ -2,12 +2,10 @@
 
 ## Open questions about the spec
 
-- **May NIGHT's cancels go into the record too?** The ticket only puts live ones there. But a
-  rehearsal carries on from the record's last line, which may be before a cancel that it had taken
-  in, and it would then break rule 13. So they're recorded, and deleting a recorded one from NIGHT
-  doesn't bring its target back.
-- **Does a name stay taken if its canceled target is deleted from NIGHT?** For now it doesn't. The
-  recorded cancel is then for a name that isn't known, so a later request may use that name.
+- **What if a canceled target is deleted from NIGHT, and NIGHT's own news then requests that name?**
+  The record doesn't say what a cancel was for, so that can't be told from a canceled request whose
+  `at` was moved later. It's taken for that: the request is logged and canceled at the start, and
+  has a row in the summary. It's never observed either way.
 
 ## Rules that must always hold
 
@@ -33,8 +31,8 @@
     night never with a rehearsal's.
 12. Each line of the record is safe from a power cut before it's logged and before another command
     is typed. Rules 3 and 4 hold however slow the disk is.
-13. Once a target's cancel is taken in, no move to it and no exposure of it starts, in this run or
-    when carrying on.
+13. Once a target's cancel is taken in, no move to that name and no exposure of it starts, in this
+    run or when carrying on.
 14. A cancel is never the reason for interrupting another target's exposure.
 15. The driver acts on all the news and console output that were waiting.
 16. Nothing that the console prints, even without end, keeps a run from ending after dawn or a stop.
@@ -115,9 +113,10 @@
 - If a delay hides whether a live cancel came after NIGHT's urgent request for that name, it's taken
   to have. Two items of NIGHT's news with the same `at` come in the file's order.
 - A cancel whose name couldn't be a target's is malformed. One that's ignored isn't recorded.
-- A cancel in NIGHT is recorded with its own `at`, so a rehearsal carries on from no earlier than
-  that. If the line's time had to be put later, as when two share an `at`, the next run finds that
-  cancel twice, and logs one as ignored.
+- A cancel in NIGHT is recorded too, so deleting it from NIGHT doesn't bring its target back. Its
+  line has its own `at`, so a rehearsal carries on from no earlier than that. If the line's time had
+  to be put later, as when two share an `at`, the next run finds that cancel twice, and logs one as
+  ignored.
 - It isn't recorded if it was due when the run began, and is no later than dusk or the record's
   latest line. Any later run takes it in from NIGHT, for as long as it's there.
 - A cancel that can't be recorded stops the night like any other line. That stop interrupts

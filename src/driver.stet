@@ -388,7 +388,11 @@ fn Driver.take_due_bulletins(edit self) {
       }
     }
 
-    @take_news(bulletin.news.value, record_at: @time_to_record(bulletin))
+    @take_news(
+      bulletin.news.value,
+      record_at: @time_to_record(bulletin),
+      is_recorded: bulletin.is_recorded,
+    )
     _ = @bulletins.pop()
   }
 }
@@ -698,8 +702,9 @@ fn Driver.stop(edit self) {
   log("stopping as soon as the console is free")
 }
 
-// `record_at` is the time for its line in the record, or none if it gets no line.
-fn Driver.take_news(edit self, news: News, record_at: Moment?) {
+// `record_at` is the time for its line in the record, or none if it gets no line. `is_recorded`
+// says that it came from an earlier run's line.
+fn Driver.take_news(edit self, news: News, record_at: Moment?, is_recorded: Bool = false) {
   claim @is_cloudy == (news is :clouds or (news is not :clear and old @is_cloudy))
   claim every name: Text {
     if @roster.given(name) is some(target) {
@@ -708,9 +713,11 @@ fn Driver.take_news(edit self, news: News, record_at: Moment?) {
     }
   }
 
-  // A cancel is for the target of that name, if there is one, and for no other.
+  // A cancel is for its own name, if that's known or was when it was recorded, and for no other.
   claim every name: Text {
-    is_named = news is :cancel(cancel) and cancel.name == name and @roster.given(name) is not none
+    is_named = news is :cancel(cancel)
+      and cancel.name == name
+      and (is_recorded or @roster.given(name) is not none)
     @roster.canceled.has(name) == (is_named or (old @roster).canceled.has(name))
   }
 
@@ -731,7 +738,7 @@ fn Driver.take_news(edit self, news: News, record_at: Moment?) {
     :urgent(target) => if not @roster.add_urgent(target) {
       return log("ignored a second target named {target.name}")
     }
-    :cancel(cancel) => if not @roster.cancel(cancel.name) {
+    :cancel(cancel) => if not @roster.cancel(cancel.name, is_recorded) {
       return log("ignored a cancel for {cancel.name}")
     }
   }

@@ -61,7 +61,7 @@ spec fn has_clock_passed(moment: Moment) -> Bool {
 // The sky is as the latest piece of news left it.
 spec fn follows_news(was_cloudy: Bool, is_cloudy: Bool) -> Bool {
   if Driver.take_news called {
-    last Driver.take_news(informed, _) returned _ and is_cloudy == informed.is_cloudy
+    last Driver.take_news(informed) returned _ and is_cloudy == informed.is_cloudy
   } else {
     is_cloudy == was_cloudy
   }
@@ -96,7 +96,7 @@ spec fn aim_of(command: Command) -> Text {
 }
 
 spec fn has_been_canceled(name: Text) -> Bool {
-  any Roster.cancel(_, named) returned is_taken { is_taken and named == name }
+  any Roster.cancel(_, named, _) returned is_taken { is_taken and named == name }
 }
 
 spec fn has_every_cancel(roster: Roster) -> Bool {

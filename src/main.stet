@@ -109,7 +109,7 @@ fn roster_after(past: Record, tonight: Night) -> Roster {
   for bulletin in past.news_so_far(tonight.news, past.resumes_at(tonight.dusk)) {
     match bulletin.news.value {
       :urgent(target) => _ = roster.add_urgent(target)
-      :cancel(cancel) => _ = roster.cancel(cancel.name)
+      :cancel(cancel) => _ = roster.cancel(cancel.name, bulletin.is_recorded)
       :clouds | :clear => {}
     }
   }

@@ -64,8 +64,10 @@ pub type News = clouds | clear | urgent(Target) | cancel(Cancel)
 
 pub News is Json { tag = :member("event") }
 
-// News that the file holds back until a set time.
-pub data Bulletin { at: Moment, news: format.Flat<News> }
+// News that the file holds back until a set time, or that an earlier run took in and recorded.
+pub data Bulletin { at: Moment, news: format.Flat<News>, is_recorded: Bool = false }
+
+Bulletin is Json { skip is_recorded }
 
 pub data Night {
   dusk: Moment,

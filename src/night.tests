@@ -61,6 +61,11 @@ test "news is read, and an urgent request needs a name of its own" {
   expect parse(night_with_news(urgent)) fails RepeatedName { name: "M 42" }
 }
 
+test "the file's news can't pass for recorded" {
+  cancel = `{"at": "2027-01-07T21:00:00Z", "event": "cancel", "name": "a", "is_recorded": true}`
+  expect parse(night_with_news(cancel)) fails json.Error { .. }
+}
+
 test "a slew takes the short way round, and the longer axis sets its time" {
   from = Position { ra: 350.0, dec: 0.0 }
   expect Telescope {}.slew_time(from, Position { ra: 10.0, dec: 4.0 }) == 20s

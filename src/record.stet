@@ -163,7 +163,7 @@ fn Record.mark_saved(edit self, frame: Int, line: Int) {
 }
 
 fn Record.add_news(edit self, news: News, at: Moment) {
-  @news.push(Bulletin { at, news: format.Flat(news) })
+  @news.push(Bulletin { at, news: format.Flat(news), is_recorded: true })
   if news is :urgent(target) { @requested_at[target.name] = at }
 }
 

@@ -22,7 +22,8 @@ test "a record is read" {
   record = parse(file_of([first, expose(1), expose(7), clouds, saved(7)]))
   expect record.opening == Opening { dusk, is_rehearsal: true }
   expect record.results() == [(1, false), (7, true)] and record.last_frame() == 7
-  expect record.news == [Bulletin { at: dusk + 30m, news: format.Flat(News.clouds) }]
+  expect record.news
+    == [Bulletin { at: dusk + 30m, news: format.Flat(News.clouds), is_recorded: true }]
 }
 
 test "a last line with no newline is ignored, unless it's the first" {
@@ -131,5 +132,5 @@ test "whatever is written reads back the same" (opening: Opening, wanted: Target
   entries = [entry_for(:urgent(wanted)), exposure_of(wanted, 1), Entry.saved(Saved { frame: 1 })]
   record = parse(opening.line() + entries.map(entry => entry.line(at)).join(""))
   expect record.opening == opening and record.credit(wanted) == 1 and record.frames[0].start == at
-  expect record.news == [Bulletin { at, news: format.Flat(News.urgent(wanted)) }]
+  expect record.news == [Bulletin { at, news: format.Flat(News.urgent(wanted)), is_recorded: true }]
 }

@@ -33,27 +33,28 @@ pub fn Roster.new(targets: [Target]) -> Roster {
   Roster { entries: Map.of(targets, target => (target.name, Entry { target, is_urgent: false })) }
 }
 
-// Returns false if the name is taken.
+// Returns false if the name is taken, even by a canceled target that's no longer listed.
 pub fn Roster.add_urgent(edit self, target: Target) -> Bool {
-  claim result == ((old self).given(target.name) is none)
+  claim result == ((old self).given(target.name) is none and not @canceled.has(target.name))
   claim every name: Text {
     is_added = result and name == target.name
     identical(@given(name), if is_added { target } else { (old self).given(name) })
   }
 
-  if @entries.has(target.name) { return false }
+  if @entries.has(target.name) or @canceled.has(target.name) { return false }
   @entries[target.name] = Entry { target, is_urgent: true }
   true
 }
 
-// Returns false if the name isn't known, or is already canceled.
-pub fn Roster.cancel(edit self, name: Str) -> Bool {
-  claim result == (@given(name) is not none and not (old @canceled).has(name))
+// Returns false if the name isn't known, or is already canceled. A recorded cancel's name was known
+// when it came, though its target may have been deleted since.
+pub fn Roster.cancel(edit self, name: Str, is_recorded: Bool) -> Bool {
+  claim result == ((is_recorded or @given(name) is not none) and not (old @canceled).has(name))
   claim every other: Text {
     @canceled.has(other) == ((old @canceled).has(other) or (result and other == name))
   }
 
-  @entries.has(name) and @canceled.add(name)
+  (is_recorded or @entries.has(name)) and @canceled.add(name)
 }
 
 pub fn Roster.targets(self) -> List<Target> {
