@@ -128,6 +128,7 @@ fn TerminalStation.poll_console(edit self) -> Bool {
     and most > 0
     and @listener.printed == old @listener.printed + bytes
     and (result or reading == :ok(0) or not @pending.is_empty())
+    and (result or reading is not :ok(_) or reading == :ok(0))
 
   var output = List<u8>()
   reading = Net.read_some(@terminal, edit output, chunk_bytes)
@@ -160,13 +161,26 @@ fn TerminalStation.take_signal(edit self, signal: StopSignals.next) {
   @pending.push(:stop)
 }
 
+// The last read found nothing, unless the console keeps printing. A terminal holds about 20 KB, and
+// a read of a full one takes 4 KB.
+spec fn leaves_nothing_unread(terminal: net.ConnId) -> Bool {
+  last Net.read_some(from, _, most) returned reading
+    and from == terminal
+    and most > 0
+    and (reading is not :ok(_) or reading == :ok(0) or Net.read_some.calls.size >= 256)
+}
+
 // Reads all that's waiting, since a read of a terminal only takes one line of news, or 4 KB of
 // output. A source that never pauses is left once it has given as much as could have been there.
 fn TerminalStation.catch_up(edit self) {
+  claim leaves_nothing_unread(@terminal)
+
   // Such a feed then gets what an ordinary pipe holds, or no look would be fresh enough to act on.
   var news_left = if @is_flooded { chunk_bytes } else { @news.capacity }
   var console_reads = 0
   loop {
+    invariant Net.read_some.calls.size == console_reads
+
     @caught_up_at = @clock.now()
     input = news_feed.poll_input(@news.is_open and news_left > 0)
     size = if input is :ok(bytes) { bytes.size } else { 0 }
@@ -186,6 +200,8 @@ fn TerminalStation.catch_up(edit self) {
 // A console that filled its terminal during a delay has been stuck in a write, through no fault of
 // its own. It gets up to a second to print the rest.
 fn TerminalStation.await_held_output(edit self) {
+  claim Net.read_some never called or leaves_nothing_unread(@terminal)
+
   for _ in 0..20 {
     if replace(edit @output_size, 0) < full_read_bytes { return }
     _ = tasks.sleep(50ms)
@@ -260,12 +276,7 @@ pub TerminalStation is Station {
       @delivered.has(:saved(frame)) == shows_saved(@listener.printed, frame)
     }
 
-    // It leaves no output unread, unless the console keeps printing. A terminal holds about 20 KB,
-    // and a read of a full one takes 4 KB.
-    claim last Net.read_some(from, _, most) returned reading
-      and from == @terminal
-      and most > 0
-      and (reading is not :ok(_) or reading == :ok(0) or Net.read_some.calls.size >= 256)
+    claim leaves_nothing_unread(@terminal)
 
     previous_look = @caught_up_at
     @wait(if @pending.is_empty() { min(@clock.real_time_until(until), longest_wait) } else { 0s })
