@@ -1,5 +1,7 @@
 # Reviews
 
+Bugs 1 to 5 have since been fixed. Bug 6 and the gaps are still open.
+
 ## 2027-01-07, at e897392
 
 Two bugs, both after the driver has been held up. Everything here was seen with the built program.
