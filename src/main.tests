@@ -531,9 +531,10 @@ test "a file whose cancel has no name is refused" with scenarios {
 }
 
 test "the summary of a run whose record can't be written has the cancels so far" with scenarios {
-  with_news([three_of_a()], [cancel_at("18:59:00", "a")], () => {
+  with_news([three_of_a(), one_of_b()], [cancel_at("18:59:00", "b")], () => {
     result = run_command("run night.json --rehearse 1 --record missing/record.jsonl")
-    expect result.exit_code == 3 and result.stdout == summary_of("a       0 of 3 (canceled)")
+    expect result.exit_code == 3 and result.stderr.contains("written")
+    expect result.stdout == summary_of("a       0 of 3\nb       0 of 1 (canceled)")
   })
 }
 
@@ -697,6 +698,110 @@ test "a cancel interrupts its target, and the night is planned again without it"
     Exec.register("/proc/self/exe", Script { steps })
     write_file("night.json", (read_file("night.json") else "").replace(`"news"`, quick))
     expect run_command("run night.json --rehearse 1") == CommandResult { stdout: expected }
+  })
+}
+
+test "a plan splits a visit for a target with a short window" with scenarios {
+  expected = """
+    start     end       target  exposures
+    19:01:41  19:22:43  a       2 x 600s
+    19:23:04  19:28:35  b       1 x 300s
+    19:28:56  19:39:27  a       1 x 600s
+
+    """
+
+  targets = [
+    target("a", 3, priority: 2, until: 1h, ra: 350.0),
+    target("b", 1, 5m, from: 20m, until: 32m, ra: 10.0),
+  ]
+
+  with_hour(targets, [], () => {
+    expect run_command("plan night.json") == CommandResult { stdout: expected }
+  })
+}
+
+fn request_at(time: Str, wanted: Target) -> Text {
+  "\{\"at\": \"2027-01-07T{time}Z\", {json.encode(night.News.urgent(wanted))[1..]}"
+}
+
+test "a file whose urgent request has a listed target's name is refused" with scenarios {
+  with_news([target("M31")], [request_at("19:10:00", target("M31"))], () => {
+    expect run_command("plan night.json")
+      == CommandResult { exit_code: 2, stderr: "observe: two targets are named M31\n" }
+  })
+}
+
+test "live news may be repeated, blank, malformed or lack its newline" with scenarios {
+  input = """
+    \{"event": "clouds"}
+
+    \{"event": "cancel"}
+    \{"event": "cancel", "name": "a"}
+    """
+
+  log = """
+    19:00:00  clouds have come
+    19:00:00  ignored news: line 3: "name": is needed
+    19:00:00  canceled a
+
+    """
+
+  with_hour([three_of_a()], [("18:59:00", "clouds")], () => {
+    Exec.register("/proc/self/exe", idle_console())
+    expect run_command("run night.json --rehearse 1", input: input)
+      == CommandResult { stdout: log + summary_of("a       0 of 3 (canceled)") }
+  })
+}
+
+test "the file's clouds win a tie with a recorded clear sky" with scenarios {
+  log = """
+    19:30:00  carrying on from frame 1
+    19:30:00  clouds have come
+    19:30:00  the sky is clear
+    19:30:00  clouds have come
+
+    """
+
+  with_hour([three_of_a()], [("19:30:00", "clouds")], () => {
+    Exec.register("/proc/self/exe", idle_console())
+    write_file("record.jsonl", record_with([(10m, :clouds), (30m, :clear)]))
+    expect run_command(rehearsal) == CommandResult { stdout: log + empty_summary }
+  })
+}
+
+test "the file's request comes at the start if the record cancels it, though it's for later"
+    with scenarios {
+  log = """
+    19:10:00  carrying on from frame 1
+    19:10:00  clouds have come
+    19:10:00  urgent request for grb
+    19:10:00  canceled grb
+
+    """
+
+  clouds = `{"at": "2027-01-07T18:59:00Z", "event": "clouds"}`
+  with_news([three_of_a()], [clouds, request_at("19:50:00", target("grb", 2))], () => {
+    Exec.register("/proc/self/exe", idle_console())
+    write_file("record.jsonl", record_with([(10m, samples.cancel("grb"))]))
+    expect run_command(rehearsal)
+      == CommandResult { stdout: log + summary_of("a       0 of 3\ngrb     0 of 2 (canceled)") }
+  })
+}
+
+test "a plan leaves out a recorded request whose cancel has an earlier time" with scenarios {
+  expected = "start     end       target  exposures\n19:31:41  19:42:43  a       2 x 300s\n"
+  news = [(30m, night.News.urgent(target("grb"))), (10m, samples.cancel("grb"))]
+  with_hour([Target { ..three_of_a(), exposures: 2 }], [], () => {
+    write_file("record.jsonl", record_with(news))
+    expect run_command("plan night.json --record record.jsonl")
+      == CommandResult { stdout: expected }
+  })
+}
+
+test "a record whose news has reached dawn is refused" with scenarios {
+  with_hour([three_of_a()], [], () => {
+    write_file("record.jsonl", record_with([(1h, :clouds)]))
+    expect run_command(rehearsal) == refused("it has reached dawn, so that night is over")
   })
 }
 
