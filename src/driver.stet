@@ -1,8 +1,9 @@
 // Runs the night: follows the plan, listens to the console, and plans again when things change.
 part driver_record, driver_terms
 
+import ./agenda { Agenda, Notice }
 import ./ledger { Activity, Ledger }
-import ./night { Bulletin, News, Night, Target }
+import ./night { News, Night, Target, is_requested }
 import ./planner { Outset, Visit }
 import ./protocol { Command, Reply, is_readout_open }
 import ./record { Entry, Record, Saved }
@@ -42,7 +43,7 @@ type Driver {
   has_reported_held_key: Bool = false,
   has_allowed_last_readout: Bool = false,
   reads_until: Moment? = none,  // for an answer whose time was up while the console was printing
-  bulletins: List<Bulletin>,    // those still to come, the next one last
+  agenda: Agenda,
   is_listening_for_news: Bool = true,
   is_stopping: Bool = false,
   is_cloudy: Bool = false,
@@ -50,7 +51,6 @@ type Driver {
   exposing_before_job: Duration = 0s,
   confirmed_exposing: Duration = 0s,
   is_recording: Bool,
-  old_news_until: Moment,  // Any later run starts by taking in the file's news up to then.
   record_failure: Text? = none,
   recorded_at: Moment? = none,  // the time in the last line that this run added
   announcement: Announcement? = none,
@@ -111,25 +111,9 @@ fn Driver.new(tonight: Night, timing: Timing, past: Record? = none) -> Driver {
     answer_due: now,
     looked_at: now,
     previous_look: now,
-    bulletins: bulletins_in_order(tonight.news, earlier, now).reversed(),
+    agenda: Agenda.new(tonight, earlier, now),
     is_recording: past is not none,
-    old_news_until: min(now, earlier.resumes_at(timing.dusk)),
   }
-}
-
-// All of a record's news is due at once, even if the clock has been set back since.
-fn bulletins_in_order(filed: [Bulletin], past: Record, now: Moment) -> List<Bulletin> {
-  claim every target: Target {
-    if is_announced(result, target) {
-      is_announced(filed, target) or is_announced(past.news, target)
-    }
-  }
-
-  if past.opening is none { return filed.sorted_by(bulletin => bulletin.at) }
-  due = past.news_so_far(filed, now)
-    .map(bulletin => Bulletin { ..bulletin, at: min(bulletin.at, now) })
-  due
-    + filed.filter(bulletin => not past.has_come(bulletin, now)).sorted_by(bulletin => bulletin.at)
 }
 
 // `past` is what the night's record held when the run began, if one is kept.
@@ -282,7 +266,7 @@ fn Driver.drive(edit self) -> Ending {
   claim result is :console_failed(_) or @session.heard == old @session.heard + replies_delivered()
 
   if @session.past.opening is not none { log("carrying on from frame {@session.last_frame + 1}") }
-  @take_due_bulletins()  // What was due before the run began is older than any live news.
+  @take_all(@agenda.take_backlog())
   loop {
     invariant follows_news(old @is_cloudy, @is_cloudy)
     invariant @session.heard == old @session.heard + replies_delivered()
@@ -296,7 +280,7 @@ fn Driver.drive(edit self) -> Ending {
     }
 
     invariant every target: Target {
-      if is_announced(@bulletins, target) { is_announced(old @bulletins, target) }
+      if @agenda.holds(target) { (old @agenda).holds(target) }
     }
 
     until = match @act() {
@@ -305,16 +289,13 @@ fn Driver.drive(edit self) -> Ending {
     }
 
     @book()
-    wake_at = min(min(until, @next_shutter_look() else until), @bulletins.last()?.at else until)
+    wake_at = min(min(until, @next_shutter_look() else until), @agenda.next_due() else until)
     :ok(events) = Station.next_events(wake_at) else panic("nothing cancels the driver")
     @previous_look = replace(edit @looked_at, Station.looked_at())
     @has_waited_for_disk = false
-
-    // Live news doesn't say when it came. If the file's is due too, clouds have the last word.
-    if ends_in_clouds(events) { @take_due_bulletins() }
-    @take_retracted_requests(events)
+    @take_all(@agenda.take_ahead_of(events, @looked_at))
     if @handle_all(events) is some(ending) { return ending }
-    @take_due_bulletins()
+    @take_all(@agenda.take_due(@looked_at))
     @book()
   }
 }
@@ -334,15 +315,11 @@ fn Driver.next_shutter_look(self) -> Moment? {
   if is_awaited and not @has_reported_delay { @looked_at + @timing.allowance() / 4 } else { none }
 }
 
-fn ends_in_clouds(events: [Event]) -> Bool {
-  events.last_where(event => event is :news(:clouds | :clear)) is some(:news(:clouds))
-}
-
 fn Driver.handle_all(edit self, events: [Event]) -> Ending? {
   claim result is none or (result is some(:console_failed(_)) and loses_console(events))
   claim @session.heard.is_prefix_of(old @session.heard + replies_among(events))
   claim result is not none or @session.heard == old @session.heard + replies_among(events)
-  claim identical(@bulletins, old @bulletins)
+  claim identical(@agenda, old @agenda)
   claim every name: Text {
     if @roster.given(name) is some(target) {
       identical((old @roster).given(name), target) or is_among(events, target)
@@ -365,71 +342,14 @@ fn Driver.handle_all(edit self, events: [Event]) -> Ending? {
   none
 }
 
-// One that has come due since the last look waits for the next, since older news may be unread.
-fn Driver.take_due_bulletins(edit self) {
-  claim every target: Target {
-    if is_announced(@bulletins, target) { is_announced(old @bulletins, target) }
-  }
-
+fn Driver.take_all(edit self, notices: [Notice]) {
   claim every name: Text {
     if @roster.given(name) is some(target) {
-      identical((old @roster).given(name), target) or is_announced(old @bulletins, target)
+      identical((old @roster).given(name), target) or agenda.asks_for(notices, target)
     }
   }
 
-  while @bulletins.last() is some(bulletin) and bulletin.at <= @looked_at {
-    invariant every target: Target {
-      if is_announced(@bulletins, target) { is_announced(old @bulletins, target) }
-    }
-
-    invariant every name: Text {
-      if @roster.given(name) is some(target) {
-        identical((old @roster).given(name), target) or is_announced(old @bulletins, target)
-      }
-    }
-
-    @take_news(
-      bulletin.news.value,
-      record_at: @time_to_record(bulletin),
-      is_recorded: bulletin.is_recorded,
-    )
-    _ = @bulletins.pop()
-  }
-}
-
-// After a delay, the file's urgent request may be due at the same look as its live cancel. It goes
-// first, or the cancel would be ignored.
-fn Driver.take_retracted_requests(edit self, events: [Event]) {
-  claim every target: Target {
-    if is_announced(@bulletins, target) { is_announced(old @bulletins, target) }
-  }
-
-  claim every name: Text {
-    if @roster.given(name) is some(target) {
-      identical((old @roster).given(name), target) or is_announced(old @bulletins, target)
-    }
-  }
-
-  for event in events {
-    invariant every target: Target {
-      if is_announced(@bulletins, target) { is_announced(old @bulletins, target) }
-    }
-
-    invariant every name: Text {
-      if @roster.given(name) is some(target) {
-        identical((old @roster).given(name), target) or is_announced(old @bulletins, target)
-      }
-    }
-
-    :news(:cancel(cancel)) = event else continue
-    at = @bulletins.find_last_where(bulletin => {
-      bulletin.at <= @looked_at
-        and bulletin.news.value is :urgent(target)
-        and target.name == cancel.name
-    }) else continue
-
-    @take_news(@bulletins.remove(at).news.value, record_at: none)
-  }
+  for notice in notices { @take_news(notice) }
 }
 
 fn Driver.book(edit self) {
@@ -496,7 +416,7 @@ fn Driver.take_next_step(edit self) -> Next {
 
 // With nothing to observe, the night only goes on while news may still come.
 fn Driver.await_news(self) -> Next {
-  if @is_listening_for_news or not @bulletins.is_empty() {
+  if @is_listening_for_news or @agenda.next_due() is not none {
     :wait(@timing.dawn)
   } else {
     :end(:finished)
@@ -687,7 +607,7 @@ fn Driver.handle(edit self, event: Event) -> Ending? {
   match event {
     :reply(reply) => @hear(reply)
     :console_lost(reason) => return :console_failed(reason)
-    :news(news) => @take_news(news, record_at: if @is_overruled(news) { none } else { @looked_at })
+    :news(news) => @take_news(@agenda.notice_of_live(news, @looked_at))
     :bad_news(reason) => log("ignored news: {reason}")
     :end_of_news => @is_listening_for_news = false
     :stop => @stop()
@@ -702,29 +622,29 @@ fn Driver.stop(edit self) {
   log("stopping as soon as the console is free")
 }
 
-// `record_at` is the time for its line in the record, or none if it gets no line. `is_recorded`
-// says that it came from an earlier run's line.
-fn Driver.take_news(edit self, news: News, record_at: Moment?, is_recorded: Bool = false) {
-  claim @is_cloudy == (news is :clouds or (news is not :clear and old @is_cloudy))
+fn Driver.take_news(edit self, notice: Notice) {
+  claim @is_cloudy == (notice.news is :clouds or (notice.news is not :clear and old @is_cloudy))
   claim every name: Text {
     if @roster.given(name) is some(target) {
       identical((old @roster).given(name), target)
-        or (news is :urgent(asked) and identical(asked, target))
+        or (notice.news is :urgent(asked) and identical(asked, target))
     }
   }
 
   // A cancel is for its own name, if that's known or was when it was recorded, and for no other.
   claim every name: Text {
-    is_named = news is :cancel(cancel)
+    is_named = notice.news is :cancel(cancel)
       and cancel.name == name
-      and (is_recorded or @roster.given(name) is not none)
+      and (notice.standing is :recorded or @roster.given(name) is not none)
     @roster.canceled.has(name) == (is_named or (old @roster).canceled.has(name))
   }
 
   // It never puts another target's exposure in question, unless it can't be recorded.
-  claim if news is :cancel(cancel) and (old @session.job)?.target.name != cancel.name {
+  claim if notice.news is :cancel(cancel) and (old @session.job)?.target.name != cancel.name {
     @has_unweighed_news == old @has_unweighed_news or Station.add_to_record returned :failed(_)
   }
+
+  Notice { news, standing } = notice
 
   // A weather station may say the same thing every minute.
   if news == if @is_cloudy { :clouds } else { :clear } { return }
@@ -738,13 +658,13 @@ fn Driver.take_news(edit self, news: News, record_at: Moment?, is_recorded: Bool
     :urgent(target) => if not @roster.add_urgent(target) {
       return log("ignored a second target named {target.name}")
     }
-    :cancel(cancel) => if not @roster.cancel(cancel.name, is_recorded) {
+    :cancel(cancel) => if not @roster.cancel(cancel.name, standing is :recorded) {
       return log("ignored a cancel for {cancel.name}")
     }
   }
 
   @plan = none
-  if record_at is some(at) { _ = @keep(record.entry_for(news), at) }
+  if standing is :to_record(at) { _ = @keep(record.entry_for(news), at) }
   match news {
     :clouds => log("clouds have come")
     :clear => log("the sky is clear")

@@ -1,8 +1,9 @@
 import format
 import ./babbler { Babbler }
 import ./mock_station { MockStation, Quirk }
+import ./night { Bulletin }
 import ./planner { Request }
-import ./samples { Few, Sketch, cancel, dusk, target, ten_hours }
+import ./samples { Few, Sketch, bulletins_of, cancel, dusk, target, ten_hours }
 
 with Station = MockStation.new()
 
@@ -29,10 +30,6 @@ fn observe_on_record(
   live: [(Duration, News)] = [],
 ) -> Summary {
   observe_with_both(targets, filed, live, Station.open_record())
-}
-
-fn bulletins_of(news: [(Duration, News)]) -> List<Bulletin> {
-  news.map(((after, what)) => Bulletin { at: dusk + after, news: format.Flat(what) })
 }
 
 fn has_logged(text: Str) -> Bool { Station.lines.any(line => line.contains(text)) }
@@ -600,14 +597,7 @@ test "a night with no surprises gets all that was planned" (sketches: [Sketch]) 
 // Gives the station a record in which each of these was taken and saved, and that then has this
 // news.
 fn record_of(saved: [Target], news: [(Duration, News)] = []) -> Record {
-  var source = record.Opening { dusk, is_rehearsal: true }.line()
-  for at, taken in saved {
-    source.add(record.exposure_of(taken, at + 1).line(dusk))
-    source.add(record.Entry.saved(record.Saved { frame: at + 1 }).line(dusk))
-  }
-
-  for (after, what) in news { source.add(record.entry_for(what).line(dusk + after)) }
-  Station.record_file = source
+  Station.record_file = samples.record_of(news, saved)
   Station.recorded()
 }
 

@@ -46,18 +46,3 @@ fn Driver.announce(edit self, target: Target) {
     @announcement = Announcement { target, good_until: Station.now() + @timing.start_wait() }
   }
 }
-
-// After a delay, a live clear sky gives way to the file's clouds that are due at the same look. In
-// the record it would have the later time, and the next run would go by it.
-fn Driver.is_overruled(self, live: News) -> Bool {
-  live is :clear
-    and @bulletins.first_where(bulletin => {
-      bulletin.at <= @looked_at and bulletin.news.value is :clouds | :clear
-    })?.news.value == :clouds
-}
-
-// Of the file's news, only a cancel is recorded. The next run might otherwise start before it, or
-// take it in ahead of the live request that it canceled.
-fn Driver.time_to_record(self, filed: Bulletin) -> Moment? {
-  if filed.news.value is :cancel(_) and filed.at > @old_news_until { filed.at } else { none }
-}

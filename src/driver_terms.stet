@@ -1,14 +1,8 @@
 // The terms that the driver's claims use. None of this runs.
 part of driver
 
-spec fn is_announced(bulletins: [Bulletin], target: Target) -> Bool {
-  any bulletin in bulletins {
-    bulletin.news.value is :urgent(asked) and identical(asked, target)
-  }
-}
-
 spec fn is_among(events: [Event], target: Target) -> Bool {
-  any event in events { event is :news(:urgent(asked)) and identical(asked, target) }
+  any event in events { event is :news(news) and news.asks_for(target) }
 }
 
 spec fn has_come_as_news(target: Target) -> Bool {
@@ -19,15 +13,15 @@ spec fn has_come_as_news(target: Target) -> Bool {
 // one.
 spec fn is_asked_for(tonight: Night, past: Record?, target: Target) -> Bool {
   (any listed in tonight.targets { identical(listed, target) })
-    or is_announced(tonight.news, target)
-    or (past is some(earlier) and is_announced(earlier.news, target))
+    or is_requested(tonight.news, target)
+    or (past is some(earlier) and is_requested(earlier.news, target))
     or has_come_as_news(target)
 }
 
 // The same, for a driver that's already set up.
 spec fn is_known(start: Driver, target: Target) -> Bool {
   identical(start.roster.given(target.name), target)
-    or is_announced(start.bulletins, target)
+    or start.agenda.holds(target)
     or has_come_as_news(target)
 }
 

@@ -3,6 +3,7 @@ import exec { any_argument }
 import io
 import sockets
 import system
+import ./agenda { Agenda }
 import ./driver
 import ./ledger { Ledger }
 import ./logbook { Logbook }
@@ -106,10 +107,11 @@ fn print_frames(past: Record) -> u8 {
 // record.
 fn roster_after(past: Record, tonight: Night) -> Roster {
   var roster = Roster.new(tonight.targets)
-  for bulletin in past.news_so_far(tonight.news, past.resumes_at(tonight.dusk)) {
-    match bulletin.news.value {
+  var news = Agenda.new(tonight, past, past.resumes_at(tonight.dusk))
+  for notice in news.take_backlog() {
+    match notice.news {
       :urgent(target) => _ = roster.add_urgent(target)
-      :cancel(cancel) => _ = roster.cancel(cancel.name, bulletin.is_recorded)
+      :cancel(cancel) => _ = roster.cancel(cancel.name, notice.standing is :recorded)
       :clouds | :clear => {}
     }
   }

@@ -10,7 +10,7 @@ import server/scenarios {
   CommandResult, HostProcess, read_file, run_command, start_command, write_file,
 }
 import ./night { Bulletin }
-import ./samples { dusk, target }
+import ./samples { dusk, record_of, target }
 
 const small_night: [u8] = embed "../test/nights/small.json"
 
@@ -422,12 +422,6 @@ test "a record that can't be begun gives the summary, and starts no console" wit
   })
 }
 
-// A rehearsal's record with this news, each piece at its time since dusk.
-fn record_with(news: [(Duration, night.News)]) -> Text {
-  Opening { dusk, is_rehearsal: true }.line()
-    + news.map(((after, what)) => record.entry_for(what).line(dusk + after)).join("")
-}
-
 test "recorded clouds hold, though a run with a fast clock gave a clear sky a later time"
     with scenarios {
   log = """
@@ -440,7 +434,7 @@ test "recorded clouds hold, though a run with a fast clock gave a clear sky a la
 
   with_hour([three_of_a()], [], () => {
     Exec.register("/proc/self/exe", idle_console())
-    write_file("record.jsonl", record_with([(50m, :clouds), (55m, :clear), (10m, :clouds)]))
+    write_file("record.jsonl", record_of([(50m, :clouds), (55m, :clear), (10m, :clouds)]))
     expect run_command(rehearsal) == CommandResult { stdout: log + empty_summary }
   })
 }
@@ -456,11 +450,9 @@ test "a recorded clear sky holds, though a run with a fast clock gave clouds a l
     """
 
   a = Target { ..three_of_a(), exposures: 1 }
-  taken =
-    record.exposure_of(a, 1).line(dusk) + record.Entry.saved(record.Saved { frame: 1 }).line(dusk)
   with_hour([a], [], () => {
     Exec.register("/proc/self/exe", idle_console())
-    write_file("record.jsonl", record_with([(50m, :clouds), (10m, :clear)]) + taken)
+    write_file("record.jsonl", record_of([(50m, :clouds), (10m, :clear)], saved: [a]))
     expect run_command(rehearsal) == CommandResult { stdout: log + summary_of("a       1 of 1") }
   })
 }
@@ -476,7 +468,7 @@ test "the last recorded weather is compared with the file's by its own time" wit
 
   with_hour([three_of_a()], [("19:20:00", "clouds")], () => {
     Exec.register("/proc/self/exe", idle_console())
-    write_file("record.jsonl", record_with([(50m, :clouds), (10m, :clear)]))
+    write_file("record.jsonl", record_of([(50m, :clouds), (10m, :clear)]))
     expect run_command(rehearsal) == CommandResult { stdout: log + empty_summary }
   })
 }
@@ -626,7 +618,7 @@ test "a canceled name stays taken once its target is deleted from the file" with
 
   with_hour([one_of_b()], [("18:59:00", "clouds")], () => {
     Exec.register("/proc/self/exe", idle_console())
-    write_file("record.jsonl", record_with([(30s, samples.cancel("a"))]))
+    write_file("record.jsonl", record_of([(30s, samples.cancel("a"))]))
     expect run_command(rehearsal, input: json.encode(night.News.urgent(three_of_a())) + "\n")
       == CommandResult { stdout: log + summary_of("b       0 of 1") }
   })
@@ -636,7 +628,7 @@ test "a plan leaves out a recorded request for a name that had been canceled" wi
   (is_requested, times) = each((false, "19:02:11  19:04:42"), (true, "19:02:41  19:05:12"))
   news = [(30s, samples.cancel("a")), (1m, night.News.urgent(three_of_a()))]
   with_hour([one_of_b()], [], () => {
-    write_file("record.jsonl", record_with(news.first_items(if is_requested { 2 } else { 1 })))
+    write_file("record.jsonl", record_of(news.first_items(if is_requested { 2 } else { 1 })))
     expect run_command("plan night.json --record record.jsonl").stdout
       == "start     end       target  exposures\n{times}  b       1 x 120s\n"
   })
@@ -654,7 +646,7 @@ test "the file's cancel that came before a recorded request still changes nothin
   clouds = `{"at": "2027-01-07T18:59:00Z", "event": "clouds"}`
   with_news([one_of_b()], [clouds, cancel_at("19:00:30", "a")], () => {
     Exec.register("/proc/self/exe", idle_console())
-    write_file("record.jsonl", record_with([(1m, :urgent(three_of_a()))]))
+    write_file("record.jsonl", record_of([(1m, :urgent(three_of_a()))]))
     expect run_command(rehearsal)
       == CommandResult { stdout: log + summary_of("b       0 of 1\na       0 of 3") }
   })
@@ -764,7 +756,7 @@ test "the file's clouds win a tie with a recorded clear sky" with scenarios {
 
   with_hour([three_of_a()], [("19:30:00", "clouds")], () => {
     Exec.register("/proc/self/exe", idle_console())
-    write_file("record.jsonl", record_with([(10m, :clouds), (30m, :clear)]))
+    write_file("record.jsonl", record_of([(10m, :clouds), (30m, :clear)]))
     expect run_command(rehearsal) == CommandResult { stdout: log + empty_summary }
   })
 }
@@ -782,7 +774,7 @@ test "the file's request comes at the start if the record cancels it, though it'
   clouds = `{"at": "2027-01-07T18:59:00Z", "event": "clouds"}`
   with_news([three_of_a()], [clouds, request_at("19:50:00", target("grb", 2))], () => {
     Exec.register("/proc/self/exe", idle_console())
-    write_file("record.jsonl", record_with([(10m, samples.cancel("grb"))]))
+    write_file("record.jsonl", record_of([(10m, samples.cancel("grb"))]))
     expect run_command(rehearsal)
       == CommandResult { stdout: log + summary_of("a       0 of 3\ngrb     0 of 2 (canceled)") }
   })
@@ -792,7 +784,7 @@ test "a plan leaves out a recorded request whose cancel has an earlier time" wit
   expected = "start     end       target  exposures\n19:31:41  19:42:43  a       2 x 300s\n"
   news = [(30m, night.News.urgent(target("grb"))), (10m, samples.cancel("grb"))]
   with_hour([Target { ..three_of_a(), exposures: 2 }], [], () => {
-    write_file("record.jsonl", record_with(news))
+    write_file("record.jsonl", record_of(news))
     expect run_command("plan night.json --record record.jsonl")
       == CommandResult { stdout: expected }
   })
@@ -800,7 +792,7 @@ test "a plan leaves out a recorded request whose cancel has an earlier time" wit
 
 test "a record whose news has reached dawn is refused" with scenarios {
   with_hour([three_of_a()], [], () => {
-    write_file("record.jsonl", record_with([(1h, :clouds)]))
+    write_file("record.jsonl", record_of([(1h, :clouds)]))
     expect run_command(rehearsal) == refused("it has reached dawn, so that night is over")
   })
 }

@@ -64,10 +64,19 @@ pub type News = clouds | clear | urgent(Target) | cancel(Cancel)
 
 pub News is Json { tag = :member("event") }
 
-// News that the file holds back until a set time, or that an earlier run took in and recorded.
-pub data Bulletin { at: Moment, news: format.Flat<News>, is_recorded: Bool = false }
+pub fn News.is_weather(self) -> Bool { self is :clouds | :clear }
 
-Bulletin is Json { skip is_recorded }
+// Whether this is an urgent request for this very target.
+pub spec fn News.asks_for(self, target: Target) -> Bool {
+  self is :urgent(asked) and identical(asked, target)
+}
+
+// News that the file holds back until a set time, or that an earlier run took in and recorded.
+pub data Bulletin { at: Moment, news: format.Flat<News> }
+
+pub spec fn is_requested(bulletins: [Bulletin], target: Target) -> Bool {
+  any bulletin in bulletins { bulletin.news.value.asks_for(target) }
+}
 
 pub data Night {
   dusk: Moment,

@@ -45,8 +45,6 @@ pub type Record {
   pub readonly news: List<Bulletin> = [],
   latest: Moment? = none,
   saved: Map<Text, List<Exposure>> = Map(),  // by the target's name
-  requested_at: Map<Text, Moment> = Map(),   // the latest urgent request for each name
-  canceled_at: Map<Text, Moment> = Map(),    // the first cancel of each name
 }
   // No number is there twice.
   claim every i in 0..@frames.size, j in 0..i {
@@ -135,7 +133,7 @@ fn Record.add(edit self, line: Line, number: Int) {
     :clouds => @add_news(:clouds, line.at)
     :clear => @add_news(:clear, line.at)
     :urgent(target) => @add_news(:urgent(target), line.at)
-    :cancel(cancel) => @add_cancel(cancel, line.at)
+    :cancel(cancel) => @add_news(:cancel(cancel), line.at)
   }
 
   @latest = max(line.at, @latest else line.at)
@@ -163,15 +161,7 @@ fn Record.mark_saved(edit self, frame: Int, line: Int) {
 }
 
 fn Record.add_news(edit self, news: News, at: Moment) {
-  @news.push(Bulletin { at, news: format.Flat(news), is_recorded: true })
-  if news is :urgent(target) { @requested_at[target.name] = at }
-}
-
-// It comes after the request that it canceled, even if the clock was set back between the two.
-fn Record.add_cancel(edit self, cancel: Cancel, written_at: Moment) {
-  at = max(written_at, @requested_at.get(cancel.name) else written_at)
-  _ = @canceled_at.get_or_insert(cancel.name, at)
-  @add_news(:cancel(cancel), at)
+  @news.push(Bulletin { at, news: format.Flat(news) })
 }
 
 // It's 0 if there's none.
@@ -194,44 +184,4 @@ pub fn Record.credit(self, target: Target) -> Int {
   })
 
   min(matching, target.exposures)
-}
-
-// All of the record's news, and what the night's file has up to `now`, in order of time. Clouds
-// come last in a tie, so that they win it.
-pub fn Record.news_so_far(self, filed: [Bulletin], now: Moment) -> List<Bulletin> {
-  due = filed.filter(bulletin => @has_come(bulletin, now) and not @has_copy_of(bulletin))
-  timed = due.map(bulletin => {
-    Bulletin { ..bulletin, at: min(bulletin.at, @retracted_at(bulletin) else bulletin.at) }
-  })
-
-  (timed + @retimed_news()).sorted_by(bulletin => (bulletin.at, bulletin.news.value is :clouds))
-}
-
-// Each weather report comes before the one on a later line, even if the clock was set back between
-// the two. The last keeps its own time.
-fn Record.retimed_news(self) -> List<Bulletin> {
-  var news = @news, next_report: Moment? = none
-  for edit bulletin in reverse news {
-    if bulletin.news.value is not :clouds | :clear { continue }
-    if next_report is some(later) { bulletin.at = min(bulletin.at, later - 1us) }
-    next_report = bulletin.at
-  }
-
-  news
-}
-
-// Whether this news of the night's file had come by `now`.
-pub fn Record.has_come(self, filed: Bulletin, now: Moment) -> Bool {
-  filed.at <= now or @retracted_at(filed) is not none
-}
-
-fn Record.has_copy_of(self, filed: Bulletin) -> Bool {
-  filed.news.value is :cancel(cancel) and @canceled_at.get(cancel.name) == filed.at
-}
-
-// When the record cancels this news, if it's an urgent request. The request must have come by then,
-// whatever the file or the clock now says, since a cancel that's ignored isn't recorded.
-fn Record.retracted_at(self, filed: Bulletin) -> Moment? {
-  :urgent(target) = filed.news.value else return none
-  @canceled_at.get(target.name)
 }

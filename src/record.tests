@@ -22,8 +22,7 @@ test "a record is read" {
   record = parse(file_of([first, expose(1), expose(7), clouds, saved(7)]))
   expect record.opening == Opening { dusk, is_rehearsal: true }
   expect record.results() == [(1, false), (7, true)] and record.last_frame() == 7
-  expect record.news
-    == [Bulletin { at: dusk + 30m, news: format.Flat(News.clouds), is_recorded: true }]
+  expect record.news == [Bulletin { at: dusk + 30m, news: format.Flat(News.clouds) }]
 }
 
 test "a last line with no newline is ignored, unless it's the first" {
@@ -94,28 +93,6 @@ test "a rehearsal resumes at the latest time in any line, and never before dusk"
   expect parse(file_of([first])).resumes_at(dusk) == dusk
 }
 
-test "the news so far is in order of time, with clouds last in a tie" {
-  clear = clouds.replace("clouds", "clear")
-  record = parse(file_of([
-    first,
-    clear.replace("19:30", "19:10"),
-    clouds,
-    clouds.replace("19:30", "23:00"),
-  ]))
-  filed = [(2h, News.clear), (30m, News.clear), (1h, News.clear)].map(((after, news)) => {
-    Bulletin { at: dusk + after, news: format.Flat(news) }
-  })
-
-  expect record.news_so_far(filed, dusk + 1h).map(each => (each.at - dusk, each.news.value))
-    == [(10m, :clear), (30m, :clear), (30m, :clouds), (1h, :clear), (4h, :clouds)]
-}
-
-test "recorded weather keeps the order of its lines, whatever their times" {
-  clear = clouds.replace("clouds", "clear")
-  record = parse(file_of([first, clear.replace("19:30", "23:00"), clouds, clear]))
-  expect record.news_so_far([], dusk).map(each => each.news.value) == [:clear, :clouds, :clear]
-}
-
 test "each line is written with the fields that README.md gives it" {
   entries = [exposure_of(target("a", ra: 10.5), 1), Entry.saved(Saved { frame: 1 }), Entry.clear]
   lines = (entries[..] + [entry_for(cancel("a"))]).map(entry => entry.line(dusk + 1us))
@@ -132,5 +109,5 @@ test "whatever is written reads back the same" (opening: Opening, wanted: Target
   entries = [entry_for(:urgent(wanted)), exposure_of(wanted, 1), Entry.saved(Saved { frame: 1 })]
   record = parse(opening.line() + entries.map(entry => entry.line(at)).join(""))
   expect record.opening == opening and record.credit(wanted) == 1 and record.frames[0].start == at
-  expect record.news == [Bulletin { at, news: format.Flat(News.urgent(wanted)), is_recorded: true }]
+  expect record.news == [Bulletin { at, news: format.Flat(News.urgent(wanted)) }]
 }

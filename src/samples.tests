@@ -1,5 +1,7 @@
 // Nights and targets for the other tests.
-import ./night { Cancel, Name, News, Positive, ShutterTime, Target, Telescope }
+import format
+import ./night { Bulletin, Cancel, Name, News, Positive, ShutterTime, Target, Telescope }
+import ./record { Entry, Opening, Saved }
 import ./timing { Timing }
 
 // 2027-01-07 at 19:00 UTC.
@@ -31,6 +33,23 @@ pub fn target(
 }
 
 pub fn cancel(name: Name) -> News { :cancel(Cancel { name }) }
+
+// Each piece of news has its time since dusk.
+pub fn bulletins_of(news: [(Duration, News)]) -> List<Bulletin> {
+  news.map(((after, what)) => Bulletin { at: dusk + after, news: format.Flat(what) })
+}
+
+// A rehearsal's record with this news, after which each of these targets was taken and saved.
+pub fn record_of(news: [(Duration, News)] = [], saved: [Target] = []) -> Text {
+  var source = Opening { dusk, is_rehearsal: true }.line()
+  for (after, what) in news { source.add(record.entry_for(what).line(dusk + after)) }
+  for at, taken in saved {
+    source.add(record.exposure_of(taken, at + 1).line(dusk))
+    source.add(Entry.saved(Saved { frame: at + 1 }).line(dusk))
+  }
+
+  source
+}
 
 pub type Minutes = Int where 0 <= it <= 240
 pub type Few = Int where 1 <= it <= 6
