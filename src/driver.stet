@@ -3,7 +3,7 @@ part driver_record, driver_terms
 
 import ./agenda { Agenda, Notice }
 import ./ledger { Activity, Ledger }
-import ./night { News, Night, Target, is_requested }
+import ./night { Night, Target, is_requested }
 import ./planner { Outset, Visit }
 import ./protocol { Command, Reply, is_readout_open }
 import ./record { Entry, Record, Saved }
@@ -24,6 +24,19 @@ pub data Summary {
   ledger: Ledger,
   discarded: Duration,
   record_failure: Text?,
+}
+
+// The summary of a night that stops before it has begun, because its record can't be written.
+pub fn Summary.unbegun(tonight: Night, past: Record, record_failure: Text) -> Summary {
+  roster = Roster.after(tonight, past)
+  Summary {
+    ending: :stopped,
+    results: roster.results(Session.new(past)),
+    canceled: roster.canceled,
+    ledger: Ledger.new(tonight.dusk),
+    discarded: 0s,
+    record_failure,
+  }
 }
 
 pub fn Summary.text(self) -> Text { report.summary(@results, @canceled, @ledger, @discarded) }
@@ -219,7 +232,7 @@ pub fn run(tonight: Night, timing: Timing, past: Record? = none) -> Summary {
 
   Summary {
     ending,
-    results: driver.roster.targets().map(target => (target, driver.session.total(target))),
+    results: driver.roster.results(driver.session),
     canceled: driver.roster.canceled,
     ledger: driver.ledger,
     discarded: driver.ledger.spent(:exposing) - driver.confirmed_exposing,
@@ -644,33 +657,16 @@ fn Driver.take_news(edit self, notice: Notice) {
     @has_unweighed_news == old @has_unweighed_news or Station.add_to_record returned :failed(_)
   }
 
-  Notice { news, standing } = notice
-
   // A weather station may say the same thing every minute.
+  news = notice.news
   if news == if @is_cloudy { :clouds } else { :clear } { return }
   @book()
-  match news {
-    :clouds => {
-      @is_cloudy = true
-      if edit @announcement is some(made) { made.is_called_off = true }
-    }
-    :clear => @is_cloudy = false
-    :urgent(target) => if not @roster.add_urgent(target) {
-      return log("ignored a second target named {target.name}")
-    }
-    :cancel(cancel) => if not @roster.cancel(cancel.name, standing is :recorded) {
-      return log("ignored a cancel for {cancel.name}")
-    }
-  }
-
+  if not @roster.take_in(notice) { return log(report.ignored(news)) }
+  if news.is_weather() { @is_cloudy = news is :clouds }
+  if news is :clouds and edit @announcement is some(made) { made.is_called_off = true }
   @plan = none
-  if standing is :to_record(at) { _ = @keep(record.entry_for(news), at) }
-  match news {
-    :clouds => log("clouds have come")
-    :clear => log("the sky is clear")
-    :urgent(target) => log("urgent request for {target.name}")
-    :cancel(cancel) => log("canceled {cancel.name}")
-  }
+  if notice.standing is :to_record(at) { _ = @keep(record.entry_for(news), at) }
+  log(report.news(news))
 
   // Weighing an exposure again without another target could tip it toward an urgent request.
   if news is :cancel(cancel) and @session.job?.target.name != cancel.name { return }

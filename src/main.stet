@@ -3,11 +3,9 @@ import exec { any_argument }
 import io
 import sockets
 import system
-import ./agenda { Agenda }
-import ./driver
-import ./ledger { Ledger }
+import ./driver { Summary }
 import ./logbook { Logbook }
-import ./night { Night, Overhead, Positive, SlewRate, Target, Telescope }
+import ./night { Night, Overhead, Positive, SlewRate, Telescope }
 import ./planner { Outset }
 import ./protocol
 import ./record { Opening, Record }
@@ -103,39 +101,24 @@ fn print_frames(past: Record) -> u8 {
   0
 }
 
-// The night's targets, with the urgent requests and the cancels that had come by the end of the
-// record.
-fn roster_after(past: Record, tonight: Night) -> Roster {
-  var roster = Roster.new(tonight.targets)
-  var news = Agenda.new(tonight, past, past.resumes_at(tonight.dusk))
-  for notice in news.take_backlog() {
-    match notice.news {
-      :urgent(target) => _ = roster.add_urgent(target)
-      :cancel(cancel) => _ = roster.cancel(cancel.name, notice.standing is :recorded)
-      :clouds | :clear => {}
-    }
-  }
-
-  roster
-}
-
-fn credits(past: Record, roster: Roster) -> List<(Target, Int)> {
-  roster.targets().map(target => (target, past.credit(target)))
-}
-
 fn print_plan(tonight: Night, options: PlanOptions) -> u8 {
   var past = Record.new(), roster = Roster.new(tonight.targets)
   if options.record is some(file) {
     past = record_file.read_for_night(file.path(), tonight.dusk)
-    roster = roster_after(past, tonight)
+    roster = Roster.after(tonight, past)
   }
 
   timing = Timing.of(tonight)
   outset = Outset { at: past.resumes_at(tonight.dusk) }
-  visits = planner.plan(timing, roster.requests(Session.new(past)), outset)
-  wanted = credits(past, roster).filter(((target, _)) => not roster.canceled.has(target.name))
+  session = Session.new(past)
+  visits = planner.plan(timing, roster.requests(session), outset)
+  wanted = roster.results(session).filter(((target, _)) => not roster.canceled.has(target.name))
   io.write_stdout(report.plan(timing, wanted, visits)) catch e { fail lost_output(e) }
   0
+}
+
+fn print_summary(summary: Summary) {
+  io.write_stdout(summary.text()) catch e { fail lost_output(e) }
 }
 
 fn lost_output(cause: io.Error) -> Failure {
@@ -157,9 +140,7 @@ fn lost_record(reason: Str) -> Failure {
 fn take_up_record(path: Path, tonight: Night, is_rehearsal: Bool) -> (Record, io.Appender) {
   run = Opening { dusk: tonight.dusk, is_rehearsal }
   record_file.take_up(path, run, tonight.dawn) catch Unwritable { past, cause } {
-    roster = roster_after(past, tonight)
-    summary = report.summary(credits(past, roster), roster.canceled, Ledger.new(tonight.dusk), 0s)
-    io.write_stdout(summary) catch e { fail lost_output(e) }
+    print_summary(Summary.unbegun(tonight, past, "{cause}"))
     fail lost_record("{cause}")
   }
 }
@@ -206,7 +187,7 @@ fn drive(take station: TerminalStation, tonight: Night, timing: Timing, past: Re
     summary
   })
 
-  io.write_stdout(summary.text()) catch e { fail lost_output(e) }
+  print_summary(summary)
   if Logbook.failure() is some(cause) { fail lost_output(cause) }
   if summary.record_failure is some(reason) { fail lost_record(reason) }
   match summary.ending {

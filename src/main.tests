@@ -9,7 +9,7 @@ import unix { FakeProcess }
 import server/scenarios {
   CommandResult, HostProcess, read_file, run_command, start_command, write_file,
 }
-import ./night { Bulletin }
+import ./night { Bulletin, Target }
 import ./samples { dusk, record_of, target }
 
 const small_night: [u8] = embed "../test/nights/small.json"
@@ -306,7 +306,7 @@ test "a plan has the file's urgent requests that had come by the end of the reco
   })
 
   tonight = Night { dusk, dawn: dusk + 1h, targets: [target("a")], news }
-  roster = roster_after(record.parse(two_of_a_and_one_of_b), tonight)
+  roster = Roster.after(tonight, record.parse(two_of_a_and_one_of_b))
   expect roster.targets().map(listed => listed.name) == ["a", "early"]
 }
 

@@ -2,7 +2,7 @@
 import time
 import unicode
 import ./ledger { Activity, Ledger }
-import ./night { Target }
+import ./night { News, Target }
 import ./planner { Visit }
 import ./record { Frame }
 import ./timing { Timing }
@@ -17,6 +17,23 @@ pub fn clock(moment: Moment) -> Text {
 pub fn span(time: Duration) -> Text {
   seconds = (time + 500ms).seconds()
   "{seconds / 3600}:{(seconds / 60 % 60).zero_pad(2)}:{(seconds % 60).zero_pad(2)}"
+}
+
+pub fn news(taken: News) -> Text {
+  match taken {
+    :clouds => "clouds have come"
+    :clear => "the sky is clear"
+    :urgent(target) => "urgent request for {target.name}"
+    :cancel(cancel) => "canceled {cancel.name}"
+  }
+}
+
+pub fn ignored(refused: News) -> Text {
+  match refused {
+    :urgent(target) => "ignored a second target named {target.name}"
+    :cancel(cancel) => "ignored a cancel for {cancel.name}"
+    :clouds | :clear => panic("the roster refuses no weather")
+  }
 }
 
 // `discarded` is the part of the time spent exposing that gave no confirmed image.

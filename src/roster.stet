@@ -1,6 +1,8 @@
 // The night's targets, and which of them are canceled or are resting after a failure.
-import ./night { Target }
+import ./agenda { Agenda, Notice }
+import ./night { Night, Target }
 import ./planner { Request }
+import ./record { Record }
 import ./session { Session }
 
 // `pause` is how long the target will rest if it fails again.
@@ -33,8 +35,26 @@ pub fn Roster.new(targets: [Target]) -> Roster {
   Roster { entries: Map.of(targets, target => (target.name, Entry { target, is_urgent: false })) }
 }
 
+// The night's targets, with the urgent requests and the cancels that had come by the end of the
+// record.
+pub fn Roster.after(tonight: Night, past: Record) -> Roster {
+  var roster = Roster.new(tonight.targets)
+  var news = Agenda.new(tonight, past, past.resumes_at(tonight.dusk))
+  for notice in news.take_backlog() { _ = roster.take_in(notice) }
+  roster
+}
+
+// Returns false if the news is to be ignored. The weather is no concern of the roster's.
+pub fn Roster.take_in(edit self, notice: Notice) -> Bool {
+  match notice.news {
+    :urgent(target) => @add_urgent(target)
+    :cancel(cancel) => @cancel(cancel.name, is_recorded: notice.standing is :recorded)
+    :clouds | :clear => true
+  }
+}
+
 // Returns false if the name is taken, even by a canceled target that's no longer listed.
-pub fn Roster.add_urgent(edit self, target: Target) -> Bool {
+fn Roster.add_urgent(edit self, target: Target) -> Bool {
   claim result == ((old self).given(target.name) is none and not @canceled.has(target.name))
   claim every name: Text {
     is_added = result and name == target.name
@@ -48,7 +68,7 @@ pub fn Roster.add_urgent(edit self, target: Target) -> Bool {
 
 // Returns false if the name isn't known, or is already canceled. A recorded cancel's name was known
 // when it came, though its target may have been deleted since.
-pub fn Roster.cancel(edit self, name: Str, is_recorded: Bool) -> Bool {
+fn Roster.cancel(edit self, name: Str, is_recorded: Bool) -> Bool {
   claim result == ((is_recorded or @given(name) is not none) and not (old @canceled).has(name))
   claim every other: Text {
     @canceled.has(other) == ((old @canceled).has(other) or (result and other == name))
@@ -66,6 +86,11 @@ pub fn Roster.targets(self) -> List<Target> {
   claim result.all_distinct(target => target.name)
 
   @entries.map((_, entry) => entry.target)
+}
+
+// Each target, with its confirmed exposures over the whole night.
+pub fn Roster.results(self, session: Session) -> List<(Target, Int)> {
+  @targets().map(target => (target, session.total(target)))
 }
 
 // What's left to do, going by what the console has confirmed.
