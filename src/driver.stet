@@ -665,7 +665,7 @@ fn Driver.take_news(edit self, notice: Notice) {
   if news.is_weather() { @is_cloudy = news is :clouds }
   if news is :clouds and edit @announcement is some(made) { made.is_called_off = true }
   @plan = none
-  if notice.standing is :to_record(at) { _ = @keep(record.entry_for(news), at) }
+  if notice.standing is :to_record(at) { _ = @keep(:news(news), at) }
   log(report.news(news))
 
   // Weighing an exposure again without another target could tip it toward an urgent request.

@@ -1,4 +1,6 @@
-// The record of a night: its lines of JSON, and what they say has happened.
+// The record of a night, and what its lines say has happened.
+part record_format
+
 import format
 import json { Json }
 import ./night {
@@ -6,15 +8,6 @@ import ./night {
 }
 
 pub data Opening { dusk: Moment, is_rehearsal: Bool }
-
-Opening is Json { is_rehearsal as "rehearsal" }
-
-type FirstLine = night(Opening)
-
-FirstLine is Json {
-  is_saved = true
-  tag = :member("event")
-}
 
 pub data Exposure {
   frame: Positive,
@@ -24,18 +17,10 @@ pub data Exposure {
   shutter: ShutterTime,
 }
 
-Exposure is Json { shutter as "seconds" }
-
 pub data Saved { frame: Int }
 
-pub type Entry = expose(Exposure) | saved(Saved) | clouds | clear | urgent(Target) | cancel(Cancel)
-
-Entry is Json { tag = :member("event") }
-
-// Any line but the first.
-data Line { at: Moment, entry: format.Flat<Entry> }
-
-Line is Json { is_saved = true }
+// What any line but the first says.
+pub type Entry = expose(Exposure) | saved(Saved) | news(News)
 
 pub data Frame { exposure: Exposure, start: Moment, is_saved: Bool }
 
@@ -74,24 +59,9 @@ Damage is Shown {
 // A run has to be able to count on from any frame that was read.
 const highest_frame = 1 << 62
 
-pub fn Opening.line(self) -> Text { "{json.encode(FirstLine.night(self))}\n" }
-
-pub fn Entry.line(self, at: Moment) -> Text {
-  "{json.encode(Line { at, entry: format.Flat(self) })}\n"
-}
-
 pub fn exposure_of(target: Target, frame: Positive) -> Entry {
   Target { name, ra, dec, shutter, .. } = target
   :expose(Exposure { frame, name, ra, dec, shutter })
-}
-
-pub fn entry_for(news: News) -> Entry {
-  match news {
-    :clouds => :clouds
-    :clear => :clear
-    :urgent(target) => :urgent(target)
-    :cancel(cancel) => :cancel(cancel)
-  }
 }
 
 pub fn Record.new() -> Record { Record {} }
@@ -110,36 +80,27 @@ pub fn parse(source: [u8]) -> Record {
   for line in source[..size - 1].split('\n') {
     number += 1
     if number == 1 {
-      :night(opening) = decode<FirstLine>(line, number)
-      record.opening = opening
+      record.opening = read_opening(line)
     } else {
-      record.add(decode<Line>(line, number), number)
+      (at, entry) = read_entry(line, number)
+      record.add(entry, at, number)
     }
   }
 
   record
 }
 
-fn decode<T: Json + Owned>(line: [u8], number: Int) -> T {
-  json.decode_strict<T>(line, accepts_non_finite: false) catch e {
-    fail Damage { line: number, reason: "{e}" }
-  }
-}
-
-fn Record.add(edit self, line: Line, number: Int) {
-  match line.entry.value {
-    :expose(exposure) => @add_frame(exposure, line.at, number)
+fn Record.add(edit self, take entry: Entry, at: Moment, number: Int) {
+  match take entry {
+    :expose(exposure) => @add_frame(exposure, at, number)
     :saved(saved) => @mark_saved(saved.frame, number)
-    :clouds => @add_news(:clouds, line.at)
-    :clear => @add_news(:clear, line.at)
-    :urgent(target) => @add_news(:urgent(target), line.at)
-    :cancel(cancel) => @add_news(:cancel(cancel), line.at)
+    :news(news) => @news.push(Bulletin { at, news: format.Flat(news) })
   }
 
-  @latest = max(line.at, @latest else line.at)
+  @latest = max(at, @latest else at)
 }
 
-fn Record.add_frame(edit self, exposure: Exposure, start: Moment, line: Int) {
+fn Record.add_frame(edit self, take exposure: Exposure, start: Moment, line: Int) {
   frame = exposure.frame
   if frame > highest_frame { fail Damage { line, reason: "frame {frame} is too high" } }
   if frame <= @last_frame() {
@@ -158,10 +119,6 @@ fn Record.mark_saved(edit self, frame: Int, line: Int) {
   if latest.is_saved { fail Damage { line, reason: "frame {frame} is saved twice" } }
   latest.is_saved = true
   @saved.get_or_insert(latest.exposure.name, []).push(latest.exposure)
-}
-
-fn Record.add_news(edit self, news: News, at: Moment) {
-  @news.push(Bulletin { at, news: format.Flat(news) })
 }
 
 // It's 0 if there's none.

@@ -94,8 +94,12 @@ test "a rehearsal resumes at the latest time in any line, and never before dusk"
 }
 
 test "each line is written with the fields that README.md gives it" {
-  entries = [exposure_of(target("a", ra: 10.5), 1), Entry.saved(Saved { frame: 1 }), Entry.clear]
-  lines = (entries[..] + [entry_for(cancel("a"))]).map(entry => entry.line(dusk + 1us))
+  entries = [
+    exposure_of(target("a", ra: 10.5), 1),
+    Entry.saved(Saved { frame: 1 }),
+    Entry.news(:clear),
+  ]
+  lines = (entries[..] + [Entry.news(cancel("a"))]).map(entry => entry.line(dusk + 1us))
   expect Opening { dusk, is_rehearsal: false }.line() + lines.join("") == file_of([
     `{"event":"night","dusk":"2027-01-07T19:00:00.000Z","rehearsal":false}`,
     `{"event":"expose","at":"2027-01-07T19:00:00.000001Z","frame":1,"name":"a","ra":10.5,"dec":0,"seconds":600}`,
@@ -106,7 +110,7 @@ test "each line is written with the fields that README.md gives it" {
 }
 
 test "whatever is written reads back the same" (opening: Opening, wanted: Target, at: Moment) {
-  entries = [entry_for(:urgent(wanted)), exposure_of(wanted, 1), Entry.saved(Saved { frame: 1 })]
+  entries = [Entry.news(:urgent(wanted)), exposure_of(wanted, 1), Entry.saved(Saved { frame: 1 })]
   record = parse(opening.line() + entries.map(entry => entry.line(at)).join(""))
   expect record.opening == opening and record.credit(wanted) == 1 and record.frames[0].start == at
   expect record.news == [Bulletin { at, news: format.Flat(News.urgent(wanted)) }]

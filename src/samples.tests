@@ -42,7 +42,7 @@ pub fn bulletins_of(news: [(Duration, News)]) -> List<Bulletin> {
 // A rehearsal's record with this news, after which each of these targets was taken and saved.
 pub fn record_of(news: [(Duration, News)] = [], saved: [Target] = []) -> Text {
   var source = Opening { dusk, is_rehearsal: true }.line()
-  for (after, what) in news { source.add(record.entry_for(what).line(dusk + after)) }
+  for (after, what) in news { source.add(Entry.news(what).line(dusk + after)) }
   for at, taken in saved {
     source.add(record.exposure_of(taken, at + 1).line(dusk))
     source.add(Entry.saved(Saved { frame: at + 1 }).line(dusk))
