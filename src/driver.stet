@@ -66,7 +66,7 @@ type Driver {
   is_recording: Bool,
   record_failure: Text? = none,
   recorded_at: Moment? = none,  // the time in the last line that this run added
-  announcement: Announcement? = none,
+  reservation: Reservation? = none,
 }
   // No target gets more exposures than it asked for, and nothing else gets any.
   claim every name: Text {
@@ -79,18 +79,18 @@ type Driver {
   claim if @session.job is some(job) and job.frame is not none {
     identical(@roster.given(job.target.name), job.target)
   }
-  claim if @announcement is some(made) { identical(@roster.given(made.target.name), made.target) }
+  claim if @reservation is some(made) { identical(@roster.given(made.target.name), made.target) }
   claim every method { identical(@session.past, old @session.past) }
   claim every method { @is_recording == old @is_recording }
 
-  // Frame numbers only rise, and an announcement is for a line that has been kept.
+  // Frame numbers only rise, and a reservation is for a line that has been kept.
   claim every method {
     @session.last_frame >= old @session.last_frame and is_above_all_typed(@session.last_frame + 1)
   }
   claim every method {
-    if @announcement is some(made) {
+    if @reservation is some(made) {
       is_on_record(@session.last_frame + 1, made.target)
-        or (identical((old @announcement)?.target, made.target)
+        or (identical((old @reservation)?.target, made.target)
           and @session.last_frame == old @session.last_frame)
     }
   }
@@ -241,7 +241,7 @@ pub fn run(tonight: Night, timing: Timing, past: Record? = none) -> Summary {
 }
 
 fn Driver.drive(edit self) -> Ending {
-  proved require @announcement is none
+  proved require @reservation is none
 
   // The console has only failed if it was lost, or is five minutes late.
   claim result is not :console_failed(_)
@@ -286,7 +286,7 @@ fn Driver.drive(edit self) -> Ending {
     invariant @roster.keeps_all_of(old @roster) and has_every_cancel(@roster)
     invariant @session.last_frame >= old @session.last_frame
     invariant is_above_all_typed(@session.last_frame + 1)
-    invariant if @announcement is some(made) { is_on_record(@session.last_frame + 1, made.target) }
+    invariant if @reservation is some(made) { is_on_record(@session.last_frame + 1, made.target) }
 
     invariant every name: Text {
       if @roster.given(name) is some(target) { is_known(old self, target) }
@@ -474,14 +474,14 @@ fn Driver.expose(edit self, name: Str) {
   claim not (Station.add_to_record called and Station.type_command called)
 
   target = @roster.given(name) else panic("only the roster's targets are planned")
-  if @is_recording and not @has_announced(target) { return @announce(target) }
+  if @is_recording and not @has_reserved_frame(target) { return @reserve_frame(target) }
   @book()
   if not @session.try_expose(@timing, target) {
     @plan = none
     return
   }
 
-  @announcement = none
+  @reservation = none
   @note_command(@timing.expected_length(target))
   number = @session.total(target) + 1
   log("exposing {name} for {target.shutter}, {number} of {target.exposures}")
@@ -663,7 +663,7 @@ fn Driver.take_news(edit self, notice: Notice) {
   @book()
   if not @roster.take_in(notice) { return log(report.ignored(news)) }
   if news.is_weather() { @is_cloudy = news is :clouds }
-  if news is :clouds and edit @announcement is some(made) { made.is_called_off = true }
+  if news is :clouds and edit @reservation is some(made) { made.is_called_off = true }
   @plan = none
   if notice.standing is :to_record(at) { _ = @keep(:news(news), at) }
   log(report.news(news))

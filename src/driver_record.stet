@@ -2,7 +2,7 @@
 part of driver
 
 // The record has a line for the session's next frame, which has yet to be typed.
-data Announcement { target: Target, good_until: Moment, is_called_off: Bool = false }
+data Reservation { target: Target, good_until: Moment, is_called_off: Bool = false }
 
 // Returns true once the line is safe from a power cut. If it can't be written, the night stops.
 fn Driver.keep(edit self, entry: Entry, moment: Moment) -> Bool {
@@ -29,20 +29,20 @@ fn Driver.keep(edit self, entry: Entry, moment: Moment) -> Bool {
   }
 }
 
-fn Driver.has_announced(self, target: Target) -> Bool {
-  @announcement is some(made)
+fn Driver.has_reserved_frame(self, target: Target) -> Bool {
+  @reservation is some(made)
     and made.target.name == target.name
     and not made.is_called_off
     and Station.now() <= made.good_until
 }
 
 // The disk may be slow, so the exposure itself has to wait for another look at the news.
-fn Driver.announce(edit self, target: Target) {
+fn Driver.reserve_frame(edit self, target: Target) {
   proved require identical(@roster.given(target.name), target)
 
   // An earlier line has its own target and time, so its number can't go to this exposure.
-  if @announcement.take() is not none { @session.skip_frame() }
+  if @reservation.take() is not none { @session.skip_frame() }
   if @keep(record.exposure_of(target, @session.last_frame + 1), Station.now()) {
-    @announcement = Announcement { target, good_until: Station.now() + @timing.start_wait() }
+    @reservation = Reservation { target, good_until: Station.now() + @timing.start_wait() }
   }
 }

@@ -6,10 +6,10 @@ import ./record { Record }
 import ./session { Session }
 
 // `pause` is how long the target will rest if it fails again.
-type Entry { target: Target, is_urgent: Bool, rests_until: Moment? = none, pause: Duration = 0s }
+type Listing { target: Target, is_urgent: Bool, rests_until: Moment? = none, pause: Duration = 0s }
 
-pub type Roster { entries: Map<Text, Entry>, pub readonly canceled: Set<Text> = Set() }
-  claim every name, entry in @entries { entry.target.name == name }
+pub type Roster { listings: Map<Text, Listing>, pub readonly canceled: Set<Text> = Set() }
+  claim every name, listing in @listings { listing.target.name == name }
 
   // A target stays as the scripter gave it, and nothing takes back a cancel.
   claim every method { @keeps_all_of(old self) }
@@ -22,7 +22,7 @@ pub spec fn Roster.keeps_all_of(self, earlier: Roster) -> Bool {
 }
 
 // The target of this name, as the scripter gave it.
-pub fn Roster.given(self, name: Str) -> Target? { @entries.get(name)?.target }
+pub fn Roster.given(self, name: Str) -> Target? { @listings.get(name)?.target }
 
 pub fn Roster.new(targets: [Target]) -> Roster {
   claim every target in targets { result.given(target.name) is not none }
@@ -32,7 +32,9 @@ pub fn Roster.new(targets: [Target]) -> Roster {
     }
   }
 
-  Roster { entries: Map.of(targets, target => (target.name, Entry { target, is_urgent: false })) }
+  Roster {
+    listings: Map.of(targets, target => (target.name, Listing { target, is_urgent: false })),
+  }
 }
 
 // The night's targets, with the urgent requests and the cancels that had come by the end of the
@@ -61,8 +63,8 @@ fn Roster.add_urgent(edit self, target: Target) -> Bool {
     identical(@given(name), if is_added { target } else { (old self).given(name) })
   }
 
-  if @entries.has(target.name) or @canceled.has(target.name) { return false }
-  @entries[target.name] = Entry { target, is_urgent: true }
+  if @listings.has(target.name) or @canceled.has(target.name) { return false }
+  @listings[target.name] = Listing { target, is_urgent: true }
   true
 }
 
@@ -74,7 +76,7 @@ fn Roster.cancel(edit self, name: Str, is_recorded: Bool) -> Bool {
     @canceled.has(other) == ((old @canceled).has(other) or (result and other == name))
   }
 
-  (is_recorded or @entries.has(name)) and @canceled.add(name)
+  (is_recorded or @listings.has(name)) and @canceled.add(name)
 }
 
 pub fn Roster.targets(self) -> List<Target> {
@@ -85,7 +87,7 @@ pub fn Roster.targets(self) -> List<Target> {
 
   claim result.all_distinct(target => target.name)
 
-  @entries.map((_, entry) => entry.target)
+  @listings.map((_, listing) => listing.target)
 }
 
 // Each target, with its confirmed exposures over the whole night.
@@ -107,31 +109,31 @@ pub fn Roster.requests(self, session: Session) -> List<Request> {
 
   // A target that lacks exposures is only left out if it's canceled, or is resting until its window
   // has closed.
-  claim every name, entry in @entries {
-    session.total(entry.target) >= entry.target.exposures
+  claim every name, listing in @listings {
+    session.total(listing.target) >= listing.target.exposures
       or @canceled.has(name)
-      or (entry.rests_until is some(rested) and rested >= entry.target.until)
+      or (listing.rests_until is some(rested) and rested >= listing.target.until)
       or result.any(request => request.target.name == name)
   }
 
-  @entries.filter_map((name, entry) => {
+  @listings.filter_map((name, listing) => {
     if @canceled.has(name) { return none }
-    wanted = entry.target.exposures - session.total(entry.target)
-    from = max(entry.target.from, entry.rests_until else entry.target.from)
-    if wanted <= 0 or from >= entry.target.until { return none }
-    Request { target: Target { ..entry.target, from }, is_urgent: entry.is_urgent, wanted }
+    wanted = listing.target.exposures - session.total(listing.target)
+    from = max(listing.target.from, listing.rests_until else listing.target.from)
+    if wanted <= 0 or from >= listing.target.until { return none }
+    Request { target: Target { ..listing.target, from }, is_urgent: listing.is_urgent, wanted }
   })
 }
 
 // A first failure is tried again at once. After that the rests double, so that one bad target can't
 // take the night, and a passing fault doesn't cost a target for good.
 pub fn Roster.note_failure(edit self, name: Str, now: Moment, wasted: Duration) {
-  edit entry = @entries.get(name) else panic("only the roster's targets are observed")
-  entry.rests_until = now + entry.pause
-  entry.pause = max(entry.pause * 2, max(wasted, 1m))
+  edit listing = @listings.get(name) else panic("only the roster's targets are observed")
+  listing.rests_until = now + listing.pause
+  listing.pause = max(listing.pause * 2, max(wasted, 1m))
 }
 
 pub fn Roster.note_success(edit self, name: Str) {
-  edit entry = @entries.get(name) else panic("only the roster's targets are observed")
-  entry.pause = 0s
+  edit listing = @listings.get(name) else panic("only the roster's targets are observed")
+  listing.pause = 0s
 }

@@ -18,7 +18,8 @@ pub type Stage =
 // A command that has been typed, and not yet confirmed. An exposure has a frame number.
 pub data Job { target: Target, typed_at: Moment, frame: Int? }
 
-pub data Frame { number: Int, target: Text }
+// A frame that has been counted for its target.
+pub data Credit { number: Int, target: Text }
 
 // How a job ended.
 pub type Outcome = arrived | confirmed(Job) | aborted(Job) | failed(Job) | ignored(Job)
@@ -33,7 +34,7 @@ pub type Session {
   has_complained: Bool = false,           // since the last slew was typed
   pub readonly last_frame: Int,
   counts: Map<Text, Int> = Map(),
-  credited: ProofOnly<List<Frame>> = proof_only([]),
+  credited: ProofOnly<List<Credit>> = proof_only([]),
   pub readonly heard: ProofOnly<List<Reply>> = proof_only([]),
 }
   claim (@stage is :reading_out) == is_readout_open(@heard)
@@ -136,7 +137,7 @@ pub fn Session.hear(edit self, reply: Reply, came_after: Moment) -> Outcome? {
     }
     :saved(number) if job.frame == number => {
       @counts[job.target.name] = @confirmed(job.target.name) + 1
-      @credited = proof_only(@credited + [Frame { number, target: job.target.name }])
+      @credited = proof_only(@credited + [Credit { number, target: job.target.name }])
       :confirmed(job)
     }
     :prompt if @stage is :in_doubt(_) => return none
