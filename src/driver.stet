@@ -1,5 +1,6 @@
 // Runs the night: follows the plan, listens to the console, and plans again when things change.
-part driver_record, driver_terms
+part driver_console, driver_key, driver_news, driver_plan, driver_record
+part driver_summary, driver_terms
 
 import ./agenda { Agenda, Notice }
 import ./ledger { Activity, Ledger }
@@ -13,33 +14,6 @@ import ./session { Job, Outcome, Session }
 import ./station { Event, Station, replies_among }
 import ./timing { Timing }
 import ./weighing { Verdict }
-
-pub type Ending = finished | stopped | console_failed(reason: Text)
-
-// `results` has each target with its confirmed exposures.
-pub data Summary {
-  ending: Ending,
-  results: List<(Target, Int)>,
-  canceled: Set<Text>,
-  ledger: Ledger,
-  discarded: Duration,
-  record_failure: Text?,
-}
-
-// The summary of a night that stops before it has begun, because its record can't be written.
-pub fn Summary.unbegun(tonight: Night, past: Record, record_failure: Text) -> Summary {
-  roster = Roster.after(tonight, past)
-  Summary {
-    ending: :stopped,
-    results: roster.results(Session.new(past)),
-    canceled: roster.canceled,
-    ledger: Ledger.new(tonight.dusk),
-    discarded: 0s,
-    record_failure,
-  }
-}
-
-pub fn Summary.text(self) -> Text { report.summary(@results, @canceled, @ledger, @discarded) }
 
 type Driver {
   timing: Timing,
@@ -321,13 +295,6 @@ fn Driver.act(edit self) -> Next {
   }
 }
 
-// EXPOSING is dated by the look before the one that finds it, since a delay may have come between
-// the two. So the looks are close together until it comes, or the console is called late.
-fn Driver.next_shutter_look(self) -> Moment? {
-  is_awaited = @session.job?.frame is not none and @session.opened_at is none
-  if is_awaited and not @has_reported_delay { @looked_at + @timing.allowance() / 4 } else { none }
-}
-
 fn Driver.handle_all(edit self, events: [Event]) -> Ending? {
   claim result is none or (result is some(:console_failed(_)) and loses_console(events))
   claim @session.heard.is_prefix_of(old @session.heard + replies_among(events))
@@ -355,16 +322,6 @@ fn Driver.handle_all(edit self, events: [Event]) -> Ending? {
   none
 }
 
-fn Driver.take_all(edit self, notices: [Notice]) {
-  claim every name: Text {
-    if @roster.given(name) is some(target) {
-      identical((old @roster).given(name), target) or agenda.asks_for(notices, target)
-    }
-  }
-
-  for notice in notices { @take_news(notice) }
-}
-
 fn Driver.book(edit self) {
   claim last Station.now returned now and @ledger.through == max(old @ledger.through, now)
 
@@ -379,226 +336,9 @@ fn Driver.activity(self) -> Activity {
 
 fn log(line: Str) { Station.log("{report.clock(Station.now())}  {line}") }
 
-fn Driver.outset(self, at: Moment) -> Outset { Outset { at, pointing: @session.pointing } }
-
 // Whether news may be waiting, because the driver has been held up since its last look.
 fn Driver.is_behind(self, now: Moment) -> Bool {
   @has_waited_for_disk or now - @looked_at > @timing.allowance()
-}
-
-fn Driver.take_next_step(edit self) -> Next {
-  claim if old @is_cloudy or old @is_stopping { Station.type_command never called }
-  claim before Station.type_command(command) { not (old @roster).canceled.has(aim_of(command)) }
-  claim @is_cloudy == old @is_cloudy
-  claim @is_stopping == (old @is_stopping or Station.add_to_record returned :failed(_))
-
-  // A step that has waited for the disk types nothing, so the news is looked at first.
-  claim not (Station.add_to_record called and Station.type_command called)
-  claim if result is :end(_) { identical(@session, old @session) }
-  claim result is not :end(:console_failed(_))
-  claim identical(@roster, old @roster) and @session.heard == old @session.heard
-
-  @has_unweighed_news = false
-  if @is_stopping { return :end(:stopped) }
-  now = Station.now()
-  if now >= @timing.dawn { return :end(:finished) }
-  if @is_cloudy { return @await_news() }
-  plan = @plan else {
-    @replan()
-    return :wait(now)  // Something may have happened while the plan was being made.
-  }
-
-  target = copy (plan.first() else return @await_news()).target
-  move = @timing.move(@session.pointing, target)
-
-  // It leaves just in time, so as not to point at something that has yet to rise.
-  leave_at = max(@timing.opens(target) - move, @timing.dusk)
-  if now < leave_at { return :wait(leave_at) }
-
-  if @is_behind(now) { return :wait(now) }
-
-  // Any delay may have spoiled the plan, but for one that this command's own allowance covers.
-  if not planner.still_fits(@timing, plan, @outset(now - @timing.allowance())) {
-    @plan = none
-    return :wait(now)
-  }
-
-  if @session.pointing?.name == target.name { @expose(target.name) } else { @slew(target, move) }
-  :wait(now)
-}
-
-// With nothing to observe, the night only goes on while news may still come.
-fn Driver.await_news(self) -> Next {
-  if @is_listening_for_news or @agenda.next_due() is not none {
-    :wait(@timing.dawn)
-  } else {
-    :end(:finished)
-  }
-}
-
-// A plan for a long list takes a while to make. If it began now, it would be late when it was
-// ready, and so would each plan that replaced it.
-fn Driver.replan(edit self) {
-  began = Station.now()
-  outset = @outset(began + @planning_time * 2)
-  visits = planner.plan(@timing, @roster.requests(@session), outset)
-  ready = @outset(Station.now())
-
-  // One slow plan, as when the driver was suspended, mustn't cost the next plan hours of the night.
-  was_too_careful = @planning_time > (ready.at - began) * 4 + @timing.allowance()
-  @planning_time = ready.at - began
-  if was_too_careful or not planner.still_fits(@timing, visits, ready) { return }
-
-  log(
-    if visits.first() is some(next) {
-      count = visits.sum(visit => visit.count).with_noun("exposure", "exposures")
-      "plan: {count}, starting with {next.target.name} at {report.clock(next.start)}"
-    } else {
-      "plan: nothing more to observe"
-    }
-  )
-
-  @plan = visits
-}
-
-fn Driver.slew(edit self, target: Target, expected: Duration) {
-  @book()
-  @session.slew(target)
-  @note_command(expected)
-  log("moving to {target.name}")
-}
-
-// The session checks the target as the scripter gave it, and not the plan's copy.
-fn Driver.expose(edit self, name: Str) {
-  claim @is_stopping == (old @is_stopping or Station.add_to_record returned :failed(_))
-  claim not (Station.add_to_record called and Station.type_command called)
-
-  target = @roster.given(name) else panic("only the roster's targets are planned")
-  if @is_recording and not @has_reserved_frame(target) { return @reserve_frame(target) }
-  @book()
-  if not @session.try_expose(@timing, target) {
-    @plan = none
-    return
-  }
-
-  @reservation = none
-  @note_command(@timing.expected_length(target))
-  number = @session.total(target) + 1
-  log("exposing {name} for {target.shutter}, {number} of {target.exposures}")
-}
-
-fn Driver.note_command(edit self, expected: Duration) {
-  @book()
-  @answer_due = Station.now() + expected
-  @has_reported_delay = false
-  @has_reported_held_key = false
-  @reads_until = none
-  @exposing_before_job = @ledger.spent(:exposing)
-}
-
-// Decides the fate of the exposure that's under way, if any. If that has to wait for another look,
-// it returns when to take it.
-fn Driver.weigh_news(edit self) -> Moment? {
-  claim old @has_unweighed_news or Station.press_interrupt never called
-
-  if not @has_unweighed_news or @session.stage is not :exposing | :reading_out { return none }
-  job = copy (@session.job else return none)
-  now = Station.now()
-  if not @session.can_interrupt(@timing, now) {
-    log("finishing {job.target.name}: readout is too close, or has begun")
-  } else {
-    // No news can take back a stop or a cancel, so those needn't wait for it.
-    is_settled = @is_stopping or @roster.canceled.has(job.target.name)
-    if @is_behind(now) and not is_settled { return now }
-    verdict = @verdict_on(job)
-    if verdict.interrupts and not @session.try_interrupt(@timing) {
-      @report_held_key(job)
-      return Station.now() + @timing.allowance()
-    }
-
-    decision = if verdict.interrupts { "interrupting" } else { "finishing" }
-    log("{decision} {job.target.name}: {verdict.reason}")
-  }
-
-  @has_unweighed_news = false
-  none
-}
-
-// If readout came too close while the news was being weighed, the next look says that instead.
-fn Driver.report_held_key(edit self, job: Job) {
-  if @has_reported_held_key or not @session.can_interrupt(@timing, Station.now()) { return }
-  @has_reported_held_key = true
-  log("can't interrupt {job.target.name} yet: the console is printing")
-}
-
-fn Driver.verdict_on(self, job: Job) -> Verdict {
-  claim (result is :canceled) == @roster.canceled.has(job.target.name)
-
-  if @roster.canceled.has(job.target.name) { return :canceled }
-  if @is_stopping { return :stopping }
-  now = Station.now()
-  elapsed = now - (@session.opened_at else panic("only an exposure that has begun is weighed"))
-  if @is_cloudy { return weighing.for_clouds(job.target.shutter, elapsed) }
-  weighing.for_urgent(@timing, @roster.requests(@session), job.target, elapsed, now)
-}
-
-// A refusal can't be told from a stray prompt, so the command has only failed if no answer begins
-// in time. Returns when to look again.
-fn Driver.await_answer(edit self, prompted_at: Moment) -> Moment {
-  proved require @session.stage == :in_doubt(prompted_at)
-
-  // The console gets its whole minute, and is given up on once that's over and it's quiet. If it
-  // goes on printing, the wait is lengthened, but only once.
-  claim if @session.job is none { @looked_at >= prompted_at + 1m }
-  claim @session.job is none
-    or (@looked_at < result
-      and (result == prompted_at + @timing.answer_wait()
-        or (Station.is_quiet returned false and @reads_until == result)))
-
-  claim old @reads_until is none or @reads_until == old @reads_until
-
-  deadline = prompted_at + @timing.answer_wait()
-  if @looked_at < deadline { return deadline }
-
-  // If the driver has been held up, the answer may be unread behind other output.
-  if not Station.is_quiet() {
-    until = @reads_until else (Station.now() + @timing.allowance())
-    @reads_until = until
-    if @looked_at < until { return until }
-  }
-
-  @settle(@session.give_up())
-  Station.now()
-}
-
-// A late console may still be saving an image, and nothing can be observed without it anyway. So
-// it's waited for until the night is over or the driver is told to stop.
-fn Driver.watch_console(edit self) -> Next {
-  claim before Station.press_interrupt() {
-    not is_readout_open(old @session.heard) and last Station.is_quiet returned true
-  }
-
-  claim if result is :end(ending) {
-    ending is :console_failed(_) or (@session.stage is not :reading_out and @session.job is none)
-  }
-
-  // It only gives up on a console that was still silent five minutes after its answer was due.
-  claim if result is :end(:console_failed(_)) { @looked_at >= @answer_due + 5m }
-
-  claim identical(@roster, old @roster) and @session.heard == old @session.heard
-
-  is_occupied = @session.job is not none or @session.stage is :reading_out
-  if @is_stopping and not is_occupied { return :end(:stopped) }
-  if @weigh_news() is some(next_look) { return :wait(next_look) }
-
-  // If the driver has been held up, the console's answer may just be unread.
-  stuck_at = @answer_due + @timing.patience()
-  if @looked_at < stuck_at { return :wait(stuck_at) }
-  now = Station.now()
-  if now >= @timing.dawn or @is_stopping { return :end(:console_failed("it stopped answering")) }
-  if not @has_reported_delay { log("the console is {report.span(now - @answer_due)} late") }
-  @has_reported_delay = true
-  :wait(@timing.dawn)
 }
 
 fn Driver.handle(edit self, event: Event) -> Ending? {
@@ -633,127 +373,4 @@ fn Driver.stop(edit self) {
   @is_stopping = true
   @has_unweighed_news = true
   log("stopping as soon as the console is free")
-}
-
-fn Driver.take_news(edit self, notice: Notice) {
-  claim @is_cloudy == (notice.news is :clouds or (notice.news is not :clear and old @is_cloudy))
-  claim every name: Text {
-    if @roster.given(name) is some(target) {
-      identical((old @roster).given(name), target)
-        or (notice.news is :urgent(asked) and identical(asked, target))
-    }
-  }
-
-  // A cancel is for its own name, if that's known or was when it was recorded, and for no other.
-  claim every name: Text {
-    is_named = notice.news is :cancel(cancel)
-      and cancel.name == name
-      and (notice.standing is :recorded or @roster.given(name) is not none)
-    @roster.canceled.has(name) == (is_named or (old @roster).canceled.has(name))
-  }
-
-  // It never puts another target's exposure in question, unless it can't be recorded.
-  claim if notice.news is :cancel(cancel) and (old @session.job)?.target.name != cancel.name {
-    @has_unweighed_news == old @has_unweighed_news or Station.add_to_record returned :failed(_)
-  }
-
-  // A weather station may say the same thing every minute.
-  news = notice.news
-  if news == if @is_cloudy { :clouds } else { :clear } { return }
-  @book()
-  if not @roster.take_in(notice) { return log(report.ignored(news)) }
-  if news.is_weather() { @is_cloudy = news is :clouds }
-  if news is :clouds and edit @reservation is some(made) { made.is_called_off = true }
-  @plan = none
-  if notice.standing is :to_record(at) { _ = @keep(:news(news), at) }
-  log(report.news(news))
-
-  // Weighing an exposure again without another target could tip it toward an urgent request.
-  if news is :cancel(cancel) and @session.job?.target.name != cancel.name { return }
-  @has_unweighed_news = true
-}
-
-fn Driver.hear(edit self, reply: Reply) {
-  // The record only says that a frame is saved if the console has, and it's the latest.
-  claim before Station.add_to_record(_, entry) {
-    entry is :saved(saved)
-      and reply == :saved(saved.frame)
-      and saved.frame == old @session.last_frame
-  }
-
-  // An exposure that's counted is in the record, unless that has failed.
-  claim every name: Text {
-    @session.confirmed(name) == (old @session).confirmed(name)
-      or Station.add_to_record returned :kept
-      or @record_failure is not none
-      or not @is_recording
-  }
-
-  claim @session.heard == old @session.heard + [reply]
-  claim every name: Text { identical(@roster.given(name), (old @roster).given(name)) }
-
-  was_reading_out = @session.stage is :reading_out
-  if @session.hear(reply, @previous_look) is some(outcome) { @settle(outcome) }
-  match reply {
-    :complaint(line) => log("the console says: {line}")
-    :readout => if not was_reading_out { @allow_for_readout() }
-    :prompt | :slewing | :tracking | :exposing(_) | :saved(_) => {}
-  }
-}
-
-// After dawn or a stop, only one more readout gets its time. Otherwise a console that follows each
-// prompt with another could keep the run going forever.
-fn Driver.allow_for_readout(edit self) {
-  if @has_allowed_last_readout { return }
-  now = Station.now()
-  @answer_due = max(@answer_due, now + @timing.telescope.readout)
-  @has_allowed_last_readout = @is_stopping or now >= @timing.dawn
-}
-
-fn Driver.settle(edit self, outcome: Outcome) {
-  claim if outcome is :confirmed(_) and @is_recording {
-    Station.add_to_record returned :kept or @record_failure is not none
-  }
-
-  match outcome {
-    :arrived => {}
-    :confirmed(job) => @note_confirmed(job)
-    :aborted(job) => {
-      @plan = none
-      log("aborted an exposure of {job.target.name}")
-    }
-    :failed(job) => @note_failed(job)
-    :ignored(job) => {
-      said = if Station.last_remark() is some(line) { ", after saying: {line}" } else { "" }
-      @note_failed(job, ": it gave no answer{said}")
-    }
-  }
-}
-
-fn Driver.note_failed(edit self, job: Job, detail: Str = "") {
-  @plan = none
-  @roster.note_failure(job.target.name, Station.now(), wasted: Station.now() - job.typed_at)
-  what = if job.frame is none { "the move to" } else { "an exposure of" }
-  log("the console didn't confirm {what} {job.target.name}{detail}")
-}
-
-fn Driver.note_confirmed(edit self, job: Job) {
-  // Nothing is logged until the disk has answered.
-  claim before Station.log(_) {
-    Station.add_to_record returned _ or old @record_failure is not none or not old @is_recording
-  }
-
-  name = job.target.name
-  frame = job.frame else panic("only an exposure is confirmed")
-  _ = @keep(:saved(Saved { frame }), @looked_at)
-  @confirmed_exposing += @ledger.spent(:exposing) - @exposing_before_job
-  @roster.note_success(name)
-  log("confirmed {name}, {@session.total(job.target)} of {job.target.exposures}")
-
-  // Plans are only made at the prompt, so the first visit is the one that this exposure was for.
-  if edit @plan is some(visits) {
-    visits[0].count -= 1
-    if visits[0].count == 0 { _ = visits.remove(0) }
-    if visits.is_empty() { @plan = none }  // Time that was saved may leave room for more.
-  }
 }
