@@ -24,6 +24,7 @@ pub type Agenda {
   backlog: List<Notice>,
   upcoming: List<Bulletin>,  // the rest of the file's news, the next item last
   old_news_until: Moment,    // Any later run has the file's news up to then in its backlog.
+  has_live_news_ended: Bool = false,
 }
 
 // The agenda of a run that starts at `now`.
@@ -129,6 +130,10 @@ pub fn Agenda.take_backlog(edit self) -> List<Notice> {
 
 // When the file's next item is due.
 pub fn Agenda.next_due(self) -> Moment? { @upcoming.last()?.at }
+
+pub fn Agenda.end_live_news(edit self) { @has_live_news_ended = true }
+
+pub fn Agenda.may_have_more(self) -> Bool { not @has_live_news_ended or not @upcoming.is_empty() }
 
 // Live news doesn't say when it came, so after a delay it may be older or newer than the file's
 // news that's due at the same look. The safer order is taken. This returns the file's news that

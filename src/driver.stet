@@ -18,29 +18,18 @@ import ./weighing { Verdict }
 type Driver {
   timing: Timing,
   roster: Roster,
-  session: Session,
-  ledger: Ledger,
-  plan: List<Visit>? = none,          // It's none when a new one is needed.
-  planning_time: Duration = 0s,       // what the last plan took to make
-  answer_due: Moment,                 // when the console should be back at its prompt
-  looked_at: Moment,                  // It has been told all that happened up to then.
-  previous_look: Moment,              // What the last look found came after this.
-  has_waited_for_disk: Bool = false,  // since that look
-  has_reported_delay: Bool = false,
-  has_reported_held_key: Bool = false,
-  has_allowed_last_readout: Bool = false,
-  reads_until: Moment? = none,  // for an answer whose time was up while the console was printing
   agenda: Agenda,
-  is_listening_for_news: Bool = true,
-  is_stopping: Bool = false,
-  is_cloudy: Bool = false,
-  has_unweighed_news: Bool = false,
-  exposing_before_job: Duration = 0s,
+  plan: Plan = Plan {},
+  session: Session,
+  wait: Wait,
+  look: Look,
+  recorder: Recorder,
+  ledger: Ledger,
   confirmed_exposing: Duration = 0s,
-  is_recording: Bool,
-  record_failure: Text? = none,
-  recorded_at: Moment? = none,  // the time in the last line that this run added
-  reservation: Reservation? = none,
+  is_cloudy: Bool = false,
+  is_stopping: Bool = false,
+  must_weigh_exposure: Bool = false,  // News or a stop has put it in question.
+  has_allowed_last_readout: Bool = false,
 }
   // No target gets more exposures than it asked for, and nothing else gets any.
   claim every name: Text {
@@ -53,18 +42,20 @@ type Driver {
   claim if @session.job is some(job) and job.frame is not none {
     identical(@roster.given(job.target.name), job.target)
   }
-  claim if @reservation is some(made) { identical(@roster.given(made.target.name), made.target) }
+  claim if @recorder.reservation is some(made) {
+    identical(@roster.given(made.target.name), made.target)
+  }
   claim every method { identical(@session.past, old @session.past) }
-  claim every method { @is_recording == old @is_recording }
+  claim every method { @recorder.is_on == old @recorder.is_on }
 
   // Frame numbers only rise, and a reservation is for a line that has been kept.
   claim every method {
     @session.last_frame >= old @session.last_frame and is_above_all_typed(@session.last_frame + 1)
   }
   claim every method {
-    if @reservation is some(made) {
+    if @recorder.reservation is some(made) {
       is_on_record(@session.last_frame + 1, made.target)
-        or (identical((old @reservation)?.target, made.target)
+        or (identical((old @recorder.reservation)?.target, made.target)
           and @session.last_frame == old @session.last_frame)
     }
   }
@@ -72,17 +63,29 @@ type Driver {
   claim every method { @roster.keeps_all_of(old @roster) }
   claim every method { follows_clock(old @ledger, @ledger) }
 
-  claim @record_failure is none or @is_stopping
+  claim @recorder.failure is none or @is_stopping
 
   // A canceled target stays so, and is in no plan.
   claim every method { has_every_cancel(@roster) }
-  claim if @plan is some(visits) {
+  claim if @plan.visits is some(visits) {
     every visit in visits { not @roster.canceled.has(visit.target.name) }
   }
 
   // Only news changes the sky, and nothing takes back a stop.
   claim every method except [take_news] { follows_news(old @is_cloudy, @is_cloudy) }
   claim every method { @is_stopping or not old @is_stopping }
+
+// The driver's last look at the console and the news.
+data Look {
+  at: Moment,                         // It has been told all that happened up to then.
+  previous_at: Moment,                // What this look found came after that.
+  has_waited_for_disk: Bool = false,  // since this look
+}
+
+// Whether news may be waiting, because the driver has been held up since the look.
+fn Look.is_stale(self, timing: Timing, now: Moment) -> Bool {
+  @has_waited_for_disk or now - @at > timing.allowance()
+}
 
 // What the driver does once it has acted.
 type Next = wait(until: Moment) | end(Ending)
@@ -93,13 +96,12 @@ fn Driver.new(tonight: Night, timing: Timing, past: Record? = none) -> Driver {
   Driver {
     timing,
     roster: Roster.new(tonight.targets),
-    session: Session.new(earlier),
-    ledger: Ledger.new(max(now, timing.dusk)),
-    answer_due: now,
-    looked_at: now,
-    previous_look: now,
     agenda: Agenda.new(tonight, earlier, now),
-    is_recording: past is not none,
+    session: Session.new(earlier),
+    wait: Wait { answer_due: now, exposed_before: 0s },
+    look: Look { at: now, previous_at: now },
+    recorder: Recorder { is_on: past is not none },
+    ledger: Ledger.new(max(now, timing.dusk)),
   }
 }
 
@@ -132,8 +134,8 @@ pub fn run(tonight: Night, timing: Timing, past: Record? = none) -> Summary {
   // Once a target has been canceled, no move to it and no exposure of it is typed.
   claim before Station.type_command(command) { not has_been_canceled(aim_of(command)) }
 
-  // Only news that has yet to be weighed can bring the key.
-  claim never uses Station.press_interrupt except [Driver.weigh_news]
+  // Only weighing an exposure that news or a stop has put in question can bring the key.
+  claim never uses Station.press_interrupt except [Driver.weigh_exposure]
 
   // Only the step that minds the clouds and the stop can type.
   claim never uses Station.type_command except [Driver.take_next_step]
@@ -210,16 +212,16 @@ pub fn run(tonight: Night, timing: Timing, past: Record? = none) -> Summary {
     canceled: driver.roster.canceled,
     ledger: driver.ledger,
     discarded: driver.ledger.spent(:exposing) - driver.confirmed_exposing,
-    record_failure: driver.record_failure,
+    record_failure: driver.recorder.failure,
   }
 }
 
 fn Driver.drive(edit self) -> Ending {
-  proved require @reservation is none
+  proved require @recorder.reservation is none
 
   // The console has only failed if it was lost, or is five minutes late.
   claim result is not :console_failed(_)
-    or @looked_at >= @answer_due + 5m
+    or @look.at >= @wait.answer_due + 5m
     or (last Station.next_events returned :ok(events) and loses_console(events))
   claim result is :console_failed(_)
     or (@session.stage is not :reading_out and @session.job is none)
@@ -235,7 +237,7 @@ fn Driver.drive(edit self) -> Ending {
     if command is :expose(frame, target) {
       frame > old @session.last_frame
         and is_above_all_typed(frame)
-        and (is_on_record(frame, target) or not old @is_recording)
+        and (is_on_record(frame, target) or not old @recorder.is_on)
     }
   }
 
@@ -260,7 +262,9 @@ fn Driver.drive(edit self) -> Ending {
     invariant @roster.keeps_all_of(old @roster) and has_every_cancel(@roster)
     invariant @session.last_frame >= old @session.last_frame
     invariant is_above_all_typed(@session.last_frame + 1)
-    invariant if @reservation is some(made) { is_on_record(@session.last_frame + 1, made.target) }
+    invariant if @recorder.reservation is some(made) {
+      is_on_record(@session.last_frame + 1, made.target)
+    }
 
     invariant every name: Text {
       if @roster.given(name) is some(target) { is_known(old self, target) }
@@ -278,11 +282,10 @@ fn Driver.drive(edit self) -> Ending {
     @book()
     wake_at = min(min(until, @next_shutter_look() else until), @agenda.next_due() else until)
     :ok(events) = Station.next_events(wake_at) else panic("nothing cancels the driver")
-    @previous_look = replace(edit @looked_at, Station.looked_at())
-    @has_waited_for_disk = false
-    @take_all(@agenda.take_ahead_of(events, @looked_at))
+    @look = Look { at: Station.looked_at(), previous_at: @look.at }
+    @take_all(@agenda.take_ahead_of(events, @look.at))
     if @handle_all(events) is some(ending) { return ending }
-    @take_all(@agenda.take_due(@looked_at))
+    @take_all(@agenda.take_due(@look.at))
     @book()
   }
 }
@@ -299,7 +302,7 @@ fn Driver.handle_all(edit self, events: [Event]) -> Ending? {
   claim result is none or (result is some(:console_failed(_)) and loses_console(events))
   claim @session.heard.is_prefix_of(old @session.heard + replies_among(events))
   claim result is not none or @session.heard == old @session.heard + replies_among(events)
-  claim identical(@agenda, old @agenda)
+  claim every target: Target { @agenda.holds(target) == (old @agenda).holds(target) }
   claim every name: Text {
     if @roster.given(name) is some(target) {
       identical((old @roster).given(name), target) or is_among(events, target)
@@ -336,11 +339,6 @@ fn Driver.activity(self) -> Activity {
 
 fn log(line: Str) { Station.log("{report.clock(Station.now())}  {line}") }
 
-// Whether news may be waiting, because the driver has been held up since its last look.
-fn Driver.is_behind(self, now: Moment) -> Bool {
-  @has_waited_for_disk or now - @looked_at > @timing.allowance()
-}
-
 fn Driver.handle(edit self, event: Event) -> Ending? {
   claim if event is :console_lost(_) { result is some(:console_failed(_)) } else { result is none }
   claim if event is :news(:clouds) { @is_cloudy }
@@ -360,9 +358,9 @@ fn Driver.handle(edit self, event: Event) -> Ending? {
   match event {
     :reply(reply) => @hear(reply)
     :console_lost(reason) => return :console_failed(reason)
-    :news(news) => @take_news(@agenda.notice_of_live(news, @looked_at))
+    :news(news) => @take_news(@agenda.notice_of_live(news, @look.at))
     :bad_news(reason) => log("ignored news: {reason}")
-    :end_of_news => @is_listening_for_news = false
+    :end_of_news => @agenda.end_live_news()
     :stop => @stop()
   }
 
@@ -371,6 +369,6 @@ fn Driver.handle(edit self, event: Event) -> Ending? {
 
 fn Driver.stop(edit self) {
   @is_stopping = true
-  @has_unweighed_news = true
+  @must_weigh_exposure = true
   log("stopping as soon as the console is free")
 }

@@ -98,18 +98,18 @@ test "a plan that's late when it's ready is made again, with time left for makin
   tight = target("a", exposures: 100, shutter: 29s, until: 30m)
   var driver = Driver.new(Night { dusk, dawn: ten_hours.dawn, targets: [tight] }, ten_hours)
   for began in [dusk, dusk + 2m] {
-    expect driver.plan is none
+    expect driver.plan.visits is none
     Station.now.answer_next(began)
     Station.time = began + 2m
     driver.replan()
   }
 
-  expect driver.plan is some(visits) and visits[0].count == 22
+  expect driver.plan.visits is some(visits) and visits[0].count == 22
 }
 
 test "one slow plan doesn't cost the rest of the night" {
   var driver = Driver.new(Night { dusk, dawn: ten_hours.dawn, targets: [target("a")] }, ten_hours)
-  driver.planning_time = 6h
+  driver.plan.time_to_make = 6h
   expect driver.drive() == :finished and Station.saved == ["a"]
 }
 

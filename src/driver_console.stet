@@ -1,20 +1,29 @@
 // How the driver waits for the console, and what it makes of the console's answers.
 part of driver
 
-fn Driver.note_command(edit self, expected: Duration) {
+// The wait for the console to be done with the last command. Each command begins a new one.
+data Wait {
+  answer_due: Moment,           // when the console should be back at its prompt
+  exposed_before: Duration,     // the time that the ledger had under exposing when the wait began
+  reads_until: Moment? = none,  // for an answer whose time was up while the console was printing
+  has_reported_delay: Bool = false,
+  has_reported_held_key: Bool = false,
+}
+
+fn Driver.begin_wait(edit self, expected: Duration) {
   @book()
-  @answer_due = Station.now() + expected
-  @has_reported_delay = false
-  @has_reported_held_key = false
-  @reads_until = none
-  @exposing_before_job = @ledger.spent(:exposing)
+  @wait = Wait { answer_due: Station.now() + expected, exposed_before: @ledger.spent(:exposing) }
 }
 
 // EXPOSING is dated by the look before the one that finds it, since a delay may have come between
 // the two. So the looks are close together until it comes, or the console is called late.
 fn Driver.next_shutter_look(self) -> Moment? {
   is_awaited = @session.job?.frame is not none and @session.opened_at is none
-  if is_awaited and not @has_reported_delay { @looked_at + @timing.allowance() / 4 } else { none }
+  if is_awaited and not @wait.has_reported_delay {
+    @look.at + @timing.allowance() / 4
+  } else {
+    none
+  }
 }
 
 // A late console may still be saving an image, and nothing can be observed without it anyway. So
@@ -29,21 +38,24 @@ fn Driver.watch_console(edit self) -> Next {
   }
 
   // It only gives up on a console that was still silent five minutes after its answer was due.
-  claim if result is :end(:console_failed(_)) { @looked_at >= @answer_due + 5m }
+  claim if result is :end(:console_failed(_)) { @look.at >= @wait.answer_due + 5m }
 
   claim identical(@roster, old @roster) and @session.heard == old @session.heard
 
   is_occupied = @session.job is not none or @session.stage is :reading_out
   if @is_stopping and not is_occupied { return :end(:stopped) }
-  if @weigh_news() is some(next_look) { return :wait(next_look) }
+  if @weigh_exposure() is some(next_look) { return :wait(next_look) }
 
   // If the driver has been held up, the console's answer may just be unread.
-  stuck_at = @answer_due + @timing.patience()
-  if @looked_at < stuck_at { return :wait(stuck_at) }
+  stuck_at = @wait.answer_due + @timing.patience()
+  if @look.at < stuck_at { return :wait(stuck_at) }
   now = Station.now()
   if now >= @timing.dawn or @is_stopping { return :end(:console_failed("it stopped answering")) }
-  if not @has_reported_delay { log("the console is {report.span(now - @answer_due)} late") }
-  @has_reported_delay = true
+  if not @wait.has_reported_delay {
+    log("the console is {report.span(now - @wait.answer_due)} late")
+  }
+
+  @wait.has_reported_delay = true
   :wait(@timing.dawn)
 }
 
@@ -54,22 +66,22 @@ fn Driver.await_answer(edit self, prompted_at: Moment) -> Moment {
 
   // The console gets its whole minute, and is given up on once that's over and it's quiet. If it
   // goes on printing, the wait is lengthened, but only once.
-  claim if @session.job is none { @looked_at >= prompted_at + 1m }
+  claim if @session.job is none { @look.at >= prompted_at + 1m }
   claim @session.job is none
-    or (@looked_at < result
+    or (@look.at < result
       and (result == prompted_at + @timing.answer_wait()
-        or (Station.is_quiet returned false and @reads_until == result)))
+        or (Station.is_quiet returned false and @wait.reads_until == result)))
 
-  claim old @reads_until is none or @reads_until == old @reads_until
+  claim old @wait.reads_until is none or @wait.reads_until == old @wait.reads_until
 
   deadline = prompted_at + @timing.answer_wait()
-  if @looked_at < deadline { return deadline }
+  if @look.at < deadline { return deadline }
 
   // If the driver has been held up, the answer may be unread behind other output.
   if not Station.is_quiet() {
-    until = @reads_until else (Station.now() + @timing.allowance())
-    @reads_until = until
-    if @looked_at < until { return until }
+    until = @wait.reads_until else (Station.now() + @timing.allowance())
+    @wait.reads_until = until
+    if @look.at < until { return until }
   }
 
   @settle(@session.give_up())
@@ -88,15 +100,15 @@ fn Driver.hear(edit self, reply: Reply) {
   claim every name: Text {
     @session.confirmed(name) == (old @session).confirmed(name)
       or Station.add_to_record returned :kept
-      or @record_failure is not none
-      or not @is_recording
+      or @recorder.failure is not none
+      or not @recorder.is_on
   }
 
   claim @session.heard == old @session.heard + [reply]
   claim every name: Text { identical(@roster.given(name), (old @roster).given(name)) }
 
   was_reading_out = @session.stage is :reading_out
-  if @session.hear(reply, @previous_look) is some(outcome) { @settle(outcome) }
+  if @session.hear(reply, @look.previous_at) is some(outcome) { @settle(outcome) }
   match reply {
     :complaint(line) => log("the console says: {line}")
     :readout => if not was_reading_out { @allow_for_readout() }
@@ -109,20 +121,20 @@ fn Driver.hear(edit self, reply: Reply) {
 fn Driver.allow_for_readout(edit self) {
   if @has_allowed_last_readout { return }
   now = Station.now()
-  @answer_due = max(@answer_due, now + @timing.telescope.readout)
+  @wait.answer_due = max(@wait.answer_due, now + @timing.telescope.readout)
   @has_allowed_last_readout = @is_stopping or now >= @timing.dawn
 }
 
 fn Driver.settle(edit self, outcome: Outcome) {
-  claim if outcome is :confirmed(_) and @is_recording {
-    Station.add_to_record returned :kept or @record_failure is not none
+  claim if outcome is :confirmed(_) and @recorder.is_on {
+    Station.add_to_record returned :kept or @recorder.failure is not none
   }
 
   match outcome {
     :arrived => {}
     :confirmed(job) => @note_confirmed(job)
     :aborted(job) => {
-      @plan = none
+      @plan.drop()
       log("aborted an exposure of {job.target.name}")
     }
     :failed(job) => @note_failed(job)
@@ -134,7 +146,7 @@ fn Driver.settle(edit self, outcome: Outcome) {
 }
 
 fn Driver.note_failed(edit self, job: Job, detail: Str = "") {
-  @plan = none
+  @plan.drop()
   @roster.note_failure(job.target.name, Station.now(), wasted: Station.now() - job.typed_at)
   what = if job.frame is none { "the move to" } else { "an exposure of" }
   log("the console didn't confirm {what} {job.target.name}{detail}")
@@ -143,20 +155,14 @@ fn Driver.note_failed(edit self, job: Job, detail: Str = "") {
 fn Driver.note_confirmed(edit self, job: Job) {
   // Nothing is logged until the disk has answered.
   claim before Station.log(_) {
-    Station.add_to_record returned _ or old @record_failure is not none or not old @is_recording
+    Station.add_to_record returned _ or old @recorder.failure is not none or not old @recorder.is_on
   }
 
   name = job.target.name
   frame = job.frame else panic("only an exposure is confirmed")
-  _ = @keep(:saved(Saved { frame }), @looked_at)
-  @confirmed_exposing += @ledger.spent(:exposing) - @exposing_before_job
+  _ = @keep(:saved(Saved { frame }), @look.at)
+  @confirmed_exposing += @ledger.spent(:exposing) - @wait.exposed_before
   @roster.note_success(name)
   log("confirmed {name}, {@session.total(job.target)} of {job.target.exposures}")
-
-  // Plans are only made at the prompt, so the first visit is the one that this exposure was for.
-  if edit @plan is some(visits) {
-    visits[0].count -= 1
-    if visits[0].count == 0 { _ = visits.remove(0) }
-    if visits.is_empty() { @plan = none }  // Time that was saved may leave room for more.
-  }
+  @plan.note_confirmed()
 }

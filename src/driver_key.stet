@@ -3,10 +3,10 @@ part of driver
 
 // Decides the fate of the exposure that's under way, if any. If that has to wait for another look,
 // it returns when to take it.
-fn Driver.weigh_news(edit self) -> Moment? {
-  claim old @has_unweighed_news or Station.press_interrupt never called
+fn Driver.weigh_exposure(edit self) -> Moment? {
+  claim old @must_weigh_exposure or Station.press_interrupt never called
 
-  if not @has_unweighed_news or @session.stage is not :exposing | :reading_out { return none }
+  if not @must_weigh_exposure or @session.stage is not :exposing | :reading_out { return none }
   job = copy (@session.job else return none)
   now = Station.now()
   if not @session.can_interrupt(@timing, now) {
@@ -14,7 +14,7 @@ fn Driver.weigh_news(edit self) -> Moment? {
   } else {
     // No news can take back a stop or a cancel, so those needn't wait for it.
     is_settled = @is_stopping or @roster.canceled.has(job.target.name)
-    if @is_behind(now) and not is_settled { return now }
+    if @look.is_stale(@timing, now) and not is_settled { return now }
     verdict = @verdict_on(job)
     if verdict.interrupts and not @session.try_interrupt(@timing) {
       @report_held_key(job)
@@ -25,14 +25,14 @@ fn Driver.weigh_news(edit self) -> Moment? {
     log("{decision} {job.target.name}: {verdict.reason}")
   }
 
-  @has_unweighed_news = false
+  @must_weigh_exposure = false
   none
 }
 
 // If readout came too close while the news was being weighed, the next look says that instead.
 fn Driver.report_held_key(edit self, job: Job) {
-  if @has_reported_held_key or not @session.can_interrupt(@timing, Station.now()) { return }
-  @has_reported_held_key = true
+  if @wait.has_reported_held_key or not @session.can_interrupt(@timing, Station.now()) { return }
+  @wait.has_reported_held_key = true
   log("can't interrupt {job.target.name} yet: the console is printing")
 }
 

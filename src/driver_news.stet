@@ -30,7 +30,7 @@ fn Driver.take_news(edit self, notice: Notice) {
 
   // It never puts another target's exposure in question, unless it can't be recorded.
   claim if notice.news is :cancel(cancel) and (old @session.job)?.target.name != cancel.name {
-    @has_unweighed_news == old @has_unweighed_news or Station.add_to_record returned :failed(_)
+    @must_weigh_exposure == old @must_weigh_exposure or Station.add_to_record returned :failed(_)
   }
 
   // A weather station may say the same thing every minute.
@@ -39,12 +39,12 @@ fn Driver.take_news(edit self, notice: Notice) {
   @book()
   if not @roster.take_in(notice) { return log(report.ignored(news)) }
   if news.is_weather() { @is_cloudy = news is :clouds }
-  if news is :clouds and edit @reservation is some(made) { made.is_called_off = true }
-  @plan = none
+  if news is :clouds { @recorder.call_off_reservation() }
+  @plan.drop()
   if notice.standing is :to_record(at) { _ = @keep(:news(news), at) }
   log(report.news(news))
 
   // Weighing an exposure again without another target could tip it toward an urgent request.
   if news is :cancel(cancel) and @session.job?.target.name != cancel.name { return }
-  @has_unweighed_news = true
+  @must_weigh_exposure = true
 }

@@ -1,6 +1,22 @@
 // What the driver does while the console is free: it makes a plan, and types its next command.
 part of driver
 
+data Plan {
+  visits: List<Visit>? = none,  // It's none when a new plan is needed.
+  time_to_make: Duration = 0s,  // what the last one took
+}
+
+fn Plan.drop(edit self) { @visits = none }
+
+// Plans are only made at the prompt, so the first visit is the one that the exposure was for.
+fn Plan.note_confirmed(edit self) {
+  if edit @visits is some(visits) {
+    visits[0].count -= 1
+    if visits[0].count == 0 { _ = visits.remove(0) }
+    if visits.is_empty() { @drop() }  // Time that was saved may leave room for more.
+  }
+}
+
 fn Driver.take_next_step(edit self) -> Next {
   claim if old @is_cloudy or old @is_stopping { Station.type_command never called }
   claim before Station.type_command(command) { not (old @roster).canceled.has(aim_of(command)) }
@@ -13,28 +29,28 @@ fn Driver.take_next_step(edit self) -> Next {
   claim result is not :end(:console_failed(_))
   claim identical(@roster, old @roster) and @session.heard == old @session.heard
 
-  @has_unweighed_news = false
+  @must_weigh_exposure = false
   if @is_stopping { return :end(:stopped) }
   now = Station.now()
   if now >= @timing.dawn { return :end(:finished) }
   if @is_cloudy { return @await_news() }
-  plan = @plan else {
+  visits = @plan.visits else {
     @replan()
     return :wait(now)  // Something may have happened while the plan was being made.
   }
 
-  target = copy (plan.first() else return @await_news()).target
+  target = copy (visits.first() else return @await_news()).target
   move = @timing.move(@session.pointing, target)
 
   // It leaves just in time, so as not to point at something that has yet to rise.
   leave_at = max(@timing.opens(target) - move, @timing.dusk)
   if now < leave_at { return :wait(leave_at) }
 
-  if @is_behind(now) { return :wait(now) }
+  if @look.is_stale(@timing, now) { return :wait(now) }
 
   // Any delay may have spoiled the plan, but for one that this command's own allowance covers.
-  if not planner.still_fits(@timing, plan, @outset(now - @timing.allowance())) {
-    @plan = none
+  if not planner.still_fits(@timing, visits, @outset(now - @timing.allowance())) {
+    @plan.drop()
     return :wait(now)
   }
 
@@ -44,24 +60,20 @@ fn Driver.take_next_step(edit self) -> Next {
 
 // With nothing to observe, the night only goes on while news may still come.
 fn Driver.await_news(self) -> Next {
-  if @is_listening_for_news or @agenda.next_due() is not none {
-    :wait(@timing.dawn)
-  } else {
-    :end(:finished)
-  }
+  if @agenda.may_have_more() { :wait(@timing.dawn) } else { :end(:finished) }
 }
 
 // A plan for a long list takes a while to make. If it began now, it would be late when it was
 // ready, and so would each plan that replaced it.
 fn Driver.replan(edit self) {
   began = Station.now()
-  outset = @outset(began + @planning_time * 2)
+  outset = @outset(began + @plan.time_to_make * 2)
   visits = planner.plan(@timing, @roster.requests(@session), outset)
   ready = @outset(Station.now())
 
   // One slow plan, as when the driver was suspended, mustn't cost the next plan hours of the night.
-  was_too_careful = @planning_time > (ready.at - began) * 4 + @timing.allowance()
-  @planning_time = ready.at - began
+  was_too_careful = @plan.time_to_make > (ready.at - began) * 4 + @timing.allowance()
+  @plan.time_to_make = ready.at - began
   if was_too_careful or not planner.still_fits(@timing, visits, ready) { return }
 
   log(
@@ -73,7 +85,7 @@ fn Driver.replan(edit self) {
     }
   )
 
-  @plan = visits
+  @plan.visits = visits
 }
 
 fn Driver.outset(self, at: Moment) -> Outset { Outset { at, pointing: @session.pointing } }
@@ -81,7 +93,7 @@ fn Driver.outset(self, at: Moment) -> Outset { Outset { at, pointing: @session.p
 fn Driver.slew(edit self, target: Target, expected: Duration) {
   @book()
   @session.slew(target)
-  @note_command(expected)
+  @begin_wait(expected)
   log("moving to {target.name}")
 }
 
@@ -91,15 +103,15 @@ fn Driver.expose(edit self, name: Str) {
   claim not (Station.add_to_record called and Station.type_command called)
 
   target = @roster.given(name) else panic("only the roster's targets are planned")
-  if @is_recording and not @has_reserved_frame(target) { return @reserve_frame(target) }
+  if @recorder.is_on and not @recorder.has_reserved(target) { return @reserve_frame(target) }
   @book()
   if not @session.try_expose(@timing, target) {
-    @plan = none
+    @plan.drop()
     return
   }
 
-  @reservation = none
-  @note_command(@timing.expected_length(target))
+  @recorder.reservation = none
+  @begin_wait(@timing.expected_length(target))
   number = @session.total(target) + 1
   log("exposing {name} for {target.shutter}, {number} of {target.exposures}")
 }
