@@ -4,7 +4,7 @@ part driver_summary, driver_terms
 
 import ./agenda { Agenda, Notice }
 import ./ledger { Activity, Ledger }
-import ./night { Night, Target, is_requested }
+import ./night { News, Night, Target, is_requested }
 import ./planner { Outset, Visit }
 import ./protocol { Command, Reply, is_readout_open }
 import ./record { Entry, Record, Saved }
@@ -242,9 +242,7 @@ fn Driver.drive(edit self) -> Ending {
   }
 
   claim before Station.type_command(command) { not has_been_canceled(aim_of(command)) }
-  claim every name: Text {
-    if @roster.given(name) is some(target) { is_known(old self, target) }
-  }
+  claim knows_only_what_was_asked(old self, self)
 
   claim before Station.press_interrupt() {
     not is_readout_open(old @session.heard + replies_delivered())
@@ -266,13 +264,7 @@ fn Driver.drive(edit self) -> Ending {
       is_on_record(@session.last_frame + 1, made.target)
     }
 
-    invariant every name: Text {
-      if @roster.given(name) is some(target) { is_known(old self, target) }
-    }
-
-    invariant every target: Target {
-      if @agenda.holds(target) { (old @agenda).holds(target) }
-    }
+    invariant knows_only_what_was_asked(old self, self)
 
     until = match @act() {
       :wait(moment) => moment
@@ -303,19 +295,11 @@ fn Driver.handle_all(edit self, events: [Event]) -> Ending? {
   claim @session.heard.is_prefix_of(old @session.heard + replies_among(events))
   claim result is not none or @session.heard == old @session.heard + replies_among(events)
   claim every target: Target { @agenda.holds(target) == (old @agenda).holds(target) }
-  claim every name: Text {
-    if @roster.given(name) is some(target) {
-      identical((old @roster).given(name), target) or is_among(events, target)
-    }
-  }
+  claim @roster.gains_only(old @roster, news_among(events))
 
   for at, event in events {
     invariant @session.heard == old @session.heard + replies_among(events[..at])
-    invariant every name: Text {
-      if @roster.given(name) is some(target) {
-        identical((old @roster).given(name), target) or is_among(events, target)
-      }
-    }
+    invariant @roster.gains_only(old @roster, news_among(events))
 
     @book()
     proof station.replies_so_far(events, at)
@@ -348,12 +332,7 @@ fn Driver.handle(edit self, event: Event) -> Ending? {
   }
 
   claim @session.heard == old @session.heard + if event is :reply(reply) { [reply] } else { [] }
-  claim every name: Text {
-    if @roster.given(name) is some(target) {
-      identical((old @roster).given(name), target)
-        or (event is :news(:urgent(asked)) and identical(asked, target))
-    }
-  }
+  claim @roster.gains_only(old @roster, news_among([event]))
 
   match event {
     :reply(reply) => @hear(reply)

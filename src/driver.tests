@@ -1,7 +1,7 @@
 import format
 import ./babbler { Babbler }
 import ./mock_station { MockStation, Quirk }
-import ./night { Bulletin, News }
+import ./night { Bulletin }
 import ./planner { Request }
 import ./samples { Few, Sketch, bulletins_of, cancel, dusk, target, ten_hours }
 

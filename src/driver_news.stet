@@ -2,23 +2,14 @@
 part of driver
 
 fn Driver.take_all(edit self, notices: [Notice]) {
-  claim every name: Text {
-    if @roster.given(name) is some(target) {
-      identical((old @roster).given(name), target) or agenda.asks_for(notices, target)
-    }
-  }
+  claim @roster.gains_only(old @roster, news_in(notices))
 
   for notice in notices { @take_news(notice) }
 }
 
 fn Driver.take_news(edit self, notice: Notice) {
   claim @is_cloudy == (notice.news is :clouds or (notice.news is not :clear and old @is_cloudy))
-  claim every name: Text {
-    if @roster.given(name) is some(target) {
-      identical((old @roster).given(name), target)
-        or (notice.news is :urgent(asked) and identical(asked, target))
-    }
-  }
+  claim @roster.gains_only(old @roster, [notice.news])
 
   // A cancel is for its own name, if that's known or was when it was recorded, and for no other.
   claim every name: Text {

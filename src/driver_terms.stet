@@ -1,12 +1,16 @@
 // The terms that the driver's claims use. None of this runs.
 part of driver
 
-spec fn is_among(events: [Event], target: Target) -> Bool {
-  any event in events { event is :news(news) and news.asks_for(target) }
+spec fn news_in(notices: [Notice]) -> [News] { notices.map(notice => notice.news) }
+
+spec fn news_among(events: [Event]) -> [News] {
+  events.filter_map(event => if event is :news(news) { news } else { none })
 }
 
 spec fn has_come_as_news(target: Target) -> Bool {
-  any Station.next_events(_) returned answer { answer is :ok(events) and is_among(events, target) }
+  any Station.next_events(_) returned answer {
+    answer is :ok(events) and any news in news_among(events) { news.asks_for(target) }
+  }
 }
 
 // Whether the scripter gave this very target, in the night's file or during this run or an earlier
@@ -23,6 +27,16 @@ spec fn is_known(start: Driver, target: Target) -> Bool {
   identical(start.roster.given(target.name), target)
     or start.agenda.holds(target)
     or has_come_as_news(target)
+}
+
+// The driver makes up no target, on its roster or on its agenda.
+spec fn knows_only_what_was_asked(start: Driver, later: Driver) -> Bool {
+  (every name: Text {
+    if later.roster.given(name) is some(target) { is_known(start, target) }
+  })
+    and every target: Target {
+      if later.agenda.holds(target) { start.agenda.holds(target) }
+    }
 }
 
 spec fn has_row(results: [(Target, Int)], name: Text) -> Bool {

@@ -1,6 +1,6 @@
 // The night's targets, and which of them are canceled or are resting after a failure.
 import ./agenda { Agenda, Notice }
-import ./night { Night, Target }
+import ./night { News, Night, Target }
 import ./planner { Request }
 import ./record { Record }
 import ./session { Session }
@@ -18,6 +18,15 @@ pub spec fn Roster.keeps_all_of(self, earlier: Roster) -> Bool {
   every name: Text {
     (if earlier.given(name) is some(target) { identical(@given(name), target) })
       and (@canceled.has(name) or not earlier.canceled.has(name))
+  }
+}
+
+// Each target that's known was known before, or came in this news.
+pub spec fn Roster.gains_only(self, earlier: Roster, news: [News]) -> Bool {
+  every name: Text {
+    if @given(name) is some(target) {
+      identical(earlier.given(name), target) or any item in news { item.asks_for(target) }
+    }
   }
 }
 
