@@ -36,37 +36,57 @@ pub fn Agenda.new(tonight: Night, past: Record, now: Moment) -> Agenda {
   }
 
   old_news_until = min(now, past.resumes_at(tonight.dusk))
-  places = places_of_recorded(past.news)
-  canceled_at = first_cancels(past.news, places)
+  recorded = place_recorded(past.news)
+  canceled_at = first_cancels(recorded)
   var placed = List<Placed>(), upcoming = List<Bulletin>()
   for filed in tonight.news {
-    match place_of_filed(filed, canceled_at, now) {
-      :in_backlog(place) => placed.push(Placed { place, notice: notice_of(filed, old_news_until) })
+    invariant every target: Target {
+      if is_placed(placed, target) or is_requested(upcoming, target) {
+        is_requested(tonight.news, target)
+      }
+    }
+
+    match place_filed(filed, canceled_at, now) {
+      :in_backlog(place) => placed.push(Placed { place, bulletin: filed, is_recorded: false })
       :upcoming => upcoming.push(filed)
       :already_recorded => {}
     }
   }
 
-  for line, recorded in past.news {
-    notice = Notice { news: recorded.news.value, standing: :recorded }
-    placed.push(Placed { place: places[line], notice })
-  }
+  backlog = in_order(placed + recorded, is_carrying_on: past.opening is not none).map(item => {
+    if item.is_recorded {
+      Notice { news: item.bulletin.news.value, standing: :recorded }
+    } else {
+      notice_of(item.bulletin, old_news_until)
+    }
+  })
 
-  // In a tie, the file's items keep their order, and go ahead of the record's. But a run that
-  // carries on takes clouds last, so that they win.
-  is_carrying_on = past.opening is not none
-  placed.sort_by(item => (item.place, is_carrying_on and item.notice.news is :clouds))
   upcoming.sort_by(filed => filed.at)
   upcoming.reverse()
-  Agenda { backlog: placed.map(item => item.notice), upcoming, old_news_until }
+  Agenda { backlog, upcoming, old_news_until }
 }
 
 // The backlog is sorted by `place`. That's the item's own time, unless the time can't be right
 // because the clock was set back or the file was edited.
-data Placed { place: Moment, notice: Notice }
+data Placed { place: Moment, bulletin: read Bulletin, is_recorded: Bool }
 
-// The place of each piece of recorded news. Where the order of the lines matters, it's kept.
-fn places_of_recorded(recorded: [Bulletin]) -> List<Moment> {
+// In a tie, the file's items keep their order, and go ahead of the record's. But a run that carries
+// on takes clouds last, so that they win.
+fn in_order(take placed: List<Placed>, is_carrying_on: Bool) -> List<Placed> {
+  claim every target: Target {
+    if is_placed(result, target) { is_placed(old placed, target) }
+  }
+
+  placed.sort_by(item => (item.place, is_carrying_on and item.bulletin.news.value is :clouds))
+  placed
+}
+
+// Where the order of the record's lines matters, it's kept.
+fn place_recorded(recorded: [Bulletin]) -> List<Placed> {
+  claim every target: Target {
+    if is_placed(result, target) { is_requested(recorded, target) }
+  }
+
   var places = recorded.map(bulletin => bulletin.at)
 
   // A cancel comes no earlier than the request that it canceled.
@@ -86,15 +106,18 @@ fn places_of_recorded(recorded: [Bulletin]) -> List<Moment> {
     next_report = places[line]
   }
 
-  places
+  List.filled_by(recorded.size, line => {
+    Placed { place: places[line], bulletin: recorded[line], is_recorded: true }
+  })
 }
 
 // The place of each name's first recorded cancel.
-fn first_cancels(recorded: [Bulletin], places: [Moment]) -> Map<Text, Moment> {
+fn first_cancels(recorded: [Placed]) -> Map<Text, Moment> {
   var canceled_at = Map<Text, Moment>()
-  for line, bulletin in recorded {
-    :cancel(cancel) = bulletin.news.value else continue
-    _ = canceled_at.get_or_insert(cancel.name, places[line])
+  for item in recorded {
+    if item.bulletin.news.value is :cancel(cancel) {
+      _ = canceled_at.get_or_insert(cancel.name, item.place)
+    }
   }
 
   canceled_at
@@ -102,7 +125,7 @@ fn first_cancels(recorded: [Bulletin], places: [Moment]) -> Map<Text, Moment> {
 
 type Placement = in_backlog(place: Moment) | upcoming | already_recorded
 
-fn place_of_filed(filed: Bulletin, canceled_at: Map<Text, Moment>, now: Moment) -> Placement {
+fn place_filed(filed: Bulletin, canceled_at: Map<Text, Moment>, now: Moment) -> Placement {
   match filed.news.value {
     // A cancel that's ignored isn't recorded. So a request that the record cancels had come by
     // then, whatever the file or the clock now says.
@@ -187,6 +210,10 @@ pub fn Agenda.take_due(edit self, looked_at: Moment) -> List<Notice> {
 
 pub spec fn asks_for(notices: [Notice], target: Target) -> Bool {
   any notice in notices { notice.news.asks_for(target) }
+}
+
+spec fn is_placed(placed: [Placed], target: Target) -> Bool {
+  any item in placed { item.bulletin.news.value.asks_for(target) }
 }
 
 // Whether an urgent request for this very target has yet to be taken from the agenda.

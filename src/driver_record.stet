@@ -34,6 +34,8 @@ fn Driver.keep(edit self, entry: Entry, moment: Moment) -> Bool {
   claim result == Station.add_to_record returned :kept
   claim result or @recorder.failure is not none or not @recorder.is_on
   claim @is_stopping == (old @is_stopping or Station.add_to_record returned :failed(_))
+  claim @must_weigh_exposure == old @must_weigh_exposure
+    or Station.add_to_record returned :failed(_)
 
   if not @recorder.is_on or @recorder.failure is not none { return false }
   @book()
