@@ -15,6 +15,12 @@ pub type NewsFeed {
 // The most that Linux lets a pipe hold, unless it's told otherwise. A terminal holds far less.
 const largest_pipe = 1 << 20
 
+// What a pipe holds if nobody has enlarged it.
+pub const ordinary_pipe = 1 << 16
+
+// The most that one read asks for.
+const read_bytes = 1 << 16
+
 pub fn NewsFeed.new() -> NewsFeed {
   file_size = if Stdin.stat_file() is :ok(file) { file.size } else { 0 }
   NewsFeed {
@@ -25,7 +31,7 @@ pub fn NewsFeed.new() -> NewsFeed {
 
 // One side of a race. Once the input has ended, it never wins.
 pub fn wait_for_input(is_open: Bool) -> Stdin.read {
-  if is_open { return Stdin.read(1 << 16) }
+  if is_open { return Stdin.read(read_bytes) }
   _ = tasks.sleep(forever)
   :canceled
 }

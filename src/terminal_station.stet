@@ -1,4 +1,6 @@
 // The real station: a console that runs as a child process on a pseudo-terminal.
+part terminal_look
+
 import exec
 import io
 import net
@@ -32,11 +34,10 @@ pub type TerminalStation {
   console: exec.Child,
   terminal: net.ConnId,
   record: io.Appender?,
-  caught_up_at: Moment,
+  last_sweep: Sweep,
   listener: Listener = Listener.new(),
   news: NewsFeed,
-  is_flooded: Bool = false,  // The last look didn't come to the end of the news.
-  output_size: Int = 0,      // what the console has printed since the last look
+  bytes_heard: Int = 0,  // all that has been read from the console
   pending: List<Event> = [],
   delivered: ProofOnly<List<Reply>> = proof_only([]),
   pub readonly stop_signal: unix.SignalKind? = none,
@@ -48,20 +49,11 @@ pub type TerminalStation {
 
 pub data CannotStart { reason: Text }
 
-const chunk_bytes = 1 << 16
-
-// What one read takes from a terminal that's full, and enough such reads to empty any terminal.
-const full_read_bytes = 4095
-const most_console_reads = 256
-
-// A smaller read of news counts as this many bytes, so that a trickle doesn't take a million.
-const least_news_read = 32
+// The most that one read of the console asks for.
+const console_read_bytes = 1 << 16
 
 // How long the console gets to exit once it has been hung up on.
 const exit_grace = 5s
-
-// A timer stands still while the machine is asleep, so the clock is read at least this often.
-const longest_wait = 1s
 
 pub fn TerminalStation.start(
   command: Command,
@@ -96,7 +88,7 @@ pub fn TerminalStation.start(
     console,
     terminal,
     record,
-    caught_up_at: clock.origin,
+    last_sweep: Sweep { at: clock.origin, bytes_heard: 0, is_flooded: false },
     news: NewsFeed.new(),
   }
 }
@@ -131,7 +123,7 @@ fn TerminalStation.poll_console(edit self) -> Bool {
     and (result or reading is not :ok(_) or reading == :ok(0))
 
   var output = List<u8>()
-  reading = Net.read_some(@terminal, edit output, chunk_bytes)
+  reading = Net.read_some(@terminal, edit output, console_read_bytes)
   @hear(output)
   if reading is :closed | :broken { @lose_console("it closed its terminal") }
   not output.is_empty()
@@ -140,7 +132,7 @@ fn TerminalStation.poll_console(edit self) -> Bool {
 fn TerminalStation.hear(edit self, output: [u8]) {
   claim @listener.printed == old @listener.printed + output
 
-  @output_size += output.size
+  @bytes_heard += output.size
   replies = @listener.feed(output)
   for at, reply in replies {
     invariant replies_among(@pending) == replies_among(old @pending) + replies[..at]
@@ -159,87 +151,6 @@ fn TerminalStation.take_signal(edit self, signal: StopSignals.next) {
   :received(kind) = signal else return
   @stop_signal = kind
   @pending.push(:stop)
-}
-
-// The last read found nothing, unless the console keeps printing. A terminal holds about 20 KB, and
-// a read of a full one takes 4 KB.
-spec fn leaves_nothing_unread(terminal: net.ConnId) -> Bool {
-  last Net.read_some(from, _, most) returned reading
-    and from == terminal
-    and most > 0
-    and (reading is not :ok(_) or reading == :ok(0) or Net.read_some.calls.size >= 256)
-}
-
-// Reads all that's waiting, since a read of a terminal only takes one line of news, or 4 KB of
-// output. A source that never pauses is left once it has given as much as could have been there.
-fn TerminalStation.catch_up(edit self) {
-  claim leaves_nothing_unread(@terminal)
-
-  // Such a feed then gets what an ordinary pipe holds, or no look would be fresh enough to act on.
-  var news_left = if @is_flooded { chunk_bytes } else { @news.capacity }
-  var console_reads = 0
-  loop {
-    invariant Net.read_some.calls.size == console_reads
-
-    @caught_up_at = @clock.now()
-    input = news_feed.poll_input(@news.is_open and news_left > 0)
-    size = if input is :ok(bytes) { bytes.size } else { 0 }
-    @take_input(input)
-    if size > 0 {
-      news_left -= max(size, least_news_read)
-    } else {
-      console_reads += 1
-      if not @poll_console() or console_reads >= most_console_reads { break }
-    }
-  }
-
-  @is_flooded = news_left <= 0
-  @take_signal(StopSignals.next(0s))
-}
-
-// A console that filled its terminal during a delay has been stuck in a write, through no fault of
-// its own. It gets up to a second to print the rest.
-fn TerminalStation.await_held_output(edit self) {
-  claim Net.read_some never called or leaves_nothing_unread(@terminal)
-
-  for _ in 0..20 {
-    if replace(edit @output_size, 0) < full_read_bytes { return }
-    _ = tasks.sleep(50ms)
-    @catch_up()
-  }
-}
-
-fn TerminalStation.wait(edit self, limit: Duration) {
-  // All that's read is given to the listener, in order.
-  claim Net.read.calls.size == 1 and Net.read_some never called
-  claim last Net.read(from, bytes, _) returned _
-    and from == @terminal
-    and @listener.printed == old @listener.printed + bytes
-
-  terminal = @terminal
-  console = @console.id()
-  var output = List<u8>()
-  is_news_open = @news.is_open
-  had_lost_log = @has_lost_log
-  (_, input, signal, _, _, _) = tasks.race(
-    () => Net.read(terminal, edit output, chunk_bytes),
-    () => news_feed.wait_for_input(is_news_open),
-    () => StopSignals.next(forever),
-    () => if had_lost_log { _ = tasks.sleep(forever) } else { logbook.wait_for_failure() },
-    () => Exec.wait_without_reaping(console),
-    () => tasks.sleep(limit),
-  )
-
-  @take_signal(signal)
-
-  // A night that nobody can account for is stopped, but as gently as a signal would stop it.
-  if not had_lost_log and Logbook.failure() is not none {
-    @has_lost_log = true
-    @pending.push(:stop)
-  }
-
-  @take_input(input)
-  @hear(output)
 }
 
 pub TerminalStation is Station {
@@ -278,21 +189,12 @@ pub TerminalStation is Station {
 
     claim leaves_nothing_unread(@terminal)
 
-    previous_look = @caught_up_at
-    @wait(if @pending.is_empty() { min(@clock.real_time_until(until), longest_wait) } else { 0s })
-    has_exited = Exec.has_ended(@console)
-    @catch_up()
-    if (@caught_up_at - previous_look) / @clock.speed > longest_wait * 2 { @await_held_output() }
-    @output_size = 0
-
-    // A process that the console left behind may keep its terminal open. Either way, its last words
-    // come first.
-    if has_exited { @lose_console("it exited") }
+    @look(until)
     @delivered = proof_only(@delivered + replies_among(@pending))
     :ok(replace(edit @pending, []))
   }
 
-  fn looked_at(self) -> Moment { @caught_up_at }
+  fn looked_at(self) -> Moment { @last_sweep.at }
 
   fn add_to_record(edit self, at: Moment, entry: Entry) -> Station.add_to_record {
     claim if result is :kept { io.Appender.add returned _ and io.Appender.sync returned _ }

@@ -1,4 +1,4 @@
-import exec { FakeExec, FakeStreams, Script, Scripts }
+import exec { FakeExec, FakeStreams, Script, ScriptStep, Scripts }
 import json
 import sim
 import system { FakeStdin }
@@ -63,4 +63,18 @@ test "one look finds all the news that's waiting, however little each read takes
   Exec.register("tcs", Script { steps: [:sleep(10h)] })
   var station = TerminalStation.start("tcs", SkyClock.starting_at(dusk, 1))
   expect station.next_events(dusk) == :ok(news.map(each => Event.news(each)))
+}
+
+// From just before the delay ends, the console prints `size` bytes every 40 ms.
+test "after a delay, a console that had filled its terminal gets up to a second for the rest"
+    with Exec, Scripts = FakeExec.new(), Net = FakeStreams.new(), StopSignals = NoSignals {} {
+  sim.set_max_delay(0ms)
+  (delay, size, takes) = each((2s, 4095, 0s), (2.001s, 4094, 0s), (2.001s, 4095, 1s))
+  var steps: List<ScriptStep> = [:sleep(delay - 1ms)]
+  for _ in 0..75 { steps += [:stdout("\n".repeat(size)), :sleep(40ms)] }
+  Exec.register("tcs", Script { steps })
+  var station = TerminalStation.start("tcs", SkyClock.starting_at(dusk, 1))
+  _ = tasks.sleep(delay)
+  _ = station.next_events(dusk)
+  expect station.looked_at() == dusk + delay + takes
 }
