@@ -3,33 +3,36 @@ import ./babbler { Babbler }
 import ./mock_station { MockStation, Quirk }
 import ./night { Bulletin }
 import ./planner { Request }
-import ./samples { Few, Sketch, bulletins_of, cancel, dusk, target, ten_hours }
+import ./samples { Few, Sketch, bulletins_of, cancel, dusk, record_of, target, ten_hours }
 
 with Station = MockStation.new()
 
-// Each piece of news has its time since dusk. It's in the night's file, unless it's live.
-fn observe(targets: [Target], news: [(Duration, News)] = [], is_live: Bool = false) -> Summary {
-  if is_live { observe_with_both(targets, [], news) } else { observe_with_both(targets, news, []) }
-}
-
-fn observe_with_both(
-  targets: [Target],
-  filed: [(Duration, News)],
-  live: [(Duration, News)],
-  past: Record? = none,
-) -> Summary {
-  Station.live_news = bulletins_of(live)
-  Station.weather = bulletins_of(filed) + bulletins_of(live) + (past?.news else [])
-  tonight = Night { dusk, dawn: ten_hours.dawn, targets: copy targets, news: bulletins_of(filed) }
-  run(tonight, ten_hours, past)
-}
-
-fn observe_on_record(
+// Runs a night of ten hours. Each piece of news has its time since dusk, and is either in the
+// night's file or live. If a record is kept, `record` is what its file holds when the run begins.
+fn observe(
   targets: [Target],
   filed: [(Duration, News)] = [],
   live: [(Duration, News)] = [],
+  record: Text? = none,
 ) -> Summary {
-  observe_with_both(targets, filed, live, Station.open_record())
+  past = record.map(source => Station.open_record(source))
+  Station.live_news = bulletins_of(live)
+  Station.weather = bulletins_of(filed) + bulletins_of(live) + (past?.news else [])
+  run(night_of(targets, bulletins_of(filed)), ten_hours, past)
+}
+
+const new_record = ""
+
+fn night_of(targets: [Target], news: [Bulletin] = []) -> Night {
+  Night { dusk, dawn: ten_hours.dawn, targets: copy targets, news: copy news }
+}
+
+// Returns the file's news and the live news, one of which is all of it.
+fn sent(
+  news: [(Duration, News)],
+  is_live: Bool,
+) -> (List<(Duration, News)>, List<(Duration, News)>) {
+  if is_live { ([], copy news) } else { (copy news, []) }
 }
 
 fn has_logged(text: Str) -> Bool { Station.lines.any(line => line.contains(text)) }
@@ -96,7 +99,7 @@ test "a delay costs the lesser target, and not the better one that comes after i
 
 test "a plan that's late when it's ready is made again, with time left for making it" {
   tight = target("a", exposures: 100, shutter: 29s, until: 30m)
-  var driver = Driver.new(Night { dusk, dawn: ten_hours.dawn, targets: [tight] }, ten_hours)
+  var driver = Driver.new(night_of([tight]), ten_hours)
   for began in [dusk, dusk + 2m] {
     expect driver.plan.visits is none
     Station.now.answer_next(began)
@@ -108,7 +111,7 @@ test "a plan that's late when it's ready is made again, with time left for makin
 }
 
 test "one slow plan doesn't cost the rest of the night" {
-  var driver = Driver.new(Night { dusk, dawn: ten_hours.dawn, targets: [target("a")] }, ten_hours)
+  var driver = Driver.new(night_of([target("a")]), ten_hours)
   driver.plan.time_to_make = 6h
   expect driver.drive() == :finished and Station.saved == ["a"]
 }
@@ -288,7 +291,7 @@ test "a stop doesn't wait until dawn for a stuck console" {
 
 test "clouds that come while the driver is held up start nothing" {
   Station.stalls = [0s, 0s, 0s, 1m]  // The fourth line confirms the first exposure, at 670 s.
-  summary = observe([target("a", exposures: 2)], [(700s, :clouds)], is_live: true)
+  summary = observe([target("a", exposures: 2)], live: [(700s, :clouds)])
   expect summary.counts() == [1] and Station.type_command.calls.size == 2
 }
 
@@ -300,7 +303,7 @@ test "a plan that went stale while the driver was held up isn't followed" {
 
 test "the file's old weather doesn't undo live clouds, when the run starts late" {
   Station.time = dusk + 2h
-  summary = observe_with_both([target("a")], [(30m, :clouds), (1h, :clear)], [(2h, :clouds)])
+  summary = observe([target("a")], [(30m, :clouds), (1h, :clear)], live: [(2h, :clouds)])
   expect summary.counts() == [0] and Station.type_command never called
 }
 
@@ -359,7 +362,8 @@ test "whatever the console and the sky do, the rules hold and the counts are the
   Station.lag = 1ms * lag_ms
   Station.stop_at = stop_after.map(((times, gap)) => dusk + 1s * times * gap)
   Station.stalls = stalls.map(minutes => 1m * minutes)
-  summary = observe(targets_of(sketches), news_of(stories), is_live)
+  (filed, live) = sent(news_of(stories), is_live)
+  summary = observe(targets_of(sketches), filed, live)
   for (wanted, confirmed) in summary.results {
     expect confirmed == Station.saved.count(name => name == wanted.name)
     expect confirmed <= wanted.exposures
@@ -376,7 +380,8 @@ test "each moment is counted under what the console was doing" (
   is_live: Bool,
 ) {
   Station.quirks = quirks
-  summary = observe(targets_of(sketches), news_of(stories), is_live)
+  (filed, live) = sent(news_of(stories), is_live)
+  summary = observe(targets_of(sketches), filed, live)
   for activity in Activity.all {
     expect summary.ledger.spent(activity) == (Station.spent.get(activity) else 0s)
   }
@@ -530,7 +535,7 @@ fn observe_from(first: Few, stories: [(Gap, Story, Bool)]) -> Summary {
     }
   }
 
-  observe_with_both([target("a", exposures: 12, shutter: 5m)], filed, live)
+  observe([target("a", exposures: 12, shutter: 5m)], filed, live)
 }
 
 test "the newest weather holds, wherever it came from and whenever the run began" (
@@ -589,22 +594,15 @@ test "a night with no surprises gets all that was planned" (sketches: [Sketch]) 
   targets = targets_of(sketches)
   requests = targets.map(each => Request { target: each, is_urgent: false, wanted: each.exposures })
   visits = planner.plan(timing, requests, Outset { at: dusk })
-  for (wanted, confirmed) in run(Night { dusk, dawn: timing.dawn, targets }, timing).results {
+  for (wanted, confirmed) in run(night_of(targets), timing).results {
     expect confirmed >= visits.filter(visit => visit.target == wanted).sum(visit => visit.count)
   }
-}
-
-// Gives the station a record in which each of these was taken and saved, and that then has this
-// news.
-fn record_of(saved: [Target], news: [(Duration, News)] = []) -> Record {
-  Station.record_file = samples.record_of(news, saved)
-  Station.recorded()
 }
 
 test "a run carries on with the record's counts and frames, and accounts for its own time" {
   a = target("a", exposures: 3)
   Station.time = dusk + 1h
-  summary = observe_with_both([a], [], [], record_of([a, target("dropped"), a]))
+  summary = observe([a], record: record_of(saved: [a, target("dropped"), a]))
   expect Station.lines.join("\n") == """
     20:00:00  carrying on from frame 4
     20:00:00  plan: 1 exposure, starting with a at 20:01:41
@@ -621,9 +619,9 @@ test "an urgent request is credited with its frames, whenever and however it com
   burst = target("burst", exposures: 2)
   news = [(1h, News.urgent(burst))]
   summary = match each(0..3) {
-    0 => observe_with_both([], [], [], record_of([burst], news))
-    1 => observe_with_both([], news, [], record_of([burst]))
-    else => observe_with_both([], [], news, record_of([burst]))
+    0 => observe([], record: record_of(news, saved: [burst]))
+    1 => observe([], news, record: record_of(saved: [burst]))
+    else => observe([], live: news, record: record_of(saved: [burst]))
   }
 
   expect summary.counts() == [2] and Station.saved == ["burst"]
@@ -631,8 +629,8 @@ test "an urgent request is credited with its frames, whenever and however it com
 
 test "a target that the file now lists takes the place of a recorded request with its name" {
   burst = target("burst")
-  past = record_of([burst], [(0s, :urgent(burst))])
-  expect observe_with_both([target("burst", ra: 9.0)], [], [], past).counts() == [1]
+  earlier = record_of([(0s, :urgent(burst))], saved: [burst])
+  expect observe([target("burst", ra: 9.0)], record: earlier).counts() == [1]
   expect has_logged("ignored a second target named burst") and Station.saved == ["burst"]
 }
 
@@ -642,16 +640,16 @@ test "the newest weather holds after a restart, wherever it came from, and cloud
   Station.time = dusk + 1h
   in_order = if clear_at > 30m { clouds[..] + clear } else { clear[..] + clouds }
   summary = match each(0..3) {
-    0 => observe_with_both([target("a")], clouds, [], record_of([], clear))
-    1 => observe_with_both([target("a")], clear, [], record_of([], clouds))
-    else => observe_with_both([target("a")], [], [], record_of([], in_order))
+    0 => observe([target("a")], clouds, record: record_of(clear))
+    1 => observe([target("a")], clear, record: record_of(clouds))
+    else => observe([target("a")], record: record_of(in_order))
   }
 
   expect summary.counts() == [taken]
 }
 
 test "recorded clouds hold at once though the clock was set back, and the file's news still comes" {
-  _ = observe_with_both([target("a")], [(3h, :clear)], [], record_of([], [(2h, :clouds)]))
+  _ = observe([target("a")], [(3h, :clear)], record: record_of([(2h, :clouds)]))
   expect Station.lines[1] == "19:00:00  clouds have come" and Station.typed_at[0] == dusk + 3h
 }
 
@@ -666,8 +664,8 @@ test "whatever the recorded times are, the sky is the last line's, unless the fi
 ) {
   due = filed.filter(((at, _)) => at <= start)
   Station.time = dusk + 10m * start
-  tonight = Night { dusk, dawn: ten_hours.dawn, targets: [], news: bulletins_of(weather_of(due)) }
-  var driver = Driver.new(tonight, ten_hours, record_of([], weather_of(recorded)))
+  tonight = night_of([], bulletins_of(weather_of(due)))
+  var driver = Driver.new(tonight, ten_hours, Station.open_record(record_of(weather_of(recorded))))
   expect driver.drive() == :finished
 
   contenders = due[..] + recorded.last_items(1)
@@ -692,7 +690,7 @@ fn typed_frames() -> List<Int> {
 test "the record has each exposure, each that's confirmed, and the live news that isn't ignored" {
   burst = News.urgent(target("burst", shutter: 1m))
   live = [(10s, News.clear), (100s, News.clouds), (150s, News.clouds), (1h, burst), (2h, burst)]
-  _ = observe_on_record([target("a")], [(200s, :clear)], live)
+  _ = observe([target("a")], [(200s, :clear)], live: live, record: new_record)
   expect recorded_events() == [
     "19:00:40 expose", "19:01:40 clouds", "19:03:20 expose", "19:13:50 saved",
     "20:00:00 urgent", "20:00:40 expose", "20:02:10 saved",
@@ -700,7 +698,7 @@ test "the record has each exposure, each that's confirmed, and the live news tha
 }
 
 test "without a record, nothing is added to one" {
-  _ = observe([target("a")], [(100s, :clouds), (200s, :clear)], is_live: true)
+  _ = observe([target("a")], live: [(100s, :clouds), (200s, :clear)])
   expect Station.add_to_record never called and typed_frames() == [1, 2]
 }
 
@@ -711,9 +709,9 @@ test "clouds that come while an exposure's line is written call it off, and use 
   Station.disk_delays = [delay]
   (clouds, clear) = ([(40s + 1ms, News.clouds)], [(70s, News.clear)])
   _ = if each(true, false) {
-    observe_on_record([target("a")], clouds, clear)
+    observe([target("a")], clouds, live: clear, record: new_record)
   } else {
-    observe_on_record([target("a")], clear, clouds)
+    observe([target("a")], clear, live: clouds, record: new_record)
   }
 
   expect typed_frames() == [2] and recorded_events().has("19:01:10 expose")
@@ -722,39 +720,39 @@ test "clouds that come while an exposure's line is written call it off, and use 
 test "an exposure doesn't start if its window has run out while its line was written" {
   (delay, taken) = each((110s, 1), (110s + 1us, 0))
   Station.disk_delays = [delay]
-  expect observe_on_record([target("a", until: 13m)]).counts() == [taken]
+  expect observe([target("a", until: 13m)], record: new_record).counts() == [taken]
 }
 
 test "an urgent request that comes while an exposure's line is written goes first" {
   Station.disk_delays = [5s]
-  _ = observe_on_record([target("a")], [], [(42s, :urgent(target("burst")))])
+  _ = observe([target("a")], live: [(42s, :urgent(target("burst")))], record: new_record)
   expect Station.saved == ["burst", "a"] and typed_frames() == [2, 3]
 }
 
 test "an exposure that's put off for long gets a new line" {
   Station.disk_delays = [5s]
   Station.stalls = [0s, 0s, 2m]  // The third line of the log is the news.
-  _ = observe_on_record([target("a")], [], [(42s, :urgent(target("later", from: 5h)))])
+  _ = observe([target("a")], live: [(42s, :urgent(target("later", from: 5h)))], record: new_record)
   expect typed_frames() == [2, 3]
 }
 
 test "clouds that clear while their line is written don't cost the exposure" {
   Station.disk_delays = [0s, each(500ms, 3s)]
-  summary = observe_on_record([target("a")], [], [(100s, :clouds), (100.2s, :clear)])
+  summary = observe([target("a")], live: [(100s, :clouds), (100.2s, :clear)], record: new_record)
   expect summary.counts() == [1] and Station.keys == 0
 }
 
 test "a disk that's always slow delays the night, and wastes no frame" {
   delay = each(900ms, 3s, 5m)
   Station.disk_delays = List.filled(6, delay)
-  summary = observe_on_record([target("a", exposures: 3)])
+  summary = observe([target("a", exposures: 3)], record: new_record)
   expect summary.counts() == [3] and typed_frames() == [1, 2, 3] and summary.discarded == 0s
 }
 
 test "a record that can't be written stops the night, and what was confirmed still counts" {
   (room, typed, confirmed) = each((0, 0, 0), (1, 1, 1), (2, 1, 1), (3, 2, 2))
   Station.disk_room = room
-  summary = observe_on_record([target("a", exposures: 3)])
+  summary = observe([target("a", exposures: 3)], record: new_record)
   expect summary.ending == :stopped and summary.record_failure == "the disk is full"
   expect typed_frames().size == typed and summary.counts() == [confirmed]
   expect has_logged("the record can't be written: the disk is full")
@@ -763,7 +761,8 @@ test "a record that can't be written stops the night, and what was confirmed sti
 test "news that can't be recorded interrupts an exposure as a stop does, but never a readout" {
   (after, keys, confirmed) = each((100s, 1, 0), (650s, 0, 1))
   Station.disk_room = 1
-  summary = observe_on_record([target("a", 2)], [], [(after, :urgent(target("b", from: 5h)))])
+  summary =
+    observe([target("a", 2)], live: [(after, :urgent(target("b", from: 5h)))], record: new_record)
   expect summary.ending == :stopped and Station.keys == keys and summary.counts() == [confirmed, 0]
 }
 
@@ -782,7 +781,7 @@ fn Sitting.run_night(self, tonight: Night) -> Summary {
   Station.stop_at = @stops_after.map(((times, gap)) => Station.time + 1s * times * gap)
   Station.quirks = @quirks
   Station.disk_delays = @disk_delays.map(gap => 250ms * gap)
-  run(tonight, ten_hours, Station.open_record())
+  run(tonight, ten_hours, Station.open_record(Station.record_file))
 }
 
 // The mock checks that no frame is typed twice, and the sky and the window at each exposure.
@@ -801,7 +800,7 @@ test "however runs end and however slow the disk is, the rules hold and the coun
 
   targets = targets_of(sketches.first_items(4)) + [target("a", exposures: 12, shutter: 5m)]
   for sitting in sittings.first_items(5) {
-    summary = sitting.run_night(Night { dusk, dawn: ten_hours.dawn, targets, news: filed })
+    summary = sitting.run_night(night_of(targets, filed))
     expect summary.counts().sum() == Station.saved.size
     expect summary.canceled == Set.of(Station.canceled)
     for (wanted, confirmed) in summary.results {
@@ -820,7 +819,7 @@ test "however thick the news is and whatever holds the driver up, it acts on all
   Station.stalls = stalls.map(pause => 2s * pause)
   news = news_of(stories.map(((pause, story)) => (Gap(pause), story)))
   live = news.map(((after, what)) => (45s + after / 4, what))
-  summary = observe_on_record([target("a", exposures: 3)], [], live)
+  summary = observe([target("a", exposures: 3)], live: live, record: new_record)
   expect summary.counts().sum() == Station.saved.size
 }
 
@@ -828,16 +827,16 @@ test "the file's clouds still overrule a live clear sky after a crash, if a dela
   Station.disk_delays = [10m]  // That's for the live clouds.
   Station.crash_at = dusk + each(5m, 1h)
   filed = [(3m, News.clouds)]
-  _ = observe_on_record([target("a")], filed, [(10s, :clouds), (2m, :clear)])
+  _ = observe([target("a")], filed, live: [(10s, :clouds), (2m, :clear)], record: new_record)
   Station.restart(1m)
-  expect observe_on_record([target("a")], filed).counts() == [0]
+  expect observe([target("a")], filed, record: Station.record_file).counts() == [0]
 }
 
 test "weather reports that came together keep their order after a restart" {
   Station.crash_at = dusk + 20s
-  _ = observe_on_record([target("a")], [], [(10s, :clouds), (10s, :clear)])
+  _ = observe([target("a")], live: [(10s, :clouds), (10s, :clear)], record: new_record)
   Station.restart(1m)
-  expect observe_on_record([target("a")]).counts() == [1]
+  expect observe([target("a")], record: Station.record_file).counts() == [1]
 }
 
 // In these tests the first exposure begins 40 s after dusk, its readout at 640 s, and the next
@@ -845,13 +844,10 @@ test "weather reports that came together keep their order after a restart" {
 
 test "a canceled target is left out of the plan, whether it's listed or urgent" {
   later = target("b", from: 1h)
-  is_live = each(false, true)
-  summary = if each(false, true) {
-    observe([target("a"), later], [(30m, cancel("b"))], is_live)
-  } else {
-    observe([target("a")], [(20m, :urgent(later)), (30m, cancel("b"))], is_live)
-  }
-
+  is_listed = each(false, true)
+  request = if is_listed { [] } else { [(20m, News.urgent(later))][..] }
+  (filed, live) = sent(request + [(30m, cancel("b"))], is_live: each(false, true))
+  summary = observe(if is_listed { [target("a"), later][..] } else { [target("a")] }, filed, live)
   expect Station.lines.last_items(2)
     == ["19:30:00  canceled b", "19:30:00  plan: nothing more to observe"]
   expect summary.text().contains("a       1 of 1\nb       0 of 1 (canceled)\n")
@@ -871,7 +867,7 @@ test "a complete target can be canceled, and keeps its exposures and its name" {
 test "a cancel that's too early or is repeated changes nothing, and isn't recorded" {
   burst = News.urgent(target("burst"))
   live = [(10s, cancel("burst")), (100s, cancel("b")), (200s, cancel("b")), (1h, burst)]
-  summary = observe_on_record([target("a"), target("b", from: 2h)], [], live)
+  summary = observe([target("a"), target("b", from: 2h)], live: live, record: new_record)
   expect has_logged("19:00:10  ignored a cancel for burst")
   expect has_logged("19:03:20  ignored a cancel for b")
   expect recorded_events().filter(event => event.ends_with("cancel")) == ["19:01:40 cancel"]
@@ -881,14 +877,15 @@ test "a cancel that's too early or is repeated changes nothing, and isn't record
 test "a cancel that comes while an exposure's line is written calls it off" {
   Station.disk_delays = [5s]
   targets = [target("a", priority: 2, until: 15m), target("b", from: 1h)]
-  _ = observe_on_record(targets, [], [(42s, cancel("a"))])
+  _ = observe(targets, live: [(42s, cancel("a"))], record: new_record)
   expect Station.saved == ["b"] and typed_frames() == [2]
 }
 
 test "a cancel interrupts its target's exposure, however far along it is, and even under clouds" {
   after = each(601s, 638s)
   clouds = if each(false, true) { [(600s, News.clouds)][..] } else { [] }
-  summary = observe([target("a", 3)], clouds + [(after, cancel("a"))], is_live: each(false, true))
+  (filed, live) = sent(clouds + [(after, cancel("a"))], is_live: each(false, true))
+  summary = observe([target("a", 3)], filed, live)
   expect has_logged("{report.clock(dusk + after)}  interrupting a: it was canceled")
   expect summary.counts() == [0] and Station.keys == 1 and Station.typed_at.size == 2
 }
@@ -937,14 +934,14 @@ test "a key that's held back for an urgent request isn't pressed once that's can
 test "a recorded cancel holds, though the file's request is now later or the clock was set back" {
   Station.time = dusk + each(0s, 90m, 3h)
   filed = [(each(30m, 1h, 2h), News.urgent(target("burst")))]
-  summary = observe_with_both([], filed, [], record_of([], [(1h, cancel("burst"))]))
+  summary = observe([], filed, record: record_of([(1h, cancel("burst"))]))
   expect summary.canceled.keys() == ["burst"] and Station.type_command never called
   expect not has_logged("ignored")
 }
 
 test "a recorded cancel for a target that the file no longer has is logged, and gives no row" {
   filed = [(-1m, cancel("dropped"))]  // That one came too early.
-  summary = observe_with_both([target("a")], filed, [], record_of([], [(0s, cancel("dropped"))]))
+  summary = observe([target("a")], filed, record: record_of([(0s, cancel("dropped"))]))
   expect Station.lines[1..3]
     == ["19:00:00  ignored a cancel for dropped", "19:00:00  canceled dropped"]
   expect summary.counts() == [1]
@@ -952,10 +949,10 @@ test "a recorded cancel for a target that the file no longer has is logged, and 
 
 test "the file's cancel holds in a rehearsal that carries on from the record's last line" {
   (targets, filed) = ([target("a", 3)], [(100s, cancel("a"))])
-  _ = observe_on_record(targets, filed)
+  _ = observe(targets, filed, record: new_record)
   Station.restart(0s)
   Station.time = Station.recorded().resumes_at(dusk)
-  _ = observe_on_record(targets, filed)
+  _ = observe(targets, filed, record: Station.record_file)
   expect Station.lines == [
     "19:01:40  carrying on from frame 2",
     "19:01:40  canceled a",
@@ -970,31 +967,33 @@ test "the file's cancel of a live request holds after a crash, though a delay hi
   Station.crash_at = dusk + 20m
   filed = [(3m, cancel("burst"))]
   live = [(10s, News.clouds), (1m, News.clear), (2m, News.urgent(target("burst")))]
-  expect observe_on_record([], filed, live[..] + [(1h, News.clear)]).canceled.has("burst")
+  first = observe([], filed, live[..] + [(1h, News.clear)], record: new_record)
+  expect first.canceled.has("burst")
   Station.restart(1m)
-  expect observe_on_record([], filed).canceled.has("burst") and Station.typed_at.is_empty()
+  second = observe([], filed, record: Station.record_file)
+  expect second.canceled.has("burst") and Station.typed_at.is_empty()
 }
 
 test "the file's cancel isn't recorded if it's old news" {
-  _ = observe_on_record([target("a")], [(each(-1h, 0s), cancel("a"))])
+  _ = observe([target("a")], [(each(-1h, 0s), cancel("a"))], record: new_record)
   expect has_logged("canceled a") and Station.add_to_record never called
 }
 
 test "a recorded cancel holds, though the clock was set back since the recorded request" {
-  past = record_of([], [(2h, :urgent(target("burst"))), (1h, cancel("burst"))])
-  expect observe_with_both([], [], [], past).canceled.has("burst") and Station.typed_at.is_empty()
+  earlier = record_of([(2h, :urgent(target("burst"))), (1h, cancel("burst"))])
+  expect observe([], record: earlier).canceled.has("burst") and Station.typed_at.is_empty()
 }
 
 test "a live cancel of the file's request holds, though both came during a delay" {
   Station.stalls = [10m]
   filed = [(1m, News.urgent(target("burst"))), (2m, News.clouds)]
-  summary = observe_with_both([target("a")], filed, [(90s, :clear), (3m, cancel("burst"))])
+  summary = observe([target("a")], filed, live: [(90s, :clear), (3m, cancel("burst"))])
   expect summary.canceled.keys() == ["burst"] and not has_logged("ignored")
   expect Station.type_command never called  // The file's clouds still have the last word.
 }
 
 test "a live cancel that comes before the file's request is ignored" {
-  _ = observe_with_both([], [(1h, :urgent(target("burst")))], [(1h - 1us, cancel("burst"))])
+  _ = observe([], [(1h, :urgent(target("burst")))], live: [(1h - 1us, cancel("burst"))])
   expect has_logged("ignored a cancel for burst") and Station.saved == ["burst"]
 }
 
@@ -1006,7 +1005,8 @@ test "a target is canceled just if its cancel came once it was known, and nothin
   Station.hears_news_all_night = true
   targets = targets_of(sketches) + [target("a", exposures: 12, shutter: 5m)]
   news = news_of(stories).filter(((after, _)) => after < 10h)
-  summary = observe(targets, news, is_live)
+  (filed, live) = sent(news, is_live)
+  summary = observe(targets, filed, live)
   var known = Set.of(targets.map(listed => Text(listed.name))), canceled = Set<Text>()
   for (after, what) in news {
     if what is :urgent(asked) { _ = known.add(asked.name) }
@@ -1050,8 +1050,8 @@ test "however the file is rewritten between runs, a name that was canceled stays
       }
     }
 
-    tonight = Night { dusk, dawn: ten_hours.dawn, targets, news }
-    summary = run(tonight, ten_hours, Station.open_record())
+    tonight = night_of(targets, news)
+    summary = run(tonight, ten_hours, Station.open_record(Station.record_file))
     expect summary.canceled == Set.of(Station.canceled)
   }
 }
@@ -1066,7 +1066,8 @@ test "when a cancel brings the key, it's for that target's own exposure" (
     .map(((after, what)) => (if what is :cancel(_) { after + 1ms } else { after }, what))
     .sorted_by(((after, _)) => after)
 
-  _ = observe(targets_of(sketches) + [target("a", exposures: 12, shutter: 5m)], news, is_live)
+  (filed, live) = sent(news, is_live)
+  _ = observe(targets_of(sketches) + [target("a", exposures: 12, shutter: 5m)], filed, live)
   for (name, moment) in Station.interrupted {
     causes = news.filter(((after, _)) => dusk + after == moment).map(((_, what)) => what)
     expect causes.any(what => what is not :cancel(_) or what == cancel(name))

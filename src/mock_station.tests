@@ -74,8 +74,9 @@ pub fn MockStation.recorded(self) -> Record {
   record.parse(@record_file) catch damage { panic("{damage}") }
 }
 
-// Begins the record if it's empty, and returns what it held before.
-pub fn MockStation.open_record(edit self) -> Record {
+// Takes up a record's file that holds this, and begins it if it's empty. Returns what it held.
+pub fn MockStation.open_record(edit self, source: Text) -> Record {
+  @record_file = source
   past = @recorded()
   if @record_file.is_empty() { @record_file = Opening { dusk, is_rehearsal: true }.line() }
   past
