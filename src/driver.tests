@@ -1,8 +1,8 @@
+// Whole nights, and the helpers that the tests of the driver's parts share. Unless a test changes
+// that, the first exposure begins 40 s after dusk, its readout at 640 s, and the next at 670 s.
 import format
-import ./babbler { Babbler }
 import ./mock_station { MockStation, Quirk }
 import ./night { Bulletin }
-import ./planner { Request }
 import ./samples { Few, Sketch, bulletins_of, cancel, dusk, record_of, target, ten_hours }
 
 with Station = MockStation.new()
@@ -39,280 +39,21 @@ fn has_logged(text: Str) -> Bool { Station.lines.any(line => line.contains(text)
 
 fn Summary.counts(self) -> List<Int> { @results.map(((_, confirmed)) => confirmed) }
 
-test "a clear night is logged and accounted for" {
-  summary = observe([target("a", exposures: 2), target("b", from: 1h, ra: 60.0)])
-  expect Station.lines.join("\n") + "\n" + summary.text() == """
-    19:00:00  plan: 3 exposures, starting with a at 19:01:41
-    19:00:00  moving to a
-    19:00:40  exposing a for 600s, 1 of 2
-    19:11:10  confirmed a, 1 of 2
-    19:11:10  exposing a for 600s, 2 of 2
-    19:21:40  confirmed a, 2 of 2
-    19:59:19  moving to b
-    20:00:00  exposing b for 600s, 1 of 1
-    20:10:30  confirmed b, 1 of 1
-    20:10:30  plan: nothing more to observe
-
-    target  confirmed
-    a       2 of 2
-    b       1 of 1
-
-    moving              0:01:20
-    exposing            0:30:00
-    reading out         0:01:30
-    waiting             0:37:40
-    waiting for clouds  0:00:00
-    total               1:10:30
-
-    """
+// Each line after the first, as its time of day and its event.
+fn recorded_events() -> List<Text> {
+  Station.record_file.lines()[1..].map(line => {
+    parts = line.split('"').list()
+    "{parts[7][11..19]} {parts[3]}"
+  })
 }
 
-test "an exposure that isn't confirmed is taken again" {
-  Station.quirks = [:normal, each(Quirk.lost, Quirk.wrong_frame)]
-  summary = observe([target("a", exposures: 2)])
-  expect summary.counts() == [2] and summary.discarded == 10m
-  expect summary.ledger.spent(:exposing) == 30m
+fn typed_frames() -> List<Int> {
+  Station.type_command.calls.filter_map(call => {
+    if call.args.command is :expose(frame, _) { frame } else { none }
+  })
 }
 
-test "a target rests for as long as its failure took, but only after two in a row" {
-  is_in_a_row = each(true, false)
-  Station.quirks = [:normal, :lost, :normal, :lost]
-  if not is_in_a_row { Station.quirks.insert(3, :normal) }
-  expect observe([target("a", exposures: 2)]).counts() == [2]
-
-  // There are three slews and four exposures. The last slew is made during the rest.
-  expect Station.time - dusk == 3 * 40s + 4 * 630s + if is_in_a_row { 630s - 40s } else { 0s }
-}
-
-test "the telescope doesn't move before dusk" {
-  Station.time = dusk - 2h
-  _ = observe([target("a", from: -1h)])
-  expect has_logged("19:00:00  moving to a")
-}
-
-test "a delay costs the lesser target, and not the better one that comes after it" {
-  targets = [target("low", until: 20m), target("high", priority: 2, from: 5m, until: 24m)]
-  is_slow = each(false, true)
-  if is_slow { Station.quirks = [:slow] }
-  expect observe(targets).counts() == [if is_slow { 0 } else { 1 }, 1]
-}
-
-test "a plan that's late when it's ready is made again, with time left for making it" {
-  tight = target("a", exposures: 100, shutter: 29s, until: 30m)
-  var driver = Driver.new(night_of([tight]), ten_hours)
-  for began in [dusk, dusk + 2m] {
-    expect driver.plan.visits is none
-    Station.now.answer_next(began)
-    Station.time = began + 2m
-    driver.replan()
-  }
-
-  expect driver.plan.visits is some(visits) and visits[0].count == 22
-}
-
-test "one slow plan doesn't cost the rest of the night" {
-  var driver = Driver.new(night_of([target("a")]), ten_hours)
-  driver.plan.time_to_make = 6h
-  expect driver.drive() == :finished and Station.saved == ["a"]
-}
-
-test "a console that refuses everything isn't flooded with commands" {
-  Station.quirks = List.filled(100, :refused)
-  expect observe([target("a")]).counts() == [0]
-  expect Station.type_command.calls.size == 11
-}
-
-test "a command that only gets a prompt costs a minute, and not the night" {
-  Station.quirks = List.filled(each(0, 1), Quirk.normal) + [Quirk.ignored]
-  summary = observe([target("a", exposures: 3, shutter: 5m, until: 1h)])
-  expect summary.ending == :finished and summary.counts() == [3]
-}
-
-test "a target whose commands only get a prompt rests as after an error" {
-  Station.quirks = List.filled(100, :ignored)
-  expect observe([target("a")]).ending == :finished
-
-  // Each try takes 61 s. The rests are 0, 61, 122 and 244 s, and the move of 101 s overlaps them.
-  expect Station.typed_at[..5].map(moment => moment - dusk) == [0s, 61s, 122s, 204s, 408s]
-}
-
-test "a console that refuses a command, and then never ends its line, gets one second more" {
-  Station.quirks = [:ignored]
-  for _ in 0..2 { Station.is_quiet.answer_next(false) }
-  expect observe([target("a")]).counts() == [1]
-  expect Station.typed_at[1] == dusk + 62s
-}
-
-test "a stop waits out the minute, or interrupts the exposure that begins in it" {
-  (quirk, ends, keys) = each((Quirk.ignored, 101s, 0), (Quirk.hesitant, 99s, 1))
-  Station.quirks = [:normal, quirk]
-  Station.stop_at = dusk + 50s
-  expect observe([target("a")]).ending == :stopped
-  expect Station.time == dusk + ends and Station.keys == keys
-}
-
-test "what was confirmed is kept when the console crashes" {
-  Station.quirks = [:normal, :normal, :crashed]
-  summary = observe([target("a", exposures: 3)])
-  expect summary.ending == :console_failed("it crashed")
-  expect summary.counts() == [1] and summary.discarded == 1m
-}
-
-test "a stuck console is reported once, and waited for until dawn" {
-  Station.quirks = [:normal, :hung]
-  summary = observe([target("a")])
-  expect summary.ending == :console_failed("it stopped answering")
-  expect Station.lines.last() == "19:16:10  the console is 0:05:00 late"
-  expect Station.time == ten_hours.dawn and Station.keys == 0
-}
-
-// An exposure of a minute begins at dusk, if there's a target, and dawn is half an hour later.
-fn half_hour(has_target: Bool) -> Night {
-  Night { dusk, dawn: dusk + 30m, targets: if has_target { [target("a", 9, 1m)] } else { [] } }
-}
-
-test "a console that repeats READOUT is late five minutes after the first one was due to end"
-    with Station = Babbler.new() {
-  tonight = half_hour(has_target: each(true, false))
-  end = each(tonight.dawn, dusk + 20m)
-  Station.babble = [(1m, :readout)]
-  Station.stop_at = if end < tonight.dawn { end } else { none }
-  expect run(tonight, Timing.of(tonight)).ending == :console_failed("it stopped answering")
-  expect Station.lines.has("19:06:30  the console is 0:05:00 late") and Station.time == end
-}
-
-test "a stop waits for a new readout, though the console has been late with an earlier one"
-    with Station = Babbler.new() {
-  Station.babble = [(10s, :readout), (20m, :prompt), (0s, :readout), (30s, :prompt)]
-  Station.stop_at = dusk + 20m + each(10s, 20s)
-  tonight = half_hour(has_target: false)
-  expect run(tonight, Timing.of(tonight)).ending == :stopped and Station.time == dusk + 20m + 40s
-}
-
-// In these tests the first exposure begins 40 s after dusk, and its readout at 640 s.
-
-test "clouds interrupt an exposure, which is taken again when they clear" {
-  summary = observe([target("a")], [(1h, :clear), (100s, :clouds)])
-  expect has_logged("19:01:40  interrupting a: clouds would spoil it")
-  expect summary.counts() == [1] and summary.discarded == 1m
-  expect summary.ledger.spent(:clouded) == 1h - 100s
-}
-
-test "an exposure that's nearly done is finished under clouds" {
-  summary = observe([target("a", exposures: 2)], [(600s, :clouds)])
-  expect has_logged("finishing a: it's nearly done")
-  expect summary.counts() == [1] and Station.keys == 0
-}
-
-test "clouds are weighed by the time since a late shutter opened" {
-  (shutter, after) = each((60s, 10s), (300s, 210s))
-  Station.shutter_delay = 40s
-  summary = observe([target("a", shutter: shutter)], [(80s + after, :clouds)])
-  expect has_logged("interrupting a: clouds would spoil it") and summary.counts() == [0]
-}
-
-test "an urgent request interrupts, and the night then goes on" {
-  summary = observe([target("a", exposures: 2)], [(100s, :urgent(target("burst", ra: 9.0)))])
-  expect Station.saved == ["burst", "a", "a"] and Station.keys == 1
-  expect summary.counts() == [2, 1]
-}
-
-test "an urgent request during a slew is served before anything is exposed" {
-  _ = observe([target("a")], [(10s, :urgent(target("burst", ra: 9.0)))])
-  expect Station.saved == ["burst", "a"] and Station.keys == 0
-}
-
-test "no request is urgent enough to interrupt a readout, or to race one" {
-  burst = target("burst", priority: 1_000_000)
-  _ = observe([target("a")], [(each(639s, 640s, 641s, 669s), :urgent(burst))])
-  expect has_logged("finishing a: readout is too close, or has begun")
-  expect Station.saved == ["a", "burst"] and Station.keys == 0
-}
-
-test "an early readout that the driver has yet to read isn't interrupted" {
-  Station.quirks = [:normal, :early]
-  Station.lag = 3s
-  _ = observe([target("a")], [(347s, :clouds)])  // It was announced at 346 s.
-  expect Station.saved == ["a"] and Station.keys == 0
-}
-
-test "a key that's held back by harmless output is pressed a moment later" {
-  Station.is_quiet.answer_next(false)
-  _ = observe([target("a")], [(100s, :clouds)])
-  expect has_logged("19:01:40  can't interrupt a yet: the console is printing")
-  expect has_logged("19:01:41  interrupting a") and Station.keys == 1
-}
-
-test "an exposure counts if the console ignores the key and saves it" {
-  Station.quirks = [:normal, :deaf]
-  summary = observe([target("a")], [(100s, :clouds), (150s, :clear), (200s, :clouds)])
-  expect summary.counts() == [1] and Station.keys == 1
-}
-
-test "weather that hasn't changed isn't news" {
-  _ = observe([target("a")], [(10s, :clear), (100s, :clear)])
-  expect not has_logged("clear") and not has_logged("finishing")
-}
-
-test "a request that's repeated is only served once" {
-  burst = News.urgent(target("burst"))
-  expect observe([], [(1m, burst), (1h, burst)]).counts() == [1]
-  expect has_logged("ignored a second target named burst")
-}
-
-test "while news may still come, an idle night lasts until dawn" {
-  Station.hears_news_all_night = true
-  summary = observe([])
-  expect summary.ending == :finished and summary.ledger.spent(:waiting) == 10h
-}
-
-test "a stop waits for a slew or a readout, and interrupts an exposure" {
-  (after, ends, keys, saved) =
-    each((10s, 40s, 0, 0), (600s, 600s, 1, 0), (639s, 670s, 0, 1), (650s, 670s, 0, 1))
-  Station.stop_at = dusk + after
-  summary = observe([target("a", exposures: 2)])
-  expect summary.ending == :stopped and Station.time == dusk + ends
-  expect Station.keys == keys and summary.counts() == [saved]
-}
-
-test "a stop waits for a readout that's slow or late, but not yet stuck" {
-  Station.quirks = [:normal, each(Quirk.slow, Quirk.late)]
-  Station.stop_at = dusk + 700s
-  summary = observe([target("a", exposures: 2)])
-  expect summary.ending == :stopped and summary.counts() == [1]
-}
-
-test "a stop doesn't wait until dawn for a stuck console" {
-  Station.quirks = [:hung]
-  Station.stop_at = dusk + 1h
-  expect observe([target("a")]).ending == :console_failed("it stopped answering")
-  expect Station.time == dusk + 1h
-}
-
-test "clouds that come while the driver is held up start nothing" {
-  Station.stalls = [0s, 0s, 0s, 1m]  // The fourth line confirms the first exposure, at 670 s.
-  summary = observe([target("a", exposures: 2)], live: [(700s, :clouds)])
-  expect summary.counts() == [1] and Station.type_command.calls.size == 2
-}
-
-test "a plan that went stale while the driver was held up isn't followed" {
-  Station.stalls = List.filled(7, 0s) + [5m]  // The eighth line is the plan, once the sky is clear.
-  targets = [target("low", until: 30m), target("high", priority: 2, from: 10m, until: 28m)]
-  expect observe(targets, [(100s, :clouds), (200s, :clear)]).counts() == [0, 1]
-}
-
-test "the file's old weather doesn't undo live clouds, when the run starts late" {
-  Station.time = dusk + 2h
-  summary = observe([target("a")], [(30m, :clouds), (1h, :clear)], live: [(2h, :clouds)])
-  expect summary.counts() == [0] and Station.type_command never called
-}
-
-test "a console that answered while the driver was held up isn't taken to be stuck" {
-  Station.stalls = List.filled(each(3, 4), 0s) + [1h]  // The stop, or the decision to finish.
-  Station.stop_at = dusk + 650s
-  summary = observe([target("a", exposures: 2)])
-  expect summary.ending == :stopped and summary.counts() == [1]
-}
+// --- Generated nights ---
 
 fn targets_of(sketches: [Sketch]) -> List<Target> {
   List.filled_by(sketches.size, at => sketches[at].named("t{at}"))
@@ -321,6 +62,7 @@ fn targets_of(sketches: [Sketch]) -> List<Target> {
 type Lag = Int where 0 <= it <= 3000
 type Gap = Int where 0 <= it <= 1200
 type Stall = Int where 0 <= it <= 20  // minutes
+type Pause = Int where 0 <= it < 60   // seconds
 type Story = clouds | clear | urgent(Sketch) | cancel(Victim)
 
 // An urgent request is named after its place among the stories, so it may be yet to come.
@@ -347,6 +89,36 @@ fn news_of(stories: [(Gap, Story)]) -> List<(Duration, News)> {
   }
 
   news
+}
+
+// --- Whole nights, and their accounts ---
+
+test "a clear night is logged and accounted for" {
+  summary = observe([target("a", exposures: 2), target("b", from: 1h, ra: 60.0)])
+  expect Station.lines.join("\n") + "\n" + summary.text() == """
+    19:00:00  plan: 3 exposures, starting with a at 19:01:41
+    19:00:00  moving to a
+    19:00:40  exposing a for 600s, 1 of 2
+    19:11:10  confirmed a, 1 of 2
+    19:11:10  exposing a for 600s, 2 of 2
+    19:21:40  confirmed a, 2 of 2
+    19:59:19  moving to b
+    20:00:00  exposing b for 600s, 1 of 1
+    20:10:30  confirmed b, 1 of 1
+    20:10:30  plan: nothing more to observe
+
+    target  confirmed
+    a       2 of 2
+    b       1 of 1
+
+    moving              0:01:20
+    exposing            0:30:00
+    reading out         0:01:30
+    waiting             0:37:40
+    waiting for clouds  0:00:00
+    total               1:10:30
+
+    """
 }
 
 test "whatever the console and the sky do, the rules hold and the counts are the console's" (
@@ -389,137 +161,74 @@ test "each moment is counted under what the console was doing" (
   expect summary.discarded == summary.ledger.spent(:exposing) - Station.kept_exposing
 }
 
-type Pause = Int where 0 <= it < 60  // seconds
-
-// What a console may say at its prompt, without having taken up the command.
-type IdleTalk = prompt | old_frame | mount_status
-
-// What a console may keep printing, about its first frame.
-type Babble = prompt | tracking | exposing | readout | saved | error
-
-// The console has five minutes past its answer, one in doubt, and five more past a last readout.
-test "whatever the console prints without end, the run ends within 15 minutes of dawn or a stop" (
-  first: (Pause, Babble),
-  rest: [(Pause?, Babble)],
-  silence: Stall,
-  stop_after: Stall?,
-  has_target: Bool,
-) with Station = Babbler.new() {
-  tonight = half_hour(has_target)
-  for at, (pause, what) in [(some(first.0), first.1)][..] + rest.first_items(5) {
-    reply: Reply = match what {
-      :prompt => :prompt
-      :tracking => :tracking
-      :exposing => :exposing(1)
-      :readout => :readout
-      :saved => :saved(1)
-      :error => :complaint("ERROR no")
-    }
-
-    Station.babble.push((5s * (pause else 0) + if at == 0 { 1s } else { 0s }, reply))
-  }
-
-  Station.babbled_at = dusk + 1m * silence
-  Station.stop_at = stop_after.map(minutes => dusk + 1m * minutes)
-  Station.must_end_by = (Station.stop_at else tonight.dawn) + 15m
-  summary = run(tonight, Timing.of(tonight))
-  expect summary.ledger.through == Station.time
+test "the accounts begin at dusk, or when the run does if that's later" {
+  (start, began, total) = each((-2h, 0h, 10h), (3h, 3h, 7h))
+  Station.time = dusk + start
+  Station.hears_news_all_night = true
+  ledger = observe([target("a")]).ledger
+  expect ledger.began == dusk + began
+  expect Activity.all.sum(activity => ledger.spent(activity)) == total
 }
 
-test "a refused command is tried again a minute after its first prompt, whatever idle talk follows" (
-  talk: [(Pause, IdleTalk)],
-  is_slew: Bool,
-) {
-  var after = 0s
-  for (pause, what) in talk {
-    after += 1s * pause
-    reply: Reply = match what {
-      :prompt => :prompt
-      :old_frame => :saved(0)
-      :mount_status if is_slew => continue  // That would be an answer.
-      :mount_status => if pause % 2 == 0 { :tracking } else { :slewing }
-    }
+// --- Stopping ---
 
-    Station.idle_talk.push((after, reply))
-  }
-
-  refused = if is_slew { 0 } else { 1 }
-  Station.quirks = List.filled(refused, Quirk.normal) + [Quirk.ignored]
-  summary = observe([target("a", exposures: 3)])
-  expect summary.ending == :finished and summary.counts() == [3]
-  expect Station.typed_at[refused + 1] - Station.typed_at[refused] == 1s + 1m
+test "a stop waits for a slew or a readout, and interrupts an exposure" {
+  (after, ends, keys, saved) =
+    each((10s, 40s, 0, 0), (600s, 600s, 1, 0), (639s, 670s, 0, 1), (650s, 670s, 0, 1))
+  Station.stop_at = dusk + after
+  summary = observe([target("a", exposures: 2)])
+  expect summary.ending == :stopped and Station.time == dusk + ends
+  expect Station.keys == keys and summary.counts() == [saved]
 }
 
-test "nothing is typed twice if its answer begins within the minute, even if the driver is held up" (
-  hesitation: Pause,
-  stalls: [Stall],
-) {
-  Station.quirks = List.filled(3, :hesitant)
-  Station.hesitation = 1s * hesitation
-  Station.stalls = stalls.first_items(8).map(minutes => 1m * minutes)
-  expect observe([target("a", exposures: 2)]).counts() == [2]
-  expect Station.typed_at.size == 3
+test "a stop waits for a readout that's slow or late, but not yet stuck" {
+  Station.quirks = [:normal, each(Quirk.slow, Quirk.late)]
+  Station.stop_at = dusk + 700s
+  summary = observe([target("a", exposures: 2)])
+  expect summary.ending == :stopped and summary.counts() == [1]
 }
 
-test "a key that's wanted and held back is explained at once, and once for each exposure" (
-  gaps: [Gap],
-  shows_meter: Bool,
-) {
-  Station.shows_meter = shows_meter
-  var news = List<(Duration, News)>(), clouds = List<Moment>(), after = 0s
-  for gap in gaps {
-    after += 1s * (gap / 4 + 1)
-    news += [(after, :clouds), (after + 500ms, :clear)]
-    clouds.push(dusk + after)
-  }
-
-  _ = observe([target("a", exposures: 6)], news)
-
-  // Clouds call for the key in the first eight minutes of the ten.
-  wanted_at = Station.starts_of("a").filter_map(start => {
-    copy clouds.first_where(moment => start < moment < start + 8m)
-  })
-
-  reasons = wanted_at.map(moment => {
-    "{report.clock(moment)}  can't interrupt a yet: the console is printing"
-  })
-
-  explained = Station.lines.filter(line => line.contains("can't interrupt"))
-  expect if shows_meter { explained == reasons } else { explained.is_empty() }
+test "a stop waits out the minute, or interrupts the exposure that begins in it" {
+  (quirk, ends, keys) = each((Quirk.ignored, 101s, 0), (Quirk.hesitant, 99s, 1))
+  Station.quirks = [:normal, quirk]
+  Station.stop_at = dusk + 50s
+  expect observe([target("a")]).ending == :stopped
+  expect Station.time == dusk + ends and Station.keys == keys
 }
 
-type Percent = Int where 0 <= it < 100
-
-// The driver may take the shutter to have opened up to a quarter of a second before it did.
-test "however late the shutter opens, the key goes by how much of the exposure is really left" (
-  delay: Gap,
-  size: Pause,
-  done: Percent,
-  is_cancel: Bool,
-) {
-  Station.shutter_delay = 230ms * delay
-  shutter = 5s * (size + 1)
-  left = shutter - shutter * done / 100 - 1ms
-  comes = 40s + Station.shutter_delay + shutter - left
-  _ = observe(
-    [target("a", shutter: shutter)],
-    [(comes, if is_cancel { cancel("a") } else { :clouds })],
-  )
-  least_left = if is_cancel { 2s } else { max(2s, shutter / 5) }
-  if left < least_left { expect Station.keys == 0 }
-  if left > least_left + 250ms { expect Station.keys == 1 }
+test "a stop doesn't wait until dawn for a stuck console" {
+  Station.quirks = [:hung]
+  Station.stop_at = dusk + 1h
+  expect observe([target("a")]).ending == :console_failed("it stopped answering")
+  expect Station.time == dusk + 1h
 }
 
-// The mock checks at the key that two seconds are left.
-test "a delay that hides when the shutter opened never brings the key near its readout" (
-  delay: Pause,
-  stall: Pause,
-  comes: Pause,
-) {
-  Station.shutter_delay = 1s * delay
-  Station.stalls = [0s, 0s, 1s * stall]  // The third line of the log is the exposure's.
-  summary = observe([target("a", shutter: 5s)], [(41s + 1s * comes, cancel("a"))])
-  expect summary.counts() == [1 - Station.keys]
+test "an urgent request during a slew is served before anything is exposed" {
+  _ = observe([target("a")], [(10s, :urgent(target("burst", ra: 9.0)))])
+  expect Station.saved == ["burst", "a"] and Station.keys == 0
+}
+
+test "weather that hasn't changed isn't news" {
+  _ = observe([target("a")], [(10s, :clear), (100s, :clear)])
+  expect not has_logged("clear") and not has_logged("finishing")
+}
+
+test "a request that's repeated is only served once" {
+  burst = News.urgent(target("burst"))
+  expect observe([], [(1m, burst), (1h, burst)]).counts() == [1]
+  expect has_logged("ignored a second target named burst")
+}
+
+test "clouds that come while the driver is held up start nothing" {
+  Station.stalls = [0s, 0s, 0s, 1m]  // The fourth line confirms the first exposure, at 670 s.
+  summary = observe([target("a", exposures: 2)], live: [(700s, :clouds)])
+  expect summary.counts() == [1] and Station.type_command.calls.size == 2
+}
+
+test "the file's old weather doesn't undo live clouds, when the run starts late" {
+  Station.time = dusk + 2h
+  summary = observe([target("a")], [(30m, :clouds), (1h, :clear)], live: [(2h, :clouds)])
+  expect summary.counts() == [0] and Station.type_command never called
 }
 
 // The run starts just as story number `first` comes. From there on, each may be live or filed.
@@ -554,65 +263,6 @@ test "nothing starts under clouds, though news from both places piles up during 
   Station.stalls = stalls.map(minutes => 1m * minutes)
   summary = observe_from(first, stories)  // The mock checks the sky at each exposure.
   expect summary.counts()[0] == Station.saved.count(name => name == "a")
-}
-
-test "wherever the driver is held up, a lesser target never takes a better one's last chance" (
-  minutes: Stall,
-  closes: Few,
-  has_clouds: Bool,
-) {
-  line = each(0..12)
-  Station.stalls = List.filled(line, 0s) + [1m * minutes]
-  high = target("high", priority: 2, from: 20m, until: 28m + 3m * closes)
-  news: List<(Duration, News)> = if has_clouds { [(100s, :clouds), (200s, :clear)] } else { [] }
-  _ = observe([target("low", exposures: 2, shutter: 8m, until: 35m), high], news)
-
-  // While `high` can still be had, `low` is only exposed if that leaves time for it.
-  move = 10s
-  for started in Station.starts_of("low") {
-    if not Station.starts_of("high").any(moment => moment < started) {
-      // A plan that's made before the first slew, of 40 s, has to allow for the longest move.
-      soonest = if line == 0 { started - 40s + 100s } else { started + move }
-      is_hopeless = soonest + 630s + 2s > high.until
-      expect is_hopeless or started + 510s + move + 630s <= high.until
-    }
-  }
-}
-
-test "the accounts begin at dusk, or when the run does if that's later" {
-  (start, began, total) = each((-2h, 0h, 10h), (3h, 3h, 7h))
-  Station.time = dusk + start
-  Station.hears_news_all_night = true
-  ledger = observe([target("a")]).ledger
-  expect ledger.began == dusk + began
-  expect Activity.all.sum(activity => ledger.spent(activity)) == total
-}
-
-test "a night with no surprises gets all that was planned" (sketches: [Sketch]) {
-  // The mock takes 40 s for every slew.
-  timing = Timing { ..ten_hours, telescope: night.Telescope { settle: 40s } }
-  targets = targets_of(sketches)
-  requests = targets.map(each => Request { target: each, is_urgent: false, wanted: each.exposures })
-  visits = planner.plan(timing, requests, Outset { at: dusk })
-  for (wanted, confirmed) in run(night_of(targets), timing).results {
-    expect confirmed >= visits.filter(visit => visit.target == wanted).sum(visit => visit.count)
-  }
-}
-
-test "a run carries on with the record's counts and frames, and accounts for its own time" {
-  a = target("a", exposures: 3)
-  Station.time = dusk + 1h
-  summary = observe([a], record: record_of(saved: [a, target("dropped"), a]))
-  expect Station.lines.join("\n") == """
-    20:00:00  carrying on from frame 4
-    20:00:00  plan: 1 exposure, starting with a at 20:01:41
-    20:00:00  moving to a
-    20:00:40  exposing a for 600s, 3 of 3
-    20:11:10  confirmed a, 3 of 3
-    20:11:10  plan: nothing more to observe
-    """
-  expect Station.type_command.calls[1].args.command == :expose(4, a)
-  expect summary.counts() == [3] and summary.ledger.through - summary.ledger.began == 670s
 }
 
 test "an urgent request is credited with its frames, whenever and however it comes again" {
@@ -673,142 +323,6 @@ test "whatever the recorded times are, the sky is the last line's, unless the fi
   expect driver.is_cloudy == contenders.any(((at, is_cloudy)) => is_cloudy and at == newest)
 }
 
-// Each line after the first, as its time of day and its event.
-fn recorded_events() -> List<Text> {
-  Station.record_file.lines()[1..].map(line => {
-    parts = line.split('"').list()
-    "{parts[7][11..19]} {parts[3]}"
-  })
-}
-
-fn typed_frames() -> List<Int> {
-  Station.type_command.calls.filter_map(call => {
-    if call.args.command is :expose(frame, _) { frame } else { none }
-  })
-}
-
-test "the record has each exposure, each that's confirmed, and the live news that isn't ignored" {
-  burst = News.urgent(target("burst", shutter: 1m))
-  live = [(10s, News.clear), (100s, News.clouds), (150s, News.clouds), (1h, burst), (2h, burst)]
-  _ = observe([target("a")], [(200s, :clear)], live: live, record: new_record)
-  expect recorded_events() == [
-    "19:00:40 expose", "19:01:40 clouds", "19:03:20 expose", "19:13:50 saved",
-    "20:00:00 urgent", "20:00:40 expose", "20:02:10 saved",
-  ]
-}
-
-test "without a record, nothing is added to one" {
-  _ = observe([target("a")], live: [(100s, :clouds), (200s, :clear)])
-  expect Station.add_to_record never called and typed_frames() == [1, 2]
-}
-
-// In these tests the first exposure's line is begun 40 s after dusk.
-
-test "clouds that come while an exposure's line is written call it off, and use up its number" {
-  delay = each(2ms, 500ms, 20s)
-  Station.disk_delays = [delay]
-  (clouds, clear) = ([(40s + 1ms, News.clouds)], [(70s, News.clear)])
-  _ = if each(true, false) {
-    observe([target("a")], clouds, live: clear, record: new_record)
-  } else {
-    observe([target("a")], clear, live: clouds, record: new_record)
-  }
-
-  expect typed_frames() == [2] and recorded_events().has("19:01:10 expose")
-}
-
-test "an exposure doesn't start if its window has run out while its line was written" {
-  (delay, taken) = each((110s, 1), (110s + 1us, 0))
-  Station.disk_delays = [delay]
-  expect observe([target("a", until: 13m)], record: new_record).counts() == [taken]
-}
-
-test "an urgent request that comes while an exposure's line is written goes first" {
-  Station.disk_delays = [5s]
-  _ = observe([target("a")], live: [(42s, :urgent(target("burst")))], record: new_record)
-  expect Station.saved == ["burst", "a"] and typed_frames() == [2, 3]
-}
-
-test "an exposure that's put off for long gets a new line" {
-  Station.disk_delays = [5s]
-  Station.stalls = [0s, 0s, 2m]  // The third line of the log is the news.
-  _ = observe([target("a")], live: [(42s, :urgent(target("later", from: 5h)))], record: new_record)
-  expect typed_frames() == [2, 3]
-}
-
-test "clouds that clear while their line is written don't cost the exposure" {
-  Station.disk_delays = [0s, each(500ms, 3s)]
-  summary = observe([target("a")], live: [(100s, :clouds), (100.2s, :clear)], record: new_record)
-  expect summary.counts() == [1] and Station.keys == 0
-}
-
-test "a disk that's always slow delays the night, and wastes no frame" {
-  delay = each(900ms, 3s, 5m)
-  Station.disk_delays = List.filled(6, delay)
-  summary = observe([target("a", exposures: 3)], record: new_record)
-  expect summary.counts() == [3] and typed_frames() == [1, 2, 3] and summary.discarded == 0s
-}
-
-test "a record that can't be written stops the night, and what was confirmed still counts" {
-  (room, typed, confirmed) = each((0, 0, 0), (1, 1, 1), (2, 1, 1), (3, 2, 2))
-  Station.disk_room = room
-  summary = observe([target("a", exposures: 3)], record: new_record)
-  expect summary.ending == :stopped and summary.record_failure == "the disk is full"
-  expect typed_frames().size == typed and summary.counts() == [confirmed]
-  expect has_logged("the record can't be written: the disk is full")
-}
-
-test "news that can't be recorded interrupts an exposure as a stop does, but never a readout" {
-  (after, keys, confirmed) = each((100s, 1, 0), (650s, 0, 1))
-  Station.disk_room = 1
-  summary =
-    observe([target("a", 2)], live: [(after, :urgent(target("b", from: 5h)))], record: new_record)
-  expect summary.ending == :stopped and Station.keys == keys and summary.counts() == [confirmed, 0]
-}
-
-// One run on a record. It starts `pause` seconds after the last, and may crash or be stopped.
-data Sitting {
-  pause: Gap,
-  crashes_after: (Few, Gap)?,
-  stops_after: (Few, Gap)?,
-  quirks: List<Quirk>,
-  disk_delays: List<Gap>,
-}
-
-fn Sitting.run_night(self, tonight: Night) -> Summary {
-  Station.restart(1s * @pause + 1ms)
-  Station.crash_at = @crashes_after.map(((times, gap)) => Station.time + 1s * times * gap)
-  Station.stop_at = @stops_after.map(((times, gap)) => Station.time + 1s * times * gap)
-  Station.quirks = @quirks
-  Station.disk_delays = @disk_delays.map(gap => 250ms * gap)
-  run(tonight, ten_hours, Station.open_record(Station.record_file))
-}
-
-// The mock checks that no frame is typed twice, and the sky and the window at each exposure.
-test "however runs end and however slow the disk is, the rules hold and the counts are the console's" (
-  sketches: [Sketch],
-  stories: [(Gap, Story, Bool)],
-  sittings: [Sitting],
-) {
-  set_time_limit(120s)
-  var filed = List<Bulletin>()
-  for at, (after, news) in news_of(stories.map(((gap, story, _)) => (gap, story))) {
-    bulletin = Bulletin { at: dusk + after + 1ms * at, news: format.Flat(news) }
-    Station.weather.push(bulletin)
-    if stories[at].2 { Station.live_news.push(bulletin) } else { filed.push(bulletin) }
-  }
-
-  targets = targets_of(sketches.first_items(4)) + [target("a", exposures: 12, shutter: 5m)]
-  for sitting in sittings.first_items(5) {
-    summary = sitting.run_night(night_of(targets, filed))
-    expect summary.counts().sum() == Station.saved.size
-    expect summary.canceled == Set.of(Station.canceled)
-    for (wanted, confirmed) in summary.results {
-      expect confirmed == Station.saved.count(name => name == wanted.name)
-    }
-  }
-}
-
 // The mock checks that no news is waiting at each command, and at each key.
 test "however thick the news is and whatever holds the driver up, it acts on all of it" (
   stories: [(Pause, Story)],
@@ -838,9 +352,6 @@ test "weather reports that came together keep their order after a restart" {
   Station.restart(1m)
   expect observe([target("a")], record: Station.record_file).counts() == [1]
 }
-
-// In these tests the first exposure begins 40 s after dusk, its readout at 640 s, and the next
-// exposure at 670 s.
 
 test "a canceled target is left out of the plan, whether it's listed or urgent" {
   later = target("b", from: 1h)
@@ -872,63 +383,6 @@ test "a cancel that's too early or is repeated changes nothing, and isn't record
   expect has_logged("19:03:20  ignored a cancel for b")
   expect recorded_events().filter(event => event.ends_with("cancel")) == ["19:01:40 cancel"]
   expect summary.counts() == [1, 0, 1] and summary.canceled.keys() == ["b"]
-}
-
-test "a cancel that comes while an exposure's line is written calls it off" {
-  Station.disk_delays = [5s]
-  targets = [target("a", priority: 2, until: 15m), target("b", from: 1h)]
-  _ = observe(targets, live: [(42s, cancel("a"))], record: new_record)
-  expect Station.saved == ["b"] and typed_frames() == [2]
-}
-
-test "a cancel interrupts its target's exposure, however far along it is, and even under clouds" {
-  after = each(601s, 638s)
-  clouds = if each(false, true) { [(600s, News.clouds)][..] } else { [] }
-  (filed, live) = sent(clouds + [(after, cancel("a"))], is_live: each(false, true))
-  summary = observe([target("a", 3)], filed, live)
-  expect has_logged("{report.clock(dusk + after)}  interrupting a: it was canceled")
-  expect summary.counts() == [0] and Station.keys == 1 and Station.typed_at.size == 2
-}
-
-test "a cancel doesn't interrupt a readout, or race one, and that exposure counts" {
-  summary = observe([target("a", 3)], [(each(639s, 640s, 641s, 669s), cancel("a"))])
-  expect has_logged("finishing a: readout is too close, or has begun")
-  expect summary.text().contains("a       1 of 3 (canceled)\n") and Station.keys == 0
-}
-
-test "an exposure that's canceled before it has begun is interrupted once it does" {
-  Station.quirks = [:normal, :hesitant]
-  _ = observe([target("a")], [(50s, cancel("a"))])
-  expect has_logged("19:01:39  interrupting a: it was canceled") and Station.saved.is_empty()
-}
-
-test "a canceled exposure is interrupted, though its shutter took longer to open than it lasts" {
-  Station.shutter_delay = 40s
-  _ = observe([target("a", shutter: 30s)], [(60s, cancel("a"))])
-  expect has_logged("19:01:20  interrupting a: it was canceled") and Station.saved.is_empty()
-}
-
-test "a cancel's key waits while the console is printing" {
-  Station.is_quiet.answer_next(false)
-  _ = observe([target("a")], [(100s, cancel("a"))])
-  expect has_logged("19:01:40  can't interrupt a yet: the console is printing")
-  expect has_logged("19:01:41  interrupting a: it was canceled")
-}
-
-test "a cancel doesn't interrupt another target, even if an urgent request would now gain by it" {
-  better = (100s, News.urgent(target("better", priority: 9, from: 12m, until: 23m)))
-  lesser = (101s, News.urgent(target("lesser", until: 16m)))
-  has_better = each(false, true)
-  news = if has_better { [better, lesser, (200s, cancel("better"))][..] } else { [lesser] }
-  _ = observe([target("a", priority: 100)], news)
-  expect Station.saved == if has_better { ["a"] } else { ["lesser", "a"] }
-  expect Station.keys == if has_better { 0 } else { 1 }
-}
-
-test "a key that's held back for an urgent request isn't pressed once that's canceled" {
-  Station.is_quiet.answer_next(false)
-  _ = observe([target("a")], [(100s, :urgent(target("burst"))), (100.5s, cancel("burst"))])
-  expect has_logged("can't interrupt a yet") and Station.keys == 0 and Station.saved == ["a"]
 }
 
 test "a recorded cancel holds, though the file's request is now later or the clock was set back" {
@@ -972,11 +426,6 @@ test "the file's cancel of a live request holds after a crash, though a delay hi
   Station.restart(1m)
   second = observe([], filed, record: Station.record_file)
   expect second.canceled.has("burst") and Station.typed_at.is_empty()
-}
-
-test "the file's cancel isn't recorded if it's old news" {
-  _ = observe([target("a")], [(each(-1h, 0s), cancel("a"))], record: new_record)
-  expect has_logged("canceled a") and Station.add_to_record never called
 }
 
 test "a recorded cancel holds, though the clock was set back since the recorded request" {
@@ -1056,20 +505,144 @@ test "however the file is rewritten between runs, a name that was canceled stays
   }
 }
 
-// A cancel is 1 ms off the second, so it never comes with other news.
-test "when a cancel brings the key, it's for that target's own exposure" (
-  sketches: [Sketch],
-  stories: [(Gap, Story)],
-  is_live: Bool,
-) {
-  news = news_of(stories)
-    .map(((after, what)) => (if what is :cancel(_) { after + 1ms } else { after }, what))
-    .sorted_by(((after, _)) => after)
+test "a run carries on with the record's counts and frames, and accounts for its own time" {
+  a = target("a", exposures: 3)
+  Station.time = dusk + 1h
+  summary = observe([a], record: record_of(saved: [a, target("dropped"), a]))
+  expect Station.lines.join("\n") == """
+    20:00:00  carrying on from frame 4
+    20:00:00  plan: 1 exposure, starting with a at 20:01:41
+    20:00:00  moving to a
+    20:00:40  exposing a for 600s, 3 of 3
+    20:11:10  confirmed a, 3 of 3
+    20:11:10  plan: nothing more to observe
+    """
+  expect Station.type_command.calls[1].args.command == :expose(4, a)
+  expect summary.counts() == [3] and summary.ledger.through - summary.ledger.began == 670s
+}
 
-  (filed, live) = sent(news, is_live)
-  _ = observe(targets_of(sketches) + [target("a", exposures: 12, shutter: 5m)], filed, live)
-  for (name, moment) in Station.interrupted {
-    causes = news.filter(((after, _)) => dusk + after == moment).map(((_, what)) => what)
-    expect causes.any(what => what is not :cancel(_) or what == cancel(name))
+test "the record has each exposure, each that's confirmed, and the live news that isn't ignored" {
+  burst = News.urgent(target("burst", shutter: 1m))
+  live = [(10s, News.clear), (100s, News.clouds), (150s, News.clouds), (1h, burst), (2h, burst)]
+  _ = observe([target("a")], [(200s, :clear)], live: live, record: new_record)
+  expect recorded_events() == [
+    "19:00:40 expose", "19:01:40 clouds", "19:03:20 expose", "19:13:50 saved",
+    "20:00:00 urgent", "20:00:40 expose", "20:02:10 saved",
+  ]
+}
+
+test "without a record, nothing is added to one" {
+  _ = observe([target("a")], live: [(100s, :clouds), (200s, :clear)])
+  expect Station.add_to_record never called and typed_frames() == [1, 2]
+}
+
+test "clouds that come while an exposure's line is written call it off, and use up its number" {
+  delay = each(2ms, 500ms, 20s)
+  Station.disk_delays = [delay]
+  (clouds, clear) = ([(40s + 1ms, News.clouds)], [(70s, News.clear)])
+  _ = if each(true, false) {
+    observe([target("a")], clouds, live: clear, record: new_record)
+  } else {
+    observe([target("a")], clear, live: clouds, record: new_record)
   }
+
+  expect typed_frames() == [2] and recorded_events().has("19:01:10 expose")
+}
+
+test "an exposure doesn't start if its window has run out while its line was written" {
+  (delay, taken) = each((110s, 1), (110s + 1us, 0))
+  Station.disk_delays = [delay]
+  expect observe([target("a", until: 13m)], record: new_record).counts() == [taken]
+}
+
+test "an urgent request that comes while an exposure's line is written goes first" {
+  Station.disk_delays = [5s]
+  _ = observe([target("a")], live: [(42s, :urgent(target("burst")))], record: new_record)
+  expect Station.saved == ["burst", "a"] and typed_frames() == [2, 3]
+}
+
+test "an exposure that's put off for long gets a new line" {
+  Station.disk_delays = [5s]
+  Station.stalls = [0s, 0s, 2m]  // The third line of the log is the news.
+  _ = observe([target("a")], live: [(42s, :urgent(target("later", from: 5h)))], record: new_record)
+  expect typed_frames() == [2, 3]
+}
+
+test "a disk that's always slow delays the night, and wastes no frame" {
+  delay = each(900ms, 3s, 5m)
+  Station.disk_delays = List.filled(6, delay)
+  summary = observe([target("a", exposures: 3)], record: new_record)
+  expect summary.counts() == [3] and typed_frames() == [1, 2, 3] and summary.discarded == 0s
+}
+
+test "a record that can't be written stops the night, and what was confirmed still counts" {
+  (room, typed, confirmed) = each((0, 0, 0), (1, 1, 1), (2, 1, 1), (3, 2, 2))
+  Station.disk_room = room
+  summary = observe([target("a", exposures: 3)], record: new_record)
+  expect summary.ending == :stopped and summary.record_failure == "the disk is full"
+  expect typed_frames().size == typed and summary.counts() == [confirmed]
+  expect has_logged("the record can't be written: the disk is full")
+}
+
+test "news that can't be recorded interrupts an exposure as a stop does, but never a readout" {
+  (after, keys, confirmed) = each((100s, 1, 0), (650s, 0, 1))
+  Station.disk_room = 1
+  summary =
+    observe([target("a", 2)], live: [(after, :urgent(target("b", from: 5h)))], record: new_record)
+  expect summary.ending == :stopped and Station.keys == keys and summary.counts() == [confirmed, 0]
+}
+
+// One run on a record. It starts `pause` seconds after the last, and may crash or be stopped.
+data Sitting {
+  pause: Gap,
+  crashes_after: (Few, Gap)?,
+  stops_after: (Few, Gap)?,
+  quirks: List<Quirk>,
+  disk_delays: List<Gap>,
+}
+
+fn Sitting.run_night(self, tonight: Night) -> Summary {
+  Station.restart(1s * @pause + 1ms)
+  Station.crash_at = @crashes_after.map(((times, gap)) => Station.time + 1s * times * gap)
+  Station.stop_at = @stops_after.map(((times, gap)) => Station.time + 1s * times * gap)
+  Station.quirks = @quirks
+  Station.disk_delays = @disk_delays.map(gap => 250ms * gap)
+  run(tonight, ten_hours, Station.open_record(Station.record_file))
+}
+
+// The mock checks that no frame is typed twice, and the sky and the window at each exposure.
+test "however runs end and however slow the disk is, the rules hold and the counts are the console's" (
+  sketches: [Sketch],
+  stories: [(Gap, Story, Bool)],
+  sittings: [Sitting],
+) {
+  set_time_limit(120s)
+  var filed = List<Bulletin>()
+  for at, (after, news) in news_of(stories.map(((gap, story, _)) => (gap, story))) {
+    bulletin = Bulletin { at: dusk + after + 1ms * at, news: format.Flat(news) }
+    Station.weather.push(bulletin)
+    if stories[at].2 { Station.live_news.push(bulletin) } else { filed.push(bulletin) }
+  }
+
+  targets = targets_of(sketches.first_items(4)) + [target("a", exposures: 12, shutter: 5m)]
+  for sitting in sittings.first_items(5) {
+    summary = sitting.run_night(night_of(targets, filed))
+    expect summary.counts().sum() == Station.saved.size
+    expect summary.canceled == Set.of(Station.canceled)
+    for (wanted, confirmed) in summary.results {
+      expect confirmed == Station.saved.count(name => name == wanted.name)
+    }
+  }
+}
+
+test "a cancel that comes while an exposure's line is written calls it off" {
+  Station.disk_delays = [5s]
+  targets = [target("a", priority: 2, until: 15m), target("b", from: 1h)]
+  _ = observe(targets, live: [(42s, cancel("a"))], record: new_record)
+  expect Station.saved == ["b"] and typed_frames() == [2]
+}
+
+test "the file's cancel isn't recorded if it's old news" {
+  _ = observe([target("a")], [(each(-1h, 0s), cancel("a"))], record: new_record)
+  expect has_logged("canceled a") and Station.add_to_record never called
 }
