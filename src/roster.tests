@@ -1,4 +1,5 @@
-import ./samples { dusk, target }
+import ./commands
+import ./samples { bulletins_of, dusk, target }
 
 fn Roster.next_try(self) -> Duration? {
   @requests(Session.new()).first().map(request => request.target.from - dusk)
@@ -28,4 +29,12 @@ test "a rest doesn't open a window that has yet to open" {
   var roster = Roster.new([target("a", from: 2h)])
   roster.note_failure("a", dusk + 1h, wasted: 1s)
   expect roster.next_try() == 2h
+}
+
+test "the roster after a record has the file's urgent requests that had come by its end" {
+  news = bulletins_of([(14m + 46s, :urgent(target("early"))), (14m + 47s, :urgent(target("late")))])
+
+  tonight = Night { dusk, dawn: dusk + 1h, targets: [target("a")], news }
+  roster = Roster.after(tonight, record.parse(commands.two_of_a_and_one_of_b))
+  expect roster.targets().map(listed => listed.name) == ["a", "early"]
 }
