@@ -5,13 +5,11 @@ import signal
 import subprocess
 import threading
 
-from support.harness import Night, target
-
-FAST = ("--rehearse", "100")
+from support.harness import FAST, Night, cases, run_checks, target
 
 
 @contextlib.contextmanager
-def frozen_past_an_answer(night, status_lines):
+def _frozen_past_an_answer(night, status_lines):
     """The console answers at once, and the driver misses the five seconds that it would allow."""
     night.arrive()
     night.expect_command("expose 1 10 a")
@@ -25,9 +23,10 @@ def frozen_past_an_answer(night, status_lines):
         yield
 
 
+@cases(300, 10_000)
 def a_stop_after_a_suspension_keeps_the_saved_exposure(status_lines):
     with Night([target("a", 10, exposures=2)], clock=FAST) as night:
-        with frozen_past_an_answer(night, status_lines):
+        with _frozen_past_an_answer(night, status_lines):
             night.driver.terminate()
         output = night.finish(128 + signal.SIGTERM)
         assert "a 1 of 2 moving" in output and "exposing a" not in output, output
@@ -35,12 +34,13 @@ def a_stop_after_a_suspension_keeps_the_saved_exposure(status_lines):
 
 def a_console_that_answered_during_a_suspension_is_not_late():
     with Night([target("a", 10)], takes_news=False, clock=FAST) as night:
-        with frozen_past_an_answer(night, 300):
+        with _frozen_past_an_answer(night, 300):
             pass
         output = night.finish(0)
         assert "a 1 of 1 moving" in output and "late" not in output, output
 
 
+@cases(False, True)
 def a_console_that_prints_without_end_is_left(is_stopped):
     dawn = "2027-01-08T19:00:00Z" if is_stopped else "2027-01-07T19:10:00Z"
     with Night([target("a", 10)], clock=FAST, dawn=dawn) as night:
@@ -80,10 +80,4 @@ def a_shutter_that_opened_during_a_suspension_may_be_about_to_close():
         night.expect_silence()
 
 
-a_stop_after_a_suspension_keeps_the_saved_exposure(300)
-a_stop_after_a_suspension_keeps_the_saved_exposure(10_000)
-a_console_that_answered_during_a_suspension_is_not_late()
-a_console_that_prints_without_end_is_left(is_stopped=False)
-a_console_that_prints_without_end_is_left(is_stopped=True)
-a_late_shutter_is_timed_from_when_it_opened()
-a_shutter_that_opened_during_a_suspension_may_be_about_to_close()
+run_checks()

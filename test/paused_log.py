@@ -6,7 +6,7 @@ import select
 import signal
 import subprocess
 
-from support.harness import PATIENCE, Night, target
+from support.harness import PATIENCE, Night, cases, run_checks, target
 
 
 class Log:
@@ -35,7 +35,9 @@ class Log:
         return [line[10:] for line in self.text.splitlines() if line.startswith("19:")]
 
 
-def an_urgent_request_is_served(log):
+@cases(True, False)
+def an_urgent_request_is_served(is_terminal):
+    log = Log(is_terminal)
     with Night([target("a", 1200)], log=log.writer) as night:
         night.arrive()
         night.expect_command("expose 1 1200 a")
@@ -63,7 +65,9 @@ def an_urgent_request_is_served(log):
         assert night.driver.wait(PATIENCE) == 0
 
 
-def a_stop_hangs_up_and_then_waits_for_the_reader(log):
+@cases(True, False)
+def a_stop_hangs_up_and_then_waits_for_the_reader(is_terminal):
+    log = Log(is_terminal)
     log.pause()
     with Night([target("a", 1200)], log=log.writer) as night:
         night.arrive()
@@ -81,7 +85,9 @@ def a_stop_hangs_up_and_then_waits_for_the_reader(log):
         assert night.driver.wait(PATIENCE) == 128 + signal.SIGTERM
 
 
-def a_reader_that_leaves_during_a_pause_stops_the_night(log):
+@cases(True, False)
+def a_reader_that_leaves_during_a_pause_stops_the_night(is_terminal):
+    log = Log(is_terminal)
     log.pause()
     with Night([target("a", 1200, exposures=2)], log=log.writer) as night:
         night.arrive()
@@ -94,7 +100,4 @@ def a_reader_that_leaves_during_a_pause_stops_the_night(log):
         assert night.driver.wait(PATIENCE) == 3
 
 
-for is_terminal in [True, False]:
-    an_urgent_request_is_served(Log(is_terminal))
-    a_stop_hangs_up_and_then_waits_for_the_reader(Log(is_terminal))
-    a_reader_that_leaves_during_a_pause_stops_the_night(Log(is_terminal))
+run_checks()

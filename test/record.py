@@ -7,26 +7,20 @@ import random
 import re
 import resource
 import signal
-import subprocess
 import time
 
-from support.harness import PATIENCE, PROGRAM, Night, target, write_night
+from support.harness import Night, cases, run, run_checks, start, target, write_night
 
 RECORD = ("--record", "record.jsonl")
 KEEPING = ("--rehearse", "1", *RECORD)
 
 
-def run(*arguments, news=""):
-    options = {"input": news, "capture_output": True, "text": True, "timeout": 2 * PATIENCE}
-    return subprocess.run([PROGRAM, *arguments], **options)
-
-
-def recorded():
+def _recorded():
     with open("record.jsonl") as file:
         return [json.loads(line) for line in file]
 
 
-def frames():
+def _frames():
     return [line.split() for line in run("frames", "record.jsonl").stdout.splitlines()[1:]]
 
 
@@ -35,14 +29,14 @@ def a_killed_run_is_carried_on():
     with Night(targets, clock=KEEPING) as night:
         night.arrive()
         night.expect_command("expose 1 600 a")
-        assert recorded()[-1]["frame"] == 1
+        assert _recorded()[-1]["frame"] == 1
         night.say("EXPOSING 1\nREADOUT 1\nSAVED 1\ntcs> ")
         night.expect_command("expose 2 600 a")
         night.tell("urgent", **target("burst", 5, ra=11))
         night.await_log("urgent request for burst")
-        second = run("run", "night.json", *KEEPING)
-        assert second.returncode == 2 and "record.jsonl" in second.stderr, second
-        assert [row[-1] for row in frames()] == ["saved", "unconfirmed"]
+        second = run("run", "night.json", *KEEPING, exit_code=2)
+        assert "record.jsonl" in second.stderr, second
+        assert [row[-1] for row in _frames()] == ["saved", "unconfirmed"]
         assert "burst" in run("plan", "night.json", *RECORD).stdout
 
     with Night(targets, takes_news=False, clock=KEEPING) as night:
@@ -87,8 +81,8 @@ def many_cancels_are_recorded_and_carried_on():
     live = "".join(json.dumps(cancel) + "\n" for cancel in cancels)
     for news, ignored in [(live, 9_800), ("", 0)]:
         done = run("run", "night.json", *KEEPING, news=news)
-        assert done.returncode == 0 and done.stdout.count(" (canceled)\n") == 10_000, done.stderr
-        assert done.stdout.count("ignored a cancel") == ignored and len(recorded()) == 201
+        assert done.stdout.count(" (canceled)\n") == 10_000, done.stderr
+        assert done.stdout.count("ignored a cancel") == ignored and len(_recorded()) == 201
     assert run("plan", "night.json", *RECORD).stdout.split() == "start end target exposures".split()
 
 
@@ -97,15 +91,25 @@ def a_console_that_outlives_its_driver_holds_no_lock():
     with open("console", "w") as file:
         file.write("#!/bin/sh\ntrap '' HUP\necho 'ERROR' $$\nexec sleep 20\n")
     os.chmod("console", 0o755)
-    command = [PROGRAM, "run", "night.json", *KEEPING, "--console", "./console"]
-    with subprocess.Popen(command, stdin=subprocess.PIPE, stdout=subprocess.PIPE) as driver:
+    with start("run", "night.json", *KEEPING, "--console", "./console") as driver:
         console = int(driver.stdout.readline().split()[-1])
         driver.kill()
-    done = run("run", "night.json", *KEEPING)
-    os.kill(console, signal.SIGKILL)
-    assert done.returncode == 0, done
+    try:
+        run("run", "night.json", *KEEPING)
+    finally:
+        os.kill(console, signal.SIGKILL)
 
 
+def _leave_room_for_half_a_line(driver):
+    size = os.path.getsize("record.jsonl") + 20
+    resource.prlimit(driver.pid, resource.RLIMIT_FSIZE, (size, size))
+
+
+def _move_the_record(_):
+    os.rename("record.jsonl", "moved.jsonl")
+
+
+@cases(_leave_room_for_half_a_line, _move_the_record)
 def a_record_that_cannot_be_written_waits_for_readout(spoil):
     with Night([target("a", 600, exposures=2)], clock=KEEPING) as night:
         night.arrive()
@@ -120,11 +124,6 @@ def a_record_that_cannot_be_written_waits_for_readout(spoil):
         assert "a 1 of 2 burst 0 of 1" in output and "record.jsonl" in output, output
 
 
-def leave_room_for_half_a_line(driver):
-    size = os.path.getsize("record.jsonl") + 20
-    resource.prlimit(driver.pid, resource.RLIMIT_FSIZE, (size, size))
-
-
 def kills_at_any_moment_lose_nothing_that_was_logged():
     late = "2027-01-10T19:00:00Z"  # At this speed, a slow disk takes hours of the night.
     targets = [target("a", 20, exposures=30), target("b", 20, exposures=30, ra=12)]
@@ -133,19 +132,18 @@ def kills_at_any_moment_lose_nothing_that_was_logged():
     command = ["run", "night.json", "--rehearse", "1000", *RECORD]
     rng, log = random.Random(1), ""
     for _ in range(12):
-        with subprocess.Popen([PROGRAM, *command], stdin=subprocess.PIPE, stdout=subprocess.PIPE,
-                              text=True) as driver:
+        with start(*command, text=True) as driver:
             log += driver.stdout.readline()
             time.sleep(rng.uniform(0, 0.15))
             driver.kill()
             log += driver.stdout.read()
     last = run(*command)
-    assert last.returncode == 0 and "a 30 of 30 b 30 of 30" in " ".join(last.stdout.split()), last
+    assert "a 30 of 30 b 30 of 30" in " ".join(last.stdout.split()), last
 
     # An exposure that was lost would be confirmed a second time.
     confirmed = re.findall(r"confirmed \w, \d+ of", log + last.stdout)
     assert len(confirmed) == len(set(confirmed)), log
-    assert sum(row[-1] == "saved" for row in frames()) == 60
+    assert sum(row[-1] == "saved" for row in _frames()) == 60
 
 
 def a_real_night_is_carried_on_by_the_real_clock():
@@ -158,10 +156,10 @@ def a_real_night_is_carried_on_by_the_real_clock():
             night.expect_command(f"expose {frame} 600 a")
             night.say(f"EXPOSING {frame}\nREADOUT {frame}\nSAVED {frame}\n")
             night.await_log(f"confirmed a, {frame} of 2")
-    first, *rest = recorded()
+    first, *rest = _recorded()
     assert first["rehearsal"] is False, first
     assert all(line["at"][:19] >= now.isoformat()[:19] for line in rest), rest
-    assert run("run", "night.json", *KEEPING).returncode == 2
+    run("run", "night.json", *KEEPING, exit_code=2)
 
 
 def a_large_record_is_read_and_carried_on():
@@ -174,24 +172,10 @@ def a_large_record_is_read_and_carried_on():
             taken = {"name": f"t{frame % 10_000}", "ra": 10, "dec": 20, "seconds": 1}
             print(json.dumps({**at, "event": "expose", "frame": frame, **taken}), file=file)
             print(json.dumps({**at, "event": "saved", "frame": frame}), file=file)
-    assert len(frames()) == 99_999
+    assert len(_frames()) == 99_999
     assert run("plan", "night.json", *RECORD).stdout.split()[6:] == ["t0", "1", "x", "1s"]
     done = run("run", "night.json", "--rehearse", "200", *RECORD)
-    assert done.returncode == 0 and done.stdout.count(" 10 of 10\n") == 10_002, done.stdout[:1000]
+    assert done.stdout.count(" 10 of 10\n") == 10_002, done.stdout[:1000]
 
 
-for check in [
-    a_killed_run_is_carried_on,
-    a_real_night_is_carried_on_by_the_real_clock,
-    a_large_record_is_read_and_carried_on,
-    a_cancel_presses_the_key_and_outlasts_a_kill,
-    many_cancels_are_recorded_and_carried_on,
-    a_console_that_outlives_its_driver_holds_no_lock,
-    lambda: a_record_that_cannot_be_written_waits_for_readout(leave_room_for_half_a_line),
-    lambda: a_record_that_cannot_be_written_waits_for_readout(
-        lambda _: os.rename("record.jsonl", "moved.jsonl")),
-    kills_at_any_moment_lose_nothing_that_was_logged,
-]:
-    if os.path.exists("record.jsonl"):
-        os.remove("record.jsonl")
-    check()
+run_checks()

@@ -8,9 +8,7 @@ import subprocess
 import termios
 import time
 
-from support.harness import PROGRAM, Night, target, write_night
-
-FAST = ("--rehearse", "100")
+from support.harness import FAST, Night, cases, run, run_checks, seconds_in, target, write_night
 
 
 def only_confirmed_exposures_count():
@@ -41,7 +39,10 @@ def the_last_words_of_a_console_that_exits_count():
         assert output.endswith("after saying: SAVED 1"), output
 
 
-def a_refused_command_is_tried_again(is_slew, refusal, logged):
+@cases((False, ""), (True, ""), (False, "busy, try again"), (True, "busy, try again"))
+def a_refused_command_is_tried_again(is_slew, remark):
+    refusal = f"{remark}\ntcs> " if remark else "tcs> "
+    logged = f"it gave no answer, after saying: {remark}" if remark else "it gave no answer"
     with Night([target("a", 300, exposures=3)], takes_news=False, clock=FAST) as night:
         night.expect_command("slew 10 20")
         if not is_slew:
@@ -92,6 +93,7 @@ def an_urgent_request_presses_the_key():
         assert "a 1 of 1 burst 1 of 1" in output, output
 
 
+@cases(("READOUT 1\n", ""), ("READ", "OUT 1\n"), ("guiding\n" * 800 + "READOUT 1\n", ""))
 def news_that_comes_with_a_readout_presses_nothing(first_piece, second_piece):
     with Night([target("a", 600)]) as night:
         night.arrive()
@@ -182,7 +184,8 @@ def clouds_that_come_while_the_driver_is_suspended_start_nothing():
         night.expect_command("slew 10 20")
 
 
-def news_that_waits_on_a_terminal_starts_nothing(event, **fields):
+@cases(("clouds", {}), ("cancel", {"name": "a"}))
+def news_that_waits_on_a_terminal_starts_nothing(event, fields):
     with Night([target("a", 600)], has_news_terminal=True) as night:
         night.expect_command("slew 10 20")
         with night.frozen():
@@ -208,6 +211,7 @@ def clouds_that_cleared_on_a_terminal_during_a_delay_press_nothing():
         night.expect_silence()
 
 
+@cases(signal.SIGINT, signal.SIGTERM, signal.SIGHUP, signal.SIGQUIT)
 def a_signal_to_the_drivers_group_waits_for_readout(number):
     with Night([target("a", 600, exposures=2)]) as night:
         night.arrive()
@@ -264,67 +268,33 @@ def a_real_night_goes_by_the_real_clock():
         assert "setting 0 of 1 risen 1 of 1" in output and "total 0:00:" in output, output
 
 
-def rehearse_with_news(news):
+def _rehearse_with_news(news):
     write_night([target("a", 60, exposures=2, until="19:20:00")], dawn="2027-01-07T19:20:00Z")
-    command = [PROGRAM, "run", "night.json", "--rehearse", "200"]
-    done = subprocess.run(command, stdin=news, capture_output=True, text=True, timeout=60)
-    assert done.returncode == 0, done
-    return done.stdout
+    return run("run", "night.json", "--rehearse", "200", news=news).stdout
 
 
 def a_long_file_of_news_is_read_before_anything_starts():
     with open("news", "w") as file:
         file.write('{"event": "clear"}\n' * 500_000 + '{"event": "clouds"}\n')
     with open("news") as file:
-        output = rehearse_with_news(file)
+        output = _rehearse_with_news(file)
     assert "clouds have come" in output and "moving to" not in output, output
 
 
 def endless_news_does_not_hold_up_the_night():
     with subprocess.Popen(["yes", '{"event": "clear"}'], stdout=subprocess.PIPE) as feed:
-        output = rehearse_with_news(feed.stdout)
+        output = _rehearse_with_news(feed.stdout)
     assert "confirmed a, 2 of 2" in output, output
 
 
 def the_stand_in_is_driven_through_a_night():
     write_night([target("a", 60, exposures=2), target("b", 30, ra=30)],
                 telescope={"settle_seconds": 50, "readout_seconds": 100})
-    command = [PROGRAM, "run", "night.json", "--rehearse", "200"]
-    done = subprocess.run(command, input="", capture_output=True, text=True, timeout=60)
-    assert done.returncode == 0, done
+    done = run("run", "night.json", "--rehearse", "200")
     assert "a 2 of 2 b 1 of 1" in " ".join(done.stdout.split()), done.stdout
 
     # Two slews, three exposures and their readouts can't take less on that telescope.
-    hours, minutes, seconds = map(int, done.stdout.split()[-1].split(":"))
-    assert hours * 3600 + minutes * 60 + seconds >= 2 * 50 + 45 + 150 + 3 * 100, done.stdout
+    assert seconds_in(done.stdout.split()[-1]) >= 2 * 50 + 45 + 150 + 3 * 100, done.stdout
 
 
-only_confirmed_exposures_count()
-the_last_words_of_a_console_that_exits_count()
-for is_slew in [False, True]:
-    a_refused_command_is_tried_again(
-        is_slew, "busy, try again\ntcs> ", "it gave no answer, after saying: busy, try again")
-    a_refused_command_is_tried_again(is_slew, "tcs> ", "it gave no answer")
-an_answer_that_came_while_the_driver_was_suspended_is_in_time()
-an_urgent_request_presses_the_key()
-news_that_comes_with_a_readout_presses_nothing("READOUT 1\n", "")
-news_that_comes_with_a_readout_presses_nothing("READ", "OUT 1\n")
-news_that_comes_with_a_readout_presses_nothing("guiding\n" * 800 + "READOUT 1\n", "")
-the_key_follows_once_a_line_turns_out_harmless()
-the_log_says_once_that_a_progress_meter_holds_the_key_back()
-a_status_line_does_not_hold_the_key_back()
-clouds_that_come_with_the_prompt_start_nothing()
-clouds_that_come_after_a_prompt_during_a_delay_start_nothing()
-clouds_that_come_while_the_driver_is_suspended_start_nothing()
-news_that_waits_on_a_terminal_starts_nothing("clouds")
-news_that_waits_on_a_terminal_starts_nothing("cancel", name="a")
-clouds_that_cleared_on_a_terminal_during_a_delay_press_nothing()
-for stop in [signal.SIGINT, signal.SIGTERM, signal.SIGHUP, signal.SIGQUIT]:
-    a_signal_to_the_drivers_group_waits_for_readout(stop)
-a_lost_log_waits_for_readout()
-a_killed_driver_only_hangs_up()
-the_terminal_neither_echoes_nor_drops_output_at_the_key()
-a_real_night_goes_by_the_real_clock()
-the_stand_in_is_driven_through_a_night()
-a_long_file_of_news_is_read_before_anything_starts()
-endless_news_does_not_hold_up_the_night()
+run_checks()

@@ -1,9 +1,11 @@
-"""Runs the built driver against a console that the test plays by hand.
+"""Runs a script's checks, and the built program for them.
 
-The driver starts relay.py on its pseudo-terminal. The relay passes the terminal to the test, which
-then reads and writes it directly, and forwards each signal that the terminal raises.
+A Night runs the driver against a console that the check plays by hand. The driver starts relay.py
+on its pseudo-terminal. The relay passes the terminal to the check, which then reads and writes it
+directly, and forwards each signal that the terminal raises.
 """
 import contextlib
+import inspect
 import json
 import os
 import select
@@ -12,10 +14,49 @@ import signal
 import socket
 import subprocess
 import sys
+import tempfile
 
 PROGRAM = os.environ["PROGRAM"]
 RELAY = os.path.join(os.path.dirname(os.path.abspath(__file__)), "relay.py")
 PATIENCE = 30
+FAST = ("--rehearse", "100")
+
+
+def cases(*arguments):
+    """Has a check run once for each of these. A tuple is several arguments."""
+    def mark(check):
+        check.cases = [each if isinstance(each, tuple) else (each,) for each in arguments]
+        return check
+    return mark
+
+
+def run_checks():
+    """Runs each of the script's functions whose name has no leading underscore, in a new folder."""
+    home = os.getcwd()
+    for name, check in list(vars(sys.modules["__main__"]).items()):
+        if inspect.isfunction(check) and check.__module__ == "__main__" and name[0] != "_":
+            for case in getattr(check, "cases", [()]):
+                print(name, f"{case!r:.80}", flush=True)
+                os.chdir(tempfile.mkdtemp(dir=home))
+                check(*case)
+
+
+def start(*arguments, news=subprocess.PIPE, log=subprocess.PIPE, **options):
+    return subprocess.Popen([PROGRAM, *arguments], stdin=news, stdout=log, **options)
+
+
+def run(*arguments, news="", exit_code=0, timeout=2 * PATIENCE):
+    """Runs the program to its end. `news` is the text of its input, or an open file."""
+    feed = {"input": news} if isinstance(news, str) else {"stdin": news}
+    done = subprocess.run([PROGRAM, *arguments], **feed, capture_output=True, text=True,
+                          timeout=timeout)
+    assert done.returncode == exit_code, (done.returncode, done.stdout[-2000:], done.stderr)
+    return done
+
+
+def seconds_in(clock):
+    hours, minutes, seconds = map(int, clock.split(":"))
+    return hours * 3600 + minutes * 60 + seconds
 
 
 def target(name, seconds, exposures=1, until="23:00:00", **rest):
@@ -45,10 +86,8 @@ class Night:
             listener.bind("relay.socket")
             listener.listen()
             listener.settimeout(PATIENCE)
-            self.driver = subprocess.Popen(
-                [PROGRAM, "run", "night.json", *clock, "--console", "./console"],
-                stdin=news, stdout=log, stderr=subprocess.PIPE,
-                bufsize=0, start_new_session=True)
+            self.driver = start("run", "night.json", *clock, "--console", "./console", news=news,
+                                log=log, stderr=subprocess.PIPE, bufsize=0, start_new_session=True)
             self.relay, _ = listener.accept()
         self.relay.settimeout(PATIENCE)
         _, [self.terminal], _, _ = socket.recv_fds(self.relay, 1, 1)
