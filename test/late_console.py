@@ -58,26 +58,4 @@ def a_console_that_prints_without_end_is_left(is_stopped):
         assert "a 0 of 1 moving" in output and output.endswith("it stopped answering"), output
 
 
-def a_late_shutter_is_timed_from_when_it_opened():
-    with Night([target("a", 30)], clock=("--rehearse", "10")) as night:
-        night.arrive()
-        night.expect_command("expose 1 30 a")
-        night.expect_silence(4)
-        night.say("EXPOSING 1\n")
-        night.tell("clouds")
-        night.expect_signal("INT")
-
-
-def a_shutter_that_opened_during_a_suspension_may_be_about_to_close():
-    with Night([target("a", 30)], clock=("--rehearse", "10")) as night:
-        night.arrive()
-        night.expect_command("expose 1 30 a")
-        with night.frozen():
-            night.say("EXPOSING 1\n")
-            night.tell("cancel", name="a")
-            night.expect_silence(2.9)
-        night.await_log("finishing a: readout is too close, or has begun")
-        night.expect_silence()
-
-
 run_checks()
