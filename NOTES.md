@@ -28,6 +28,8 @@
 
 ## Other rules that a user would notice
 
+NIGHT is the night's file, and FILE is its record.
+
 ### The plan
 
 - A target gets as many exposures as fit, even if that's fewer than it asks for.
