@@ -221,6 +221,10 @@ pub spec fn Agenda.holds(self, target: Target) -> Bool {
   asks_for(@backlog, target) or is_requested(@upcoming, target)
 }
 
+pub spec fn Agenda.has_same_items_as(self, other: Agenda) -> Bool {
+  identical(@backlog, other.backlog) and identical(@upcoming, other.upcoming)
+}
+
 // No request is made up. Each one that's taken, or is still held, was held before.
 pub spec fn hands_over(earlier: Agenda, later: Agenda, taken: [Notice]) -> Bool {
   every target: Target {

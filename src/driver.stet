@@ -294,7 +294,7 @@ fn Driver.handle_all(edit self, events: [Event]) -> Ending? {
   claim result is none or (result is some(:console_failed(_)) and loses_console(events))
   claim @session.heard.is_prefix_of(old @session.heard + replies_among(events))
   claim result is not none or @session.heard == old @session.heard + replies_among(events)
-  claim every target: Target { @agenda.holds(target) == (old @agenda).holds(target) }
+  claim @agenda.has_same_items_as(old @agenda)
   claim @roster.gains_only(old @roster, news_among(events))
 
   for at, event in events {
